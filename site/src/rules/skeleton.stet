@@ -1,0 +1,238 @@
+// Grows a frame into its shape in the room. The physics and the pictures both start from this.
+import math { pi }
+import ./balance { Spot, Weight }
+import ./frame { Frame, Joint, Place }
+import ./parts { Origin, Part, Seat, Shape, Side }
+import ./space { Curve, Point }
+
+pub const runner_overhang = 140.0
+const runner_radius = 16.0
+const runner_rise = 22.0
+const paw_length = 60.0
+
+// A part in its place. `root` is where it meets its holder, and `holder` is that part's joint.
+pub data Member {
+  joint: Joint,
+  holder: Joint,
+  shape: Shape,
+  origin: Origin,
+  curve: Curve,
+  root: Point,
+}
+
+// Where a leg's load reaches the floor.
+pub data Foot { leg: Joint, spot: Spot }
+
+pub data Skeleton { frame: Frame, members: List<Member>, feet: List<Foot> }
+
+pub fn Skeleton.new(frame: Frame) -> Skeleton {
+  members = Place.all.flat_map(place => grow(frame, place))
+  legs = members.filter(member => member.shape.kind == :leg)
+  feet = legs.map(leg => Foot { leg: leg.joint, spot: foothold(leg, members).spot() })
+  Skeleton { frame, members, feet }
+}
+
+pub fn Skeleton.spots(self) -> List<Spot> { @feet.map(foot => foot.spot) }
+
+// The chair's own weight.
+pub fn Skeleton.weight(self) -> Weight {
+  seat = @frame.seat
+  seat_volume =
+    F64(seat.width * seat.depth * seat.thickness) * (if seat.is_round { 0.8 } else { 0.95 })
+  seat_weight = Weight {
+    grams: grams_of(seat_volume, seat.wood.density),
+    over: Spot { x: 0, z: 0 },
+  }
+
+  balance.combine(
+    [seat_weight] + @members.map(member => {
+      volume = pi / 4.0 * F64(member.shape.girth).powi(2) * member.curve.span()
+      Weight {
+        grams: grams_of(volume, member.shape.wood.density),
+        over: member.curve.at(0.5).spot(),
+      }
+    })
+  )
+}
+
+fn grams_of(cubic_millimeters: F64, density: F64) -> Int {
+  (cubic_millimeters / 1000.0 * density).round().to_int_clamped()
+}
+
+pub fn Skeleton.stands_alone(self) -> Bool { balance.stands(@spots(), @weight().over) }
+
+// A seat's edge is a superellipse, which is nearly an ellipse or nearly a rectangle.
+pub fn squareness(seat: Seat) -> F64 {
+  if seat.is_round { 2.3 } else { 7.0 }
+}
+
+// How far the seat reaches forward and back, at `x` from its middle.
+pub fn half_depth_at(seat: Seat, x: F64) -> F64 {
+  across = min(x.abs() / (F64(seat.width) / 2.0), 1.0)
+  F64(seat.depth) / 2.0 * (1.0 - across.pow(squareness(seat))).pow(1.0 / squareness(seat))
+}
+
+fn grow(frame: Frame, place: Place) -> List<Member> {
+  var members = List<Member>()
+  for index, part in frame.at(place).parts {
+    Part { shape, holder, origin } = part
+    joint = Joint.part(place, index)
+    if holder is some(at) {
+      (curve, root) = branch(frame, place, shape, members[at])
+      members.push(Member { joint, holder: members[at].joint, shape, origin, curve, root })
+    } else {
+      curve = trunk(frame, place, shape)
+      members.push(Member { joint, holder: :seat, shape, origin, curve, root: curve.from })
+    }
+  }
+
+  members
+}
+
+// A part that grows straight from the seat.
+fn trunk(frame: Frame, place: Place, shape: Shape) -> Curve {
+  if place.root == :leg { return leg_curve(frame, place, shape) }
+  seat = frame.seat
+  (sign, length, lean) = (F64(shape.side.sign), F64(shape.length), F64(shape.lean).to_radians())
+  y = F64(frame.seat_height())
+  if place == :back {
+    x = sign * corner(seat)
+    from = Point { x, y, z: 28.0 - half_depth_at(seat, x) }
+    return Curve {
+      from,
+      to: from + Point { x: sign * 0.05, y: lean.cos(), z: -lean.sin() } * length,
+    }
+  }
+
+  from = Point {
+    x: sign * (F64(seat.width) * 0.48 - 16.0),
+    y,
+    z: half_depth_at(seat, F64(seat.width) * 0.48 - 16.0) * 0.55,
+  }
+
+  Curve { from, to: from + Point { x: sign * (0.1 + lean.sin() * 0.5), y: 1.0 } * length }
+}
+
+// How far from the middle the outer legs and posts are.
+fn corner(seat: Seat) -> F64 {
+  if seat.is_round { F64(seat.width) * 0.31 } else { F64(seat.width) * 0.47 - 32.0 }
+}
+
+fn forward(place: Place) -> F64 {
+  if place == :fore { 1.0 } else { -1.0 }
+}
+
+fn outward(place: Place, side: Side) -> Point {
+  Point { x: F64(side.sign), z: forward(place) }.unit()
+}
+
+fn leg_curve(frame: Frame, place: Place, leg: Shape) -> Curve {
+  height = F64(frame.leg_height())
+  x = F64(leg.side.sign) * corner(frame.seat)
+  from = Point { x, y: height, z: forward(place) * (half_depth_at(frame.seat, x) - 38.0) }
+  out = outward(place, leg.side)
+  sole = if has_runner(frame, leg.side) { runner_radius + runner_rise } else { 0.0 }
+  to = from.on_floor() + out * (height * F64(leg.lean).to_radians().tan()) + Point { y: sole }
+
+  // A leg that's too long for its fellows takes up the slack at the knee.
+  Curve { from, to, bow: out * min(0.55 * (F64(leg.length) - height), 130.0) }
+}
+
+fn has_runner(frame: Frame, side: Side) -> Bool {
+  parts = frame.hind.parts
+  parts.any(
+    part => part.shape.kind == :runner
+      and part.holder is some(leg)
+      and parts[leg].shape.side == side
+  )
+}
+
+fn trunks(frame: Frame, place: Place) -> List<(Side, Curve)> {
+  roots = frame.at(place).parts.filter(part => part.holder is none)
+  roots.map(root => (root.shape.side, trunk(frame, place, root.shape)))
+}
+
+// A part that grows from another, and the point at which they meet.
+fn branch(frame: Frame, place: Place, shape: Shape, holder: Member) -> (Curve, Point) {
+  level = F64(shape.level) / 100.0
+  from = holder.curve.at(level)
+  curve = match shape.kind {
+    :runner => return (runner_curve(frame, holder), holder.curve.to)
+    :paw => Curve { from, to: from + outward(place, holder.shape.side) * paw_length }
+    :rung | :stretcher => Curve { from, to: far_end(frame, place, shape, holder.curve).at(level) }
+    :rail => Curve {
+      from,
+      to: far_end(frame, place, shape, holder.curve).at(level),
+      bow: Point { y: 10.0, z: -24.0 },
+    }
+    :spindle => spindle_curve(frame, from)
+    :armrest => armrest_curve(frame, holder.shape.side, from)
+    else => antler_curve(shape, holder.curve, from)
+  }
+
+  (curve, from)
+}
+
+// The leg or post that a crosspiece reaches. A rung on a lone leg has to reach for the other row.
+pub fn far_end(frame: Frame, place: Place, crosspiece: Shape, start: Curve) -> Curve {
+  row = trunks(frame, place).map(((_, curve)) => curve)
+  if place.root == :leg and (crosspiece.kind == :stretcher or row.size == 1) {
+    others = trunks(frame, if place == :fore { :hind } else { :fore }).map(((_, curve)) => curve)
+    return others.min_by(other => gap(start, other)) else panic("both rows have legs")
+  }
+
+  row.max_by(other => gap(start, other)) else panic("the crosspiece's holder is in the row")
+}
+
+fn gap(one: Curve, other: Curve) -> Int {
+  (one.from - other.from).length().round().to_int_clamped()
+}
+
+// A runner passes under its hind leg, and under the foreleg on the same side if there is one.
+fn runner_curve(frame: Frame, leg: Member) -> Curve {
+  heel = leg.curve.to
+  foreleg = trunks(frame, :fore).first_where(((side, _)) => side == leg.shape.side)
+  toe = foreleg.map(((_, curve)) => curve.to) else Point { ..heel, z: -heel.z }
+  half_span = max((toe - heel).length() / 2.0, 1.0)
+  tip_rise = runner_rise * ((half_span + runner_overhang) / half_span).powi(2)
+  overhang = (toe - heel).unit() * runner_overhang
+  lift = Point { y: tip_rise - runner_rise }
+  Curve { from: heel - overhang + lift, to: toe + overhang + lift, bow: Point { y: -tip_rise } }
+}
+
+fn spindle_curve(frame: Frame, top: Point) -> Curve {
+  x = (top.x * 0.85).clamp(-corner(frame.seat), corner(frame.seat))
+  Curve {
+    from: top,
+    to: Point { x, y: F64(frame.seat_height()), z: 24.0 - half_depth_at(frame.seat, x) },
+  }
+}
+
+// An armrest runs back to the post on its side. On a stool, it ends in the air.
+fn armrest_curve(frame: Frame, side: Side, from: Point) -> Curve {
+  bow = Point { x: F64(side.sign) * 14.0, y: 8.0 }
+  (_, post) = trunks(frame, :back).first_where(((post_side, _)) => post_side == side)
+    else return Curve { from, to: Point { ..from, z: -F64(frame.seat.depth) * 0.4 }, bow }
+  Curve { from, to: post.at(min((from.y - post.from.y) / (post.to.y - post.from.y), 1.0)), bow }
+}
+
+fn antler_curve(antler: Shape, holder: Curve, from: Point) -> Curve {
+  along = holder.to - holder.from
+  angle = along.x.atan2(along.y) + F64(antler.lean).to_radians()
+  reach = Point { x: angle.sin(), y: angle.cos() } * F64(antler.length)
+  Curve { from, to: from + reach, bow: Point { x: reach.x * 0.16, y: -reach.x.abs() * 0.12 } }
+}
+
+// A rocker can roll out to the tips of its runners, so those count as its feet.
+fn foothold(leg: Member, members: [Member]) -> Point {
+  for member in members {
+    if member.shape.kind != :runner { continue }
+    if member.holder == leg.joint { return member.curve.from }
+    is_above =
+      members.any(other => other.joint == member.holder and other.shape.side == leg.shape.side)
+    if is_above and leg.joint is :part(:fore, _) { return member.curve.to }
+  }
+
+  paw = members.first_where(member => member.holder == leg.joint and member.shape.kind == :paw)
+  paw?.curve.to else leg.curve.to
+}
