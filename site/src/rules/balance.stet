@@ -8,6 +8,8 @@ pub data Spot { x: Coordinate, z: Coordinate }
 
 pub data Weight { grams: Int, over: Spot } where 0 <= grams <= 10_000_000
 
+pub fn Weight.kilos(self) -> F64 { F64(@grams) / 1000.0 }
+
 // Adds weights together. The result is over their center of mass, rounded down to the millimeter.
 pub fn combine(weights: [Weight]) -> Weight {
   require weights.any(weight => weight.grams > 0)

@@ -100,7 +100,7 @@ fn ox() -> Frame {
 }
 
 fn stag() -> Frame {
-  leg = Shape { kind: :leg, wood: :walnut, girth: 36, length: 450, lean: 10, carving: :curvy }
+  leg = Shape { kind: :leg, wood: :walnut, girth: 43, length: 450, lean: 9, carving: :curvy }
   post = Shape { kind: :post, wood: :walnut, girth: 42, length: 520, lean: 8 }
   Frame {
     seat: Seat { width: 470, depth: 440, thickness: 44, wood: :walnut, temper: :proud },
@@ -116,7 +116,7 @@ fn settle() -> Frame {
   post = Shape { kind: :post, wood: :pine, girth: 46, length: 430, lean: 6 }
   stump = Shape { kind: :stump, wood: :pine, girth: 38, length: 190 }
   Frame {
-    seat: Seat { width: 1020, depth: 420, thickness: 50, wood: :pine, temper: :doting },
+    seat: Seat { width: 1020, depth: 420, thickness: 56, wood: :pine, temper: :doting },
     fore: pair(:fore, leg),
     hind: pair(:hind, leg, on_both(:stretcher, 26, level: 60)),
     back: pair(:back, post, comb(64, 7)),

@@ -48,8 +48,8 @@ fn attitude(customer: Customer, frame: Frame, slouched: F64) -> Attitude {
       lean_back: -14.0 * slouched,
     }
     :listing => Attitude {
-      hips: seated + Point { x: 35.0 * slouched },
-      lean_right: 22.0 * slouched,
+      hips: seated + Point { x: 40.0 * slouched },
+      lean_right: 27.0 * slouched,
     }
     :fidgety => {
       sway = (2.5 * pi * slouched).sin()

@@ -34,6 +34,18 @@ pub fn Skeleton.new(frame: Frame) -> Skeleton {
 
 pub fn Skeleton.spots(self) -> List<Spot> { @feet.map(foot => foot.spot) }
 
+pub fn Skeleton.member(self, joint: Joint) -> read Member {
+  @members[@members.find_where(member => member.joint == joint) else panic("there's no such part")]
+}
+
+// The leg that holds the far end of a rung.
+pub fn Skeleton.far_holder(self, rung: Member) -> Joint? {
+  level = F64(rung.shape.level) / 100.0
+  @members.first_where(
+    leg => leg.shape.kind == :leg and leg.curve.at(level) == rung.curve.to
+  )?.joint
+}
+
 // The chair's own weight.
 pub fn Skeleton.weight(self) -> Weight {
   seat = @frame.seat
@@ -174,7 +186,7 @@ fn branch(frame: Frame, place: Place, shape: Shape, holder: Member) -> (Curve, P
 }
 
 // The leg or post that a crosspiece reaches. A rung on a lone leg has to reach for the other row.
-pub fn far_end(frame: Frame, place: Place, crosspiece: Shape, start: Curve) -> Curve {
+fn far_end(frame: Frame, place: Place, crosspiece: Shape, start: Curve) -> Curve {
   row = trunks(frame, place).map(((_, curve)) => curve)
   if place.root == :leg and (crosspiece.kind == :stretcher or row.size == 1) {
     others = trunks(frame, if place == :fore { :hind } else { :fore }).map(((_, curve)) => curve)

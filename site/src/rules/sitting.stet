@@ -1,0 +1,93 @@
+// A trial sitting, played out one instant at a time. The customer lowers their weight onto the
+// chair and then slouches, until they're comfortable or the chair goes over.
+import ./balance { Spot, Weight }
+import ./customers { Customer }
+import ./frame { Joint }
+import ./posture { Pose }
+import ./skeleton { Skeleton }
+import ./strain { Loading, Stress }
+
+// The chair is empty at step 0, and has all of the sitter's weight by `seated_step`.
+pub const seated_step = 8
+pub const last_step = 40
+
+// `weight` is the chair's and the sitter's together, and `on_feet` is in kilograms.
+pub data Instant {
+  pose: Pose,
+  weight: Weight,
+  tips: Bool,
+  on_feet: List<F64>,
+  stresses: List<Stress>,
+}
+
+pub type Sitting { pub readonly feet: List<Spot>, pub readonly instants: List<Instant> }
+  // The chair tips whenever the weight isn't within its feet, and at no other time.
+  claim every instant in @instants {
+    instant.tips == not balance.stands(@feet, instant.weight.over)
+  }
+  // Only a fall cuts a sitting short.
+  claim @instants.size == last_step + 1
+    or (@instants.size > 0 and @instants[@instants.size - 1].tips)
+
+pub fn Sitting.new(skeleton: Skeleton, oiled: [Joint], customer: Customer) -> Sitting {
+  feet = skeleton.spots()
+  var instants = List<Instant>()
+  for step in 0..=last_step {
+    invariant instants.size == step
+    invariant every instant in instants {
+      instant.tips == not balance.stands(feet, instant.weight.over)
+    }
+
+    instants.push(instant_at(step, skeleton, feet, oiled, customer))
+    if instants[step].tips { break }
+  }
+
+  Sitting { feet, instants }
+}
+
+fn instant_at(
+  step: Int,
+  skeleton: Skeleton,
+  feet: [Spot],
+  oiled: [Joint],
+  customer: Customer,
+) -> Instant {
+  claim result.tips == not balance.stands(feet, result.weight.over)
+
+  slouched = F64(max(step - seated_step, 0)) / F64(last_step - seated_step)
+  pose = Pose(customer, skeleton.frame, slouched)
+  sitter = Weight {
+    grams: customer.kilos * 1000 * min(step, seated_step) / seated_step,
+    over: pose.center().spot(),
+  }
+
+  weight = balance.combine([skeleton.weight(), sitter])
+  on_feet = balance.shares(feet, weight.over).map(share => share * weight.kilos())
+  loading = Loading {
+    pose,
+    sitter_kilos: sitter.kilos(),
+    shove: customer.slouch.shove * slouched,
+    on_feet,
+  }
+
+  stresses = strain.stresses(skeleton, loading, oiled)
+  Instant { pose, weight, tips: not balance.stands(feet, weight.over), on_feet, stresses }
+}
+
+pub fn Sitting.tips(self) -> Bool { @instants.any(instant => instant.tips) }
+
+pub fn Sitting.creaks(self) -> Bool {
+  @instants.any(instant => instant.stresses.any(stress => stress.strain > strain.creak_limit))
+}
+
+// Each joint at its worst, with the most strained first.
+pub fn Sitting.peaks(self) -> List<Stress> {
+  var peaks = copy @instants[0].stresses
+  for instant in @instants {
+    for i, stress in instant.stresses {
+      if stress.strain > peaks[i].strain { peaks[i] = stress }
+    }
+  }
+
+  peaks.sorted_by(stress => -stress.strain)
+}

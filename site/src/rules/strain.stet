@@ -1,0 +1,106 @@
+// How a sitter's weight passes through a frame, and how near each joint comes to creaking. These
+// are a joiner's rules of thumb: a part is strained by its load times its leverage, and resists by
+// the square or the cube of its girth.
+import ./frame { Joint }
+import ./posture { Pose, upper_body_share }
+import ./skeleton { Member, Skeleton, runner_overhang }
+
+// A joint creaks if its strain is over this.
+pub const creak_limit = 100
+
+// Oil takes 30% off a joint's strain.
+const oiled_strain = 0.7
+
+// Even someone who sits still racks the legs a little, by this fraction of their weight.
+const least_shove = 0.15
+
+// Each rung on a leg takes this much of the bending, for each 1 that's left to the leg.
+const rung_share = 0.45
+
+// The load on one joint in kilograms, and its strain as a percentage of what makes it creak.
+pub data Stress { joint: Joint, kilos: F64, strain: Int }
+
+// What's pressing on a chair at one instant. `on_feet` is in the order of the skeleton's feet.
+pub data Loading { pose: Pose, sitter_kilos: F64, shove: F64, on_feet: List<F64> }
+
+// The seat's stress comes first, and then each member's.
+pub fn stresses(skeleton: Skeleton, loading: Loading, oiled: [Joint]) -> List<Stress> {
+  seat = stress(:seat, loading.sitter_kilos, seat_effort(skeleton, loading), oiled)
+  [seat] + skeleton.members.map(member => {
+    kilos = load_on(member, skeleton, loading)
+    stress(member.joint, kilos, effort(member, kilos, skeleton, loading), oiled)
+  })
+}
+
+fn stress(joint: Joint, kilos: F64, dry_effort: F64, oiled: [Joint]) -> Stress {
+  eased = if oiled.has(joint) { dry_effort * oiled_strain } else { dry_effort }
+  Stress { joint, kilos, strain: (eased * F64(creak_limit)).round().to_int_clamped(0, 9999) }
+}
+
+// A seat sags most when the sitter is far from any leg.
+fn seat_effort(skeleton: Skeleton, loading: Loading) -> F64 {
+  seat = skeleton.frame.seat
+  var span = F64.max_value()
+  for leg in skeleton.members {
+    if leg.shape.kind == :leg {
+      span = min(span, (leg.root - loading.pose.hips).on_floor().length())
+    }
+  }
+
+  loading.sitter_kilos * max(span, 100.0)
+    / (12.5 * F64(seat.thickness).powi(2) * seat.wood.strength)
+}
+
+fn load_on(member: Member, skeleton: Skeleton, loading: Loading) -> F64 {
+  frame = skeleton.frame
+  upper_body = loading.sitter_kilos * upper_body_share
+  on_back = upper_body * max(-loading.pose.spine.z, 0.0)
+  match member.shape.kind {
+    :leg => load_on_leg(member.joint, skeleton, loading)
+    :paw | :runner => load_on_leg(member.holder, skeleton, loading)
+    :rung | :stretcher => {
+      leg = skeleton.member(member.holder)
+      bending = load_on_leg(leg.joint, skeleton, loading) * leverage(leg, skeleton, loading)
+      bending * rung_share / (F64(frame.leg_height()) / 2.0)
+    }
+    :post => on_back / F64(frame.count(:post))
+    :rail | :spindle => on_back / F64(frame.count(:rail) + frame.count(:spindle))
+    :stump | :armrest => 0.6 * upper_body * max(loading.pose.spine.x * member.root.x.sign(), 0.0)
+    :antler => 0.0
+  }
+}
+
+fn load_on_leg(leg: Joint, skeleton: Skeleton, loading: Loading) -> F64 {
+  loading.on_feet[
+    skeleton.feet.find_where(foot => foot.leg == leg) else panic("each leg has a foot")
+  ]
+}
+
+// How many millimeters of leverage the load has on a leg. Splay and a bent knee add to it, and
+// rungs take some away.
+fn leverage(leg: Member, skeleton: Skeleton, loading: Loading) -> F64 {
+  splay = (leg.curve.to - leg.curve.from).on_floor().length()
+  racking = (least_shove + loading.shove) * leg.curve.from.y
+  rungs = skeleton.members.count(rung => {
+    rung.shape.kind is :rung | :stretcher
+      and (rung.holder == leg.joint or skeleton.far_holder(rung) == leg.joint)
+  })
+
+  (splay + leg.curve.bow.length() + racking) / (1.0 + rung_share * F64(rungs))
+}
+
+// The load on a member as a fraction of what makes it creak. The constants were chosen so that a
+// Windsor is comfortable under 60 kg and in trouble under 100.
+fn effort(member: Member, kilos: F64, skeleton: Skeleton, loading: Loading) -> F64 {
+  against_pressing = F64(member.shape.girth).powi(2) * member.shape.wood.strength
+  against_bending = against_pressing * F64(member.shape.girth)
+  span = member.curve.span()
+  match member.shape.kind {
+    :leg => kilos * leverage(member, skeleton, loading) / (0.047 * against_bending)
+    :runner => kilos * runner_overhang / (0.12 * against_bending)
+    :post | :stump => kilos * min(span, 420.0) / (0.14 * against_bending)
+    :rail => kilos * span / (0.04 * against_bending)
+    :rung | :stretcher => kilos / (0.011 * against_pressing)
+    :paw | :spindle | :armrest | :antler => kilos / (0.03 * against_pressing)
+  }
+}
