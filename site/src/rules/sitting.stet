@@ -5,6 +5,7 @@ import ./customers { Customer }
 import ./frame { Joint }
 import ./posture { Pose }
 import ./skeleton { Skeleton }
+import ./space { Point, point_at }
 import ./strain { Loading, Stress }
 
 // The chair is empty at step 0, and has all of the sitter's weight by `seated_step`.
@@ -78,6 +79,20 @@ pub fn Sitting.tips(self) -> Bool { @instants.any(instant => instant.tips) }
 
 pub fn Sitting.creaks(self) -> Bool {
   @instants.any(instant => instant.stresses.any(stress => stress.strain > strain.creak_limit))
+}
+
+// A chair turns about `pivot`, on the edge of its feet, and falls in the direction `toward`.
+pub data Fall { pivot: Point, toward: Point }
+
+pub fn fall_of(feet: [Spot], weight: Spot) -> Fall {
+  edge = balance.nearest_edge(feet, weight)
+  along = point_at(edge.to) - point_at(edge.from)
+  Fall { pivot: point_at(edge.from), toward: Point { x: along.z, z: -along.x }.unit() }
+}
+
+pub fn Sitting.fall(self) -> Fall? {
+  last = @instants[@instants.size - 1]
+  if last.tips { fall_of(@feet, last.weight.over) } else { none }
 }
 
 // Each joint at its worst, with the most strained first.

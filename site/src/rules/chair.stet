@@ -1,0 +1,41 @@
+// A living chair: its frame, its age, and the care that it has had.
+import json { Json }
+import ./frame { Frame, Joint }
+
+pub const max_shine = 3
+pub const days_to_grow = 2
+
+pub type Shine = Int where 0 <= it <= max_shine
+
+// `parents` has the mother's name and then the father's, and is none for a wild chair.
+pub data Chair {
+  key id: Size,
+  name: Text,
+  frame: Frame,
+  parents: (Text, Text)? = none,
+  days_old: Size = 0,
+  shine: Shine = 0,
+  oiled: List<Joint> = [],
+  has_bred_today: Bool = false,
+}
+
+pub Chair is Json
+
+pub fn Chair.is_grown(self) -> Bool { @days_old >= days_to_grow }
+pub fn Chair.can_breed(self) -> Bool { @is_grown() and not @has_bred_today }
+
+const names = [
+  "Bramble", "Tuffet", "Nan", "Dowel", "Bodger", "Clover", "Tenon", "Mortise", "Pippin", "Burr",
+  "Wobble", "Conker", "Hazel", "Gimlet", "Shim", "Peg", "Mallet", "Sorrel", "Bevel", "Acorn",
+  "Tansy", "Knot", "Dovetail", "Chisel", "Fern", "Bobbin", "Splinter", "Linseed", "Rasp", "Willow",
+  "Brad", "Thimble", "Kerf", "Parsnip", "Juniper", "Auger", "Muffin", "Ogee", "Teasel", "Shellac",
+]
+
+// No two chairs ever share a name, so a name is enough to say which parent a part came from.
+pub fn name_for(id: Size) -> Text {
+  name = names[id % names.size]
+  if id < names.size { name } else { "{name} {id / names.size + 1}" }
+}
+
+expect name_for(0) == "Bramble" and name_for(40) == "Bramble 2"
+expect Set.of(List.filled_by(200, id => name_for(id))).size == 200

@@ -1,0 +1,80 @@
+// A trial in words: what the customer says, and what the chair does.
+import ./customers
+import ./frame { Frame, Joint }
+import ./verdict { Gripe, Trial }
+import ./strain { creak_limit }
+
+pub fn centimeters(millimeters: Int) -> Text { "{(millimeters + 5) / 10} cm" }
+
+// Such as "left foreleg", "rail" or "right runner".
+pub fn joint_name(frame: Frame, joint: Joint) -> Text {
+  :part(place, index) = joint else return "seat"
+  parts = frame.at(place).parts
+  kind = parts[index].shape.kind
+  var root = index
+  while parts[root].holder is some(holder) { root = holder }
+  side = parts[root].shape.side.name
+  row = if place == :fore { "front" } else { "hind" }
+  match kind {
+    :leg if place == :fore => "{side} foreleg"
+    :leg | :paw => "{side} {row} {kind.noun}"
+    :rung => "{row} rung"
+    :rail | :spindle => kind.noun
+    else => "{side} {kind.noun}"
+  }
+}
+
+pub fn complaint(gripe: Gripe, trial: Trial) -> Text {
+  (frame, customer) = (trial.chair.frame, trial.customer)
+  height_off = centimeters((frame.seat_height() - customer.best_seat_height()).abs())
+  match gripe {
+    :tipped => about_the_fall(trial)
+    :creaked => about_the_creak(trial)
+    :too_high => "It's {height_off} too high. My feet are dangling."
+    :too_low => "It's {height_off} too low. My knees are round my ears."
+    :too_narrow =>
+      "It's too narrow for me. I need {centimeters(customer.least_seat_width())} across."
+    :no_back if frame.back_height() == 0 => "I leaned back, and there was nothing there."
+    :no_back =>
+      "The back stops short. I need {centimeters(customer.least_back_height())} to lean on."
+    :lacks_wish => "I had my heart set on {customer.wish?.words else "something else"}."
+    :unfriendly => "I don't think it likes me."
+    :a_bit_high => "It's {height_off} higher than I'd like."
+    :a_bit_low => "It's {height_off} lower than I'd like."
+    :too_deep => "The seat is rather deep for my legs."
+    :too_shallow => "The seat is rather shallow for my legs."
+  }
+}
+
+fn about_the_fall(trial: Trial) -> Text {
+  if trial.sitting.instants.size == 1 { return "It fell over before I'd even sat down." }
+  "It tipped me out {fall_direction(trial)}!"
+}
+
+fn fall_direction(trial: Trial) -> Str {
+  toward = trial.sitting.fall()?.toward else panic("the chair didn't fall")
+  if toward.x.abs() > toward.z.abs() { return "sideways" }
+  if toward.z > 0.0 { "forward" } else { "backward" }
+}
+
+fn about_the_creak(trial: Trial) -> Text {
+  creaks = trial.sitting.peaks().filter(stress => stress.strain > creak_limit)
+  worst = joint_name(trial.chair.frame, creaks[0].joint)
+  others = if creaks.size > 1 {
+    ", and so did {(creaks.size - 1).with_noun("other joint", "other joints")}"
+  } else {
+    ""
+  }
+
+  "The {worst} creaked{others}. People looked at me."
+}
+
+// How the chair feels about its sitter, which is for the shopkeeper to read.
+pub fn chairs_opinion(trial: Trial) -> Text {
+  chair = trial.chair
+  temper = chair.frame.seat.temper
+  coats = customers.coats_to_win_over(temper, trial.customer.slouch) - chair.shine
+  if coats <= 0 { return "{chair.name} takes to {trial.customer.name}." }
+  "{chair.name} is {temper.name}, and wary of anyone who {trial.customer.slouch.habit}. "
+    + "{coats.with_noun("more coat", "more coats")} of polish would win it over."
+}

@@ -1,0 +1,98 @@
+// What a customer makes of a chair once they've sat in it.
+import ./balance
+import ./chair { Chair }
+import ./customers { Customer, coats_to_win_over }
+import ./sitting { Sitting }
+import ./skeleton { Skeleton }
+
+// A seat within the first of these of a sitter's best height is right, and one past the second
+// won't do. They're in millimeters.
+pub const height_unnoticed = 20
+pub const height_tolerated = 45
+const depth_unnoticed = 80
+
+// All that can bother a customer, with the worst first.
+pub table Gripe | stops_sale: Bool {
+  tipped        | true
+  creaked       | true
+  too_high      | true
+  too_low       | true
+  too_narrow    | true
+  no_back       | true
+  lacks_wish    | true
+  unfriendly    | true
+  a_bit_high    | false
+  a_bit_low     | false
+  too_deep      | false
+  too_shallow   | false
+}
+
+fn bothers(gripe: Gripe, chair: Chair, customer: Customer, sitting: Sitting) -> Bool {
+  frame = chair.frame
+  extra_height = frame.seat_height() - customer.best_seat_height()
+  extra_depth = frame.seat.depth - customer.best_seat_depth()
+  match gripe {
+    :tipped => sitting.tips()
+    :creaked => sitting.creaks()
+    :too_high => extra_height > height_tolerated
+    :too_low => -extra_height > height_tolerated
+    :too_narrow => frame.seat.width < customer.least_seat_width()
+    :no_back => frame.back_height() < customer.least_back_height()
+    :lacks_wish => customer.wish is some(wish) and not frame.has(wish)
+    :unfriendly => not takes_to(chair, customer)
+    :a_bit_high => height_unnoticed < extra_height <= height_tolerated
+    :a_bit_low => height_unnoticed < -extra_height <= height_tolerated
+    :too_deep => extra_depth > depth_unnoticed
+    :too_shallow => -extra_depth > depth_unnoticed
+  }
+}
+
+pub fn takes_to(chair: Chair, customer: Customer) -> Bool {
+  chair.shine >= coats_to_win_over(chair.frame.seat.temper, customer.slouch)
+}
+
+pub type Trial {
+  pub readonly chair: Chair,
+  pub readonly customer: Customer,
+  pub readonly sitting: Sitting,
+  pub readonly gripes: List<Gripe>,
+}
+  // The customer names everything that bothered them, and nothing that didn't.
+  claim every gripe: Gripe {
+    @gripes.has(gripe) == bothers(gripe, @chair, @customer, @sitting)
+  }
+
+pub fn Trial.new(chair: Chair, customer: Customer) -> Trial {
+  claim result.chair == chair and result.customer == customer
+
+  sitting = Sitting(Skeleton(chair.frame), chair.oiled, customer)
+  gripes = Gripe.all.filter(gripe => bothers(gripe, chair, customer, sitting))
+  Trial { chair, customer, sitting, gripes }
+}
+
+// What it takes for a chair to suit someone, worded from their side and without the gripes.
+pub spec fn suits(trial: Trial) -> Bool {
+  (frame, customer) = (trial.chair.frame, trial.customer)
+  is_safe_and_silent = every instant in trial.sitting.instants {
+    balance.stands(trial.sitting.feet, instant.weight.over)
+      and every stress in instant.stresses { stress.strain <= 100 }
+  }
+
+  is_safe_and_silent
+    and (frame.seat_height() - customer.best_seat_height()).abs() <= 45
+    and frame.seat.width >= customer.least_seat_width()
+    and frame.back_height() >= customer.least_back_height()
+    and (if customer.wish is some(wish) { frame.has(wish) } else { true })
+    and takes_to(trial.chair, customer)
+}
+
+// The crowns that the customer will pay, or none if they won't have it. Polish raises an offer, and
+// each small gripe lowers it.
+pub fn Trial.offer(self) -> Int? {
+  claim (result is not none) == suits(self)
+  claim if result is some(crowns) { crowns > 0 } else { not @gripes.is_empty() }
+
+  if @gripes.any(gripe => gripe.stops_sale) { return none }
+  for_the_wish = if @customer.wish is none { 0 } else { 10 }
+  max(30 + for_the_wish + 5 * @chair.shine - 5 * @gripes.size, 5)
+}
