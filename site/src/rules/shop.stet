@@ -1,0 +1,183 @@
+// The whole game: the herd, the waiting customers, and all that a shopkeeper can do in a day.
+import json { Json }
+import random
+import ./breeding { Parent, Wishes }
+import ./breeds { Breed }
+import ./chair { Chair, days_to_grow, max_shine, name_for }
+import ./customers { customer, villager_count }
+import ./frame { Joint }
+import ./verdict { Trial }
+
+pub const max_herd = 10
+pub const max_waiting = 3
+pub const daily_oil = 4
+pub const daily_wax = 2
+pub const crowns_per_wish = 3
+
+pub table Refusal | words: Str {
+  gone            | "That chair isn't in the yard any more."
+  left            | "That customer has already gone home."
+  too_young       | "That chair is too young."
+  resting         | "A chair can have only one foal a day."
+  same_chair      | "It takes two chairs."
+  yard_full       | "The yard is full. Sell a chair, or turn one loose."
+  too_poor        | "You haven't enough crowns."
+  no_oil          | "The oil can is empty until morning."
+  no_wax          | "The wax is used up until morning."
+  no_need         | "That wouldn't make any difference."
+  not_wanted      | "The customer won't have that chair."
+}
+
+pub data Sale { day: Int, customer: Size, chair: Chair, crowns: Int }
+
+// Customers are kept by their numbers.
+pub type Shop {
+  seed: Int,
+  next_id: Size = 0,
+  next_customer: Size = 0,
+  pub readonly day: Int = 1,
+  pub readonly crowns: Int = 20,
+  pub readonly oil: Int = daily_oil,
+  pub readonly wax: Int = daily_wax,
+  pub readonly herd: List<Chair> = [],
+  pub readonly waiting: List<Size> = [],
+  pub readonly sales: List<Sale> = [],
+}
+  claim @crowns >= 0 and @oil >= 0 and @wax >= 0
+  claim @herd.size <= max_herd
+
+pub Shop is Json
+
+pub fn Shop.new(seed: Int) -> Shop {
+  var shop = Shop { seed }
+  for breed in [Breed.windsor, :milker, :nodder, :stilt, :ox] { shop.take_in(breed) }
+  shop.open_door()
+  shop
+}
+
+pub fn Shop.chair(self, id: Size) -> read Chair? { @herd.first_where(chair => chair.id == id) }
+
+fn Shop.position_of(self, id: Size) -> Size {
+  @herd.find_where(chair => chair.id == id) else fail Refusal.gone
+}
+
+pub fn Shop.is_full(self) -> Bool { @herd.size >= max_herd }
+pub fn Shop.villagers_seated(self) -> Int { @sales.count(sale => sale.customer < villager_count) }
+
+fn Shop.take_in(edit self, breed: Breed) {
+  if @is_full() { return }
+  @herd.push(Chair {
+    id: @next_id,
+    name: name_for(@next_id),
+    frame: breed.frame(),
+    days_old: days_to_grow,
+  })
+
+  @next_id += 1
+}
+
+fn Shop.open_door(edit self) {
+  while @waiting.size < max_waiting {
+    @waiting.push(@next_customer)
+    @next_customer += 1
+  }
+}
+
+// Returns whether a stray wandered in. One does if there's no pair left to breed from.
+pub fn Shop.next_day(edit self) -> Bool {
+  @day += 1
+  @oil = daily_oil
+  @wax = daily_wax
+  for edit chair in @herd {
+    chair.days_old += 1
+    chair.has_bred_today = false
+  }
+
+  @open_door()
+  if @herd.size >= 2 { return false }
+  @take_in(if @day % 2 == 0 { :windsor } else { :ox })
+  true
+}
+
+// Returns the foal's id.
+pub fn Shop.pair(edit self, mother_id: Size, father_id: Size, wishes: Wishes) -> Size {
+  claim if fails { identical(self, old self) }
+
+  (mother, father) = (@position_of(mother_id), @position_of(father_id))
+  if mother == father { fail Refusal.same_chair }
+  if not @herd[mother].is_grown() or not @herd[father].is_grown() { fail Refusal.too_young }
+  if @herd[mother].has_bred_today or @herd[father].has_bred_today { fail Refusal.resting }
+  if @is_full() { fail Refusal.yard_full }
+  if @crowns < wishes.size * crowns_per_wish { fail Refusal.too_poor }
+
+  id = @next_id
+  var rng = random.stream(@seed, id)
+  frame = breeding.breed(as_parent(@herd[mother]), as_parent(@herd[father]), wishes, edit rng)
+  foal = Chair { id, name: name_for(id), frame, parents: (@herd[mother].name, @herd[father].name) }
+  @herd[mother].has_bred_today = true
+  @herd[father].has_bred_today = true
+  @herd.push(foal)
+  @next_id += 1
+  @crowns -= wishes.size * crowns_per_wish
+  id
+}
+
+fn as_parent(chair: Chair) -> Parent { Parent { name: chair.name, frame: chair.frame } }
+
+pub fn Shop.oil_joint(edit self, id: Size, joint: Joint) {
+  claim if fails { identical(self, old self) }
+
+  at = @position_of(id)
+  if not @herd[at].frame.has_joint(joint) or @herd[at].oiled.has(joint) { fail Refusal.no_need }
+  if @oil == 0 { fail Refusal.no_oil }
+  @herd[at].oiled.push(joint)
+  @oil -= 1
+}
+
+pub fn Shop.polish(edit self, id: Size) {
+  claim if fails { identical(self, old self) }
+
+  at = @position_of(id)
+  if @herd[at].shine == max_shine { fail Refusal.no_need }
+  if @wax == 0 { fail Refusal.no_wax }
+  @herd[at].shine += 1
+  @wax -= 1
+}
+
+// The customer tries the chair once more as it is now, and takes it home if it suits them. Returns
+// what they paid.
+pub fn Shop.sell(edit self, id: Size, number: Size) -> Int {
+  claim if fails { identical(self, old self) }
+  claim if succeeds {
+    (old self).chair(id) is some(sold)
+      and sold.is_grown()
+      and verdict.suits(Trial(sold, customer(number)))
+  }
+
+  claim if succeeds {
+    @crowns == old @crowns + result and @herd.size == old @herd.size - 1
+  }
+
+  at = @position_of(id)
+  place_in_line = @waiting.find(number) else fail Refusal.left
+  if not @herd[at].is_grown() { fail Refusal.too_young }
+  crowns = Trial(@herd[at], customer(number)).offer() else fail Refusal.not_wanted
+  @sales.push(Sale { day: @day, customer: number, chair: @herd.remove(at), crowns })
+  _ = @waiting.remove(place_in_line)
+  @crowns += crowns
+  crowns
+}
+
+// Returns the new chair's id.
+pub fn Shop.buy(edit self, breed: Breed) -> Size {
+  claim if fails { identical(self, old self) }
+
+  if @is_full() { fail Refusal.yard_full }
+  if @crowns < breed.price { fail Refusal.too_poor }
+  id = @next_id
+  @crowns -= breed.price
+  @take_in(breed)
+  id
+}
+
+pub fn Shop.turn_loose(edit self, id: Size) { _ = @herd.remove(@position_of(id)) }
