@@ -14,6 +14,9 @@ pub const daily_oil = 4
 pub const daily_wax = 2
 pub const crowns_per_wish = 3
 
+// What the day's shavings fetch as kindling. With it, a lost bloodline can always be bought back.
+pub const daily_crowns = 2
+
 pub table Refusal | words: Str {
   gone            | "That chair isn't in the yard any more."
   left            | "That customer has already gone home."
@@ -86,6 +89,7 @@ fn Shop.open_door(edit self) {
 // Returns whether a stray wandered in. One does if there's no pair left to breed from.
 pub fn Shop.next_day(edit self) -> Bool {
   @day += 1
+  @crowns += daily_crowns
   @oil = daily_oil
   @wax = daily_wax
   for edit chair in @herd {

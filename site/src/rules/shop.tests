@@ -41,7 +41,7 @@ test "the yard holds ten" {
   expect shop.buy(:milker) fails Refusal.yard_full
   shop.turn_loose(ox)
   expect shop.buy(:stag) fails Refusal.too_poor
-  expect shop.buy(:milker) == 10 and shop.crowns == 5
+  expect shop.buy(:milker) == 10 and shop.crowns == 20 + 5 * 2 - 15
 }
 
 test "oil and wax run out, and are back in the morning" {
