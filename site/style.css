@@ -1,13 +1,51 @@
 @import "stet/look";
 @import "./styles/art.css";
+@import "./styles/yard.css";
 
 @palette { color: #2f6b4f; gray: warm }
 
 :root {
+  --font-size: 15px;
+  --font-heading: "Iowan Old Style", "Palatino Linotype", Palatino, Georgia, "Liberation Serif", serif;
+  --radius: 10px;
   --ink: #3b2616;
+  --paper: #fffaf0;
+  --linen: #f4ead7;
+  --rule: #dfcdae;
+  --green: #2f6b4f;
   --mother: #e58aa5;
   --father: #6fa9d8;
   --mutant: #b4dc4a;
   --strained: #f6b93b;
   --creaking: #e5483a;
 }
+
+html, body { background: var(--linen); color: var(--ink); }
+h1, h2, h3 { color: var(--ink); letter-spacing: 0; }
+
+.app { max-width: 1440px; margin: auto; padding: 0 20px 20px; background: none; color: var(--ink); }
+
+.masthead {
+  display: flex;
+  flex-wrap: wrap;
+  align-items: center;
+  gap: 8px 20px;
+  padding: 12px 0;
+
+  h1 { margin: 0; font-size: 1.6rem; font-style: italic; white-space: nowrap; }
+}
+
+.stock {
+  display: flex;
+  gap: 14px;
+  margin: 0 0 0 auto;
+  padding: 0;
+  list-style: none;
+  font-variant-numeric: tabular-nums;
+
+  li { display: flex; align-items: center; gap: 4px; margin: 0; white-space: nowrap; }
+  svg { color: #a06a1c; }
+}
+
+.next-day { background: #35405c; border-color: #35405c; color: #fff6d8; }
+.next-day:hover { background: #46537a; }

@@ -1,16 +1,27 @@
-import ./art/furniture { Portrait }
-import ./rules/breeds { Breed }
+import icons { Icon }
+import widgets/toasts
+import ./game
+import ./yard { Yard }
 
 view Page() {
-  <main class="flow light">
-    <h1>"A Small Herd of Chairs"</h1>
-    <ul class="row">
-      for breed in Breed.all {
-        <li class="stack">
-          <Portrait frame={breed.frame()} width="240" height="300"/>
-          "{breed.label}: {breed.frame().description()}"
-        </li>
-      }
-    </ul>
-  </main>
+  <div class="app light">
+    <header class="masthead">
+      <h1>"A Small Herd of Chairs"</h1>
+      <Stock/>
+      <button class="next-day" on.click={game.next_day()}>
+        <Icon name={icons.moon}/>"Next day"
+      </button>
+    </header>
+    <main><Yard/></main>
+    <toasts.ToastList/>
+  </div>
+}
+
+view Stock() {
+  <ul class="stock" aria-label="Stock">
+    <li><Icon name={icons.sun}/>"Day {game.shop.day}"</li>
+    <li><Icon name={icons.coins}/>{game.shop.crowns.with_noun("crown", "crowns")}</li>
+    <li><Icon name={icons.droplet}/>"{game.shop.oil} oil"</li>
+    <li><Icon name={icons.sparkles}/>"{game.shop.wax} wax"</li>
+  </ul>
 }

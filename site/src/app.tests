@@ -1,5 +1,19 @@
-import test_tabs { open_tab }
+import test_tabs { css, open_tab }
 
-test "the page lists the breeds" with test_tabs {
-  expect open_tab("/").is_visible("Dwarf Milker: three-legged stool")
+with test_tabs
+
+test "the yard starts with five wild chairs, and one can be chosen" {
+  tab = open_tab("/")
+  expect tab.texts(css(".tag b")) == ["Bramble", "Tuffet", "Nan", "Dowel", "Bodger"]
+  expect tab.is_visible("5 of 10 chairs")
+  tab.click("Nan, rocker")
+  expect tab.texts(css(".grazer[aria-pressed=true] b")) == ["Nan"]
+}
+
+test "the days pass, and outlast a reload" {
+  tab = open_tab("/")
+  expect tab.texts(css(".stock li")) == ["Day 1", "20 crowns", "4 oil", "2 wax"]
+  tab.click("Next day")
+  tab.reload()
+  expect tab.texts(css(".stock li")) == ["Day 2", "22 crowns", "4 oil", "2 wax"]
 }

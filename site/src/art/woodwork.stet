@@ -98,13 +98,19 @@ fn grain_line(frame: Frame, y: F64, across: F64, camera: Camera) -> Text {
   }))
 }
 
-// The seat ends in a curl of shaving.
+// The seat ends in a curl of shaving, which it turns toward whoever is looking.
 fn tail(frame: Frame, camera: Camera) -> Text {
   root = Point { y: F64(frame.leg_height()) + 10.0, z: -F64(frame.seat.depth) / 2.0 }
   line_through(List.filled_by(30, i => {
     (angle, radius) = (F64(i) * 0.33, 62.0 - 1.8 * F64(i))
     outward = radius * angle.sin() + 2.2 * F64(i)
-    camera.see(root + Point { x: 0.7 * outward, y: 62.0 - radius * angle.cos(), z: -outward })
+    camera.see(
+      root + Point {
+        x: -0.7 * outward * camera.turn.sign(),
+        y: 62.0 - radius * angle.cos(),
+        z: -outward,
+      }
+    )
   }))
 }
 
@@ -133,7 +139,7 @@ pub data Bounds { left: F64, top: F64, right: F64, bottom: F64 }
 pub fn bounds(skeleton: Skeleton, camera: Camera) -> Bounds {
   var box = Bounds { left: -200.0, top: -400.0, right: 200.0, bottom: 100.0 }
   tail_tip = Point {
-    x: 70.0,
+    x: -70.0 * camera.turn.sign(),
     y: F64(skeleton.frame.leg_height()) + 110.0,
     z: -F64(skeleton.frame.seat.depth) / 2.0 - 90.0,
   }

@@ -1,0 +1,25 @@
+// The saved game, and what the shopkeeper is looking at. Every change to the shop goes through
+// here.
+import storage
+import widgets/toasts
+import ./rules/chair { Chair }
+import ./rules/shop { Shop }
+
+var first_seed = new_seed()
+live saved = storage.slot("shop", Shop(@first_seed))
+pub live shop = @saved.value
+
+var chosen_id: Size? = none
+
+// If the chosen chair has left, the first one takes its place.
+pub live chosen: Chair? =
+  @shop.herd.first_where(chair => chair.id == @chosen_id) else @shop.herd.first()
+
+fn new_seed() -> Int { Random.below(1_000_000_000) }
+
+pub fn choose(id: Size) { @chosen_id = id }
+
+pub fn next_day() {
+  has_stray = @saved.change(it => it.next_day())
+  if has_stray { toasts.show("A stray wandered into the yard overnight.") }
+}

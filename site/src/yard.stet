@@ -1,0 +1,64 @@
+// The yard behind the shop, where the herd grazes.
+import ./art/furniture { Figure, Shadow }
+import ./art/scenery { Backdrop, Sawdust }
+import ./art/woodwork
+import ./game
+import ./rules/chair { Chair, days_to_grow }
+import ./rules/shop { max_herd }
+import ./rules/skeleton { Skeleton }
+
+pub view Yard() {
+  <section class="yard" aria-label="The yard">
+    <Backdrop/>
+    <ul class="herd">
+      for chair in game.shop.herd { <Grazer chair={chair}/> }
+    </ul>
+    if game.shop.herd.is_empty() {
+      <p class="deserted">"The yard is empty. Strays come by night, if you leave the gate open."</p>
+    }
+    <p class="headcount">"{game.shop.herd.size} of {max_herd} chairs"</p>
+  </section>
+}
+
+view Grazer(chair: Chair) {
+  live skeleton = Skeleton(chair.frame)
+  live camera = woodwork.camera_on(@skeleton, if chair.id % 3 == 1 { 32.0 } else { -32.0 })
+  live size = 0.55 + 0.45 * F64(min(chair.days_old, days_to_grow)) / F64(days_to_grow)
+  live gait = if @camera.tilt is not none {
+    "fallen"
+  } else if chair.frame.has(:rockers) {
+    "rocking"
+  } else {
+    "walking"
+  }
+
+  // Each chair starts its animations at a different point, so that the herd isn't in step.
+  <li style.--phase="{-(chair.id * 37 % 160) * 100}ms">
+    <button
+      class="plain grazer"
+      aria-label="{chair.name}, {caption(chair)}"
+      aria-pressed={game.chosen?.id == chair.id}
+      on.click={game.choose(chair.id)}
+    >
+      <svg viewBox="-430 -1060 860 1200" aria-hidden="true" class.facing-right={@camera.turn > 0.0}>
+        <Sawdust x={if @camera.turn > 0.0 { 330 } else { -330 }}/>
+        <g class="roam" data-gait={@gait}>
+          <g class="grow" style.scale="{@size}">
+            <Shadow frame={chair.frame}/>
+            <g class="graze">
+              <g class="step">
+                <Figure skeleton={@skeleton} camera={@camera} shine={chair.shine}/>
+              </g>
+            </g>
+          </g>
+        </g>
+      </svg>
+      <span class="tag"><b>{chair.name}</b><small>{caption(chair)}</small></span>
+    </button>
+  </li>
+}
+
+pub fn caption(chair: Chair) -> Text {
+  if chair.is_grown() { return chair.frame.description() }
+  "{chair.frame.description()} foal"
+}
