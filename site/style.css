@@ -1,6 +1,7 @@
 @import "stet/look";
 @import "./styles/art.css";
 @import "./styles/yard.css";
+@import "./styles/cards.css";
 
 @palette { color: #2f6b4f; gray: warm }
 
@@ -21,7 +22,7 @@
 }
 
 html, body { background: var(--linen); color: var(--ink); }
-h1, h2, h3 { color: var(--ink); letter-spacing: 0; }
+h1, h2, h3 { color: var(--ink); font-family: var(--font-heading); letter-spacing: 0; }
 
 .app { max-width: 1440px; margin: auto; padding: 0 20px 20px; background: none; color: var(--ink); }
 
@@ -49,3 +50,24 @@ h1, h2, h3 { color: var(--ink); letter-spacing: 0; }
 
 .next-day { background: #35405c; border-color: #35405c; color: #fff6d8; }
 .next-day:hover { background: #46537a; }
+
+.sheet {
+  display: flex;
+  flex-direction: column;
+  gap: 10px;
+  min-width: 0;
+  padding: 14px 16px;
+  border: 1px solid var(--rule);
+  border-radius: 16px;
+  background: var(--paper);
+
+  h2, h3, p, hgroup { margin: 0; }
+  h2 { font-size: 1.45rem; }
+  hgroup p { font-size: 0.92rem; }
+}
+
+.yard-screen { display: grid; grid-template-columns: minmax(0, 1fr) 370px; gap: 14px; }
+
+@media (width < 960px) {
+  .yard-screen { grid-template-columns: minmax(0, 1fr); }
+}

@@ -1,5 +1,7 @@
 import icons { Icon }
+import widgets/dialog
 import widgets/toasts
+import ./chair_card { ChairCard }
 import ./game
 import ./yard { Yard }
 
@@ -12,7 +14,11 @@ view Page() {
         <Icon name={icons.moon}/>"Next day"
       </button>
     </header>
-    <main><Yard/></main>
+    <main class="yard-screen">
+      <Yard/>
+      if game.chosen is some(chair) { <ChairCard key={chair.id} chair={chair}/> }
+    </main>
+    <dialog.ConfirmDialog/>
     <toasts.ToastList/>
   </div>
 }

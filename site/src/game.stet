@@ -3,7 +3,8 @@
 import storage
 import widgets/toasts
 import ./rules/chair { Chair }
-import ./rules/shop { Shop }
+import ./rules/frame { Joint }
+import ./rules/shop { Refusal, Shop }
 
 var first_seed = new_seed()
 live saved = storage.slot("shop", Shop(@first_seed))
@@ -22,4 +23,19 @@ pub fn choose(id: Size) { @chosen_id = id }
 pub fn next_day() {
   has_stray = @saved.change(it => it.next_day())
   if has_stray { toasts.show("A stray wandered into the yard overnight.") }
+}
+
+// The buttons are disabled for what can't be done, but another tab may have got there first.
+fn explain(refusal: Refusal) { toasts.show(refusal.words, kind: :warning) }
+
+pub fn polish(id: Size) {
+  @saved.change(it => it.polish(id)) catch refusal { explain(refusal) }
+}
+
+pub fn oil(id: Size, joint: Joint) {
+  @saved.change(it => it.oil_joint(id, joint)) catch refusal { explain(refusal) }
+}
+
+pub fn turn_loose(id: Size) {
+  @saved.change(it => it.turn_loose(id)) catch refusal { explain(refusal) }
 }

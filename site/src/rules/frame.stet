@@ -122,6 +122,12 @@ pub fn Frame.has_joint(self, joint: Joint) -> Bool {
   index < @at(place).parts.size
 }
 
+pub fn Frame.holder_of(self, joint: Joint) -> Joint? {
+  :part(place, index) = joint else return none
+  holder = @at(place).parts[index].holder else return Joint.seat
+  Joint.part(place, holder)
+}
+
 pub fn Frame.count(self, kind: Kind) -> Int { Place.all.sum(place => @at(place).count(kind)) }
 
 // The shortest leg sets the height, and longer ones bend at the knee to match it.

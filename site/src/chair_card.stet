@@ -1,0 +1,96 @@
+// All about the chair that's chosen in the yard.
+import widgets/dialog
+import ./anatomy { Anatomy }
+import ./art/furniture { Portrait, Tints }
+import ./care { PolishButton }
+import ./game
+import ./lineage { Legend }
+import ./rules/chair { Chair, days_to_grow, max_shine }
+import ./rules/frame { Joint }
+import ./rules/remarks { centimeters }
+import ./rules/skeleton { Skeleton }
+
+pub view ChairCard(chair: Chair) {
+  var turn = -30
+  var shows_parentage = false
+  var part: Joint? = none
+
+  live tints = highlighted(if @shows_parentage { lineage.tints(chair) } else { Tints() }, @part)
+
+  <aside class="sheet chair-card" aria-label="About {chair.name}">
+    <hgroup>
+      <h2>{chair.name}</h2>
+      <p>{introduction(chair)}</p>
+    </hgroup>
+    <div class="likeness">
+      <div>
+        <Portrait frame={chair.frame} shine={chair.shine} turn={F64(@turn)} tints={@tints}/>
+        <input type="range" aria-label="Turn the chair" min="-75" max="75" value={edit @turn}/>
+      </div>
+      <Measures chair={chair}/>
+    </div>
+    if chair.parents is not none {
+      <div class="parentage">
+        <label>
+          <input type="checkbox" role="switch" checked={edit @shows_parentage}/>"Color by parent"
+        </label>
+        if @shows_parentage { <Legend chair={chair}/> }
+      </div>
+    }
+    <div class="actions"><PolishButton chair={chair}/></div>
+    <Anatomy chair={chair} selected={edit @part}/>
+    <button class="link farewell" on.click={await say_goodbye(chair.id, chair.name)}>
+      "Turn {chair.name} loose"
+    </button>
+  </aside>
+}
+
+fn highlighted(take tints: Tints, part: Joint?) -> Tints {
+  if part is some(joint) { tints[joint] = :chosen }
+  tints
+}
+
+fn introduction(chair: Chair) -> Text {
+  kind = "{chair.frame.seat.temper.name} {chair.frame.description()}"
+  (mother, father) = chair.parents else return "A {kind}, born wild."
+  "A {kind}, foal of {mother} and {father}."
+}
+
+view Measures(chair: Chair) {
+  live frame = chair.frame
+  live skeleton = Skeleton(@frame)
+
+  <div>
+    <dl class="measures">
+      <dt>"Seat height"</dt><dd>{centimeters(@frame.seat_height())}</dd>
+      <dt>"Width"</dt><dd>{centimeters(@frame.seat.width)}</dd>
+      <dt>"Depth"</dt><dd>{centimeters(@frame.seat.depth)}</dd>
+      <dt>"Back"</dt>
+      <dd>
+        if @frame.back_height() == 0 { "none" } else { {centimeters(@frame.back_height())} }
+      </dd>
+      <dt>"Weight"</dt><dd>"{@skeleton.weight().kilos().to_fixed(1)} kg"</dd>
+      <dt>"Polish"</dt><dd>"{chair.shine} of {max_shine}"</dd>
+    </dl>
+    if not chair.is_grown() {
+      <p class="remark">
+        "It will be this size in {(days_to_grow - chair.days_old).with_noun("day", "days")}."
+      </p>
+    }
+    if not @skeleton.stands_alone() {
+      <p class="remark">"Its weight is outside its feet, so it can't stand."</p>
+    }
+  </div>
+}
+
+fn say_goodbye(id: Size, take name: Text) {
+  detail = "It will go and live in the woods, and won't come back."
+  if await dialog.confirm(
+    "Turn {name} loose?",
+    detail: detail,
+    accept: "Turn loose",
+    is_destructive: true,
+  ) {
+    game.turn_loose(id)
+  }
+}

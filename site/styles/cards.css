@@ -1,0 +1,64 @@
+/* The chosen chair's card. */
+
+.likeness {
+  display: grid;
+  grid-template-columns: 1fr 140px;
+  align-items: center;
+  gap: 14px;
+
+  svg { width: 100%; height: 180px; }
+  input { width: 100%; }
+}
+
+.measures {
+  display: grid;
+  grid-template-columns: 1fr auto;
+  gap: 3px 6px;
+  margin: 0;
+  font-size: 0.9rem;
+
+  dt { color: var(--muted-foreground); font-weight: normal; }
+  dd { margin: 0; font-weight: 600; text-align: right; }
+}
+
+.sheet .remark { margin-top: 6px; color: #8a4b12; font-size: 0.82rem; line-height: 1.25; }
+
+.actions { display: flex; flex-wrap: wrap; gap: 6px; }
+.actions button { flex: 1 1 auto; }
+
+.parentage { display: flex; flex-wrap: wrap; align-items: center; gap: 4px 14px; font-size: 0.9rem; }
+
+.legend {
+  display: flex;
+  flex-wrap: wrap;
+  gap: 2px 12px;
+  margin: 0;
+  padding: 0;
+  font-size: 0.85rem;
+  list-style: none;
+
+  li { margin: 0; }
+}
+
+.legend li::before {
+  content: "";
+  display: inline-block;
+  width: 11px;
+  height: 11px;
+  margin-right: 5px;
+  border: 1px solid var(--ink);
+  border-radius: 50%;
+  background: var(--wood);
+  vertical-align: -1px;
+}
+
+.anatomy {
+  flex: 1 1 170px;
+  min-height: 150px;
+  contain: size;
+  border-block: 1px solid var(--rule);
+  font-size: 0.88rem;
+}
+
+.selected-part { display: flex; align-items: center; justify-content: space-between; min-height: 30px; }
+.farewell { align-self: start; color: #9a3324; font-size: 0.88rem; }
