@@ -2,6 +2,7 @@
 @import "./styles/art.css";
 @import "./styles/yard.css";
 @import "./styles/cards.css";
+@import "./styles/pairing.css";
 
 @palette { color: #2f6b4f; gray: warm }
 
@@ -71,3 +72,5 @@ h1, h2, h3 { color: var(--ink); font-family: var(--font-heading); letter-spacing
 @media (width < 960px) {
   .yard-screen { grid-template-columns: minmax(0, 1fr); }
 }
+
+dialog { background: var(--paper); color: var(--ink); }

@@ -1,10 +1,12 @@
 // All about the chair that's chosen in the yard.
+import icons { Icon }
 import widgets/dialog
 import ./anatomy { Anatomy }
 import ./art/furniture { Portrait, Tints }
 import ./care { PolishButton }
 import ./game
 import ./lineage { Legend }
+import ./pairing { Pairing }
 import ./rules/chair { Chair, days_to_grow, max_shine }
 import ./rules/frame { Joint }
 import ./rules/remarks { centimeters }
@@ -13,6 +15,7 @@ import ./rules/skeleton { Skeleton }
 pub view ChairCard(chair: Chair) {
   var turn = -30
   var shows_parentage = false
+  var is_pairing = false
   var part: Joint? = none
 
   live tints = highlighted(if @shows_parentage { lineage.tints(chair) } else { Tints() }, @part)
@@ -37,7 +40,20 @@ pub view ChairCard(chair: Chair) {
         if @shows_parentage { <Legend chair={chair}/> }
       </div>
     }
-    <div class="actions"><PolishButton chair={chair}/></div>
+    <div class="actions">
+      <button class="primary" disabled={not chair.can_breed()} on.click={@is_pairing = true}>
+        <Icon name={icons.heart}/>
+        if chair.can_breed() {
+          "Find a mate"
+        } else if chair.is_grown() {
+          "Resting"
+        } else {
+          "Too young"
+        }
+      </button>
+      <PolishButton chair={chair}/>
+    </div>
+    if @is_pairing { <Pairing mother={chair} on.close={@is_pairing = false}/> }
     <Anatomy chair={chair} selected={edit @part}/>
     <button class="link farewell" on.click={await say_goodbye(chair.id, chair.name)}>
       "Turn {chair.name} loose"

@@ -2,6 +2,7 @@
 // here.
 import storage
 import widgets/toasts
+import ./rules/breeding { Wishes }
 import ./rules/chair { Chair }
 import ./rules/frame { Joint }
 import ./rules/shop { Refusal, Shop }
@@ -38,4 +39,12 @@ pub fn oil(id: Size, joint: Joint) {
 
 pub fn turn_loose(id: Size) {
   @saved.change(it => it.turn_loose(id)) catch refusal { explain(refusal) }
+}
+
+// Returns the foal's id.
+pub fn pair(mother: Size, father: Size, wishes: Wishes) -> Size? {
+  @saved.change(it => it.pair(mother, father, wishes)) catch refusal {
+    explain(refusal)
+    return none
+  }
 }

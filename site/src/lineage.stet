@@ -1,8 +1,10 @@
 // Shows where each of a chair's parts came from, in words and in colors.
 import ./art/furniture { Tint, Tints }
+import ./rules/breeding { Piece }
 import ./rules/chair { Chair }
 import ./rules/frame { Frame, Joint, Place }
-import ./rules/parts { Origin }
+import ./rules/parts { Kind, Origin }
+import ./rules/remarks { centimeters }
 
 pub fn origin_in_words(origin: Origin) -> Text {
   match origin {
@@ -37,6 +39,37 @@ pub fn tints(chair: Chair) -> Tints {
   }
 
   found
+}
+
+// Where one piece of a foal came from, such as "from Nan; mutation: paw sprouted".
+pub fn history(frame: Frame, piece: Piece) -> Text {
+  :assembly(place) = piece else return origin_in_words(frame.seat_origin)
+  var phrases = List<Text>()
+  for part in frame.at(place).parts {
+    phrase = if part.origin is :mutation(mutation) {
+      "mutation: {part.shape.kind.noun} {mutation.words}"
+    } else {
+      origin_in_words(part.origin)
+    }
+
+    if not phrases.has(phrase) { phrases.push(phrase) }
+  }
+
+  if phrases.is_empty() { "none" } else { phrases.join("; ") }
+}
+
+// What a chair has to pass on in one piece, such as "2 legs, 40 cm, 56 mm oak, paws".
+pub fn summary(frame: Frame, piece: Piece) -> Text {
+  seat = frame.seat
+  :assembly(place) = piece
+    else return "{centimeters(seat.width)} wide, {seat.thickness} mm {seat.wood.name}, {seat.temper.name}"
+  assembly = frame.at(place)
+  root = assembly.parts.first()?.shape else return "none"
+  count = assembly.count(root.kind).with_noun(root.kind.noun, "{root.kind.noun}s")
+  extras = [Kind.runner, :paw, :rung, :stretcher, :antler]
+    .filter(kind => assembly.count(kind) > 0)
+    .map(kind => ", {kind.noun}{if assembly.count(kind) > 1 { "s" } else { "" }}")
+  "{count}, {centimeters(root.length)}, {root.girth} mm {root.wood.name}{extras.join("")}"
 }
 
 pub view Legend(chair: Chair) {

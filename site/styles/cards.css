@@ -62,3 +62,27 @@
 
 .selected-part { display: flex; align-items: center; justify-content: space-between; min-height: 30px; }
 .farewell { align-self: start; color: #9a3324; font-size: 0.88rem; }
+
+.chair-picker {
+  display: flex;
+  gap: 6px;
+  padding: 3px;
+  overflow-x: auto;
+
+  button {
+    display: flex;
+    flex: 0 0 76px;
+    flex-direction: column;
+    gap: 0;
+    height: auto;
+    padding: 4px 2px;
+    border: 1px solid var(--rule);
+    background: var(--paper);
+    font-size: 0.82rem;
+    line-height: 1.15;
+  }
+
+  button:hover { background: white; }
+  button[aria-pressed="true"] { border-color: var(--green); background: #e4efdf; box-shadow: 0 0 0 1px var(--green); }
+  svg { width: 66px; height: 58px; }
+}

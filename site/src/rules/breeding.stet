@@ -13,6 +13,11 @@ pub const pieces: List<Piece> = [
   :seat, :assembly(:fore), :assembly(:hind), :assembly(:back), :assembly(:arms),
 ]
 
+pub fn Piece.label(self) -> Str {
+  :assembly(place) = self else return "Seat"
+  place.label
+}
+
 pub data Parent { name: Text, frame: Frame }
 
 // The pieces that are to come from a certain parent. The others are left to chance.
@@ -52,12 +57,20 @@ pub fn breed(mother: Parent, father: Parent, wishes: Wishes, edit rng: Rng) -> F
     is_from(if role == :mother { mother } else { father }, result, piece)
   }
 
+  var foal = cross(mother, father, wishes, edit rng)
+  if rng.chance(0.7) { mutations.mutate(edit foal, edit rng) }
+  if rng.chance(0.3) { mutations.mutate(edit foal, edit rng) }
+  foal
+}
+
+// A foal as it would be with no mutations.
+pub fn cross(mother: Parent, father: Parent, wishes: Wishes, edit rng: Rng) -> Frame {
   seat = donor(:seat, mother, father, wishes, edit rng)
   fore = donor(:assembly(:fore), mother, father, wishes, edit rng)
   hind = donor(:assembly(:hind), mother, father, wishes, edit rng)
   back = donor(:assembly(:back), mother, father, wishes, edit rng)
   arms = donor(:assembly(:arms), mother, father, wishes, edit rng)
-  var foal = Frame {
+  Frame {
     seat: seat.frame.seat,
     seat_origin: :parent(seat.name),
     fore: fore.frame.fore.passed_on_by(fore.name),
@@ -65,10 +78,6 @@ pub fn breed(mother: Parent, father: Parent, wishes: Wishes, edit rng: Rng) -> F
     back: back.frame.back.passed_on_by(back.name),
     arms: arms.frame.arms.passed_on_by(arms.name),
   }
-
-  if rng.chance(0.7) { mutations.mutate(edit foal, edit rng) }
-  if rng.chance(0.3) { mutations.mutate(edit foal, edit rng) }
-  foal
 }
 
 fn donor(piece: Piece, mother: Parent, father: Parent, wishes: Wishes, edit rng: Rng) -> Parent {

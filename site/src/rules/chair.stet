@@ -1,5 +1,6 @@
 // A living chair: its frame, its age, and the care that it has had.
 import json { Json }
+import ./breeding { Parent }
 import ./frame { Frame, Joint }
 
 pub const max_shine = 3
@@ -23,6 +24,7 @@ pub Chair is Json
 
 pub fn Chair.is_grown(self) -> Bool { @days_old >= days_to_grow }
 pub fn Chair.can_breed(self) -> Bool { @is_grown() and not @has_bred_today }
+pub fn Chair.as_parent(self) -> Parent { Parent { name: @name, frame: @frame } }
 
 const names = [
   "Bramble", "Tuffet", "Nan", "Dowel", "Bodger", "Clover", "Tenon", "Mortise", "Pippin", "Burr",

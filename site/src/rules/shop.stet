@@ -1,7 +1,7 @@
 // The whole game: the herd, the waiting customers, and all that a shopkeeper can do in a day.
 import json { Json }
 import random
-import ./breeding { Parent, Wishes }
+import ./breeding { Wishes }
 import ./breeds { Breed }
 import ./chair { Chair, days_to_grow, max_shine, name_for }
 import ./customers { customer, villager_count }
@@ -116,7 +116,7 @@ pub fn Shop.pair(edit self, mother_id: Size, father_id: Size, wishes: Wishes) ->
 
   id = @next_id
   var rng = random.stream(@seed, id)
-  frame = breeding.breed(as_parent(@herd[mother]), as_parent(@herd[father]), wishes, edit rng)
+  frame = breeding.breed(@herd[mother].as_parent(), @herd[father].as_parent(), wishes, edit rng)
   foal = Chair { id, name: name_for(id), frame, parents: (@herd[mother].name, @herd[father].name) }
   @herd[mother].has_bred_today = true
   @herd[father].has_bred_today = true
@@ -125,8 +125,6 @@ pub fn Shop.pair(edit self, mother_id: Size, father_id: Size, wishes: Wishes) ->
   @crowns -= wishes.size * crowns_per_wish
   id
 }
-
-fn as_parent(chair: Chair) -> Parent { Parent { name: chair.name, frame: chair.frame } }
 
 pub fn Shop.oil_joint(edit self, id: Size, joint: Joint) {
   claim if fails { identical(self, old self) }

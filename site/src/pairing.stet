@@ -1,0 +1,160 @@
+// The dialog in which a chair is given a mate, and their foal is born.
+import random
+import widgets/dialog
+import ./art/furniture { Portrait }
+import ./chair_picker { ChairPicker }
+import ./game
+import ./lineage { Legend }
+import ./rules/breeding { Piece, Role, Wishes, pieces }
+import ./rules/chair { Chair }
+import ./rules/remarks { centimeters }
+import ./rules/shop { Refusal, crowns_per_wish }
+
+pub view Pairing(mother: Chair, on.close) {
+  var foal_id: Size? = none
+
+  fn close() {
+    foal = @foal_id
+    on.close()
+    if foal is some(id) { game.choose(id) }
+  }
+
+  <dialog.Dialog class="pairing" aria-label="A mate for {mother.name}" on.close={close()}>
+    if game.shop.herd.first_where(chair => chair.id == @foal_id) is some(foal) {
+      <Birth foal={foal} on.close={close()}/>
+    } else {
+      <Courtship mother={mother} on.birth={@foal_id = value} on.close={close()}/>
+    }
+  </dialog.Dialog>
+}
+
+view Courtship(mother: Chair, on.birth: Size, on.close) {
+  var father_id: Size? = none
+  var wishes = Wishes()
+
+  live suitors = game.shop.herd.filter(chair => chair.id != mother.id and chair.can_breed())
+  live father = @suitors.first_where(chair => chair.id == @father_id) else @suitors.first()
+  live cost = @wishes.size * crowns_per_wish
+  live obstacle: Str? = if game.shop.is_full() {
+    Refusal.yard_full.words
+  } else if @cost > game.shop.crowns {
+    Refusal.too_poor.words
+  } else {
+    none
+  }
+
+  fn pair() {
+    mate = @father else return
+    if game.pair(mother.id, mate.id, @wishes) is some(foal) { on.birth(foal) }
+  }
+
+  <h2>"A mate for {mother.name}"</h2>
+  if @father is some(father) {
+    <ChairPicker label="Mates" chairs={@suitors} chosen={father.id} on.choose={@father_id = value}/>
+    <div class="courtship">
+      <div class="wishes">
+        <b data-tint="mother">{mother.name}</b><b></b><b data-tint="father">{father.name}</b>
+        for piece in pieces key piece.label() {
+          <Wish piece={piece} mother={mother} father={father} wishes={edit @wishes}/>
+        }
+      </div>
+      <PossibleFoal mother={mother} father={father} wishes={@wishes}/>
+    </div>
+  } else {
+    <p>"No other chair is both grown and rested. Try again tomorrow."</p>
+  }
+  <footer>
+    <p role="status" class.danger={@obstacle is not none}>
+      {
+        @obstacle
+          else "Each piece comes whole from one parent. Pick a side for {crowns_per_wish} crowns, or leave it to chance."
+      }
+    </p>
+    <button on.click={on.close()}>"Not today"</button>
+    <button class="primary" disabled={@father is none or @obstacle is not none} on.click={pair()}>
+      if @cost == 0 { "Pair them" } else { "Pair them for {@cost} crowns" }
+    </button>
+  </footer>
+}
+
+// One row of choices. Choosing a side a second time leaves the piece to chance again.
+view Wish(piece: Piece, mother: Chair, father: Chair, edit wishes: Wishes) {
+  live wished = @wishes.get(piece)
+
+  fn toggle(role: Role) {
+    if @wishes.get(piece) == role { _ = @wishes.swap_remove(piece) } else { @wishes[piece] = role }
+  }
+
+  for role in Role.all {
+    parent = if role == :mother { mother } else { father }
+    <button
+      data-tint={role.name}
+      aria-label="{piece.label()} from {parent.name}"
+      aria-description={lineage.summary(parent.frame, piece)}
+      aria-pressed={@wished == role}
+      on.click={toggle(role)}
+    >
+      {lineage.summary(parent.frame, piece)}
+    </button>
+    if role == :mother {
+      <span>
+        {piece.label()}
+        <small>
+          if @wished is none { "by chance" } else { "chosen" }
+        </small>
+      </span>
+    }
+  }
+}
+
+// Leafs through the foals that the pair could have.
+view PossibleFoal(mother: Chair, father: Chair, wishes: Wishes) {
+  var leaf = 0
+
+  live foal = imagine(mother, father, wishes, @leaf)
+
+  task leaf_through {
+    loop {
+      await sleep(1.4s)
+      @leaf += 1
+    }
+  }
+
+  <figure class="possible-foal">
+    <Portrait frame={@foal.frame} tints={lineage.tints(@foal)}/>
+    <figcaption>
+      <small>"One possible foal"</small>
+      <b>{@foal.frame.description()}</b>
+      <small>"seat {centimeters(@foal.frame.seat_height())} high"</small>
+    </figcaption>
+  </figure>
+}
+
+fn imagine(mother: Chair, father: Chair, wishes: Wishes, seed: Int) -> Chair {
+  var rng = random.new(seed)
+  frame = breeding.cross(mother.as_parent(), father.as_parent(), wishes, edit rng)
+  Chair { id: 0, name: "", frame, parents: (mother.name, father.name) }
+}
+
+view Birth(foal: Chair, on.close) {
+  <hgroup>
+    <h2>"Say hello to {foal.name}"</h2>
+    <p>
+      "It will be a full-grown {foal.frame.description()} in two days, with its seat {centimeters(foal.frame.seat_height())} high."
+    </p>
+  </hgroup>
+  <div class="birth">
+    <figure>
+      <Portrait frame={foal.frame} turn={30.0}/>
+      <Portrait frame={foal.frame} tints={lineage.tints(foal)}/>
+      <Legend chair={foal}/>
+    </figure>
+    <dl>
+      for piece in pieces key piece.label() {
+        <dt>{piece.label()}</dt>
+        <dd>{lineage.history(foal.frame, piece)}</dd>
+      }
+    </dl>
+  </div>
+  <footer><button class="primary" autofocus on.click={on.close()}>"Into the yard"</button></footer>
+}

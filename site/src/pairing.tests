@@ -1,0 +1,90 @@
+import test_tabs { BrowserTab, css, open_tab, wait }
+
+with test_tabs
+
+fn court(tab: BrowserTab, mate: Str) {
+  tab.click("Find a mate")
+  tab.click(css(".chair-picker [aria-label={mate}]"))
+}
+
+test "the dialog says what each parent has to pass on" {
+  tab = open_tab("/")
+  court(tab, "Bodger")
+  expect tab.texts(css(".wishes button[data-tint=father]")) == [
+    "56 cm wide, 60 mm oak, placid",
+    "2 legs, 40 cm, 56 mm oak, paws",
+    "2 legs, 40 cm, 56 mm oak, paws",
+    "none",
+    "none",
+  ]
+
+  expect tab.texts(css(".wishes button[data-tint=mother]"))[2]
+    == "2 legs, 40 cm, 36 mm beech, side rungs"
+}
+
+test "wishes shape the foal, and are charged for" {
+  tab = open_tab("/")
+  court(tab, "Tuffet")
+  for wish in [
+    "Seat from Bramble",
+    "Forelegs from Bramble",
+    "Hind legs from Tuffet",
+    "Back from Bramble",
+  ] {
+    tab.click(wish)
+  }
+
+  for _ in 0..4 {
+    expect tab.texts(css(".possible-foal figcaption *"))
+      == ["One possible foal", "three-legged chair", "seat 30 cm high"]
+    wait(1.4s)
+  }
+
+  tab.click("Pair them for 12 crowns")
+  expect tab.is_visible("Say hello to Clover")
+  told = tab.texts(css(".birth dd"))
+  expect told[2].starts_with("from Tuffet") or told[2].starts_with("mutation")
+  expect told[3].contains("from Bramble") and not told[3].contains("Tuffet")
+  expect tab.count(css(".birth .chair [data-tint=mother]")) >= 5
+  expect tab.count(css(".birth svg + svg .stick:not([data-tint])")) == 0
+
+  tab.click("Into the yard")
+  expect tab.is_visible("8 crowns") and tab.is_visible("6 of 10 chairs")
+  expect tab.has_text(css(".chair-card hgroup"), "foal of Bramble and Tuffet")
+    and tab.is_disabled("Too young")
+}
+
+test "a wish can be changed or taken back, and a closed dialog costs nothing" {
+  tab = open_tab("/")
+  court(tab, "Nan")
+  tab.click("Seat from Bramble")
+  tab.click("Seat from Nan")
+  expect tab.is_visible("Pair them for 3 crowns")
+  tab.click("Seat from Nan")
+  expect tab.is_visible("Pair them")
+  tab.click("Arms from Nan")
+  tab.press("escape")
+  expect tab.is_visible("20 crowns") and tab.is_visible("5 of 10 chairs")
+  court(tab, "Nan")
+  expect tab.is_visible("Pair them")
+}
+
+test "parents rest until morning, and the last chair has nobody to court" {
+  tab = open_tab("/")
+  for mother in ["Bramble, chair", "Nan, rocker"] {
+    tab.click(mother)
+    tab.click("Find a mate")
+    tab.click("Pair them")
+    tab.press("escape")
+  }
+
+  tab.click("Bodger, stool")
+  tab.click("Find a mate")
+  expect tab.is_visible("No other chair is both grown and rested. Try again tomorrow.")
+  expect tab.is_disabled("Pair them")
+  tab.click("Not today")
+  tab.click("Dowel, stool")
+  expect tab.is_disabled("Resting")
+  tab.click("Next day")
+  expect not tab.is_disabled("Find a mate")
+}

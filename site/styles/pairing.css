@@ -1,0 +1,86 @@
+/* The dialog for pairing, and the birth that follows. */
+
+dialog.pairing {
+  width: min(860px, 100vw - 24px);
+  max-width: none;
+
+  h2 { font-size: 1.5rem; }
+  .chair-picker, .birth { margin-top: 12px; }
+  footer { align-items: center; }
+  footer p { flex: 1 1 240px; margin: 0; font-size: 0.88rem; }
+  figure { margin: 0; }
+}
+
+.courtship { display: grid; grid-template-columns: minmax(0, 1fr) 200px; gap: 18px; }
+
+.wishes {
+  display: grid;
+  grid-template-columns: 1fr 78px 1fr;
+  align-items: center;
+  gap: 6px;
+  text-align: center;
+
+  > b[data-tint] { border-bottom: 4px solid var(--wood); }
+  > span { display: grid; font-weight: 600; line-height: 1.1; }
+  small { font-weight: normal; }
+
+  button {
+    height: 100%;
+    min-height: 42px;
+    padding: 3px 8px;
+    border: 1px solid var(--rule);
+    background: color-mix(in oklab, var(--wood) 10%, white);
+    font-size: 0.85rem;
+    font-weight: normal;
+    line-height: 1.2;
+    white-space: normal;
+  }
+
+  button:hover { border-color: var(--ink); }
+  button[aria-pressed="true"] { border-color: var(--ink); background: var(--wood); color: #22140a; font-weight: 600; }
+}
+
+.possible-foal {
+  display: grid;
+  align-content: center;
+  padding: 8px;
+  border-radius: 12px;
+  background: var(--linen);
+  text-align: center;
+
+  svg { width: 100%; height: 180px; }
+  figcaption { display: grid; align-content: start; min-height: 76px; color: inherit; line-height: 1.25; }
+}
+
+.birth {
+  display: grid;
+  grid-template-columns: 3fr 2fr;
+  align-items: center;
+  gap: 24px;
+
+  figure { display: grid; grid-template-columns: 1fr 1fr; padding: 12px; border-radius: 12px; background: var(--linen); }
+  svg { width: 100%; height: 320px; transform-origin: 50% 90%; }
+  .legend { grid-column: 1 / -1; justify-content: center; }
+  dl { display: grid; grid-template-columns: auto 1fr; gap: 10px 16px; margin: 0; }
+  dt { color: inherit; font-size: inherit; font-weight: 600; }
+  dd { margin: 0; }
+}
+
+@media (prefers-reduced-motion: no-preference) {
+  .birth svg { animation: first-steps 1.4s ease-out; }
+}
+
+@keyframes first-steps {
+  0% { scale: 0.1; rotate: -20deg; }
+  35% { scale: 1.05; rotate: 9deg; }
+  55% { scale: 0.98; rotate: -6deg; }
+  78% { rotate: 3deg; }
+}
+
+@media (width < 640px) {
+  .courtship, .birth { grid-template-columns: minmax(0, 1fr); gap: 10px; }
+  .wishes { grid-template-columns: 1fr 64px 1fr; font-size: 0.85rem; }
+  .possible-foal { grid-template-columns: 1fr 1fr; align-items: center; }
+  .possible-foal svg { height: 110px; }
+  .birth svg { height: 200px; }
+}
