@@ -3,6 +3,7 @@ import widgets/dialog
 import widgets/toasts
 import ./chair_card { ChairCard }
 import ./game
+import ./queue { Queue }
 import ./yard { Yard }
 
 view Page() {
@@ -14,6 +15,7 @@ view Page() {
         <Icon name={icons.moon}/>"Next day"
       </button>
     </header>
+    <Queue chosen={none} on.choose={}/>
     <main class="yard-screen">
       <Yard/>
       if game.chosen is some(chair) { <ChairCard key={chair.id} chair={chair}/> }

@@ -17,3 +17,13 @@ test "the days pass, and outlast a reload" {
   tab.reload()
   expect tab.texts(css(".stock li")) == ["Day 2", "22 crowns", "4 oil", "2 wax"]
 }
+
+test "three customers wait, and each says what they need" {
+  tab = open_tab("/")
+  expect tab.texts(css(".queue button b")) == ["Miss Pim", "Young Alfie", "Colonel Thrupp"]
+  expect tab.texts(css(".needs")) == [
+    "Seat near 43 cm high, 35+ wide",
+    "Seat near 31 cm high, 29+ wide, three legs",
+    "Seat near 47 cm high, 43+ wide, back 40+",
+  ]
+}

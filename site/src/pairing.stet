@@ -5,8 +5,10 @@ import ./art/furniture { Portrait }
 import ./chair_picker { ChairPicker }
 import ./game
 import ./lineage { Legend }
+import ./queue
 import ./rules/breeding { Piece, Role, Wishes, pieces }
 import ./rules/chair { Chair }
+import ./rules/customers
 import ./rules/remarks { centimeters }
 import ./rules/shop { Refusal, crowns_per_wish }
 
@@ -63,6 +65,12 @@ view Courtship(mother: Chair, on.birth: Size, on.close) {
   } else {
     <p>"No other chair is both grown and rested. Try again tomorrow."</p>
   }
+  <ul class="reminders" aria-label="What the customers need">
+    for number in game.shop.waiting {
+      person = customers.customer(number)
+      <li><b>"{person.name}, {person.kilos} kg"</b>{queue.needs(person)}</li>
+    }
+  </ul>
   <footer>
     <p role="status" class.danger={@obstacle is not none}>
       {

@@ -51,3 +51,30 @@
   0%, 94%, 100% { scale: 1 1; }
   97% { scale: 1 0.1; }
 }
+
+/* The customers. */
+
+.complexion-0 { --skin: #f6cfae; --hair: #a8552b; }
+.complexion-1 { --skin: #eabb94; --hair: #d9d4cc; }
+.complexion-2 { --skin: #c68d5e; --hair: #33241c; }
+.complexion-3 { --skin: #93603e; --hair: #241a16; }
+
+.person {
+  stroke: var(--ink);
+  stroke-width: 7;
+  stroke-linejoin: round;
+  stroke-linecap: round;
+
+  .coat { fill: hsl(var(--hue) 42% 52%); }
+  .trousers { fill: hsl(var(--hue) 18% 36%); }
+  .boot { fill: #43302a; }
+  .skin { fill: var(--skin); }
+  .hair { fill: var(--hair); }
+  .hat { fill: hsl(var(--hue) 30% 36%); }
+  .dot { fill: var(--ink); stroke: none; }
+  .line { fill: none; }
+  .cheek { fill: #e5483a; opacity: 0.2; stroke: none; }
+  .cheek.flushed { opacity: 0.75; }
+}
+
+.likeness-in-round { flex: none; width: 52px; height: 52px; border-radius: 50%; background: hsl(var(--hue) 45% 88%); }

@@ -86,3 +86,51 @@
   button[aria-pressed="true"] { border-color: var(--green); background: #e4efdf; box-shadow: 0 0 0 1px var(--green); }
   svg { width: 66px; height: 58px; }
 }
+
+/* The waiting customers. */
+
+.queue {
+  display: grid;
+  grid-template-columns: auto repeat(3, minmax(0, 1fr));
+  gap: 10px;
+  margin-bottom: 12px;
+
+  button {
+    justify-content: start;
+    gap: 10px;
+    height: auto;
+    padding: 6px 10px;
+    border: 1px solid var(--rule);
+    border-radius: 14px;
+    background: var(--paper);
+    text-align: start;
+    white-space: normal;
+  }
+
+  button:hover { border-color: var(--green); background: white; }
+  button[aria-pressed="true"] { border-color: var(--green); background: #e4efdf; box-shadow: 0 0 0 1px var(--green); }
+  button span { display: grid; line-height: 1.22; }
+  small { font-size: 0.82rem; font-weight: normal; }
+  .needs { color: var(--green); }
+}
+
+.tally { display: grid; align-content: center; margin: 0; padding-right: 6px; font-size: 0.85rem; line-height: 1.2; }
+.tally b { font: 700 1.5rem var(--font-heading); }
+
+.vacancy {
+  display: grid;
+  place-content: center;
+  min-height: 66px;
+  margin: 0;
+  padding: 8px;
+  border: 1px dashed #b9a078;
+  border-radius: 14px;
+  font-size: 0.88rem;
+}
+
+@media (width < 760px) {
+  .queue { display: flex; padding: 2px; overflow-x: auto; }
+  .queue > :not(.tally) { flex: 0 0 250px; }
+  .tally { flex: 0 0 76px; }
+  .tally b { font-size: 1.2rem; }
+}

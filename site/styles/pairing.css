@@ -84,3 +84,17 @@ dialog.pairing {
   .possible-foal svg { height: 110px; }
   .birth svg { height: 200px; }
 }
+
+.reminders {
+  display: grid;
+  grid-template-columns: repeat(auto-fit, minmax(200px, 1fr));
+  gap: 4px 14px;
+  margin: 14px 0 0;
+  padding: 10px 0;
+  border-block: 1px solid var(--rule);
+  font-size: 0.8rem;
+  line-height: 1.25;
+  list-style: none;
+
+  li { display: grid; align-content: start; margin: 0; }
+}

@@ -30,17 +30,18 @@ pub data Customer {
   complexion: Int = 0,
 }
 
-// What follows is in millimeters, like the chairs.
+// What follows is in millimeters, like the chairs. The least sizes are whole centimeters, so that
+// the figure that a customer asks for is exactly the one that will do.
 pub fn Customer.best_seat_height(self) -> Int { @height * 255 / 100 }
 pub fn Customer.best_seat_depth(self) -> Int { @height * 240 / 100 }
-pub fn Customer.hip_width(self) -> Int { 250 + @kilos * 7 / 4 }
+pub fn Customer.hip_width(self) -> Int { (25 + @kilos * 7 / 40) * 10 }
 
 pub fn Customer.least_seat_width(self) -> Int {
-  if @slouch == :sprawled { max(@height * 5, @hip_width()) } else { @hip_width() }
+  if @slouch == :sprawled { max(@height / 2 * 10, @hip_width()) } else { @hip_width() }
 }
 
 pub fn Customer.least_back_height(self) -> Int {
-  if @slouch == :leaning { @height * 22 / 10 } else { 0 }
+  if @slouch == :leaning { @height * 22 / 100 * 10 } else { 0 }
 }
 
 // How many coats of polish it takes before a chair will go home with someone who sits this way.

@@ -91,8 +91,8 @@ fn reshape_roots(edit assembly: Assembly, mutation: Mutation) {
 
 fn reshaped(shape: Shape, mutation: Mutation) -> Shape {
   match mutation {
-    :longer => Shape { ..shape, length: min(shape.length + 45, 800) }
-    :shorter => Shape { ..shape, length: max(shape.length - 45, 140) }
+    :longer => Shape { ..shape, length: min(shape.length + 40, 800) }
+    :shorter => Shape { ..shape, length: max(shape.length - 40, 140) }
     :stouter => Shape { ..shape, girth: min(shape.girth + 9, 80) }
     :slimmer => Shape { ..shape, girth: max(shape.girth - 6, 20) }
     :splayed => Shape { ..shape, lean: min(shape.lean + 7, 28) }

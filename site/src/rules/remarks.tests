@@ -26,7 +26,7 @@ test "a refusal gives every reason" {
   expect said(trial) == [
     "The middle hind leg creaked, and so did 2 other joints. People looked at me.",
     "It's 16 cm too low. My knees are round my ears.",
-    "It's too narrow for me. I need 44 cm across.",
+    "It's too narrow for me. I need 43 cm across.",
     "I leaned back, and there was nothing there.",
     "I don't think it likes me.",
     "The seat is rather shallow for my legs.",

@@ -1,0 +1,40 @@
+// The customers who are waiting, and what each of them needs.
+import ./art/people { Avatar }
+import ./game
+import ./rules/customers { Customer, customer, villager_count }
+import ./rules/remarks { centimeters }
+import ./rules/shop
+
+pub view Queue(chosen: Size?, on.choose: Size) {
+  <section class="queue" aria-label="Waiting customers">
+    <p class="tally">
+      <b>"{game.shop.villagers_seated()} of {villager_count}"</b>" villagers seated"
+    </p>
+    for number in game.shop.waiting {
+      person = customer(number)
+      <button
+        aria-label="Seat {person.name}"
+        aria-description={needs(person)}
+        aria-pressed={number == chosen}
+        on.click={on.choose(number)}
+      >
+        <Avatar customer={person}/>
+        <span>
+          <b>{person.name}</b>
+          <small>"{person.height} cm, {person.kilos} kg, {person.slouch.habit}"</small>
+          <small class="needs">{needs(person)}</small>
+        </span>
+      </button>
+    }
+    if game.shop.waiting.size < shop.max_waiting {
+      <p class="vacancy">"Someone new will call tomorrow."</p>
+    }
+  </section>
+}
+
+pub fn needs(person: Customer) -> Text {
+  var words = "Seat near {centimeters(person.best_seat_height())} high, {person.least_seat_width() / 10}+ wide"
+  if person.least_back_height() > 0 { words.add(", back {person.least_back_height() / 10}+") }
+  if person.wish is some(wish) { words.add(", {wish.words}") }
+  words
+}
