@@ -3,6 +3,7 @@
 @import "./styles/yard.css";
 @import "./styles/cards.css";
 @import "./styles/pairing.css";
+@import "./styles/trial.css";
 
 @palette { color: #2f6b4f; gray: warm }
 

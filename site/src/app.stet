@@ -1,27 +1,52 @@
 import icons { Icon }
 import widgets/dialog
+import widgets/tabs
 import widgets/toasts
 import ./chair_card { ChairCard }
-import ./game
+import ./game { Screen }
 import ./queue { Queue }
+import ./shop_floor { ShopFloor }
 import ./yard { Yard }
 
 view Page() {
   <div class="app light">
     <header class="masthead">
       <h1>"A Small Herd of Chairs"</h1>
+      <tabs.Tabs
+        id="screens"
+        aria-label="Places"
+        items={Screen.all}
+        selected={game.screen}
+        on.select={game.go_to(value)}
+      >
+        view label(screen) { {screen.label} }
+      </tabs.Tabs>
       <Stock/>
       <button class="next-day" on.click={game.next_day()}>
         <Icon name={icons.moon}/>"Next day"
       </button>
     </header>
-    <Queue chosen={none} on.choose={}/>
-    <main class="yard-screen">
-      <Yard/>
-      if game.chosen is some(chair) { <ChairCard key={chair.id} chair={chair}/> }
+    <main>
+      <Queue
+        chosen={if game.screen == :floor { game.sitter } else { none }}
+        on.choose={game.invite(value)}
+      />
+      <tabs.Panel id="screens">
+        match game.screen {
+          :yard => <YardScreen/>
+          :floor => <ShopFloor/>
+        }
+      </tabs.Panel>
     </main>
     <dialog.ConfirmDialog/>
     <toasts.ToastList/>
+  </div>
+}
+
+view YardScreen() {
+  <div class="yard-screen">
+    <Yard/>
+    if game.chosen is some(chair) { <ChairCard key={chair.id} chair={chair}/> }
   </div>
 }
 

@@ -51,6 +51,9 @@ pub view ChairCard(chair: Chair) {
           "Too young"
         }
       </button>
+      <button disabled={not chair.is_grown()} on.click={game.go_to(:floor)}>
+        <Icon name={icons.armchair}/>"Trial"
+      </button>
       <PolishButton chair={chair}/>
     </div>
     if @is_pairing { <Pairing mother={chair} on.close={@is_pairing = false}/> }

@@ -11,15 +11,33 @@ var first_seed = new_seed()
 live saved = storage.slot("shop", Shop(@first_seed))
 pub live shop = @saved.value
 
+pub table Screen | label: Str {
+  yard           | "Yard"
+  floor          | "Shop floor"
+}
+
+pub var screen = Screen.yard
 var chosen_id: Size? = none
+var sitter_number: Size? = none
 
 // If the chosen chair has left, the first one takes its place.
 pub live chosen: Chair? =
   @shop.herd.first_where(chair => chair.id == @chosen_id) else @shop.herd.first()
 
+// The number of the customer whose turn it is to try a chair.
+pub live sitter: Size? =
+  @shop.waiting.first_where(number => number == @sitter_number) else @shop.waiting.first()
+
 fn new_seed() -> Int { Random.below(1_000_000_000) }
 
 pub fn choose(id: Size) { @chosen_id = id }
+
+pub fn go_to(screen: Screen) { @screen = screen }
+
+pub fn invite(number: Size) {
+  @sitter_number = number
+  @screen = :floor
+}
 
 pub fn next_day() {
   has_stray = @saved.change(it => it.next_day())

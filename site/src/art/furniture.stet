@@ -11,6 +11,9 @@ pub type Mood = calm | fond | wary | worried | dizzy
 pub type Tint = mother | father | mutant | strained | creaking | chosen
 pub type Tints = Map<Joint, Tint>
 
+// The kilograms on each part.
+pub type Loads = Map<Joint, F64>
+
 // A chair by itself, scaled to fill its box.
 pub view Portrait(frame: Frame, shine: Int = 0, turn: F64 = -30.0, tints: Tints = Map(), ...svg) {
   live skeleton = Skeleton(frame)
@@ -34,6 +37,7 @@ pub view Figure(
   camera: Camera,
   shine: Int,
   tints: Tints = Map(),
+  loads: Loads = Map(),
   mood: Mood = :calm,
   children: view(),
 ) {
@@ -47,21 +51,21 @@ pub view Figure(
 
   <g class="chair shine-{shine}">
     <path class="tail wood-{skeleton.frame.seat.wood.name}" d={@slab.tail}/>
-    <Sticks sticks={@behind} tints={tints}/>
+    <Sticks sticks={@behind} tints={tints} loads={loads}/>
     if @is_upturned { children() }
     <g class="seat wood-{skeleton.frame.seat.wood.name}" data-tint={tints.get(:seat)?.name}>
       <path class="edge" d={@slab.edge}/>
       <path class="face" d={@slab.face}/>
       <path class="grain" d={@slab.grain}/>
     </g>
-    <Sticks sticks={@before.filter(stick => not is_before_sitter(stick))} tints={tints}/>
+    <Sticks sticks={@before.filter(stick => not is_before_sitter(stick))} tints={tints} loads={loads}/>
     <Face
       frame={skeleton.frame}
       camera={camera}
       mood={if camera.tilt is none { mood } else { :dizzy }}
     />
     if not @is_upturned { children() }
-    <Sticks sticks={@before.filter(is_before_sitter)} tints={tints}/>
+    <Sticks sticks={@before.filter(is_before_sitter)} tints={tints} loads={loads}/>
   </g>
 }
 
@@ -71,7 +75,7 @@ fn is_before_sitter(stick: Stick) -> Bool {
   stick.joint is :part(:arms, _) and stick.is_on_near_side
 }
 
-view Sticks(sticks: [Stick], tints: Tints) {
+view Sticks(sticks: [Stick], tints: Tints, loads: Loads) {
   for i, stick in sticks key i {
     <g class="stick wood-{stick.wood.name}" data-tint={tints.get(stick.joint)?.name}>
       if stick.leaf is some(tip) {
@@ -79,6 +83,11 @@ view Sticks(sticks: [Stick], tints: Tints) {
       }
       <path class="body" d={stick.outline}/>
       <path class="glint" d={stick.glint}/>
+
+      // Beads run down a part that bears weight, and they're larger for a heavier load.
+      if loads.get(stick.joint) is some(kilos) and kilos >= 0.5 {
+        <path class="stream" stroke-width={(6.0 + 3.2 * kilos.sqrt()).to_fixed(1)} d={stick.to_floor}/>
+      }
     </g>
   }
 }

@@ -7,12 +7,13 @@ import ../rules/skeleton { Member, Skeleton, half_depth_at, squareness }
 import ../rules/space { Point }
 import ./camera { Camera, Pixel, Tilt, line_through, polygon, rod, silhouette }
 
-// `leaf` is where an antler has come into leaf.
+// `to_floor` runs along the part the way that weight does, and `leaf` is where an antler has come into leaf.
 pub data Stick {
   joint: Joint,
   wood: Wood,
   outline: Text,
   glint: Text,
+  to_floor: Text,
   depth: F64,
   is_on_near_side: Bool,
   leaf: Pixel?,
@@ -34,6 +35,7 @@ pub fn stick(member: Member, camera: Camera) -> Stick {
     wood: shape.wood,
     outline: rod(spine, along => radius * profile(shape, along)),
     glint: line_through(glint),
+    to_floor: line_through(if shape.kind is :post | :stump { spine.reversed() } else { spine }),
     depth: spine[spine.size / 2].depth + nudge(shape.kind),
     is_on_near_side: member.root.x * camera.turn <= 0.0,
     leaf: if shape.kind == :antler { spine.last() } else { none },
