@@ -3,6 +3,7 @@ import widgets/dialog
 import widgets/tabs
 import widgets/toasts
 import ./chair_card { ChairCard }
+import ./farewell { Farewell }
 import ./game { Screen }
 import ./queue { Queue }
 import ./shop_floor { ShopFloor }
@@ -38,6 +39,7 @@ view Page() {
         }
       </tabs.Panel>
     </main>
+    if game.fresh_sale is some(sale) { <Farewell sale={sale}/> }
     <dialog.ConfirmDialog/>
     <toasts.ToastList/>
   </div>

@@ -5,7 +5,7 @@ import widgets/toasts
 import ./rules/breeding { Wishes }
 import ./rules/chair { Chair }
 import ./rules/frame { Joint }
-import ./rules/shop { Refusal, Shop }
+import ./rules/shop { Refusal, Sale, Shop }
 
 var first_seed = new_seed()
 live saved = storage.slot("shop", Shop(@first_seed))
@@ -19,6 +19,9 @@ pub table Screen | label: Str {
 pub var screen = Screen.yard
 var chosen_id: Size? = none
 var sitter_number: Size? = none
+
+// The sale that has just been made, until its buyer is waved off.
+pub var fresh_sale: Sale? = none
 
 // If the chosen chair has left, the first one takes its place.
 pub live chosen: Chair? =
@@ -66,3 +69,11 @@ pub fn pair(mother: Size, father: Size, wishes: Wishes) -> Size? {
     return none
   }
 }
+
+pub fn sell(id: Size, number: Size) {
+  _ = @saved.change(it => it.sell(id, number)) catch refusal { return explain(refusal) }
+  @fresh_sale = @shop.sales.last()
+  @screen = :yard
+}
+
+pub fn wave_off() { @fresh_sale = none }

@@ -7,6 +7,7 @@ import ./game
 import ./rules/chair { Chair }
 import ./rules/customers { customer }
 import ./rules/verdict { Trial }
+import ./verdict_card { VerdictCard }
 
 const step_time = 45ms
 const fall_frames = 30
@@ -42,6 +43,7 @@ view TrialSitting(chair: Chair, number: Size) {
   var step: Size = 0
   var fallen = 0.0
   var is_playing = true
+  var is_over = false
 
   live trial = Trial(chair, customer(number))
   live last_step = @trial.sitting.instants.size - 1
@@ -56,7 +58,7 @@ view TrialSitting(chair: Chair, number: Size) {
       @step += 1
     }
 
-    @is_playing = false
+    scrub_to(@last_step)
   }
 
   task fall {
@@ -70,6 +72,7 @@ view TrialSitting(chair: Chair, number: Size) {
 
   fn scrub_to(wanted: Size) {
     @is_playing = false
+    @is_over = true
     @step = min(wanted, @last_step)
   }
 
@@ -98,4 +101,5 @@ view TrialSitting(chair: Chair, number: Size) {
       </label>
     </div>
   </section>
+  <VerdictCard trial={@trial} number={number} is_over={@is_over}/>
 }

@@ -2,7 +2,7 @@ import test_tabs { BrowserTab, css, open_tab, role, wait }
 
 with test_tabs
 
-pub fn try_chair(tab: BrowserTab, sitter: Str, chair: Str) {
+fn try_chair(tab: BrowserTab, sitter: Str, chair: Str) {
   tab.click("Seat {sitter}")
   tab.click(css(".chair-picker [aria-label={chair}]"))
   wait(3s)
@@ -41,4 +41,86 @@ test "a trial can be stopped partway and played again, and starts afresh for ano
   expect tab.value("Settle") == "40"
   tab.click(css(".chair-picker [aria-label=Nan]"))
   expect tab.value("Settle") != "40" and tab.is_visible(role(:img, "Colonel Thrupp tries Nan"))
+}
+
+test "a customer who's suited buys, once they've settled" {
+  tab = open_tab("/")
+  tab.click("Seat Miss Pim")
+  expect tab.is_visible("Let me just settle…") and not tab.is_visible("Sell Bramble for 30 crowns")
+  wait(3s)
+  expect tab.is_visible("Nothing bothered me at all. I'll take it!")
+    and tab.is_visible("Sell Bramble for 30 crowns")
+  tab.click("Polish")
+  tab.click("Sell Bramble for 35 crowns")
+  expect tab.is_visible("Bramble goes home with Miss Pim")
+  expect tab.is_visible("That's 35 crowns in the till, and 11 villagers still standing.")
+  tab.click("Wave them off")
+  expect tab.is_visible("55 crowns")
+    and tab.is_visible("1 of 12")
+    and tab.is_visible("4 of 10 chairs")
+  expect tab.texts(css(".queue button b")) == ["Young Alfie", "Colonel Thrupp"]
+}
+
+test "a customer who isn't suited says why, and can't be sold to" {
+  tab = open_tab("/")
+  try_chair(tab, "Young Alfie", "Bodger")
+  expect tab.texts(css(".gripes .serious")) == [
+    "It's 15 cm too high. My feet are dangling.",
+    "I had my heart set on three legs.",
+    "I don't think it likes me.",
+  ]
+  expect tab.texts(css(".gripes li:not(.serious)")) == ["The seat is rather deep for my legs."]
+  expect tab.count(css(".verdict .primary")) == 0
+}
+
+// Sells the first two villagers a chair each, which brings in Mr. Heron and Granny Oake.
+fn reach_day_two(tab: BrowserTab) {
+  for (sitter, chair) in [("Miss Pim", "Bramble"), ("Young Alfie", "Tuffet")] {
+    try_chair(tab, sitter, chair)
+    tab.click(css(".verdict .primary"))
+    tab.click("Wave them off")
+  }
+
+  tab.click("Next day")
+}
+
+test "a chair tips when the weight leaves its feet, and stands again if the sitter sits back" {
+  tab = open_tab("/")
+  reach_day_two(tab)
+  try_chair(tab, "Mr. Heron", "Dowel")
+  expect tab.is_visible("It tipped me out forward!")
+    and tab.has_text(css(".floor-plan"), "outside the feet")
+  expect tab.count(css(".stage [data-mood=dizzy]")) == 1
+  tab.type("Settle", "10")
+  expect tab.has_text(css(".floor-plan"), "inside the feet")
+    and tab.count(css(".stage [data-mood=dizzy]")) == 0
+}
+
+test "oiling the joints that creak wins a sale, and they keep their places in the list" {
+  tab = open_tab("/")
+  reach_day_two(tab)
+  try_chair(tab, "Granny Oake", "Nan")
+  expect tab.texts(css(".gripes li"))
+    == ["The left post creaked, and so did 3 other joints. People looked at me."]
+  expect tab.texts(css(".joints b"))[..2] == ["110%", "110%"]
+  tab.click("Oil the left post")
+  expect tab.texts(css(".joints b"))[..2] == ["77%", "110%"]
+  tab.click("Oil the left hind leg")
+  tab.click("Oil the right hind leg")
+  expect tab.texts(css(".gripes li")) == ["The right post creaked. People looked at me."]
+  tab.click("Oil the right post")
+  expect tab.is_visible("Sell Nan for 40 crowns") and tab.count(css(".creak")) == 0
+}
+
+test "a foal isn't offered for sitting until it's grown" {
+  tab = open_tab("/")
+  tab.click("Find a mate")
+  tab.click("Pair them")
+  tab.click("Into the yard")
+  expect tab.is_disabled("Trial")
+  tab.click("Shop floor")
+  tab.click("Next day")
+  expect not tab.texts(css(".chair-picker b")).has("Clover")
+  tab.click("Next day")
+  expect tab.texts(css(".chair-picker b")).has("Clover")
 }

@@ -23,8 +23,8 @@
   position: relative;
   overflow: hidden;
   background:
-    linear-gradient(transparent 56%, var(--ink) 0 calc(56% + 2px), #f3e6cd 0 60%, var(--ink) 0 calc(60% + 2px), transparent 0),
-    repeating-linear-gradient(#d9b382 0 30px, #c79e6b 0 32px) bottom / 100% 40% no-repeat,
+    linear-gradient(transparent 49%, var(--ink) 0 calc(49% + 2px), #f3e6cd 0 53%, var(--ink) 0 calc(53% + 2px), transparent 0),
+    repeating-linear-gradient(#d9b382 0 30px, #c79e6b 0 32px) bottom / 100% 47% no-repeat,
     repeating-linear-gradient(90deg, #dfe9d6 0 34px, #d3e0c8 0 68px);
 }
 
@@ -47,6 +47,7 @@
 .plumb, .floor-plan { --weight: #f1c64f; }
 .plumb.outside, .floor-plan.outside { --weight: var(--creaking); }
 .plumb .string { stroke: var(--ink); stroke-width: 4; }
+.plumb.outside .string { display: none; }
 .plumb .bob { fill: var(--weight); stroke: var(--ink); stroke-width: 6; stroke-linejoin: round; }
 
 .creak {
@@ -74,7 +75,7 @@
   small { color: #12509f; font-size: 0.8em; }
   .trail { fill: none; stroke: var(--ink); }
   .weight { fill: var(--weight); stroke: var(--ink); }
-  figcaption { margin: 0; color: inherit; font-size: 0.8rem; line-height: 1.2; }
+  figcaption { margin: 0; color: inherit; font-size: 0.8rem; line-height: 1.2; text-wrap: balance; }
 }
 
 .controls {
@@ -109,4 +110,98 @@
   .shop-floor > .chair-picker { grid-area: 1 / 1; }
   .floor-plan { top: 6px; left: 6px; width: 98px; padding: 4px; }
   .floor-plan figcaption { font-size: 0.72rem; }
+}
+
+/* The verdict. */
+
+.verdict {
+  grid-area: 1 / 2 / 3;
+  overflow-y: auto;
+  contain: size;
+
+  > * { flex: none; }
+  header { display: flex; align-items: center; gap: 12px; }
+  header p { font-style: italic; line-height: 1.25; }
+  h3 { font-size: 1.1rem; }
+  h3 + p { font-size: 0.82rem; }
+}
+
+.speech {
+  position: relative;
+  padding: 10px 12px;
+  border: 2px solid var(--ink);
+  border-radius: 14px;
+  background: white;
+}
+
+.speech::before {
+  content: "";
+  position: absolute;
+  top: -8px;
+  left: 18px;
+  width: 12px;
+  height: 12px;
+  border: solid var(--ink);
+  border-width: 2px 0 0 2px;
+  background: white;
+  rotate: 45deg;
+}
+
+.gripes {
+  margin: 0;
+  padding-left: 18px;
+  font-size: 0.92rem;
+  line-height: 1.3;
+
+  li { margin: 4px 0 0; list-style: circle; }
+  .serious { color: #a3271b; list-style: disc; }
+}
+
+.opinion {
+  display: flex;
+  align-items: center;
+  gap: 8px;
+  padding-bottom: 10px;
+  border-bottom: 1px solid var(--rule);
+
+  > svg { flex: none; color: #c2455f; }
+  p { flex: 1; font-size: 0.88rem; line-height: 1.25; }
+}
+
+.joints {
+  display: grid;
+  grid-template-columns: auto 1fr auto auto;
+  gap: 4px 8px;
+  margin: 0;
+  padding: 0;
+  font-size: 0.88rem;
+
+  li { display: grid; grid-column: 1 / -1; grid-template-columns: subgrid; align-items: center; margin: 0; }
+  b { text-align: right; }
+  button { width: 76px; }
+}
+
+/* The mark in the middle of a gauge is where creaking starts. */
+.gauge {
+  position: relative;
+  height: 10px;
+  border-radius: 5px;
+  background: var(--linen);
+
+  span { display: block; height: 100%; border-radius: 5px; background: var(--wood, #6aa57c); transition: width 0.4s; }
+}
+
+.gauge::after { content: ""; position: absolute; inset: -3px auto -3px 50%; border-left: 2px solid var(--ink); }
+
+dialog.send-off {
+  text-align: center;
+
+  h2 { margin: 12px 0 4px; font-size: 1.5rem; }
+  footer { justify-content: center; }
+}
+
+.keepsake { width: 100%; height: 300px; border-radius: 12px; background: var(--linen); }
+
+@media (width < 960px) {
+  .verdict { grid-area: 3 / 1; contain: none; }
 }

@@ -1,4 +1,5 @@
-// A trial from above, with the chair's front at the bottom: the kilograms on each foot, and where the weight falls.
+// A trial from above, with the chair's front at the bottom: the kilograms on each foot, and where
+// the weight falls.
 import ../rules/balance { Spot }
 import ../rules/sitting { Sitting }
 import ./camera { Pixel, line_through, polygon }
@@ -19,7 +20,9 @@ pub view FloorPlan(sitting: Sitting, step: Size) {
       <path class="stance" d={polygon(balance.outline(sitting.feet).map(flat))}/>
       for i, foot in sitting.feet key i {
         <circle class="foot" cx={foot.x} cy={foot.z} r={@reach / 6}/>
-        <text class="load" x={foot.x} y={foot.z} font-size={@reach / 5}>{@instant.on_feet[i].to_fixed(0)}</text>
+        <text class="load" x={foot.x} y={foot.z} font-size={@reach / 5}>
+          if not @instant.tips { {@instant.on_feet[i].to_fixed(0)} }
+        </text>
       }
       <path class="trail" d={line_through(@trail)}/>
       <circle

@@ -58,7 +58,11 @@ pub view Figure(
       <path class="face" d={@slab.face}/>
       <path class="grain" d={@slab.grain}/>
     </g>
-    <Sticks sticks={@before.filter(stick => not is_before_sitter(stick))} tints={tints} loads={loads}/>
+    <Sticks
+      sticks={@before.filter(stick => not is_before_sitter(stick))}
+      tints={tints}
+      loads={loads}
+    />
     <Face
       frame={skeleton.frame}
       camera={camera}
@@ -86,7 +90,11 @@ view Sticks(sticks: [Stick], tints: Tints, loads: Loads) {
 
       // Beads run down a part that bears weight, and they're larger for a heavier load.
       if loads.get(stick.joint) is some(kilos) and kilos >= 0.5 {
-        <path class="stream" stroke-width={(6.0 + 3.2 * kilos.sqrt()).to_fixed(1)} d={stick.to_floor}/>
+        <path
+          class="stream"
+          stroke-width={(6.0 + 3.2 * kilos.sqrt()).to_fixed(1)}
+          d={stick.to_floor}
+        />
       }
     </g>
   }

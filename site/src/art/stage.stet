@@ -7,6 +7,7 @@ import ../rules/strain { Stress, creak_limit }
 import ../rules/verdict { Trial, takes_to }
 import ./camera { Camera, Pixel, Tilt, landing_angle, line_through, polygon }
 import ./furniture { Figure, Mood, Tint, Tints }
+import ./keepsake { headroom }
 import ./people { Expression, Sitter }
 import ./woodwork
 
@@ -78,19 +79,15 @@ fn tilt(trial: Trial, skeleton: Skeleton, fallen: F64) -> Tilt? {
   fall = try trial.sitting.fall()
   Tilt {
     fall,
-    angle: fallen * fallen * min(landing_angle(fall, woodwork.extremities(skeleton)), 1.15),
+    angle: fallen * fallen * min(landing_angle(fall, woodwork.extremities(skeleton)), 0.8),
   }
 }
 
 // The picture is as tall as the sitter, and follows them if they fall.
 fn framing(trial: Trial, camera: Camera, fallen: F64) -> Text {
-  frame = trial.chair.frame
-  top = F64(
-    frame.seat_height() + max(trial.customer.height * 7 / 2 + 300, frame.back_height() + 260)
-  )
-  drift = camera.tilt.map(tilt => camera.see_fixed(tilt.fall.toward * (450.0 * fallen)))
-    else Pixel { x: 0.0, y: 0.0 }
-  "{(drift.x - 750.0).to_fixed(0)} {(drift.y - top).to_fixed(0)} 1500 {(top + 300.0).to_fixed(0)}"
+  top = headroom(trial.chair, trial.customer)
+  drift = camera.tilt.map(tilt => camera.see_fixed(tilt.fall.toward).x * 450.0 * fallen) else 0.0
+  "{(drift - 750.0).to_fixed(0)} {-top} 1500 {top + 300}"
 }
 
 fn tints(instant: Instant) -> Tints {

@@ -7,7 +7,8 @@ import ../rules/skeleton { Member, Skeleton, half_depth_at, squareness }
 import ../rules/space { Point }
 import ./camera { Camera, Pixel, Tilt, line_through, polygon, rod, silhouette }
 
-// `to_floor` runs along the part the way that weight does, and `leaf` is where an antler has come into leaf.
+// `to_floor` runs along the part the way that weight does, and `leaf` is where an antler has come
+// into leaf.
 pub data Stick {
   joint: Joint,
   wood: Wood,
