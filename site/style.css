@@ -4,6 +4,7 @@
 @import "./styles/cards.css";
 @import "./styles/pairing.css";
 @import "./styles/trial.css";
+@import "./styles/counter.css";
 
 @palette { color: #2f6b4f; gray: warm }
 

@@ -3,8 +3,10 @@ import widgets/dialog
 import widgets/tabs
 import widgets/toasts
 import ./chair_card { ChairCard }
+import ./dealer { Dealer }
 import ./farewell { Farewell }
 import ./game { Screen }
+import ./ledger { Ledger }
 import ./queue { Queue }
 import ./shop_floor { ShopFloor }
 import ./yard { Yard }
@@ -36,6 +38,8 @@ view Page() {
         match game.screen {
           :yard => <YardScreen/>
           :floor => <ShopFloor/>
+          :dealer => <Dealer/>
+          :ledger => <Ledger/>
         }
       </tabs.Panel>
     </main>

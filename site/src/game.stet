@@ -3,6 +3,7 @@
 import storage
 import widgets/toasts
 import ./rules/breeding { Wishes }
+import ./rules/breeds { Breed }
 import ./rules/chair { Chair }
 import ./rules/frame { Joint }
 import ./rules/shop { Refusal, Sale, Shop }
@@ -14,6 +15,8 @@ pub live shop = @saved.value
 pub table Screen | label: Str {
   yard           | "Yard"
   floor          | "Shop floor"
+  dealer         | "Dealer"
+  ledger         | "Ledger"
 }
 
 pub var screen = Screen.yard
@@ -77,3 +80,15 @@ pub fn sell(id: Size, number: Size) {
 }
 
 pub fn wave_off() { @fresh_sale = none }
+
+pub fn buy(breed: Breed) {
+  @chosen_id = @saved.change(it => it.buy(breed)) catch refusal { return explain(refusal) }
+  @screen = :yard
+}
+
+pub fn start_over() {
+  @saved.set(Shop(new_seed()))
+  @chosen_id = none
+  @sitter_number = none
+  @screen = :yard
+}

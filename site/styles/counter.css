@@ -1,0 +1,44 @@
+/* The dealer's cart and the ledger. */
+
+.counter {
+  display: grid;
+  grid-template-columns: minmax(0, 1fr);
+  gap: 12px;
+  padding-top: 6px;
+
+  h2 { font-size: 1.45rem; }
+  > *, > ul, li { margin: 0; }
+  > ul { padding: 0; list-style: none; }
+}
+
+.wares {
+  display: grid;
+  grid-template-columns: repeat(auto-fill, minmax(min(340px, 100%), 1fr));
+  gap: 12px;
+
+  li { flex-direction: row; align-items: center; }
+  svg { flex: none; width: 130px; height: 150px; }
+  div { display: grid; justify-items: start; gap: 5px; }
+  h3 { font-size: 1.15rem; }
+  p { font-size: 0.92rem; line-height: 1.3; }
+  small { color: var(--green); }
+}
+
+.album {
+  display: grid;
+  grid-template-columns: repeat(6, minmax(0, 1fr));
+  gap: 12px;
+
+  li { gap: 6px; padding: 8px; }
+  li:nth-child(odd) { rotate: -0.8deg; }
+  li:nth-child(3n) { rotate: 0.9deg; }
+  .keepsake { display: grid; place-content: center; height: auto; aspect-ratio: 1; }
+  .likeness-in-round { width: 84px; height: 84px; opacity: 0.55; }
+  p { display: grid; line-height: 1.2; text-align: center; }
+}
+
+.counter .farewell { justify-self: start; }
+
+@media (width < 960px) {
+  .album { grid-template-columns: repeat(auto-fill, minmax(140px, 1fr)); }
+}
