@@ -76,3 +76,13 @@ h1, h2, h3 { color: var(--ink); font-family: var(--font-heading); letter-spacing
 }
 
 dialog { background: var(--paper); color: var(--ink); }
+
+dialog.instructions {
+  width: min(600px, 100vw - 24px);
+  max-width: none;
+
+  h2 { font-size: 1.5rem; }
+  dl { display: grid; grid-template-columns: auto 1fr; gap: 10px 16px; }
+  dt { color: var(--green); font: 700 1.1rem var(--font-heading); }
+  dd { margin: 0; }
+}

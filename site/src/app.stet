@@ -2,6 +2,7 @@ import icons { Icon }
 import widgets/dialog
 import widgets/tabs
 import widgets/toasts
+import ./advice { Instructions }
 import ./chair_card { ChairCard }
 import ./dealer { Dealer }
 import ./farewell { Farewell }
@@ -12,6 +13,8 @@ import ./shop_floor { ShopFloor }
 import ./yard { Yard }
 
 view Page() {
+  var is_reading = false
+
   <div class="app light">
     <header class="masthead">
       <h1>"A Small Herd of Chairs"</h1>
@@ -25,6 +28,9 @@ view Page() {
         view label(screen) { {screen.label} }
       </tabs.Tabs>
       <Stock/>
+      <button class="ghost icon" aria-label="How to play" on.click={@is_reading = true}>
+        <Icon name={icons.circle_question_mark}/>
+      </button>
       <button class="next-day" on.click={game.next_day()}>
         <Icon name={icons.moon}/>"Next day"
       </button>
@@ -44,6 +50,7 @@ view Page() {
       </tabs.Panel>
     </main>
     if game.fresh_sale is some(sale) { <Farewell sale={sale}/> }
+    if @is_reading { <Instructions on.close={@is_reading = false}/> }
     <dialog.ConfirmDialog/>
     <toasts.ToastList/>
   </div>

@@ -1,4 +1,4 @@
-import test_tabs { css, open_tab }
+import test_tabs { css, open_tab, role, wait }
 
 with test_tabs
 
@@ -26,4 +26,26 @@ test "three customers wait, and each says what they need" {
     "Seat near 31 cm high, 29+ wide, three legs",
     "Seat near 47 cm high, 43+ wide, back 40+",
   ]
+}
+
+test "the advice follows what the shopkeeper has done" {
+  tab = open_tab("/")
+  expect tab.has_text(css(".advice"), "for a trial sitting")
+  tab.click("Trial")
+  wait(3s)
+  tab.click("Sell Bramble for 30 crowns")
+  tab.click("Wave them off")
+  expect tab.has_text(css(".advice"), "find it a mate")
+  tab.click("Find a mate")
+  tab.click("Pair them")
+  tab.click("Into the yard")
+  expect tab.has_text(css(".advice"), "two nights to grow")
+}
+
+test "the instructions open and close" {
+  tab = open_tab("/")
+  tab.click("How to play")
+  expect tab.is_visible(role(:heading, "How to keep chairs"))
+  tab.click("Back to the chairs")
+  expect not tab.is_visible(role(:heading, "How to keep chairs"))
 }

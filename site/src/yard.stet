@@ -1,4 +1,5 @@
 // The yard behind the shop, where the herd grazes.
+import ./advice { advice_for }
 import ./art/furniture { Figure, Shadow }
 import ./art/scenery { Backdrop, Sawdust }
 import ./art/woodwork
@@ -13,10 +14,10 @@ pub view Yard() {
     <ul class="herd">
       for chair in game.shop.herd { <Grazer chair={chair}/> }
     </ul>
-    if game.shop.herd.is_empty() {
-      <p class="deserted">"The yard is empty. Strays come by night, if you leave the gate open."</p>
-    }
-    <p class="headcount">"{game.shop.herd.size} of {max_herd} chairs"</p>
+    <footer>
+      <p class="advice">{advice_for(game.shop)}</p>
+      <p>"{game.shop.herd.size} of {max_herd} chairs"</p>
+    </footer>
   </section>
 }
 
@@ -58,7 +59,7 @@ view Grazer(chair: Chair) {
   </li>
 }
 
-pub fn caption(chair: Chair) -> Text {
+fn caption(chair: Chair) -> Text {
   if chair.is_grown() { return chair.frame.description() }
   "{chair.frame.description()} foal"
 }

@@ -29,7 +29,8 @@
   align-content: center;
   justify-content: space-evenly;
   margin: -44px 0 0;
-  padding: 0 16px 30px;
+  min-height: 260px;
+  padding: 0 16px 10px;
   list-style: none;
 
   li { width: 19%; margin: 0; }
@@ -74,8 +75,18 @@
   .shavings { fill: none; }
 }
 
-.headcount { position: absolute; right: 14px; bottom: 6px; font-size: 0.85rem; }
-.deserted { padding: 60px 20px 100px; text-align: center; }
+.yard footer {
+  display: flex;
+  align-items: center;
+  justify-content: space-between;
+  gap: 16px;
+  padding: 8px 14px;
+  border-top: 2px solid var(--ink);
+  background: var(--paper);
+
+  p { flex: none; margin: 0; font-size: 0.85rem; }
+  .advice { flex: 1; font: italic 1.08rem / 1.25 var(--font-heading); }
+}
 
 /* In each round a chair ambles to its heap, dips to eat, and ambles back. */
 @media (prefers-reduced-motion: no-preference) {
