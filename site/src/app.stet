@@ -10,6 +10,7 @@ import ./game { Screen }
 import ./ledger { Ledger }
 import ./queue { Queue }
 import ./shop_floor { ShopFloor }
+import ./sounds { SoundSwitch }
 import ./yard { Yard }
 
 view Page() {
@@ -28,6 +29,7 @@ view Page() {
         view label(screen) { {screen.label} }
       </tabs.Tabs>
       <Stock/>
+      <SoundSwitch/>
       <button class="ghost icon" aria-label="How to play" on.click={@is_reading = true}>
         <Icon name={icons.circle_question_mark}/>
       </button>

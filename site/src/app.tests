@@ -49,3 +49,11 @@ test "the instructions open and close" {
   tab.click("Back to the chairs")
   expect not tab.is_visible(role(:heading, "How to keep chairs"))
 }
+
+test "the sound stays off once it's been turned off" {
+  tab = open_tab("/")
+  expect tab.attribute("Sound", "aria-pressed") == "true"
+  tab.click("Sound")
+  tab.reload()
+  expect tab.attribute("Sound", "aria-pressed") == "false"
+}

@@ -7,6 +7,7 @@ import ./game
 import ./rules/chair { Chair }
 import ./rules/customers { customer }
 import ./rules/verdict { Trial }
+import ./sounds
 import ./verdict_card { VerdictCard }
 
 const step_time = 45ms
@@ -68,6 +69,14 @@ view TrialSitting(chair: Chair, number: Size) {
       @fallen = F64(frame) / F64(fall_frames)
       await sleep(20ms)
     }
+
+    sounds.thump()
+  }
+
+  task creak {
+    run while @instant.creaks()
+
+    sounds.creak()
   }
 
   fn scrub_to(wanted: Size) {

@@ -21,6 +21,8 @@ pub data Instant {
   stresses: List<Stress>,
 }
 
+pub fn Instant.creaks(self) -> Bool { @stresses.any(stress => stress.strain > strain.creak_limit) }
+
 pub type Sitting { pub readonly feet: List<Spot>, pub readonly instants: List<Instant> }
   // The chair tips whenever the weight isn't within its feet, and at no other time.
   claim every instant in @instants {
@@ -77,9 +79,7 @@ fn instant_at(
 
 pub fn Sitting.tips(self) -> Bool { @instants.any(instant => instant.tips) }
 
-pub fn Sitting.creaks(self) -> Bool {
-  @instants.any(instant => instant.stresses.any(stress => stress.strain > strain.creak_limit))
-}
+pub fn Sitting.creaks(self) -> Bool { @instants.any(instant => instant.creaks()) }
 
 // A chair turns about `pivot`, on the edge of its feet, and falls in the direction `toward`.
 pub data Fall { pivot: Point, toward: Point }
