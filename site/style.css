@@ -24,6 +24,15 @@
   --creaking: #e5483a;
 }
 
+/* The look's grays give way to the colors of paper and linen. */
+:root, .app {
+  --background: var(--paper);
+  --secondary: #efe1c6;
+  --muted: #efe1c6;
+  --accent: #efe1c6;
+  --border: var(--rule);
+}
+
 html, body { background: var(--linen); color: var(--ink); }
 h1, h2, h3 { color: var(--ink); font-family: var(--font-heading); letter-spacing: 0; }
 
@@ -33,10 +42,10 @@ h1, h2, h3 { color: var(--ink); font-family: var(--font-heading); letter-spacing
   display: flex;
   flex-wrap: wrap;
   align-items: center;
-  gap: 8px 20px;
+  gap: 8px 14px;
   padding: 12px 0;
 
-  h1 { margin: 0; font-size: 1.6rem; font-style: italic; white-space: nowrap; }
+  h1 { margin: 0 12px 0 0; font-size: 1.6rem; font-style: italic; white-space: nowrap; }
 }
 
 .stock {
@@ -73,6 +82,16 @@ h1, h2, h3 { color: var(--ink); font-family: var(--font-heading); letter-spacing
 
 @media (width < 960px) {
   .yard-screen { grid-template-columns: minmax(0, 1fr); }
+}
+
+@media (width < 640px) {
+  .app { padding-inline: 10px; }
+  .masthead { gap: 6px 4px; }
+  .masthead h1 { flex: 1 0 60%; order: -2; font-size: 1.4rem; }
+  .masthead .icon { order: -1; }
+  .masthead [role="tablist"] { flex: 1 0 100%; }
+  .stock { flex: 1; flex-wrap: wrap; gap: 0 8px; margin: 0; font-size: 0.82rem; }
+  .stock svg { display: none; }
 }
 
 dialog { background: var(--paper); color: var(--ink); }

@@ -22,9 +22,9 @@ test "three customers wait, and each says what they need" {
   tab = open_tab("/")
   expect tab.texts(css(".queue button b")) == ["Miss Pim", "Young Alfie", "Colonel Thrupp"]
   expect tab.texts(css(".needs")) == [
-    "Seat near 43 cm high, 35+ wide",
-    "Seat near 31 cm high, 29+ wide, three legs",
-    "Seat near 47 cm high, 43+ wide, back 40+",
+    "Seat 39–46 cm, 35+ wide",
+    "Seat 27–34 cm, 29+ wide, three legs",
+    "Seat 43–51 cm, 43+ wide, back 40+",
   ]
 }
 
@@ -56,4 +56,17 @@ test "the sound stays off once it's been turned off" {
   tab.click("Sound")
   tab.reload()
   expect tab.attribute("Sound", "aria-pressed") == "false"
+}
+
+test "every screen fits a phone, where choosing a chair brings its buttons into view" {
+  tab = open_tab("/")
+  tab.resize(360, 640)
+  tab.click("Bodger, stool")
+  wait(1s)
+  expect tab.bounding_box("Find a mate").y < 640.0
+  for screen in ["Yard", "Shop floor", "Dealer", "Ledger"] {
+    tab.click(screen)
+    wait(3s)
+    expect not tab.overflows_horizontally(css("html"))
+  }
 }

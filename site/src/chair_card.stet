@@ -40,7 +40,7 @@ pub view ChairCard(chair: Chair) {
         if @shows_parentage { <Legend chair={chair}/> }
       </div>
     }
-    <div class="actions">
+    <div class="actions" id="chair-actions">
       <button class="primary" disabled={not chair.can_breed()} on.click={@is_pairing = true}>
         <Icon name={icons.heart}/>
         if chair.can_breed() {

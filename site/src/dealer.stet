@@ -10,7 +10,7 @@ table patter(breed: Breed) -> Str {
   :milker  => "One hind leg, which it passes on with pride."
   :nodder  => "Runners, arms and a tall back, all on the dainty side."
   :stilt   => "The longest legs in the county, and not much stance."
-  :ox      => "Has never been heard to creak, or to do anything else."
+  :ox      => "Seldom heard to creak, or to do anything else."
   :stag    => "Long in the leg and stout in the back. Mind the antlers."
   :settle  => "Somebody's armchair, once, until it got ideas."
 }

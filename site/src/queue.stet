@@ -2,8 +2,8 @@
 import ./art/people { Avatar }
 import ./game
 import ./rules/customers { Customer, customer, villager_count }
-import ./rules/remarks { centimeters }
 import ./rules/shop
+import ./rules/verdict
 
 pub view Queue(chosen: Size?, on.choose: Size) {
   <section class="queue" aria-label="Waiting customers">
@@ -33,7 +33,8 @@ pub view Queue(chosen: Size?, on.choose: Size) {
 }
 
 pub fn needs(person: Customer) -> Text {
-  var words = "Seat near {centimeters(person.best_seat_height())} high, {person.least_seat_width() / 10}+ wide"
+  (lowest, highest) = verdict.heights_that_suit(person)
+  var words = "Seat {lowest}–{highest} cm, {person.least_seat_width() / 10}+ wide"
   if person.least_back_height() > 0 { words.add(", back {person.least_back_height() / 10}+") }
   if person.wish is some(wish) { words.add(", {wish.words}") }
   words

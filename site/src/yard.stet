@@ -11,7 +11,7 @@ import ./rules/skeleton { Skeleton }
 pub view Yard() {
   <section class="yard" aria-label="The yard">
     <Backdrop/>
-    <ul class="herd">
+    <ul class="herd" class.crowded={game.shop.herd.size > 5}>
       for chair in game.shop.herd { <Grazer chair={chair}/> }
     </ul>
     <footer>
@@ -39,7 +39,7 @@ view Grazer(chair: Chair) {
       class="plain grazer"
       aria-label="{chair.name}, {caption(chair)}"
       aria-pressed={game.chosen?.id == chair.id}
-      on.click={game.choose(chair.id)}
+      on.click={await inspect(chair.id)}
     >
       <svg viewBox="-430 -1060 860 1200" aria-hidden="true" class.facing-right={@camera.turn > 0.0}>
         <Sawdust x={if @camera.turn > 0.0 { 330 } else { -330 }}/>
@@ -57,6 +57,13 @@ view Grazer(chair: Chair) {
       <span class="tag"><b>{chair.name}</b><small>{caption(chair)}</small></span>
     </button>
   </li>
+}
+
+// On a phone the chair's card is below the yard, and out of sight.
+fn inspect(id: Size) {
+  game.choose(id)
+  await next_draw()
+  Window.scroll_into_view("chair-actions")
 }
 
 fn caption(chair: Chair) -> Text {

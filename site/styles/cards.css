@@ -130,7 +130,8 @@
 
 @media (width < 760px) {
   .queue { display: flex; padding: 2px; overflow-x: auto; }
-  .queue > :not(.tally) { flex: 0 0 250px; }
-  .tally { flex: 0 0 76px; }
-  .tally b { font-size: 1.2rem; }
+  .queue > :not(.tally) { flex: 0 0 235px; }
+  .tally { flex: none; width: 62px; padding: 0; }
+  .tally b { font-size: 1rem; white-space: nowrap; }
+  .queue .likeness-in-round { width: 38px; height: 38px; }
 }

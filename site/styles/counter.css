@@ -13,11 +13,11 @@
 
 .wares {
   display: grid;
-  grid-template-columns: repeat(auto-fill, minmax(min(340px, 100%), 1fr));
+  grid-template-columns: repeat(auto-fill, minmax(min(295px, 100%), 1fr));
   gap: 12px;
 
   li { flex-direction: row; align-items: center; }
-  svg { flex: none; width: 130px; height: 150px; }
+  svg { flex: none; width: 104px; height: 140px; }
   div { display: grid; justify-items: start; gap: 5px; }
   h3 { font-size: 1.15rem; }
   p { font-size: 0.92rem; line-height: 1.3; }
@@ -37,6 +37,8 @@
   p { display: grid; line-height: 1.2; text-align: center; }
 }
 
+.counter table { border: 1px solid var(--rule); }
+.counter :is(th, td) { padding-inline: 14px; }
 .counter .farewell { justify-self: start; }
 
 @media (width < 960px) {

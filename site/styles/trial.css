@@ -72,7 +72,7 @@
   svg * { vector-effect: non-scaling-stroke; stroke-width: 1.5; }
   .foot { fill: #1668d8; }
   .load { fill: white; font-weight: 700; text-anchor: middle; dominant-baseline: central; }
-  small { color: #12509f; font-size: 0.8em; }
+  small { display: block; color: #12509f; font-size: 0.8em; line-height: 1.2; }
   .trail { fill: none; stroke: var(--ink); }
   .weight { fill: var(--weight); stroke: var(--ink); }
   figcaption { margin: 0; color: inherit; font-size: 0.8rem; line-height: 1.2; text-wrap: balance; }

@@ -28,14 +28,15 @@
   flex-wrap: wrap;
   align-content: center;
   justify-content: space-evenly;
-  margin: -44px 0 0;
+  margin: -36px 0 0;
   min-height: 260px;
   padding: 0 16px 10px;
   list-style: none;
 
   li { width: 19%; margin: 0; }
-  li:nth-child(n + 6) { margin-top: -30px; }
 }
+
+.crowded .grazer svg { width: 80%; }
 
 .grazer {
   display: flex;
@@ -52,8 +53,7 @@
 .tag {
   position: relative;
   display: grid;
-  margin-top: 4px;
-  padding: 2px 10px 3px;
+  padding: 2px 8px 3px;
   border-radius: 8px;
   background: rgb(255 250 240 / 0.75);
   line-height: 1.2;
@@ -134,5 +134,5 @@
 @media (width < 640px) {
   .herd { margin-top: -24px; padding-inline: 4px; }
   .herd li { width: 32%; }
-  .herd li:nth-child(n + 4) { margin-top: -16px; }
+  .herd .grazer svg { width: 84%; }
 }

@@ -129,7 +129,7 @@ fn site_of(stress: Stress, skeleton: Skeleton) -> Point {
 view Creak(at: Pixel, is_loudest: Bool) {
   <g class="creak">
     if is_loudest {
-      word = Pixel { x: if at.x < -60.0 { -620.0 } else { 620.0 }, y: at.y - 110.0 }
+      word = Pixel { x: if at.x < -60.0 { -620.0 } else { 620.0 }, y: max(at.y - 110.0, -380.0) }
       <path class="pointer" d={line_through([at, Pixel { x: word.x * 0.8, y: word.y + 15.0 }])}/>
       <text x={word.x} y={word.y.to_fixed(0)}>"creak!"</text>
     }

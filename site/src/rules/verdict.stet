@@ -47,6 +47,19 @@ fn bothers(gripe: Gripe, chair: Chair, customer: Customer, sitting: Sitting) -> 
   }
 }
 
+// The lowest and highest seats that a customer asks for, in centimeters. Any seat whose height
+// rounds to one in this range is near enough.
+pub fn heights_that_suit(customer: Customer) -> (Int, Int) {
+  claim every height in result.0 * 10 - 5..result.1 * 10 + 5 {
+    (height - customer.best_seat_height()).abs() <= height_tolerated
+  }
+
+  claim result.1 - result.0 >= 7
+
+  best = customer.best_seat_height()
+  ((best - height_tolerated + 5).ceil_div(10), (best + height_tolerated - 4) / 10)
+}
+
 pub fn takes_to(chair: Chair, customer: Customer) -> Bool {
   chair.shine >= coats_to_win_over(chair.frame.seat.temper, customer.slouch)
 }
