@@ -27,6 +27,7 @@
 /* The look's grays give way to the colors of paper and linen. */
 :root, .app {
   --background: var(--paper);
+  --primary-text: #265a42;
   --secondary: #efe1c6;
   --muted: #efe1c6;
   --accent: #efe1c6;

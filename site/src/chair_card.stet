@@ -97,7 +97,7 @@ view Measures(chair: Chair) {
       </p>
     }
     if not @skeleton.stands_alone() {
-      <p class="remark">"Its weight is outside its feet, so it can't stand."</p>
+      <p class="remark">"Its feet don't surround its weight, so it can't stand."</p>
     }
   </div>
 }

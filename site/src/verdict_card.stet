@@ -48,7 +48,7 @@ pub view VerdictCard(trial: Trial, number: Size, is_over: Bool) {
           "No oil will cure a fall. Breed for feet that are farther apart: a bigger seat, splayed legs, paws or runners."
         </p>
       }
-      <Joints trial={trial}/>
+      if trial.sitting.instants.size > 1 { <Joints trial={trial}/> }
     }
   </aside>
 }

@@ -13,6 +13,8 @@
     linear-gradient(#e3c68c, #f0dba9 30%);
 }
 
+.yard:only-child { grid-column: 1 / -1; }
+
 .backdrop {
   width: 100%;
   min-height: 96px;

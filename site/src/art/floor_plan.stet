@@ -1,18 +1,13 @@
 // A trial from above, with the chair's front at the bottom: the kilograms on each foot, and where
 // the weight falls.
 import ../rules/balance { Spot }
-import ../rules/sitting { Sitting }
+import ../rules/sitting { Instant, Sitting }
 import ./camera { Pixel, line_through, polygon }
 
 pub view FloorPlan(sitting: Sitting, step: Size) {
   live instant = sitting.instants[step]
   live trail = sitting.instants[..step + 1].map(past => flat(past.weight.over))
-  live reach = (sitting.feet + sitting.instants.map(each => each.weight.over))
-      .map(spot => max(spot.x.abs(), spot.z.abs()) * 5 / 4 + 10)
-      .max()
-    else 300
-  live margin =
-    (balance.nearest_edge(sitting.feet, @instant.weight.over).distance / 10.0).to_fixed(1)
+  live reach = half_size(sitting)
 
   <figure class="floor-plan" class.outside={@instant.tips}>
     <small>"Kilos on each foot"</small>
@@ -32,10 +27,25 @@ pub view FloorPlan(sitting: Sitting, step: Size) {
         r={@reach / 13}
       />
     </svg>
-    <figcaption>
-      "{@instant.weight.kilos().to_fixed(0)} kg falls {@margin} cm {if @instant.tips { "outside" } else { "inside" }} the feet"
-    </figcaption>
+    <figcaption>{caption(sitting.feet, @instant)}</figcaption>
   </figure>
+}
+
+// The plan takes in the feet and everywhere that the weight goes, with a margin.
+fn half_size(sitting: Sitting) -> Int {
+  var farthest = 0
+  for spot in sitting.feet + sitting.instants.map(instant => instant.weight.over) {
+    farthest = max(farthest, max(spot.x.abs(), spot.z.abs()))
+  }
+
+  farthest * 5 / 4 + 10
+}
+
+fn caption(feet: [Spot], instant: Instant) -> Text {
+  if feet.size < 3 { return "Two feet can't surround a weight" }
+  margin = balance.nearest_edge(feet, instant.weight.over).distance / 10.0
+  side = if instant.tips { "outside" } else { "inside" }
+  "{instant.weight.kilos().to_fixed(0)} kg falls {margin.to_fixed(1)} cm {side} the feet"
 }
 
 fn flat(spot: Spot) -> Pixel { Pixel { x: F64(spot.x), y: F64(spot.z) } }

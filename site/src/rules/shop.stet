@@ -32,6 +32,7 @@ pub table Refusal | words: Str {
 }
 
 pub data Sale { day: Int, customer: Size, chair: Chair, crowns: Int }
+pub Sale is Json
 
 // Customers are kept by their numbers.
 pub type Shop {

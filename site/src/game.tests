@@ -1,0 +1,93 @@
+// Games that start from an odd saved state, or that are shared between tabs.
+import json
+import test_tabs { BrowserTab, css, open_tab, wait }
+import ./rules/frame { Assembly }
+import ./rules/helpers { mongrel }
+
+with test_tabs
+
+fn open_saved(text: Str) -> BrowserTab {
+  tab = open_tab("/")
+  tab.store(:local, "shop", text)
+  tab.reload()
+  tab
+}
+
+fn new_shop_with(herd: [Chair]) -> Text {
+  json.encode(Shop(1)).replace(json.encode(Shop(1).herd), json.encode(herd))
+}
+
+fn sell_bramble(tab: BrowserTab) {
+  tab.click("Seat Miss Pim")
+  wait(3s)
+  tab.click("Sell Bramble for 30 crowns")
+}
+
+test "seating the last villager ends the game, and the shop stays open" {
+  sales =
+    List.filled_by(11, i => Sale { day: 1, customer: i + 1, chair: Shop(1).herd[1], crowns: 5 })
+  tab = open_saved(json.encode(Shop(1)).replace(`"sales":[]`, `"sales":` + json.encode(sales)))
+  tab.click("Next day")
+  sell_bramble(tab)
+  expect tab.is_visible("The whole village is sitting comfortably")
+  expect tab.has_text(css("dialog"), "all 12, in 2 days")
+  tab.click("Wave them off")
+  tab.click("Next day")
+  expect tab.is_visible("12 of 12") and tab.count(css(".queue button")) == 3
+}
+
+test "a chair that can't stand lies in the yard, and falls before anyone sits" {
+  var frame = Breed.milker.frame()
+  frame.put(Assembly(:fore, frame.hind.parts[0]))
+  tab = open_saved(new_shop_with([Chair { id: 0, name: "Flop", frame, days_old: 2 }]))
+  expect tab.attribute(css(".roam"), "data-gait") == "fallen"
+  expect tab.is_visible("Its feet don't surround its weight, so it can't stand.")
+  tab.click("Trial")
+  wait(2s)
+  expect tab.is_visible("It fell over before I'd even sat down.")
+  expect tab.is_visible("Two feet can't surround a weight") and tab.count(css(".joints")) == 0
+}
+
+test "an empty yard says what to do, and a stray comes" {
+  tab = open_saved(new_shop_with([]))
+  expect tab.is_visible("The yard is empty, but strays come by night. Press Next day.")
+  tab.click("Shop floor")
+  expect tab.is_visible("There's no full-grown chair to sit on. Wait a day, or see the dealer.")
+  tab.click("Next day")
+  expect tab.is_visible("A stray wandered into the yard overnight.")
+  expect tab.count(css(".chair-picker button")) == 1
+}
+
+test "a full yard refuses foals and purchases, and says why" {
+  herd =
+    List.filled_by(10, id => Chair { id, name: "Odd {id}", frame: mongrel(id, 30), days_old: 2 })
+  tab = open_saved(new_shop_with(herd))
+  tab.click("Find a mate")
+  expect tab.is_disabled("Pair them") and tab.is_visible(Refusal.yard_full.words)
+  tab.click("Not today")
+  tab.click("Dealer")
+  expect tab.is_disabled("Buy for 15 crowns: Dwarf Milker")
+}
+
+test "a damaged save gives way to a new shop" {
+  tab = open_saved(json.encode(Shop(1)).replace(`"crowns":20`, `"crowns":-5`))
+  expect tab.is_visible("20 crowns") and tab.is_visible("5 of 10 chairs")
+}
+
+test "two tabs share one shop, and can't both sell a chair" {
+  (tab, other) = (open_tab("/"), open_tab("/"))
+  other.click("Seat Miss Pim")
+  wait(3s)
+  expect other.is_visible("Sell Bramble for 30 crowns")
+  sell_bramble(tab)
+  wait(3s)
+  expect other.is_visible("50 crowns") and not other.is_visible("Sell Bramble for 30 crowns")
+  expect other.is_visible("Sell Tuffet for 40 crowns")
+}
+
+test "nothing that's clicked at random breaks the page" {
+  set_time_limit(3m)
+  tab = open_tab("/")
+  tab.run_random_steps(120)
+  expect tab.count(css(".app")) == 1
+}
