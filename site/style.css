@@ -27,7 +27,8 @@
 /* The look's grays give way to the colors of paper and linen. */
 :root, .app {
   --background: var(--paper);
-  --primary-text: #265a42;
+  --primary-text: light-dark(#265a42, #9fd4b6);
+  --input: light-dark(#857763, #a39884);
   --secondary: #efe1c6;
   --muted: #efe1c6;
   --accent: #efe1c6;

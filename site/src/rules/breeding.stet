@@ -48,11 +48,12 @@ spec fn is_from(parent: Parent, foal: Frame, piece: Piece) -> Bool {
   }
 }
 
-pub fn breed(mother: Parent, father: Parent, wishes: Wishes, edit rng: Rng) -> Frame {
-  claim every piece: Piece {
-    is_from(mother, result, piece) or is_from(father, result, piece)
-  }
+pub spec fn is_foal_of(mother: Parent, father: Parent, foal: Frame) -> Bool {
+  every piece: Piece { is_from(mother, foal, piece) or is_from(father, foal, piece) }
+}
 
+pub fn breed(mother: Parent, father: Parent, wishes: Wishes, edit rng: Rng) -> Frame {
+  claim is_foal_of(mother, father, result)
   claim every piece, role in wishes {
     is_from(if role == :mother { mother } else { father }, result, piece)
   }

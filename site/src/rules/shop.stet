@@ -107,6 +107,14 @@ pub fn Shop.next_day(edit self) -> Bool {
 // Returns the foal's id.
 pub fn Shop.pair(edit self, mother_id: Size, father_id: Size, wishes: Wishes) -> Size {
   claim if fails { identical(self, old self) }
+  claim if succeeds {
+    (old self).chair(mother_id) is some(ma)
+      and (old self).chair(father_id) is some(pa)
+      and @herd.last() is some(newborn)
+      and newborn.id == result
+      and newborn.parents == (ma.name, pa.name)
+      and breeding.is_foal_of(ma.as_parent(), pa.as_parent(), newborn.frame)
+  }
 
   (mother, father) = (@position_of(mother_id), @position_of(father_id))
   if mother == father { fail Refusal.same_chair }

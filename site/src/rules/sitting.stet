@@ -33,6 +33,8 @@ pub type Sitting { pub readonly feet: List<Spot>, pub readonly instants: List<In
     or (@instants.size > 0 and @instants[@instants.size - 1].tips)
 
 pub fn Sitting.new(skeleton: Skeleton, oiled: [Joint], customer: Customer) -> Sitting {
+  claim result.feet == skeleton.spots()
+
   feet = skeleton.spots()
   var instants = List<Instant>()
   for step in 0..=last_step {
