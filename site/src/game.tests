@@ -3,6 +3,7 @@ import json
 import test_tabs { BrowserTab, css, open_tab, wait }
 import ./rules/frame { Assembly }
 import ./rules/helpers { mongrel }
+import ./rules/parts { Shape }
 
 with test_tabs
 
@@ -90,4 +91,26 @@ test "nothing that's clicked at random breaks the page" {
   tab = open_tab("/")
   tab.run_random_steps(120)
   expect tab.count(css(".app")) == 1
+}
+
+test "the tree and the colors give each part's parent or mutation" {
+  var frame = Breed.ox.frame()
+  frame.seat_origin = :parent("Pa")
+  frame.put(Breed.milker.frame().hind.passed_on_by("Ma"))
+  frame.put(Breed.milker.frame().fore.passed_on_by("Ma"))
+  frame.fore.reshape(1, Shape { ..frame.fore.parts[1].shape, girth: 53 }, :stouter)
+  tab = open_saved(new_shop_with([Chair { id: 0, name: "Kid", frame, parents: ("Ma", "Pa") }]))
+  expect tab.texts(css("[role=treeitem]")) == [
+    "seat from Pa",
+    "left foreleg from Ma",
+    "right foreleg mutation: grew stouter",
+    "middle hind leg from Ma",
+  ]
+
+  expect tab.count(css(".chair-card .chair [data-tint]")) == 0
+  tab.click("Color by parent")
+  expect tab.attribute(css(".chair-card .seat"), "data-tint") == "father"
+  expect tab.count(css(".chair-card .stick[data-tint=mother]")) == 2
+  expect tab.count(css(".chair-card .stick[data-tint=mutant]")) == 1
+  expect tab.texts(css(".legend [data-tint=mother]")) == ["Ma"]
 }

@@ -124,3 +124,19 @@ test "a foal isn't offered for sitting until it's grown" {
   tab.click("Next day")
   expect tab.texts(css(".chair-picker b")).has("Clover")
 }
+
+test "the floor plan and the gauges are drawn from the trial's figures" {
+  tab = open_tab("/")
+  try_chair(tab, "Miss Pim", "Bramble")
+  expect tab.attribute(css(".floor-plan .stance"), "d")
+    == "M -200.0 -195.0 L 200.0 -195.0 L 200.0 195.0 L -200.0 195.0 Z"
+  expect tab.attribute(css(".floor-plan .weight"), "cx") == "0"
+  expect tab.attribute(css(".floor-plan .weight"), "cy") == "6"
+
+  // A gauge is full at 200%, so that creaking starts at its middle.
+  try_chair(tab, "Colonel Thrupp", "Bramble")
+  expect tab.texts(css(".joints li:first-child :is(b, span:first-child:not([style]))"))
+    == ["left side rung", "138%"]
+  expect tab.attribute(css(".joints li:first-child .gauge span"), "style") == "width: 69%;"
+  expect tab.count(css(".joints li")) == tab.count(css(".stage [data-tint=creaking]"))
+}
