@@ -26,12 +26,10 @@
 
 /* The look's grays give way to the colors of paper and linen. */
 :root, .app {
-  --background: var(--paper);
-  --primary-text: light-dark(#265a42, #9fd4b6);
-  --input: light-dark(#857763, #a39884);
-  --secondary: #efe1c6;
-  --muted: #efe1c6;
-  --accent: #efe1c6;
+  --background: light-dark(#fffaf0, #1a1713);
+  --secondary: light-dark(#f6ead2, #2b2620);
+  --muted: light-dark(#f6ead2, #2b2620);
+  --accent: light-dark(#f6ead2, #2b2620);
   --border: var(--rule);
 }
 
