@@ -140,3 +140,13 @@ test "the floor plan and the gauges are drawn from the trial's figures" {
   expect tab.attribute(css(".joints li:first-child .gauge span"), "style") == "width: 69%;"
   expect tab.count(css(".joints li")) == tab.count(css(".stage [data-tint=creaking]"))
 }
+
+test "a chair's face shows whether it takes to its sitter" {
+  tab = open_tab("/")
+  try_chair(tab, "Young Alfie", "Bodger")
+  expect tab.attribute(css(".stage .chair-face"), "data-mood") == "wary"
+  tab.click("Polish")
+  tab.click("Polish")
+  expect tab.attribute(css(".stage .chair-face"), "data-mood") == "fond"
+  expect tab.is_visible("Bodger takes to Young Alfie.")
+}

@@ -50,3 +50,8 @@ test "anyone can put any gripe into words" (seed: u16, number: u8) {
   trial = Trial(Chair { id: 0, name: "Peg", frame: mongrel(seed) }, customers.customer(number))
   expect said(trial).all(sentence => sentence.size > 10)
 }
+
+test "a sprawler needs a seat half as wide as they're tall" {
+  expect said(trial_of(:ox, 8)).has("It's too narrow for me. I need 90 cm across.")
+  expect not trial_of(:settle, 8).gripes.has(:too_narrow)
+}

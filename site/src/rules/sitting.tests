@@ -71,3 +71,8 @@ test "all of the weight reaches the floor, and the peaks agree with the creaks" 
     expect instant.tips or instant.on_feet.sum().is_near(instant.weight.kilos(), 1e-6)
   }
 }
+
+test "listing to the right presses on the right arm alone" {
+  listing = sit(Breed.nodder.frame(), 70, :listing)
+  expect peak(listing, :part(:arms, 0)) == 0 and peak(listing, :part(:arms, 1)) > 50
+}
