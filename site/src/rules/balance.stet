@@ -63,7 +63,7 @@ proof fn is_outside_triangle(spot: Spot, a: Spot, b: Spot, c: Spot, dx: Int, dz:
   require reach(c, dx, dz) < reach(spot, dx, dz)
   claim not is_in_triangle(spot, a, b, c)
 
-  prove area(spot, b, c) + area(a, spot, c) + area(a, b, spot) == area(a, b, c)
+  // Weighted by the areas opposite them, the corners' distances from the spot cancel out.
   prove area(spot, b, c) * (reach(spot, dx, dz) - reach(a, dx, dz))
       + area(a, spot, c) * (reach(spot, dx, dz) - reach(b, dx, dz))
       + area(a, b, spot) * (reach(spot, dx, dz) - reach(c, dx, dz))

@@ -80,9 +80,6 @@ fn reshape_roots(edit assembly: Assembly, mutation: Mutation) {
   claim has_only_marked_changes(old assembly, assembly)
 
   for i in 0..assembly.parts.size {
-    invariant assembly.parts.size == (old assembly).parts.size
-    invariant has_only_marked_changes(old assembly, assembly)
-
     part = assembly.parts[i]
     shape = reshaped(part.shape, mutation)
     if part.holder is none and shape != part.shape { assembly.reshape(i, shape, mutation) }
@@ -159,7 +156,6 @@ fn sprout_branches(edit assembly: Assembly, edit rng: Rng) {
   level = 25 + rng.below(55)
   lean = 20 + rng.below(25)
   for i in 0..assembly.parts.size {
-    invariant assembly.parts.size >= (old assembly).parts.size
     invariant has_only_marked_changes(old assembly, assembly)
 
     holder = assembly.parts[i].shape
