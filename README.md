@@ -31,7 +31,7 @@ A proof here is about calls that return. It isn't proved that nothing panics.
 **Each part comes from a named parent or a marked mutation.**
 - Proved: a foal's seat and each of its assemblies comes from one of the two chairs that were paired.
   Each part is the same as that parent's and bears its name, or else is marked as a mutation. No part
-  is dropped from an assembly unless all that's left of it is marked. Breeding takes a piece from the
+  is dropped from an assembly unless a marked mutation replaces it all. Breeding takes a piece from the
   parent that was picked for it.
 - Only tested: that mutations are few and do change something, and that no two chairs share a name.
 
@@ -48,8 +48,8 @@ A proof here is about calls that return. It isn't proved that nothing panics.
   what they wished for, and it takes to them. No chair is sold otherwise. A trial lists every gripe
   that applies and no other, and a refusal has at least one. A seat in the range of heights that a
   customer asks for is never too high or too low.
-- Only tested: the strains, the sizes that each body needs, which chairs take to whom, and the words
-  that gripes are put into.
+- Only tested: the strains, the sizes that each body needs, which chairs take to whom, when a small
+  gripe applies, and the words that gripes are put into.
 
 It's also proved that crowns, oil and wax never go below zero, that the yard holds at most ten, and
 that a refused pairing, sale, purchase, oiling or polishing changes nothing. All that the page draws

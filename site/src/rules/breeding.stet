@@ -36,7 +36,7 @@ spec fn is_assembly_from(parent: Parent, foal: Assembly) -> Bool {
         and part.holder == source[i].holder)
   }
 
-  is_replaced = every part in foal.parts { part.origin is :mutation(_) }
+  is_replaced = foal.parts.size > 0 and every part in foal.parts { part.origin is :mutation(_) }
   is_accounted_for and (foal.parts.size >= source.size or is_replaced)
 }
 

@@ -11,7 +11,7 @@ pub spec fn has_only_marked_changes(before: Assembly, after: Assembly) -> Bool {
       or (i < before.parts.size and after.parts[i] == before.parts[i])
   }
 
-  is_replaced = every part in after.parts { part.origin is :mutation(_) }
+  is_replaced = after.parts.size > 0 and every part in after.parts { part.origin is :mutation(_) }
   after.place == before.place and is_kept and (after.parts.size >= before.parts.size or is_replaced)
 }
 
