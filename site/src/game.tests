@@ -2,7 +2,7 @@
 import json
 import test_tabs { BrowserTab, css, open_tab, wait }
 import ./rules/frame { Assembly }
-import ./rules/helpers { mongrel }
+import ./rules/helpers { clover, mongrel }
 import ./rules/parts { Shape }
 
 with test_tabs
@@ -113,4 +113,18 @@ test "the tree and the colors give each part's parent or mutation" {
   expect tab.count(css(".chair-card .stick[data-tint=mother]")) == 2
   expect tab.count(css(".chair-card .stick[data-tint=mutant]")) == 1
   expect tab.texts(css(".legend [data-tint=mother]")) == ["Ma"]
+}
+
+test "the floor plan and the green patch take in both tips of each runner" {
+  rocker = Chair { ..clover(623, "Nan", "Bramble"), days_old: 2 }
+  tab = open_saved(new_shop_with([rocker]).replace(`"waiting":[0,1,2]`, `"waiting":[5]`))
+  tab.click("Seat Dr. Lisle")
+  wait(3s)
+  expect tab.count(css(".floor-plan .foot")) == 5
+  expect tab.attribute(css(".floor-plan .stance"), "d")
+    == "M -202.0 -313.0 L 202.0 -313.0 L 202.0 313.0 L -202.0 313.0 Z"
+  expect tab.attribute(css(".stage .stance"), "d")?.split_text(" L ").list().size == 4
+  expect tab.is_visible("81 kg falls 7.9 cm inside the feet")
+  expect tab.is_visible("It's 7 cm too low. My knees are round my ears.")
+  expect not tab.has_text(css(".verdict"), "tipped")
 }

@@ -1,7 +1,9 @@
 import random
 import ./breeding { Parent }
 import ./breeds { Breed }
+import ./chair { Chair }
 import ./frame { Frame }
+import ./shop { Shop }
 
 // A chair of very mixed ancestry, such as a player could breed. A larger `generations` is odder.
 pub fn mongrel(seed: Int, generations: Int = 12) -> Frame {
@@ -14,4 +16,15 @@ pub fn mongrel(seed: Int, generations: Int = 12) -> Frame {
   }
 
   herd[herd.size - 1].frame
+}
+
+// The first foal of a new shop, with nothing picked.
+pub fn clover(seed: Int, mother: Str, father: Str) -> Chair {
+  var shop = Shop(seed)
+  id = shop.pair(id_of(shop, mother), id_of(shop, father), Map())
+  shop.chair(id) else panic("the foal isn't in the yard")
+}
+
+fn id_of(shop: Shop, name: Str) -> Size {
+  shop.herd.first_where(chair => chair.name == name)?.id else panic("there's no such chair")
 }

@@ -1,7 +1,7 @@
 import ./breeds { Breed }
 import ./customers { Slouch }
 import ./frame { Frame }
-import ./helpers { mongrel }
+import ./helpers { clover, mongrel }
 
 fn sit(frame: Frame, kilos: Int, slouch: Slouch, oiled: [Joint] = []) -> Sitting {
   Sitting(Skeleton(frame), oiled, Customer { ..customers.customer(0), kilos, slouch })
@@ -75,4 +75,23 @@ test "all of the weight reaches the floor, and the peaks agree with the creaks" 
 test "listing to the right presses on the right arm alone" {
   listing = sit(Breed.nodder.frame(), 70, :listing)
   expect peak(listing, :part(:arms, 0)) == 0 and peak(listing, :part(:arms, 1)) > 50
+}
+
+const lisle = customers.customer(5)
+
+test "a rocker whose forelegs have fused holds those who list and sprawl" {
+  skeleton = Skeleton(clover(623, "Nan", "Bramble").frame)
+  (quill, plumb) = (customers.customer(8), customers.customer(11))
+  expect not Sitting(skeleton, [], each(lisle, quill, plumb)).tips()
+}
+
+test "a rocker with a leg at each end of its runners has four feet, and these figures" {
+  sitting = Sitting(Skeleton(Breed.nodder.frame()), [], lisle)
+  expect sitting.instants[last_step].on_feet.map(kilos => kilos.to_fixed(2))
+    == ["8.05", "34.14", "8.05", "31.03"]
+  expect sitting.peaks()[..10].map(stress => (stress.joint, stress.strain)) == [
+    (:part(:hind, 1), 200), (:part(:fore, 1), 152), (:part(:hind, 3), 123), (:part(:arms, 1), 105),
+    (:seat, 104), (:part(:hind, 0), 100), (:part(:fore, 2), 90), (:part(:hind, 2), 77),
+    (:part(:fore, 0), 74), (:part(:arms, 3), 39),
+  ]
 }

@@ -1,6 +1,6 @@
 import ./breeds { Breed }
 import ./frame { Assembly }
-import ./helpers { mongrel }
+import ./helpers { clover, mongrel }
 
 fn is_on_curve(point: Point, curve: Curve) -> Bool {
   any step in 0..=400 { (curve.at(F64(step) / 400.0) - point).length() < 3.0 }
@@ -65,4 +65,18 @@ test "splay, paws and runners put the feet farther out" {
   rocker = Skeleton(Breed.nodder.frame())
   expect rocker.spots()[1].z - rocker.members[1].curve.to.spot().z == 140
   expect rocker.spots()[3].z == -rocker.spots()[1].z
+}
+
+fn feet_of(frame: Frame) -> List<(Int, Int)> {
+  Skeleton(frame).spots().map(spot => (Int(spot.x), Int(spot.z))).sorted()
+}
+
+test "a rocker whose forelegs have fused stands on four tips and its foreleg" {
+  expect feet_of(clover(623, "Nan", "Bramble").frame)
+    == [(-202, -313), (-202, 313), (0, 224), (202, -313), (202, 313)]
+}
+
+test "a lone runner under a middle leg has two tips" {
+  expect feet_of(clover(104, "Tuffet", "Bramble").frame)
+    == [(-157, 147), (0, -335), (0, 335), (157, 147)]
 }
