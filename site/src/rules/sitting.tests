@@ -1,7 +1,9 @@
 import ./breeds { Breed }
 import ./customers { Slouch }
-import ./frame { Frame }
+import ./frame { Assembly, Frame, Place }
 import ./helpers { clover, mongrel }
+import ./parts { Kind, Part, Shape, Side }
+import ./space { Curve }
 
 fn sit(frame: Frame, kilos: Int, slouch: Slouch, oiled: [Joint] = []) -> Sitting {
   Sitting(Skeleton(frame), oiled, Customer { ..customers.customer(0), kilos, slouch })
@@ -94,4 +96,84 @@ test "a rocker with a leg at each end of its runners has four feet, and these fi
     (:seat, 104), (:part(:hind, 0), 100), (:part(:fore, 2), 90), (:part(:hind, 2), 77),
     (:part(:fore, 0), 74), (:part(:arms, 3), 39),
   ]
+}
+
+// One of the rows that can be bred: a middle leg, a pair, or both. Each leg ends in one of `soles`.
+fn any_row(place: Place, leg: Shape, soles: [Kind?]) -> Assembly {
+  (middle, pair): (List<Side>, List<Side>) = ([:middle], [:left, :right])
+  sides = each(middle, pair, pair + middle)
+  var row = Assembly(place, Part { shape: Shape { ..leg, side: sides[0] } })
+  for side in sides[1..] { row.grow(Part { shape: Shape { ..leg, side } }) }
+  for holder in 0..sides.size {
+    kind = soles[each(0..soles.size)] else continue
+    row.grow(Part { shape: Shape { kind, wood: leg.wood, girth: 32 }, holder })
+  }
+
+  row
+}
+
+// Each foot, and the leg that it should strain. This goes by where the parts are in the room.
+fn expected_feet(skeleton: Skeleton) -> List<(Spot, Joint)> {
+  legs = skeleton.members.filter(member => member.shape.kind == :leg)
+  runners = skeleton.members.filter(member => member.shape.kind == :runner)
+  var feet = List<(Spot, Joint)>()
+  for runner in runners {
+    riders = legs.filter(leg => stands_on(leg.curve.to, runner.curve))
+    for tip in [runner.curve.from, runner.curve.to] {
+      nearest = riders.min_by(leg => (leg.curve.to - tip).length().to_int_clamped())
+      feet.push((tip.spot(), nearest?.joint else panic("no leg stands on this runner")))
+    }
+  }
+
+  for leg in legs {
+    if runners.any(runner => stands_on(leg.curve.to, runner.curve)) { continue }
+    paw = skeleton.members.first_where(part => part.holder == leg.joint and part.shape.kind == :paw)
+    feet.push(((paw?.curve.to else leg.curve.to).spot(), leg.joint))
+  }
+
+  feet
+}
+
+fn stands_on(sole: Point, runner: Curve) -> Bool {
+  any step in 0..=400 { (runner.at(F64(step) / 400.0) - sole).length() < 3.0 }
+}
+
+fn is_within_outline(feet: [Spot], weight: Spot) -> Bool {
+  corners = balance.outline(feet)
+  corners.size >= 3 and every i, from in corners {
+    to = corners[(i + 1) % corners.size]
+    (to.x - from.x) * (weight.z - from.z) >= (to.z - from.z) * (weight.x - from.x)
+  }
+}
+
+fn kilos_on(joint: Joint, instant: Instant) -> F64 {
+  instant.stresses.first_where(stress => stress.joint == joint)?.kilos else panic("no such joint")
+}
+
+test "with any legs, paws and runners, a chair stands on its feet and its legs bear them" {
+  set_time_limit(2m)
+  var frame = Breed.nodder.frame()
+  leg = frame.fore.parts[0].shape
+  frame.put(any_row(:fore, leg, [none, Kind.paw]))
+  frame.put(any_row(:hind, Shape { ..leg, lean: 12 }, [none, Kind.paw, Kind.runner]))
+  skeleton = Skeleton(frame)
+  feet = expected_feet(skeleton)
+  expect skeleton.feet.size == feet.size
+  expect skeleton.feet.all(foot => feet.has((foot.spot, foot.leg)))
+
+  for instant in Sitting(skeleton, [], lisle).instants {
+    expect instant.tips == not is_within_outline(feet.map(foot => foot.0), instant.weight.over)
+    if instant.tips { continue }
+    expect instant.on_feet.sum().is_near(instant.weight.kilos(), 1e-6)
+    for member in skeleton.members {
+      if member.shape.kind is not :leg | :runner { continue }
+      bearer = if member.shape.kind == :runner { member.holder } else { member.joint }
+      var borne = 0.0
+      for i, foot in skeleton.feet {
+        if foot.leg == bearer { borne += instant.on_feet[i] }
+      }
+
+      expect kilos_on(member.joint, instant).is_near(borne, 1e-6)
+    }
+  }
 }

@@ -23,7 +23,19 @@ pub data Member {
 // Where a leg's load reaches the floor.
 pub data Foot { leg: Joint, spot: Spot }
 
-pub data Skeleton { frame: Frame, members: List<Member>, feet: List<Foot> }
+pub type Skeleton {
+  pub readonly frame: Frame,
+  pub readonly members: List<Member>,
+  pub readonly feet: List<Foot>,
+}
+  // Both tips of every runner are feet, whatever legs the chair has.
+  claim every member in @members {
+    if member.shape.kind == :runner {
+      has_foot_at(@feet, member.curve.from.spot()) and has_foot_at(@feet, member.curve.to.spot())
+    }
+  }
+
+fn has_foot_at(feet: [Foot], spot: Spot) -> Bool { feet.any(foot => foot.spot == spot) }
 
 pub fn Skeleton.new(frame: Frame) -> Skeleton {
   members = Place.all.flat_map(place => grow(frame, place))

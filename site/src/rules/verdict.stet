@@ -77,6 +77,7 @@ pub type Trial {
 
 pub fn Trial.new(chair: Chair, customer: Customer) -> Trial {
   claim result.chair == chair and result.customer == customer
+  claim result.sitting.feet == Skeleton(chair.frame).spots()
 
   sitting = Sitting(Skeleton(chair.frame), chair.oiled, customer)
   gripes = Gripe.all.filter(gripe => bothers(gripe, chair, customer, sitting))
