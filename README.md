@@ -38,9 +38,11 @@ A proof here is about calls that return. It isn't proved that nothing panics.
 **A chair tips whenever the combined weight falls outside its feet.**
 - Proved: at each instant of a sitting, the chair tips just when no three feet surround the weight,
   and a weight that's beyond all the feet in any direction is never surrounded. Weights are combined at
-  their center of mass, to the millimeter. Only a fall cuts a sitting short.
-- Only tested: that a weight within the feet's outline stands, where the feet and the weights are,
-  that the chair's and the sitter's are the two that are combined, and that the feet's loads balance.
+  their center of mass, to the millimeter. Only a fall cuts a sitting short. Both tips of every runner
+  are among the feet that a trial uses.
+- Only tested: that a weight within the feet's outline stands, where the tips, the other feet and the
+  weights are, that the chair's and the sitter's are the two that are combined, that the feet's loads
+  balance, and which parts bear them.
 
 **Customers choose from actual fit and strain, and always say what bothered them.**
 - Proved: a customer makes an offer just when the chair never tipped, no joint's strain passed 100%,
@@ -59,7 +61,10 @@ listened to the sounds.
 ## Where the brief was silent
 
 - The shortest leg sets a chair's height, and longer legs bend at the knee, which strains them.
-- A rocker's feet are the tips of its runners. It rocks in the yard, but holds still for a trial.
+- Both tips of every runner are feet, whatever legs the chair has, and a leg that doesn't stand on a
+  runner keeps its own foot. A rocker rocks in the yard, but holds still for a trial.
+- What a tip bears strains its runner, and the nearest leg that stands on that runner. But if all of a
+  chair's runners have a leg at both ends, only the back tips count toward the runners' own strain.
 - A weight exactly on the edge of the feet stands. A chair with two feet always falls.
 - Sitters lift their heels, so all of their weight is on the chair.
 - Strain follows rules of thumb about load, leverage and girth. It isn't engineering.

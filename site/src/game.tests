@@ -124,7 +124,7 @@ test "the floor plan and the green patch take in both tips of each runner" {
   expect tab.attribute(css(".floor-plan .stance"), "d")
     == "M -202.0 -313.0 L 202.0 -313.0 L 202.0 313.0 L -202.0 313.0 Z"
   expect tab.attribute(css(".stage .stance"), "d")?.split_text(" L ").list().size == 4
-  expect tab.is_visible("81 kg falls 7.9 cm inside the feet")
+  expect tab.is_visible("81 kg falls 8.0 cm inside the feet")
   expect tab.is_visible("It's 7 cm too low. My knees are round my ears.")
   expect not tab.has_text(css(".verdict"), "tipped")
 }

@@ -161,16 +161,23 @@ test "with any legs, paws and runners, a chair stands on its feet and its legs b
   expect skeleton.feet.size == feet.size
   expect skeleton.feet.all(foot => feet.has((foot.spot, foot.leg)))
 
+  has_leg_on_two_tips = feet.any(foot => feet.count(other => other.1 == foot.1) == 2)
   for instant in Sitting(skeleton, [], lisle).instants {
     expect instant.tips == not is_within_outline(feet.map(foot => foot.0), instant.weight.over)
     if instant.tips { continue }
     expect instant.on_feet.sum().is_near(instant.weight.kilos(), 1e-6)
     for member in skeleton.members {
       if member.shape.kind is not :leg | :runner { continue }
-      bearer = if member.shape.kind == :runner { member.holder } else { member.joint }
       var borne = 0.0
       for i, foot in skeleton.feet {
-        if foot.leg == bearer { borne += instant.on_feet[i] }
+        is_borne = if member.shape.kind == :leg {
+          foot.leg == member.joint
+        } else {
+          foot.spot == member.curve.from.spot()
+            or (has_leg_on_two_tips and foot.spot == member.curve.to.spot())
+        }
+
+        if is_borne { borne += instant.on_feet[i] }
       }
 
       expect kilos_on(member.joint, instant).is_near(borne, 1e-6)

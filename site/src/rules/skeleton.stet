@@ -20,7 +20,7 @@ pub data Member {
   root: Point,
 }
 
-// Where a leg's load reaches the floor.
+// Where a leg's load reaches the floor. A leg that's alone on its runner has two, one at each tip.
 pub data Foot { leg: Joint, spot: Spot }
 
 pub type Skeleton {
@@ -40,7 +40,16 @@ fn has_foot_at(feet: [Foot], spot: Spot) -> Bool { feet.any(foot => foot.spot ==
 pub fn Skeleton.new(frame: Frame) -> Skeleton {
   members = Place.all.flat_map(place => grow(frame, place))
   legs = members.filter(member => member.shape.kind == :leg)
-  feet = legs.map(leg => Foot { leg: leg.joint, spot: foothold(leg, members).spot() })
+  var feet = legs.map(leg => Foot { leg: leg.joint, spot: foothold(leg, members).spot() })
+
+  // A tip that has no leg of its own falls to the leg that holds the runner.
+  for member in members {
+    if member.shape.kind != :runner { continue }
+    for spot in [member.curve.from.spot(), member.curve.to.spot()] {
+      if not has_foot_at(feet, spot) { feet.push(Foot { leg: member.holder, spot }) }
+    }
+  }
+
   Skeleton { frame, members, feet }
 }
 

@@ -3,7 +3,7 @@
 // the square or the cube of its girth.
 import ./frame { Joint }
 import ./posture { Pose, upper_body_share }
-import ./skeleton { Member, Skeleton, runner_overhang }
+import ./skeleton { Foot, Member, Skeleton, runner_overhang }
 
 // A joint creaks if its strain is over this.
 pub const creak_limit = 100
@@ -57,7 +57,8 @@ fn load_on(member: Member, skeleton: Skeleton, loading: Loading) -> F64 {
   on_back = upper_body * max(-loading.pose.spine.z, 0.0)
   match member.shape.kind {
     :leg => load_on_leg(member.joint, skeleton, loading)
-    :paw | :runner => load_on_leg(member.holder, skeleton, loading)
+    :paw => load_on_leg(member.holder, skeleton, loading)
+    :runner => load_on_runner(member, skeleton, loading)
     :rung | :stretcher => {
       leg = skeleton.member(member.holder)
       bending = load_on_leg(leg.joint, skeleton, loading) * leverage(leg, skeleton, loading)
@@ -71,9 +72,27 @@ fn load_on(member: Member, skeleton: Skeleton, loading: Loading) -> F64 {
 }
 
 fn load_on_leg(leg: Joint, skeleton: Skeleton, loading: Loading) -> F64 {
-  loading.on_feet[
-    skeleton.feet.find_where(foot => foot.leg == leg) else panic("each leg has a foot")
-  ]
+  load_on_feet(skeleton, loading, foot => foot.leg == leg)
+}
+
+// A runner bears both of its tips, but only the back one if every tip has a leg of its own.
+fn load_on_runner(runner: Member, skeleton: Skeleton, loading: Loading) -> F64 {
+  (heel, toe) = (runner.curve.from.spot(), runner.curve.to.spot())
+  has_leg_for_each_tip = skeleton.feet.size == skeleton.frame.count(:leg)
+  load_on_feet(
+    skeleton,
+    loading,
+    foot => foot.spot == heel or (foot.spot == toe and not has_leg_for_each_tip),
+  )
+}
+
+fn load_on_feet(skeleton: Skeleton, loading: Loading, counts: fn(Foot) -> Bool) -> F64 {
+  var kilos = 0.0
+  for i, foot in skeleton.feet {
+    if counts(foot) { kilos += loading.on_feet[i] }
+  }
+
+  kilos
 }
 
 // How many millimeters of leverage the load has on a leg. Splay and a bent knee add to it, and
