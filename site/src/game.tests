@@ -128,3 +128,28 @@ test "the floor plan and the green patch take in both tips of each runner" {
   expect tab.is_visible("It's 7 cm too low. My knees are round my ears.")
   expect not tab.has_text(css(".verdict"), "tipped")
 }
+
+test "the birth announcement and the list of parts give all of a seat's marks" {
+  tab = open_saved(json.encode(Shop(477)))
+  tab.click("Find a mate")
+  tab.click(css(".chair-picker [aria-label=Bodger]"))
+  tab.click("Pair them")
+  marks = "mutation: forgot to stop growing sideways and grew stouter"
+  expect tab.texts(css(".birth dd")) == [marks, "from Bramble", "from Bramble", "none", "none"]
+  expect tab.attribute(css(".birth .seat[data-tint]"), "data-tint") == "mutant"
+  tab.click("Into the yard")
+  expect tab.texts(css("[role=treeitem]"))[0] == "seat {marks}"
+}
+
+// This was saved when a part could have only one mark.
+const old_save: [u8] = embed "old_saves/one_mark_each.json"
+
+test "an old save opens, and its chairs keep the marks that they were given" {
+  tab = open_saved(old_save.utf8_lossy())
+  expect tab.texts(css(".stock li"))[..2] == ["Day 2", "22 crowns"]
+  expect tab.texts(css(".tag b")) == ["Bramble", "Tuffet", "Nan", "Dowel", "Bodger", "Clover"]
+  tab.click("Next day")
+  tab.reload()
+  tab.click("Clover, bench")
+  expect tab.texts(css("[role=treeitem]"))[0] == "seat mutation: grew stouter"
+}

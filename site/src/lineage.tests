@@ -1,0 +1,29 @@
+import ./rules/helpers { clover }
+
+fn told_of(seed: Int, piece: Piece) -> Text {
+  history(clover(seed, "Bramble", "Bodger").frame, piece)
+}
+
+test "legs that end up as their parent's bear its name and color" {
+  foal = clover(13, "Bramble", "Bodger")
+  for place in [Place.fore, :hind] {
+    expect history(foal.frame, :assembly(place)) == "from Bodger"
+    for i in 0..foal.frame.at(place).parts.size {
+      expect tints(foal).get(:part(place, i)) == Tint.father
+    }
+  }
+}
+
+test "a seat that differs in two ways is marked with both" {
+  expect told_of(477, :seat) == "mutation: forgot to stop growing sideways and grew stouter"
+}
+
+test "a seat that ends up wider is only marked as wider" {
+  expect clover(2536, "Bramble", "Bodger").frame.seat.width == 440
+  expect told_of(2536, :seat) == "mutation: grew wider"
+}
+
+test "a fused leg says so, and isn't slimmer while it's stouter than its parent's" {
+  expect clover(590, "Bramble", "Bodger").frame.fore.parts.map(part => part.shape.girth) == [42]
+  expect told_of(590, :assembly(:fore)) == "mutation: leg fused into one"
+}
