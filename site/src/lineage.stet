@@ -10,9 +10,11 @@ pub fn origin_in_words(origin: Origin) -> Text {
   match origin {
     :wild => "wild"
     :parent(name) => "from {name}"
-    :mutation(mutation) => "mutation: {mutation.words}"
+    :mutation(_) | :mutations(_) => "mutation: {marks_in_words(origin)}"
   }
 }
+
+fn marks_in_words(origin: Origin) -> Text { origin.marks().map(mark => mark.words).join(" and ") }
 
 pub fn origins(frame: Frame) -> List<(Joint, Origin)> {
   var all: List<(Joint, Origin)> = [(:seat, frame.seat_origin)]
@@ -28,7 +30,7 @@ pub fn tint_of(origin: Origin, chair: Chair) -> Tint? {
   match origin {
     :wild => none
     :parent(name) => if name == mother { Tint.mother } else { Tint.father }
-    :mutation(_) => Tint.mutant
+    :mutation(_) | :mutations(_) => Tint.mutant
   }
 }
 
@@ -46,10 +48,10 @@ pub fn history(frame: Frame, piece: Piece) -> Text {
   :assembly(place) = piece else return origin_in_words(frame.seat_origin)
   var phrases = List<Text>()
   for part in frame.at(place).parts {
-    phrase = if part.origin is :mutation(mutation) {
-      "mutation: {part.shape.kind.noun} {mutation.words}"
-    } else {
+    phrase = if part.origin.marks().is_empty() {
       origin_in_words(part.origin)
+    } else {
+      "mutation: {part.shape.kind.noun} {marks_in_words(part.origin)}"
     }
 
     if not phrases.has(phrase) { phrases.push(phrase) }

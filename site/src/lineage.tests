@@ -1,4 +1,15 @@
+import ./rules/breeds { Breed }
+import ./rules/frame { Assembly }
 import ./rules/helpers { clover }
+import ./rules/parts { Part }
+
+test "a part with two marks is told with both, and has a mutation's color" {
+  var frame = Breed.milker.frame()
+  frame.put(Assembly(:hind, Part { ..frame.hind.parts[0], origin: :mutations([:fused, :longer]) }))
+  expect history(frame, :assembly(:hind)) == "mutation: leg fused into one and grew longer"
+  expect tints(Chair { id: 0, name: "Kid", frame, parents: ("Ma", "Pa") }).get(:part(:hind, 0))
+    == Tint.mutant
+}
 
 fn told_of(seed: Int, piece: Piece) -> Text {
   history(clover(seed, "Bramble", "Bodger").frame, piece)

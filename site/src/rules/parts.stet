@@ -74,23 +74,34 @@ pub data Seat {
   is_round: Bool = false,
 }
 
+// A part's marks are told in this order, with the most striking first.
 pub table Mutation | words: Str {
+  sprouted         | "sprouted"
+  fused            | "fused into one"
+  benched          | "forgot to stop growing sideways"
+  wider            | "grew wider"
+  narrower         | "grew narrower"
   longer           | "grew longer"
   shorter          | "grew shorter"
   stouter          | "grew stouter"
   slimmer          | "grew slimmer"
   splayed          | "spread outward"
   regrained        | "changed wood"
-  sprouted         | "sprouted"
-  fused            | "fused into one"
-  wider            | "grew wider"
-  narrower         | "grew narrower"
-  benched          | "forgot to stop growing sideways"
   moody            | "has a temper of its own"
 }
 
+pub type SeveralMarks = List<Mutation> where it.size >= 2
+
 // Only a chair that wasn't born in the yard has wild parts.
-pub type Origin = wild | parent(name: Text) | mutation(Mutation)
+pub type Origin = wild | parent(name: Text) | mutation(Mutation) | mutations(SeveralMarks)
+
+pub fn Origin.marks(self) -> List<Mutation> {
+  match self {
+    :wild | :parent(_) => []
+    :mutation(mark) => [mark]
+    :mutations(marks) => marks
+  }
+}
 
 // `holder` is the position in the same assembly of the part that this one grows from. It's none for
 // a part that grows from the seat.
