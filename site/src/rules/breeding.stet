@@ -2,7 +2,9 @@
 // other, and then may mutate.
 import random { Rng }
 import ./frame { Assembly, Frame, Place }
+import ./marks
 import ./mutations
+import ./parts { Origin }
 
 pub type Role = mother | father
 
@@ -23,27 +25,35 @@ pub data Parent { name: Text, frame: Frame }
 // The pieces that are to come from a certain parent. The others are left to chance.
 pub type Wishes = Map<Piece, Role>
 
-// Whether each part of `foal` is a marked mutation, or else is named for `parent` and is the same
-// as that parent's part. And whether all of the parent's parts came, unless none did.
+// Whether something bears the parent's name if it's the same as theirs, and otherwise a mark.
+spec fn is_labeled(origin: Origin, parent: Parent, is_same: Bool) -> Bool {
+  if is_same { origin == :parent(parent.name) } else { not origin.marks().is_empty() }
+}
+
+// Whether `foal` has all of the parent's parts, or else one leg that they fused into, with marks
+// that tell how each differs. Any other part has to say that it sprouted.
 spec fn is_assembly_from(parent: Parent, foal: Assembly) -> Bool {
   source = parent.frame.at(foal.place).parts
-  is_accounted_for = every i in 0..foal.parts.size {
+  is_fused = foal.place.root == :leg and foal.parts[0].origin.marks().has(:fused)
+  inherited = if is_fused { 1 } else { source.size }
+  foal.parts.size >= inherited and every i in 0..foal.parts.size {
     part = foal.parts[i]
-    part.origin is :mutation(_)
-      or (part.origin == :parent(parent.name)
-        and i < source.size
-        and part.shape == source[i].shape
-        and part.holder == source[i].holder)
+    has_fused = is_fused and i == 0
+    if i < inherited {
+      part.holder == source[i].holder
+        and part.origin.marks().has(:fused) == has_fused
+        and is_labeled(part.origin, parent, part.shape == source[i].shape and not has_fused)
+        and marks.tell_of_part(part.origin.marks(), source[i].shape, part.shape)
+    } else {
+      part.origin == :mutation(:sprouted)
+    }
   }
-
-  is_replaced = foal.parts.size > 0 and every part in foal.parts { part.origin is :mutation(_) }
-  is_accounted_for and (foal.parts.size >= source.size or is_replaced)
 }
 
 spec fn is_from(parent: Parent, foal: Frame, piece: Piece) -> Bool {
   match piece {
-    :seat => foal.seat_origin is :mutation(_)
-      or (foal.seat_origin == :parent(parent.name) and foal.seat == parent.frame.seat)
+    :seat => is_labeled(foal.seat_origin, parent, foal.seat == parent.frame.seat)
+      and marks.tell_of_seat(foal.seat_origin.marks(), parent.frame.seat, foal.seat)
     :assembly(place) => is_assembly_from(parent, foal.at(place))
   }
 }

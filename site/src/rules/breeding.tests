@@ -1,6 +1,6 @@
 import ./breeds { Breed }
 import ./helpers { mongrel }
-import ./parts { Mutation, Origin }
+import ./parts { Mutation, Seat }
 
 fn foals_of(mother: Breed, father: Breed, wishes: Wishes = Map()) -> List<Frame> {
   var rng = random.new(7)
@@ -20,7 +20,7 @@ test "each parent gives about half of the parts, and mutations give few" {
   expect 47 <= 100 * from_mother / (from_mother + from_father) <= 53
 
   // A foal has one mutation on average, which touches about 2.4 of a Windsor's 15 parts.
-  expect 13 <= 100 * all.count(origin => origin is :mutation(_)) / all.size <= 19
+  expect 13 <= 100 * all.count(origin => not origin.marks().is_empty()) / all.size <= 19
 }
 
 test "a wish is always granted, and the rest is still left to chance" {
@@ -42,16 +42,51 @@ test "ordinary chairs now and then bear every oddity" {
   for mutation in Mutation.all { expect all.has(:mutation(mutation)) }
 }
 
-test "a part that's marked as a mutation really differs from both parents'" (seed: u16) {
+fn that_hold(marks: [(Mutation, Bool)]) -> List<Mutation> {
+  marks.filter(mark => mark.1).map(mark => mark.0)
+}
+
+fn expected_on_seat(was: Seat, now: Seat) -> List<Mutation> {
+  gain = Int(now.width) - was.width
+  that_hold([
+    (:benched, gain > 140),
+    (:wider, 0 < gain <= 140),
+    (:narrower, gain < 0),
+    (:stouter, now.thickness != was.thickness),
+    (:moody, now.temper != was.temper),
+  ])
+}
+
+// This goes by the shapes alone, and not by any origin.
+fn expected_on_part(parent: Assembly, foal: Assembly, index: Size) -> List<Mutation> {
+  is_fused = foal.count(:leg) < parent.count(:leg)
+  if index >= (if is_fused { 1 } else { parent.parts.size }) { return [:sprouted] }
+  (was, now) = (parent.parts[index].shape, foal.parts[index].shape)
+  that_hold([
+    (:fused, is_fused),
+    (:longer, now.length > was.length),
+    (:shorter, now.length < was.length),
+    (:stouter, now.girth > was.girth + (if is_fused { 12 } else { 0 })),
+    (:slimmer, now.girth < was.girth),
+    (:splayed, now.lean > was.lean + (if is_fused { 6 } else { 0 })),
+    (:regrained, now.wood != was.wood),
+  ])
+}
+
+test "a foal is marked with just the ways in which it differs from its parent" (seed: u16) {
   var rng = random.new(seed)
-  parent = Parent { name: "Twin", frame: mongrel(seed) }
-  var foal = copy parent.frame
-  for place in Place.all { foal.put(foal.at(place).passed_on_by("Twin")) }
-  mutations.mutate(edit foal, edit rng)
-  for place in Place.all {
-    for i, part in foal.at(place).parts {
-      was = parent.frame.at(place).parts.get(i)
-      expect (part.origin is :mutation(_)) == (was?.shape != part.shape)
+  twin = Parent { name: "Twin", frame: mongrel(seed, generations: seed % 40) }
+  for _ in 0..200 {
+    foal = breed(twin, twin, Map(), edit rng)
+    expect foal.seat_origin.marks() == expected_on_seat(twin.frame.seat, foal.seat)
+    expect (foal.seat_origin == :parent("Twin")) == (foal.seat == twin.frame.seat)
+    for place in Place.all {
+      for i, part in foal.at(place).parts {
+        expected = expected_on_part(twin.frame.at(place), foal.at(place), i)
+        expect part.origin.marks() == expected
+        expect (part.origin == :parent("Twin")) == expected.is_empty()
+        if expected.is_empty() { expect part.shape == twin.frame.at(place).parts[i].shape }
+      }
     }
   }
 }
