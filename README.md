@@ -30,10 +30,13 @@ A proof here is about calls that return. It isn't proved that nothing panics.
 
 **Each part comes from a named parent or a marked mutation.**
 - Proved: a foal's seat and each of its assemblies comes from one of the two chairs that were paired.
-  Each part is the same as that parent's and bears its name, or else is marked as a mutation. No part
-  is dropped from an assembly unless a marked mutation replaces it all. Breeding takes a piece from the
-  parent that was picked for it.
-- Only tested: that mutations are few and do change something, and that no two chairs share a name.
+  A seat or a part that's the same as that parent's bears its name, and one that differs is marked. It's
+  the same as the parent's in every way that its marks don't mention. A part that the parent didn't have
+  is marked as sprouted, and none is dropped unless its row is marked as fused. Breeding takes a piece
+  from the parent that was picked for it.
+- Each mark is also proved to meet its definition in marks.stet, such as "longer than the parent's".
+  That those definitions fit the words is only tested, as is that a leg marked as fused was once several.
+- Only tested: that mutations are few, and that no two chairs share a name.
 
 **A chair tips whenever the combined weight falls outside its feet.**
 - Proved: at each instant of a sitting, the chair tips just when no three feet surround the weight,
@@ -65,6 +68,11 @@ listened to the sounds.
   runner keeps its own foot. A rocker rocks in the yard, but holds still for a trial.
 - What a tip bears strains its runner, and the nearest leg that stands on that runner. But if all of a
   chair's runners have a leg at both ends, only the back tips count toward the runners' own strain.
+- A seat that's over 14 cm wider than its parent's "forgot to stop growing sideways", and one that
+  gained less "grew wider".
+- A part that sprouted has no other mark, since its parent had none to set beside it. Fusing accounts for
+  up to 12 mm more girth and 6 degrees more splay, and a fused leg is marked with any other difference.
+- Marks are given at birth and saved, so a chair keeps the ones that it was given.
 - A weight exactly on the edge of the feet stands. A chair with two feet always falls.
 - Sitters lift their heels, so all of their weight is on the chair.
 - Strain follows rules of thumb about load, leverage and girth. It isn't engineering.
@@ -74,8 +82,8 @@ listened to the sounds.
 
 ## The code
 
-- site/src/rules has the rules and their claims, and no vars or views. Read frame, breeding, balance,
-  sitting, verdict and shop, in that order.
+- site/src/rules has the rules and their claims, and no vars or views. Read frame, breeding, marks,
+  balance, sitting, verdict and shop, in that order.
 - site/src/art draws chairs and people in SVG, from the same points that the physics uses.
 - site/src has the screens, and game.stet has the saved state. The styles are in site/styles.
 

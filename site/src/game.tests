@@ -98,7 +98,8 @@ test "the tree and the colors give each part's parent or mutation" {
   frame.seat_origin = :parent("Pa")
   frame.put(Breed.milker.frame().hind.passed_on_by("Ma"))
   frame.put(Breed.milker.frame().fore.passed_on_by("Ma"))
-  frame.fore.reshape(1, Shape { ..frame.fore.parts[1].shape, girth: 53 }, :stouter)
+  frame.fore.reshape(1, Shape { ..frame.fore.parts[1].shape, girth: 53 })
+  frame.fore.relabel(1, :mutation(:stouter))
   tab = open_saved(new_shop_with([Chair { id: 0, name: "Kid", frame, parents: ("Ma", "Pa") }]))
   expect tab.texts(css("[role=treeitem]")) == [
     "seat from Pa",

@@ -1,10 +1,9 @@
 // How a foal gets its frame. It takes its seat and each assembly whole from one parent or the
 // other, and then may mutate.
 import random { Rng }
-import ./frame { Assembly, Frame, Place }
+import ./frame { Frame, Place }
 import ./marks
 import ./mutations
-import ./parts { Origin }
 
 pub type Role = mother | father
 
@@ -25,36 +24,11 @@ pub data Parent { name: Text, frame: Frame }
 // The pieces that are to come from a certain parent. The others are left to chance.
 pub type Wishes = Map<Piece, Role>
 
-// Whether something bears the parent's name if it's the same as theirs, and otherwise a mark.
-spec fn is_labeled(origin: Origin, parent: Parent, is_same: Bool) -> Bool {
-  if is_same { origin == :parent(parent.name) } else { not origin.marks().is_empty() }
-}
-
-// Whether `foal` has all of the parent's parts, or else one leg that they fused into, with marks
-// that tell how each differs. Any other part has to say that it sprouted.
-spec fn is_assembly_from(parent: Parent, foal: Assembly) -> Bool {
-  source = parent.frame.at(foal.place).parts
-  is_fused = foal.place.root == :leg and foal.parts[0].origin.marks().has(:fused)
-  inherited = if is_fused { 1 } else { source.size }
-  foal.parts.size >= inherited and every i in 0..foal.parts.size {
-    part = foal.parts[i]
-    has_fused = is_fused and i == 0
-    if i < inherited {
-      part.holder == source[i].holder
-        and part.origin.marks().has(:fused) == has_fused
-        and is_labeled(part.origin, parent, part.shape == source[i].shape and not has_fused)
-        and marks.tell_of_part(part.origin.marks(), source[i].shape, part.shape)
-    } else {
-      part.origin == :mutation(:sprouted)
-    }
-  }
-}
-
+// Whether a piece of `foal` is the parent's and bears its name, but for what's marked.
 spec fn is_from(parent: Parent, foal: Frame, piece: Piece) -> Bool {
   match piece {
-    :seat => is_labeled(foal.seat_origin, parent, foal.seat == parent.frame.seat)
-      and marks.tell_of_seat(foal.seat_origin.marks(), parent.frame.seat, foal.seat)
-    :assembly(place) => is_assembly_from(parent, foal.at(place))
+    :seat => marks.is_seat_from(parent.name, parent.frame.seat, foal)
+    :assembly(place) => marks.is_assembly_from(parent.name, parent.frame.at(place), foal.at(place))
   }
 }
 
@@ -68,9 +42,11 @@ pub fn breed(mother: Parent, father: Parent, wishes: Wishes, edit rng: Rng) -> F
     is_from(if role == :mother { mother } else { father }, result, piece)
   }
 
-  var foal = cross(mother, father, wishes, edit rng)
+  inherited = cross(mother, father, wishes, edit rng)
+  var foal = copy inherited
   if rng.chance(0.7) { mutations.mutate(edit foal, edit rng) }
   if rng.chance(0.3) { mutations.mutate(edit foal, edit rng) }
+  marks.mark_changes(inherited, edit foal)
   foal
 }
 

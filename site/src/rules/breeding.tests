@@ -1,6 +1,7 @@
 import ./breeds { Breed }
+import ./frame { Assembly }
 import ./helpers { mongrel }
-import ./parts { Mutation, Seat }
+import ./parts { Mutation, Origin, Seat }
 
 fn foals_of(mother: Breed, father: Breed, wishes: Wishes = Map()) -> List<Frame> {
   var rng = random.new(7)

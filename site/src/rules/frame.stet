@@ -1,6 +1,6 @@
 // A chair's frame: a seat, and four assemblies that branch out from it.
 import json { Json }
-import ./parts { Kind, Mutation, Origin, Part, Seat, Shape, can_hold }
+import ./parts { Kind, Origin, Part, Seat, Shape, can_hold }
 
 pub const max_parts = 24
 pub const bench_width = 850
@@ -52,11 +52,15 @@ pub fn Assembly.grow(edit self, part: Part) {
   if @parts.size < max_parts and is_attached(@place, @parts, part) { @parts.push(part) }
 }
 
-// Gives one part a new shape of the same kind, and marks it with the mutation that did so.
-pub fn Assembly.reshape(edit self, index: Size, shape: Shape, mutation: Mutation) {
+// Gives one part a new shape of the same kind.
+pub fn Assembly.reshape(edit self, index: Size, shape: Shape) {
   require index < @parts.size and shape.kind == @parts[index].shape.kind
 
-  @parts[index] = Part { shape, holder: @parts[index].holder, origin: :mutation(mutation) }
+  @parts[index].shape = shape
+}
+
+pub fn Assembly.relabel(edit self, index: Size, take origin: Origin) {
+  @parts[index].origin = origin
 }
 
 // The same assembly, with every part labeled as coming from the chair called `name`.

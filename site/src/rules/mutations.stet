@@ -1,35 +1,62 @@
-// The accidents of birth. Each one marks every part that it changes or adds.
+// The accidents of birth. A part that sprouts or fuses is marked here. The other marks wait until
+// the foal is finished, since a second accident can add to the first or undo it.
 import random { Rng }
 import ./frame { Assembly, Frame, Place }
-import ./parts { Kind, Mutation, Part, Seat, Shape, Side, Temper, Wood, can_hold }
+import ./parts { Degrees, Kind, Mutation, Part, Seat, Shape, Side, Temper, Wood, can_hold }
 
-// Whether the only differences between two assemblies are marked as mutations. No part is lost,
-// unless the whole assembly has been replaced.
-pub spec fn has_only_marked_changes(before: Assembly, after: Assembly) -> Bool {
-  is_kept = every i in 0..after.parts.size {
-    after.parts[i].origin is :mutation(_)
-      or (i < before.parts.size and after.parts[i] == before.parts[i])
-  }
-
-  is_replaced = after.parts.size > 0 and every part in after.parts { part.origin is :mutation(_) }
-  after.place == before.place and is_kept and (after.parts.size >= before.parts.size or is_replaced)
+// Whether two shapes differ only as a mutation can make them.
+spec fn is_reshaping(before: Shape, after: Shape) -> Bool {
+  after.lean >= before.lean
+    and after == Shape {
+      ..before,
+      length: after.length,
+      girth: after.girth,
+      lean: after.lean,
+      wood: after.wood,
+    }
 }
 
-pub spec fn is_marked_variant(before: Frame, after: Frame) -> Bool {
-  is_same_seat = after.seat == before.seat and after.seat_origin == before.seat_origin
-  (is_same_seat or after.seat_origin is :mutation(_))
-    and has_only_marked_changes(before.fore, after.fore)
-    and has_only_marked_changes(before.hind, after.hind)
-    and has_only_marked_changes(before.back, after.back)
-    and has_only_marked_changes(before.arms, after.arms)
+// Whether an assembly still has all of its parts, or else one leg that they fused into, and any
+// other part has sprouted.
+pub spec fn is_variant(before: Assembly, after: Assembly) -> Bool {
+  is_kept = after.parts.size >= before.parts.size and every i in 0..after.parts.size {
+    part = after.parts[i]
+    if i < before.parts.size {
+      part == Part { ..before.parts[i], shape: part.shape }
+        and is_reshaping(before.parts[i].shape, part.shape)
+    } else {
+      part.origin == :mutation(:sprouted)
+    }
+  }
+
+  has_fused = before.place.root == :leg
+    and after.parts[0].origin == :mutation(:fused)
+    and is_reshaping(Shape { ..before.parts[0].shape, side: :middle }, after.parts[0].shape)
+    and every i in 1..after.parts.size { after.parts[i].origin == :mutation(:sprouted) }
+  after.place == before.place and (is_kept or has_fused)
+}
+
+pub spec fn is_variant_frame(before: Frame, after: Frame) -> Bool {
+  after.seat_origin == before.seat_origin
+    and after.seat.thickness >= before.seat.thickness
+    and after.seat == Seat {
+      ..before.seat,
+      width: after.seat.width,
+      thickness: after.seat.thickness,
+      temper: after.seat.temper,
+    }
+    and is_variant(before.fore, after.fore)
+    and is_variant(before.hind, after.hind)
+    and is_variant(before.back, after.back)
+    and is_variant(before.arms, after.arms)
 }
 
 // Changes either the seat, the length of all the legs, or one assembly.
 pub fn mutate(edit frame: Frame, edit rng: Rng) {
-  claim is_marked_variant(old frame, frame)
+  claim is_variant_frame(old frame, frame)
 
   match rng.below(10) {
-    0..=1 => mutate_seat(edit frame, edit rng)
+    0..=1 => mutate_seat(edit frame.seat, edit rng)
     2..=4 => {
       // A growth spurt takes both rows of legs, or it would only bend the knees of one.
       mutation = if rng.chance(0.55) { Mutation.longer } else { Mutation.shorter }
@@ -43,24 +70,18 @@ pub fn mutate(edit frame: Frame, edit rng: Rng) {
   }
 }
 
-fn mutate_seat(edit frame: Frame, edit rng: Rng) {
-  var seat = frame.seat
-  mutation = pick(edit rng, [Mutation.wider, :wider, :narrower, :benched, :stouter, :moody])
-  match mutation {
+fn mutate_seat(edit seat: Seat, edit rng: Rng) {
+  match pick(edit rng, [Mutation.wider, :wider, :narrower, :benched, :stouter, :moody]) {
     :wider => seat.width = min(seat.width + 70, 1300)
     :narrower => seat.width = max(seat.width - 50, 260)
     :benched => seat.width = min(seat.width + 560, 1300)
     :stouter => seat.thickness = min(seat.thickness + 12, 90)
     else => seat.temper = pick(edit rng, Temper.all)
   }
-
-  if seat == frame.seat { return }
-  frame.seat = seat
-  frame.seat_origin = :mutation(mutation)
 }
 
 fn mutate_assembly(edit assembly: Assembly, edit rng: Rng) {
-  claim has_only_marked_changes(old assembly, assembly)
+  claim is_variant(old assembly, assembly)
 
   if assembly.parts.is_empty() { return sprout_roots(edit assembly, edit rng) }
   match rng.below(12) {
@@ -77,12 +98,11 @@ fn mutate_assembly(edit assembly: Assembly, edit rng: Rng) {
 
 // Changes the parts that grow straight from the seat.
 fn reshape_roots(edit assembly: Assembly, mutation: Mutation) {
-  claim has_only_marked_changes(old assembly, assembly)
+  claim is_variant(old assembly, assembly)
 
   for i in 0..assembly.parts.size {
     part = assembly.parts[i]
-    shape = reshaped(part.shape, mutation)
-    if part.holder is none and shape != part.shape { assembly.reshape(i, shape, mutation) }
+    if part.holder is none { assembly.reshape(i, reshaped(part.shape, mutation)) }
   }
 }
 
@@ -92,25 +112,24 @@ fn reshaped(shape: Shape, mutation: Mutation) -> Shape {
     :shorter => Shape { ..shape, length: max(shape.length - 40, 140) }
     :stouter => Shape { ..shape, girth: min(shape.girth + 9, 80) }
     :slimmer => Shape { ..shape, girth: max(shape.girth - 6, 20) }
-    :splayed => Shape { ..shape, lean: min(shape.lean + 7, 28) }
+    :splayed => Shape { ..shape, lean: splay(shape.lean, 7) }
     else => Shape { ..shape, wood: Wood.all[(Int(shape.wood) + 2) % Wood.all.size] }
   }
 }
+
+// Splaying stops at 28 degrees, and never draws a part back in.
+fn splay(lean: Degrees, more: Int) -> Degrees { max(lean, min(lean + more, 28)) }
 
 // A row of legs becomes one stout leg in the middle, which is how three-legged stools come about.
 fn fuse_legs(edit legs: Assembly) {
   require legs.place.root == :leg
 
   if legs.count(:leg) < 2 { return }
-  leg = legs.parts[0].shape
-  shape = Shape {
-    ..leg,
-    side: :middle,
-    girth: min(leg.girth + 12, 80),
-    lean: min(leg.lean + 6, 28),
-  }
+  legs = Assembly(legs.place, Part { shape: fused(legs.parts[0].shape), origin: :mutation(:fused) })
+}
 
-  legs = Assembly(legs.place, Part { shape, origin: :mutation(:fused) })
+pub fn fused(leg: Shape) -> Shape {
+  Shape { ..leg, side: :middle, girth: min(leg.girth + 12, 80), lean: splay(leg.lean, 6) }
 }
 
 fn sprout(edit assembly: Assembly, shape: Shape, holder: Size?) {
@@ -119,7 +138,7 @@ fn sprout(edit assembly: Assembly, shape: Shape, holder: Size?) {
 
 // A stool grows two bare posts, or a chair grows a pair of arms.
 fn sprout_roots(edit assembly: Assembly, edit rng: Rng) {
-  claim has_only_marked_changes(old assembly, assembly)
+  claim is_variant(old assembly, assembly)
 
   wood = pick(edit rng, Wood.all)
   is_back = assembly.place == :back
@@ -150,13 +169,13 @@ fn sprout_middle(edit assembly: Assembly) {
 // Grows a new kind of branch from each part that can hold it, or from just one if it's a part that
 // spans the frame.
 fn sprout_branches(edit assembly: Assembly, edit rng: Rng) {
-  claim has_only_marked_changes(old assembly, assembly)
+  claim is_variant(old assembly, assembly)
 
   kind = pick(edit rng, sproutable(assembly.place))
   level = 25 + rng.below(55)
   lean = 20 + rng.below(25)
   for i in 0..assembly.parts.size {
-    invariant has_only_marked_changes(old assembly, assembly)
+    invariant is_variant(old assembly, assembly)
 
     holder = assembly.parts[i].shape
     if not can_hold(holder.kind, kind) or is_taken(assembly, i, kind) { continue }

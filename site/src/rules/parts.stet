@@ -103,6 +103,15 @@ pub fn Origin.marks(self) -> List<Mutation> {
   }
 }
 
+// The origin that has these marks, or this one if there are none.
+pub fn Origin.marked(self, marks: [Mutation]) -> Origin {
+  match marks {
+    [] => self
+    [mark] => :mutation(mark)
+    else => :mutations(marks)
+  }
+}
+
 // `holder` is the position in the same assembly of the part that this one grows from. It's none for
 // a part that grows from the seat.
 pub data Part { shape: Shape, holder: Size? = none, origin: Origin = :wild }
