@@ -1,6 +1,6 @@
 // Games that start from an odd saved state, or that are shared between tabs.
 import json
-import test_tabs { BrowserTab, css, open_tab, wait }
+import test_tabs { BoundingBox, BrowserTab, css, open_tab, wait }
 import ./rules/frame { Assembly }
 import ./rules/helpers { clover, mongrel }
 import ./rules/parts { Shape }
@@ -153,4 +153,30 @@ test "an old save opens, and its chairs keep the marks that they were given" {
   tab.reload()
   tab.click("Clover, bench")
   expect tab.texts(css("[role=treeitem]"))[0] == "seat mutation: grew stouter"
+}
+
+fn is_inside(inner: BoundingBox, outer: BoundingBox) -> Bool {
+  outer.x <= inner.x
+    and inner.x + inner.width <= outer.x + outer.width
+    and outer.y <= inner.y
+    and inner.y + inner.height <= outer.y + outer.height
+}
+
+test "the list of parts shows the longest marks in full" {
+  var frame = Breed.milker.frame()
+  frame.seat_origin = :mutations([:benched, :moody])
+  frame.hind.relabel(0, :mutations([:fused, :splayed]))
+  tab = open_saved(new_shop_with([
+    Chair { id: 0, name: "Kid", frame, oiled: [:seat, :part(:hind, 0)] },
+  ]))
+  for width in [1366, 360] {
+    tab.resize(width, 1600)
+    expect not tab.overflows_horizontally(css("[role=treeitem] *"))
+    rows = tab.bounding_boxes(css("[role=treeitem]"))
+    expect rows.size == 4
+      and every i in 1..rows.size { rows[i].y >= rows[i - 1].y + rows[i - 1].height - 0.5 }
+    for words in tab.bounding_boxes(css("[role=treeitem] span")) {
+      expect rows.any(row => is_inside(words, row))
+    }
+  }
 }
