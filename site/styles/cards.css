@@ -58,6 +58,11 @@
   contain: size;
   border-block: 1px solid var(--rule);
   font-size: 0.88rem;
+
+  /* A long mark wraps, where the tree would cut it short. */
+  .tree-row { height: auto; min-height: 28px; }
+  .tree-label { flex: none; }
+  .tree-detail { flex: 1; max-width: none; padding-block: 2px; line-height: 1.15; text-align: end; white-space: normal; }
 }
 
 .selected-part { display: flex; align-items: center; justify-content: space-between; min-height: 30px; }
