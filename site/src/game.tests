@@ -1,7 +1,7 @@
 // Games that start from an odd saved state, or that are shared between tabs.
 import json
 import test_tabs { BoundingBox, BrowserTab, css, open_tab, wait }
-import ./rules/frame { Assembly }
+import ./rules/frame { Assembly, Frame }
 import ./rules/helpers { clover, mongrel }
 import ./rules/parts { Shape }
 
@@ -179,4 +179,31 @@ test "the list of parts shows the longest marks in full" {
       expect rows.any(row => is_inside(words, row))
     }
   }
+}
+
+// Chairs that all face the same way, and are all `tenths` of a second into their animations. Both
+// of those follow from a chair's id.
+fn in_step(frames: [Frame], tenths: Int, faces_right: Bool) -> List<Chair> {
+  first = List
+      .filled_by(480, id => id)
+      .first_where(id => id * 37 % 160 == tenths and (id % 3 == 1) == faces_right)
+    else panic("no id gives that pose")
+  List.filled_by(frames.size, i => {
+    Chair { id: first + 480 * i, name: "Peg", frame: frames[i], days_old: 2 }
+  })
+}
+
+fn is_herd_whole(tab: BrowserTab) -> Bool {
+  yard = tab.bounding_box(css(".yard"))
+  tab.bounding_boxes(css(".herd :is(.body, .edge, .tail, .leaf, .white, .shadow)"))
+    .all(box => is_inside(box, yard))
+}
+
+const deepest_graze = 56
+
+test "a bench that grazes at the end of a full row is whole" {
+  benches = List.filled(10, Breed.settle.frame())
+  tab = open_saved(new_shop_with(in_step(benches, deepest_graze, faces_right: each(false, true))))
+  tab.resize(1366, 768)
+  expect is_herd_whole(tab)
 }
