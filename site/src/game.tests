@@ -1,9 +1,9 @@
 // Games that start from an odd saved state, or that are shared between tabs.
 import json
 import test_tabs { BoundingBox, BrowserTab, css, open_tab, wait }
-import ./rules/frame { Assembly, Frame }
+import ./rules/frame { Assembly, Frame, Place }
 import ./rules/helpers { clover, mongrel }
-import ./rules/parts { Shape }
+import ./rules/parts { SeatWidth, Shape }
 
 with test_tabs
 
@@ -206,4 +206,62 @@ test "a bench that grazes at the end of a full row is whole" {
   tab = open_saved(new_shop_with(in_step(benches, deepest_graze, faces_right: each(false, true))))
   tab.resize(1366, 768)
   expect is_herd_whole(tab)
+}
+
+// The largest that can be bred from this one, with a seat of the given width.
+fn overgrown(take frame: Frame, width: SeatWidth) -> Frame {
+  frame.seat.width = width
+  for place in [Place.fore, :hind, :back] {
+    var assembly = copy frame.at(place)
+    for i, part in frame.at(place).parts {
+      if part.holder is none {
+        assembly.reshape(i, Shape { ..part.shape, length: 800, girth: 80, lean: 28 })
+      }
+    }
+
+    frame.put(assembly)
+  }
+
+  frame
+}
+
+fn on_two_legs(take frame: Frame) -> Frame {
+  frame.put(Breed.milker.frame().hind)
+  frame.put(Assembly(:fore, frame.hind.parts[0]))
+  frame
+}
+
+// Tries the chair in every place in a row, at each extreme of its gait, in each layout of the yard.
+fn expect_always_whole(frame: Frame, herd_size: Int) {
+  tab = open_tab("/")
+  for tenths in [0, 22, deepest_graze, 78] {
+    for faces_right in [false, true] {
+      herd = in_step(List.filled(herd_size, frame), tenths, faces_right)
+      tab.store(:local, "shop", new_shop_with(herd))
+      expect tab.count(css(".grazer")) == herd_size
+      for width in [320, 525, 960, 1920] {
+        tab.resize(width, 600)
+        expect is_herd_whole(tab)
+      }
+    }
+  }
+}
+
+test "the widest, the tallest, the rocking and the fallen all stay within the yard" {
+  set_time_limit(5m)
+  (stag, nodder) = (Breed.stag.frame(), Breed.nodder.frame())
+  frame = each(
+    overgrown(stag, 260),
+    overgrown(stag, 1300),
+    overgrown(nodder, 1300),
+    overgrown(on_two_legs(stag), 470),
+    overgrown(Breed.ox.frame(), 1300),
+  )
+
+  expect_always_whole(frame, herd_size: 5)
+}
+
+test "any chair that's bred stays within the yard" (seed: u16, is_full: Bool) {
+  set_time_limit(5m)
+  expect_always_whole(mongrel(seed, generations: 40), herd_size: if is_full { 10 } else { 5 })
 }
