@@ -74,6 +74,8 @@ listened to the sounds.
   up to 12 mm more girth and 6 degrees more splay, and a fused leg is marked with any other difference.
 - Marks are given at birth and saved, so a chair keeps the ones that it was given.
 - A weight exactly on the edge of the feet stands. A chair with two feet always falls.
+- A chair that's too big for its place in the yard, such as a bench, is drawn smaller there, so that the
+  yard's edge never cuts it off.
 - Sitters lift their heels, so all of their weight is on the chair.
 - Strain follows rules of thumb about load, leverage and girth. It isn't engineering.
 - Oil and polish last for good, and polish wins over a chair whose temper doesn't suit the sitter.

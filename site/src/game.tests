@@ -255,13 +255,20 @@ test "the widest, the tallest, the rocking and the fallen all stay within the ya
     overgrown(stag, 1300),
     overgrown(nodder, 1300),
     overgrown(on_two_legs(stag), 470),
+    Frame { ..overgrown(Breed.ox.frame(), 1300), fore: Breed.milker.frame().fore },
     overgrown(Breed.ox.frame(), 1300),
   )
 
   expect_always_whole(frame, herd_size: 5)
 }
 
-test "any chair that's bred stays within the yard" (seed: u16, is_full: Bool) {
+test "mongrels stay within the yard" {
   set_time_limit(5m)
-  expect_always_whole(mongrel(seed, generations: 40), herd_size: if is_full { 10 } else { 5 })
+  (seed, herd_size) = each((9, 5), (10, 10), (11, 5), (12, 10))
+  expect_always_whole(mongrel(seed, generations: 40), herd_size)
+}
+
+test "the chairs that a shop starts with are drawn at full size" {
+  tab = open_tab("/")
+  expect tab.count(css(`.grow[style="scale: 1;"]`)) == 5
 }

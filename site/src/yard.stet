@@ -1,5 +1,6 @@
 // The yard behind the shop, where the herd grazes.
 import ./advice { advice_for }
+import ./art/camera { Camera, Pixel }
 import ./art/furniture { Figure, Shadow }
 import ./art/scenery { Backdrop, Sawdust }
 import ./art/woodwork
@@ -24,7 +25,7 @@ pub view Yard() {
 view Grazer(chair: Chair) {
   live skeleton = Skeleton(chair.frame)
   live camera = woodwork.camera_on(@skeleton, if chair.id % 3 == 1 { 32.0 } else { -32.0 })
-  live size = 0.55 + 0.45 * F64(min(chair.days_old, days_to_grow)) / F64(days_to_grow)
+  live growth = 0.55 + 0.45 * F64(min(chair.days_old, days_to_grow)) / F64(days_to_grow)
   live gait = if @camera.tilt is not none {
     "fallen"
   } else if chair.frame.has(:rockers) {
@@ -32,6 +33,8 @@ view Grazer(chair: Chair) {
   } else {
     "walking"
   }
+
+  live size = @growth * size_that_fits(@skeleton, @camera, grazes: @gait == "walking")
 
   // Each chair starts its animations at a different point, so that the herd isn't in step.
   <li style.--phase="{-(chair.id * 37 % 160) * 100}ms">
@@ -57,6 +60,32 @@ view Grazer(chair: Chair) {
       <span class="tag"><b>{chair.name}</b><small>{caption(chair)}</small></span>
     </button>
   </li>
+}
+
+// How far a chair can reach from its place, wherever it has roamed, and still be within the yard on
+// any screen. These and the swings below follow from styles/yard.css.
+const room_beside = 590.0
+const room_above = 1500.0
+const room_below = 360.0
+
+// For a part's thickness, or a leaf.
+const margin = 50.0
+
+// A chair is drawn at full size, unless it would then reach past the yard's edge as it swings.
+fn size_that_fits(skeleton: Skeleton, camera: Camera, grazes: Bool) -> F64 {
+  pivot = Pixel { x: 220.0, y: 40.0 }
+  var size = 1.0
+  for degrees in [-4.0, if grazes { 17.0 } else { 4.0 }] {
+    (sin, cos) = (degrees.to_radians().sin(), degrees.to_radians().cos())
+    for pixel in woodwork.outermost(skeleton, camera) {
+      (ahead, down) = (pixel.x * camera.turn.sign() - pivot.x, pixel.y - pivot.y)
+      (x, y) = (pivot.x + ahead * cos - down * sin, pivot.y + ahead * sin + down * cos)
+      room_upright = if y < 0.0 { room_above } else { room_below }
+      size = min(size, min(room_beside / (x.abs() + margin), room_upright / (y.abs() + margin)))
+    }
+  }
+
+  size
 }
 
 // On a phone the chair's card is below the yard, and out of sight.

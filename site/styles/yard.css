@@ -24,6 +24,7 @@
   .sign { font: italic 600 20px var(--font-heading); fill: var(--ink); text-anchor: middle; }
 }
 
+/* `size_that_fits` in yard.stet counts on the room that this leaves, and on the swings below. */
 .herd {
   display: flex;
   flex: 1;
@@ -32,7 +33,7 @@
   justify-content: space-evenly;
   margin: -36px 0 0;
   min-height: 260px;
-  padding: 0 16px 10px;
+  padding: 0 5% 10px;
   list-style: none;
 
   li { width: 19%; margin: 0; }
@@ -134,7 +135,7 @@
 }
 
 @media (width < 640px) {
-  .herd { margin-top: -24px; padding-inline: 4px; }
+  .herd { margin-top: -24px; }
   .herd li { width: 32%; }
   .herd .grazer svg { width: 84%; }
 }

@@ -137,20 +137,24 @@ pub fn camera_on(skeleton: Skeleton, turn: F64) -> Camera {
   Camera { turn, tilt: Tilt { fall, angle: camera.landing_angle(fall, extremities(skeleton)) } }
 }
 
-pub data Bounds { left: F64, top: F64, right: F64, bottom: F64 }
-
-pub fn bounds(skeleton: Skeleton, camera: Camera) -> Bounds {
-  var box = Bounds { left: -200.0, top: -400.0, right: 200.0, bottom: 100.0 }
+// The places in a picture of a chair that could be farthest out.
+pub fn outermost(skeleton: Skeleton, camera: Camera) -> List<Pixel> {
   tail_tip = Point {
     x: -70.0 * camera.turn.sign(),
     y: F64(skeleton.frame.leg_height()) + 110.0,
     z: -F64(skeleton.frame.seat.depth) / 2.0 - 90.0,
   }
 
-  for point in extremities(skeleton)
-      + skeleton.members.map(member => member.curve.from)
-      + [tail_tip] {
-    Pixel { x, y, .. } = camera.see(point)
+  roots_and_knees = skeleton.members.flat_map(member => [member.curve.from, member.curve.at(0.5)])
+  (extremities(skeleton) + roots_and_knees + [tail_tip]).map(point => camera.see(point))
+}
+
+pub data Bounds { left: F64, top: F64, right: F64, bottom: F64 }
+
+pub fn bounds(skeleton: Skeleton, camera: Camera) -> Bounds {
+  var box = Bounds { left: -200.0, top: -400.0, right: 200.0, bottom: 100.0 }
+  for pixel in outermost(skeleton, camera) {
+    Pixel { x, y, .. } = pixel
     box = Bounds {
       left: min(box.left, x),
       top: min(box.top, y),
