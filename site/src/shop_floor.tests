@@ -150,3 +150,14 @@ test "a chair's face shows whether it takes to its sitter" {
   expect tab.attribute(css(".stage .chair-face"), "data-mood") == "fond"
   expect tab.is_visible("Bodger takes to Young Alfie.")
 }
+
+test "the floor plan's caption keeps each figure with its unit" {
+  tab = open_tab("/")
+  tab.click("Seat Miss Pim")
+  wait(3s)
+  for width in [1366, 360] {
+    tab.resize(width, 768)
+    expect tab.texts(css(".floor-plan .measure")) == ["65 kg", "18.9 cm"]
+    expect tab.bounding_boxes(css(".floor-plan .measure")).all(box => box.height < 20.0)
+  }
+}
