@@ -1,4 +1,4 @@
-import test_tabs { css, open_tab, role, wait }
+import test_tabs { BrowserTab, css, open_tab, role, wait }
 
 with test_tabs
 
@@ -69,4 +69,37 @@ test "every screen fits a phone, where choosing a chair brings its buttons into 
     wait(3s)
     expect not tab.overflows_horizontally(css("html"))
   }
+}
+
+// Expects that each figure with a unit in these sentences is one piece, which is on one line.
+fn expect_unbroken(tab: BrowserTab, sentences: Literal) {
+  var figures = List<Text>()
+  for sentence in tab.texts(css(sentences)) {
+    words = sentence.words().list()
+    for i in 1..words.size {
+      if words[i].first_bytes(2) is "cm" | "mm" | "kg" { figures.push("{words[i - 1]} {words[i]}") }
+    }
+  }
+
+  expect tab.texts(css("{sentences} .measure")) == figures
+  for width in [320, 360, 390, 700, 1366] {
+    tab.resize(width, 768)
+    expect tab.bounding_boxes(css("{sentences} .measure")).all(box => box.height < 22.0)
+  }
+}
+
+test "no sentence that wraps parts a figure from its unit" {
+  tab = open_tab("/")
+  tab.click("Find a mate")
+  expect_unbroken(tab, ".wishes button")
+  tab.click("Pair them")
+  expect_unbroken(tab, ".pairing hgroup p")
+  tab.click("Into the yard")
+  tab.click("Dealer")
+  expect_unbroken(tab, ".counter small")
+  tab.click("Seat Colonel Thrupp")
+  tab.click(css(".chair-picker [aria-label=Tuffet]"))
+  wait(3s)
+  expect_unbroken(tab, ".gripes li")
+  expect_unbroken(tab, ".floor-plan figcaption")
 }
