@@ -78,6 +78,8 @@ h1, h2, h3 { color: var(--ink); font-family: var(--font-heading); letter-spacing
   hgroup p { font-size: 0.92rem; }
 }
 
+.measure { white-space: nowrap; }
+
 .yard-screen { display: grid; grid-template-columns: minmax(0, 1fr) 370px; gap: 14px; }
 
 @media (width < 960px) {

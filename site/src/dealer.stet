@@ -1,6 +1,7 @@
 // The dealer's cart, where wild chairs can be bought for their bloodlines.
 import ./art/furniture { Portrait }
 import ./game
+import ./measured { Measured }
 import ./rules/breeds { Breed }
 import ./rules/remarks { centimeters }
 import ./rules/shop { Refusal, daily_crowns }
@@ -39,7 +40,7 @@ view Ware(breed: Breed) {
       <h3>{breed.label}</h3>
       <p>{patter(breed)}</p>
       <small>
-        "{centimeters(@frame.seat_height())} high, {centimeters(@frame.seat.width)} wide, {@frame.seat.temper.name}"
+        <Measured text="{centimeters(@frame.seat_height())} high, {centimeters(@frame.seat.width)} wide, {@frame.seat.temper.name}"/>
       </small>
       <button
         aria-label="Buy for {breed.price} crowns: {breed.label}"

@@ -5,6 +5,7 @@ import ./art/furniture { Portrait }
 import ./chair_picker { ChairPicker }
 import ./game
 import ./lineage { Legend }
+import ./measured { Measured }
 import ./queue
 import ./rules/breeding { Piece, Role, Wishes, pieces }
 import ./rules/chair { Chair }
@@ -102,7 +103,7 @@ view Wish(piece: Piece, mother: Chair, father: Chair, edit wishes: Wishes) {
       aria-pressed={@wished == role}
       on.click={toggle(role)}
     >
-      {lineage.summary(parent.frame, piece)}
+      <span><Measured text={lineage.summary(parent.frame, piece)}/></span>
     </button>
     if role == :mother {
       <span>
@@ -148,7 +149,7 @@ view Birth(foal: Chair, on.close) {
   <hgroup>
     <h2>"Say hello to {foal.name}"</h2>
     <p>
-      "It will be a full-grown {foal.frame.description()} in two days, with its seat {centimeters(foal.frame.seat_height())} high."
+      <Measured text="It will be a full-grown {foal.frame.description()} in two days, with its seat {centimeters(foal.frame.seat_height())} high."/>
     </p>
   </hgroup>
   <div class="birth">

@@ -4,6 +4,7 @@ import ./art/people { Avatar, Expression }
 import ./art/stage { tint_for }
 import ./care { OilButton, PolishButton }
 import ./game
+import ./measured { Measured }
 import ./rules/chair { Chair }
 import ./rules/remarks { chairs_opinion, complaint, joint_name }
 import ./rules/strain { Stress, creak_limit }
@@ -67,7 +68,7 @@ view Speech(trial: Trial) {
   </p>
   <ul class="gripes">
     for gripe in trial.gripes {
-      <li class.serious={gripe.stops_sale}>{complaint(gripe, trial)}</li>
+      <li class.serious={gripe.stops_sale}><Measured text={complaint(gripe, trial)}/></li>
     }
   </ul>
 }

@@ -1,5 +1,6 @@
 // A trial from above, with the chair's front at the bottom: the kilograms on each foot, and where
 // the weight falls.
+import ../measured { Measured }
 import ../rules/balance { Spot }
 import ../rules/sitting { Instant, Sitting }
 import ./camera { Pixel, line_through, polygon }
@@ -27,7 +28,7 @@ pub view FloorPlan(sitting: Sitting, step: Size) {
         r={@reach / 13}
       />
     </svg>
-    <figcaption>{caption(sitting.feet, @instant)}</figcaption>
+    <figcaption><Measured text={caption(sitting.feet, @instant)}/></figcaption>
   </figure>
 }
 
