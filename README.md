@@ -43,9 +43,9 @@ A proof here is about calls that return. It isn't proved that nothing panics.
   and a weight that's beyond all the feet in any direction is never surrounded. Weights are combined at
   their center of mass, to the millimeter. Only a fall cuts a sitting short. Both tips of every runner
   are among the feet that a trial uses.
-- Only tested: that a weight within the feet's outline stands, where the tips, the other feet and the
-  weights are, that the chair's and the sitter's are the two that are combined, that the feet's loads
-  balance, and which parts bear them.
+- Only tested: that a weight within the feet's outline stands, that every runner is laid out in the room,
+  where the tips, the other feet and the weights are, that the chair's and the sitter's are the two that
+  are combined, that the feet's loads balance, and which parts bear them.
 
 **Customers choose from actual fit and strain, and always say what bothered them.**
 - Proved: a customer makes an offer just when the chair never tipped, no joint's strain passed 100%,
@@ -88,6 +88,7 @@ listened to the sounds.
   balance, sitting, verdict and shop, in that order.
 - site/src/art draws chairs and people in SVG, from the same points that the physics uses.
 - site/src has the screens, and game.stet has the saved state. The styles are in site/styles.
+- site/src/old_saves has a shop as an earlier version saved it, which a test opens.
 
 The page uses Stet's look, icons, tabs, dialogs, toasts, tree view and data table. It leaves out menus
 and the combobox, since chairs are picked from at most ten pictures that are best all in view, and

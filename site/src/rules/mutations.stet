@@ -175,8 +175,6 @@ fn sprout_branches(edit assembly: Assembly, edit rng: Rng) {
   level = 25 + rng.below(55)
   lean = 20 + rng.below(25)
   for i in 0..assembly.parts.size {
-    invariant is_variant(old assembly, assembly)
-
     holder = assembly.parts[i].shape
     if not can_hold(holder.kind, kind) or is_taken(assembly, i, kind) { continue }
     sprout(edit assembly, branch_shape(kind, holder, level, lean), i)
