@@ -266,6 +266,7 @@ fn foothold(leg: Member, members: [Member]) -> Point {
     if is_above and leg.joint is :part(:fore, _) { return member.curve.to }
   }
 
-  paw = members.first_where(member => member.holder == leg.joint and member.shape.kind == :paw)
+  paw: read Member? =
+    members.first_where(member => member.holder == leg.joint and member.shape.kind == :paw)
   paw?.curve.to else leg.curve.to
 }
