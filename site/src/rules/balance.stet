@@ -27,6 +27,13 @@ pub fn combine(weights: [Weight]) -> Weight {
   Weight { grams, over: Spot { x, z } }
 }
 
+// Whether `whole` is as heavy as the other two, and within a millimeter of where they balance.
+pub spec fn is_sum_of(whole: Weight, one: Weight, other: Weight) -> Bool {
+  across = one.grams * (one.over.x - whole.over.x) + other.grams * (other.over.x - whole.over.x)
+  along = one.grams * (one.over.z - whole.over.z) + other.grams * (other.over.z - whole.over.z)
+  whole.grams == one.grams + other.grams and 0 <= across < whole.grams and 0 <= along < whole.grams
+}
+
 // Twice the area of a triangle. It's negative if the corners go round the other way.
 fn area(a: Spot, b: Spot, c: Spot) -> Int { (b.x - a.x) * (c.z - a.z) - (b.z - a.z) * (c.x - a.x) }
 
@@ -88,6 +95,11 @@ pub fn shares(feet: [Spot], weight: Spot) -> List<F64> {
 
   whole = totals.sum()
   totals.map(total => if whole > 0.0 { total / whole } else { 0.0 })
+}
+
+// The kilograms that each foot bears.
+pub fn loads(feet: [Spot], weight: Weight) -> List<F64> {
+  shares(feet, weight.over).map(share => share * weight.kilos())
 }
 
 // The outermost feet, in order round the edge of the floor that they enclose.

@@ -32,8 +32,39 @@ pub type Sitting { pub readonly feet: List<Spot>, pub readonly instants: List<In
   claim @instants.size == last_step + 1
     or (@instants.size > 0 and @instants[@instants.size - 1].tips)
 
+// Whether this is that customer's sitting on that chair, with those joints oiled.
+pub spec fn Sitting.is_of(self, skeleton: Skeleton, oiled: [Joint], customer: Customer) -> Bool {
+  @feet == skeleton.spots()
+    and every step, instant in @instants { is_instant_of(instant, step, skeleton, oiled, customer) }
+}
+
+// The sitter lowers their weight evenly over 8 steps, and then slouches evenly over 32.
+spec fn is_instant_of(
+  instant: Instant,
+  step: Size,
+  skeleton: Skeleton,
+  oiled: [Joint],
+  customer: Customer,
+) -> Bool {
+  Instant { pose, weight, on_feet, stresses, .. } = instant
+  slouched = F64(max(step - 8, 0)) / 32.0
+  sitter = Weight { grams: customer.kilos * 125 * min(step, 8), over: pose.center().spot() }
+  shove = customer.slouch.shove * slouched
+  loading = Loading { pose, sitter_kilos: sitter.kilos(), shove, on_feet }
+  identical(pose, Pose(customer, skeleton.frame, slouched))
+    and balance.is_sum_of(weight, skeleton.weight(), sitter)
+    and identical(on_feet, balance.loads(skeleton.spots(), weight))
+    and identical(stresses, strain.stresses(skeleton, loading, oiled))
+}
+
 pub fn Sitting.new(skeleton: Skeleton, oiled: [Joint], customer: Customer) -> Sitting {
   claim result.feet == skeleton.spots()
+  claim result.is_of(skeleton, oiled, customer)
+
+  // No chair gets through a sitting without bearing the whole of its sitter.
+  claim result.tips() or any instant in result.instants {
+    instant.weight.grams == skeleton.weight().grams + 1000 * customer.kilos
+  }
 
   feet = skeleton.spots()
   var instants = List<Instant>()
@@ -41,6 +72,10 @@ pub fn Sitting.new(skeleton: Skeleton, oiled: [Joint], customer: Customer) -> Si
     invariant instants.size == step
     invariant every instant in instants {
       instant.tips == not balance.stands(feet, instant.weight.over)
+    }
+
+    invariant every earlier, instant in instants {
+      is_instant_of(instant, earlier, skeleton, oiled, customer)
     }
 
     instants.push(instant_at(step, skeleton, feet, oiled, customer))
@@ -57,7 +92,9 @@ fn instant_at(
   oiled: [Joint],
   customer: Customer,
 ) -> Instant {
+  proved require 0 <= step <= last_step and feet == skeleton.spots()
   claim result.tips == not balance.stands(feet, result.weight.over)
+  claim is_instant_of(result, step, skeleton, oiled, customer)
 
   slouched = F64(max(step - seated_step, 0)) / F64(last_step - seated_step)
   pose = Pose(customer, skeleton.frame, slouched)
@@ -67,7 +104,7 @@ fn instant_at(
   }
 
   weight = balance.combine([skeleton.weight(), sitter])
-  on_feet = balance.shares(feet, weight.over).map(share => share * weight.kilos())
+  on_feet = balance.loads(feet, weight)
   loading = Loading {
     pose,
     sitter_kilos: sitter.kilos(),

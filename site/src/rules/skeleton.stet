@@ -38,6 +38,8 @@ pub type Skeleton {
 fn has_foot_at(feet: [Foot], spot: Spot) -> Bool { feet.any(foot => foot.spot == spot) }
 
 pub fn Skeleton.new(frame: Frame) -> Skeleton {
+  claim result.frame == frame
+
   members = Place.all.flat_map(place => grow(frame, place))
   legs = members.filter(member => member.shape.kind == :leg)
   var feet = legs.map(leg => Foot { leg: leg.joint, spot: foothold(leg, members).spot() })

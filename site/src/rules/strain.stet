@@ -25,11 +25,29 @@ pub data Loading { pose: Pose, sitter_kilos: F64, shove: F64, on_feet: List<F64>
 
 // The seat's stress comes first, and then each member's.
 pub fn stresses(skeleton: Skeleton, loading: Loading, oiled: [Joint]) -> List<Stress> {
+  claim result.size == 1 + skeleton.members.size and result[0].joint == :seat
+  claim every i, member in skeleton.members { result[i + 1].joint == member.joint }
+
   seat = stress(:seat, loading.sitter_kilos, seat_effort(skeleton, loading), oiled)
   [seat] + skeleton.members.map(member => {
     kilos = load_on(member, skeleton, loading)
     stress(member.joint, kilos, effort(member, kilos, skeleton, loading), oiled)
   })
+}
+
+// Oil on one joint makes no difference to another.
+pub proof fn oil_stays_on_its_joint(
+  skeleton: Skeleton,
+  loading: Loading,
+  oiled: [Joint],
+  others: [Joint],
+) {
+  claim if stresses(skeleton, loading, oiled) returns these
+      and stresses(skeleton, loading, others) returns those {
+    every i, this in these {
+      if oiled.has(this.joint) == others.has(this.joint) { this.strain == those[i].strain }
+    }
+  }
 }
 
 fn stress(joint: Joint, kilos: F64, dry_effort: F64, oiled: [Joint]) -> Stress {

@@ -70,6 +70,8 @@ pub type Trial {
   pub readonly sitting: Sitting,
   pub readonly gripes: List<Gripe>,
 }
+  // The weights and strains are those of this customer on this chair, oiled as it is.
+  claim @sitting.is_of(Skeleton(@chair.frame), @chair.oiled, @customer)
   // The customer names everything that bothered them, and nothing that didn't.
   claim every gripe: Gripe {
     @gripes.has(gripe) == bothers(gripe, @chair, @customer, @sitting)
