@@ -28,12 +28,58 @@ pub type Skeleton {
   pub readonly members: List<Member>,
   pub readonly feet: List<Foot>,
 }
+  // Every part of the frame is in the room, and nothing else is.
+  claim every place: Place {
+    every index in 0..@frame.at(place).parts.size {
+      any member in @members { member.joint == :part(place, index) }
+    }
+  }
+  claim every member in @members { is_part_of(@frame, member) }
+  // No foot is under nothing, where it would hold up a chair that should tip.
+  claim every foot in @feet {
+    any member in @members { is_under(member, foot.spot) }
+  }
+  // No leg is left out, which would tip a chair that should stand.
+  claim every leg in @members {
+    if leg.shape.kind == :leg {
+      any foot in @feet {
+        foot.leg == leg.joint and is_foothold_of(leg, foot.spot, @members)
+      }
+    }
+  }
   // Both tips of every runner are feet, whatever legs the chair has.
   claim every member in @members {
     if member.shape.kind == :runner {
       has_foot_at(@feet, member.curve.from.spot()) and has_foot_at(@feet, member.curve.to.spot())
     }
   }
+
+spec fn is_part_of(frame: Frame, member: Member) -> Bool {
+  :part(place, index) = member.joint else return false
+  part = frame.at(place).parts.get(index) else return false
+  holder = if part.holder is some(at) { Joint.part(place, at) } else { Joint.seat }
+  member.shape == part.shape and member.origin == part.origin and member.holder == holder
+}
+
+// Only the end of a leg or a paw, or a tip of a runner, meets the floor.
+spec fn is_under(member: Member, spot: Spot) -> Bool {
+  match member.shape.kind {
+    :leg | :paw => spot == member.curve.to.spot()
+    :runner => spot == member.curve.from.spot() or spot == member.curve.to.spot()
+    else => false
+  }
+}
+
+// Whether a spot is under the leg, under what grows from it, or under a runner on its side.
+spec fn is_foothold_of(leg: Member, spot: Spot, members: [Member]) -> Bool {
+  is_under(leg, spot) or any sole in members {
+    is_on_its_side = sole.shape.kind == :runner and any holder in members {
+      holder.joint == sole.holder and holder.shape.side == leg.shape.side
+    }
+
+    is_under(sole, spot) and (sole.holder == leg.joint or is_on_its_side)
+  }
+}
 
 fn has_foot_at(feet: [Foot], spot: Spot) -> Bool { feet.any(foot => foot.spot == spot) }
 
@@ -108,6 +154,11 @@ pub fn half_depth_at(seat: Seat, x: F64) -> F64 {
 }
 
 fn grow(frame: Frame, place: Place) -> List<Member> {
+  claim result.size == frame.at(place).parts.size
+  claim every i, member in result {
+    member.joint == :part(place, i) and is_part_of(frame, member)
+  }
+
   var members = List<Member>()
   for index, part in frame.at(place).parts {
     Part { shape, holder, origin } = part
@@ -260,6 +311,8 @@ fn antler_curve(antler: Shape, holder: Curve, from: Point) -> Curve {
 
 // A rocker can roll out to the tips of its runners, so those count as its feet.
 fn foothold(leg: Member, members: [Member]) -> Point {
+  claim if leg.shape.kind == :leg { is_foothold_of(leg, result.spot(), members) }
+
   for member in members {
     if member.shape.kind != :runner { continue }
     if member.holder == leg.joint { return member.curve.from }
