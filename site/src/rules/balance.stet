@@ -1,5 +1,6 @@
 // Whether a weight falls inside a chair's feet, and how the feet share it. This is done in whole
 // millimeters, so that no rounding decides whether a chair tips.
+part proofs/wedges
 
 pub type Coordinate = Int where -10_000 <= it <= 10_000
 
@@ -75,6 +76,36 @@ proof fn is_outside_triangle(spot: Spot, a: Spot, b: Spot, c: Spot, dx: Int, dz:
       + area(a, spot, c) * (reach(spot, dx, dz) - reach(b, dx, dz))
       + area(a, b, spot) * (reach(spot, dx, dz) - reach(c, dx, dz))
     == 0
+}
+
+spec fn is_outside(feet: [Spot], weight: Spot) -> Bool {
+  any dx: Int, dz: Int {
+    every foot in feet { reach(foot, dx, dz) < reach(weight, dx, dz) }
+  }
+}
+
+// The converse: a weight that isn't outside the feet stands, if some three of them aren't in a
+// line.
+pub proof fn stands_if_weight_is_inside(feet: [Spot], weight: Spot, a: Spot, b: Spot, c: Spot) {
+  require feet.has(a) and feet.has(b) and feet.has(c) and area(a, b, c) != 0
+  claim stands(feet, weight) or is_outside(feet, weight)
+
+  // The weight can't be in line with all three sides, so one of them makes a wedge to start from.
+  prove area(a, b, c) == area(weight, a, b) + area(weight, b, c) + area(weight, c, a)
+
+  (one, other) = if area(weight, a, b) != 0 {
+    (a, b)
+  } else if area(weight, b, c) != 0 {
+    (b, c)
+  } else {
+    (c, a)
+  }
+
+  if area(weight, one, other) > 0 {
+    widen_wedge(feet, weight, one, other, 0)
+  } else {
+    widen_wedge(feet, weight, other, one, 0)
+  }
 }
 
 // The fraction of the weight that each foot bears, or all zeros if the chair tips. Three feet can
