@@ -91,3 +91,13 @@ test "a foal is marked with just the ways in which it differs from its parent" (
     }
   }
 }
+
+// No lone leg that's bred is off to one side, but a saved frame may have one.
+test "a lone leg isn't marked as fused, even if a second one sprouts beside it first" {
+  var frame = Breed.milker.frame()
+  frame.put(Assembly(:fore, frame.fore.parts[0]))
+  twin = Parent { name: "Twin", frame }
+  var rng = random.new(6292)
+  foal = breed(twin, twin, Map(), edit rng)
+  expect foal.fore.parts.map(part => part.origin) == [:parent("Twin"), :mutation(:sprouted)]
+}

@@ -70,6 +70,12 @@ pub fn Assembly.passed_on_by(self, name: Str) -> Assembly {
 
 pub fn Assembly.count(self, kind: Kind) -> Int { @parts.count(part => part.shape.kind == kind) }
 
+pub spec fn Assembly.has_several_legs(self) -> Bool {
+  any i in 1..@parts.size {
+    @parts[0].shape.kind == :leg and @parts[i].shape.kind == :leg
+  }
+}
+
 // Whether following holders from the part at `index` ends at the seat.
 spec fn reaches_seat(assembly: Assembly, index: Size) -> Bool {
   decreases index

@@ -124,10 +124,11 @@ pub spec fn is_seat_from(parent: Str, source: Seat, foal: Frame) -> Bool {
     and tell_of_seat(foal.seat_origin.marks(), source, foal.seat)
 }
 
-// Whether `foal` has all of the parent's parts, or else one leg that they fused into, with marks
-// that tell how each differs. Any other part has to say that it sprouted.
+// Whether `foal` has all of the parent's parts, or else the one leg that several fused into, with
+// marks that tell how each differs. Any other part has to say that it sprouted.
 pub spec fn is_assembly_from(parent: Str, source: Assembly, foal: Assembly) -> Bool {
   is_fused = foal.place.root == :leg and foal.parts[0].origin.marks().has(:fused)
+  if is_fused and (not source.has_several_legs() or foal.has_several_legs()) { return false }
   inherited = if is_fused { 1 } else { source.parts.size }
   foal.parts.size >= inherited and every i in 0..foal.parts.size {
     part = foal.parts[i]

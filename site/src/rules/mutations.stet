@@ -16,8 +16,8 @@ spec fn is_reshaping(before: Shape, after: Shape) -> Bool {
     }
 }
 
-// Whether an assembly still has all of its parts, or else one leg that they fused into, and any
-// other part has sprouted.
+// Whether an assembly still has all of its parts, or else the one leg that several fused into, and
+// any other part has sprouted. No leg sprouts beside a fused one.
 pub spec fn is_variant(before: Assembly, after: Assembly) -> Bool {
   is_kept = after.parts.size >= before.parts.size and every i in 0..after.parts.size {
     part = after.parts[i]
@@ -26,10 +26,13 @@ pub spec fn is_variant(before: Assembly, after: Assembly) -> Bool {
         and is_reshaping(before.parts[i].shape, part.shape)
     } else {
       part.origin == :mutation(:sprouted)
+        and (part.shape.kind != :leg or after.parts[0].shape.side != :middle)
     }
   }
 
   has_fused = before.place.root == :leg
+    and can_fuse(before)
+    and not after.has_several_legs()
     and after.parts[0].origin == :mutation(:fused)
     and is_reshaping(Shape { ..before.parts[0].shape, side: :middle }, after.parts[0].shape)
     and every i in 1..after.parts.size { after.parts[i].origin == :mutation(:sprouted) }
@@ -124,8 +127,13 @@ fn splay(lean: Degrees, more: Int) -> Degrees { max(lean, min(lean + more, 28)) 
 fn fuse_legs(edit legs: Assembly) {
   require legs.place.root == :leg
 
-  if legs.count(:leg) < 2 { return }
+  if not can_fuse(legs) { return }
   legs = Assembly(legs.place, Part { shape: fused(legs.parts[0].shape), origin: :mutation(:fused) })
+}
+
+// A leg that has only just sprouted doesn't count, since the parent never had it.
+fn can_fuse(legs: Assembly) -> Bool {
+  legs.parts[1..].any(part => part.shape.kind == :leg and part.origin != :mutation(:sprouted))
 }
 
 pub fn fused(leg: Shape) -> Shape {
@@ -138,6 +146,7 @@ fn sprout(edit assembly: Assembly, shape: Shape, holder: Size?) {
 
 // A stool grows two bare posts, or a chair grows a pair of arms.
 fn sprout_roots(edit assembly: Assembly, edit rng: Rng) {
+  proved require assembly.parts.is_empty()
   claim is_variant(old assembly, assembly)
 
   wood = pick(edit rng, Wood.all)
