@@ -36,11 +36,16 @@ pub spec fn is_foal_of(mother: Parent, father: Parent, foal: Frame) -> Bool {
   every piece: Piece { is_from(mother, foal, piece) or is_from(father, foal, piece) }
 }
 
+// Whether each piece that was picked comes from the parent that was picked for it.
+pub spec fn is_as_wished(mother: Parent, father: Parent, wishes: Wishes, foal: Frame) -> Bool {
+  every piece, role in wishes {
+    is_from(if role == :mother { mother } else { father }, foal, piece)
+  }
+}
+
 pub fn breed(mother: Parent, father: Parent, wishes: Wishes, edit rng: Rng) -> Frame {
   claim is_foal_of(mother, father, result)
-  claim every piece, role in wishes {
-    is_from(if role == :mother { mother } else { father }, result, piece)
-  }
+  claim is_as_wished(mother, father, wishes, result)
 
   inherited = cross(mother, father, wishes, edit rng)
   var foal = copy inherited

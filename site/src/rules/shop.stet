@@ -1,7 +1,7 @@
 // The whole game: the herd, the waiting customers, and all that a shopkeeper can do in a day.
 import json { Json }
 import random
-import ./breeding { Wishes }
+import ./breeding { Parent, Wishes }
 import ./breeds { Breed }
 import ./chair { Chair, days_to_grow, max_shine, name_for }
 import ./customers { customer, villager_count }
@@ -65,6 +65,11 @@ fn Shop.position_of(self, id: Size) -> Size {
   @herd.find_where(chair => chair.id == id) else fail Refusal.gone
 }
 
+// Whether `at` is the position in the herd of the chair that has this id.
+spec fn Shop.is_at(self, id: Size, at: Size) -> Bool {
+  at < @herd.size and @herd[at].id == id and every earlier in 0..at { @herd[earlier].id != id }
+}
+
 pub fn Shop.is_full(self) -> Bool { @herd.size >= max_herd }
 pub fn Shop.villagers_seated(self) -> Int { @sales.count(sale => sale.customer < villager_count) }
 
@@ -104,6 +109,12 @@ pub fn Shop.next_day(edit self) -> Bool {
   true
 }
 
+spec fn parent(chair: Chair) -> Parent { Parent { name: chair.name, frame: chair.frame } }
+
+spec fn Shop.is_ready_to_breed(self, id: Size) -> Bool {
+  @chair(id) is some(chair) and chair.days_old >= 2 and not chair.has_bred_today
+}
+
 // Returns the foal's id.
 pub fn Shop.pair(edit self, mother_id: Size, father_id: Size, wishes: Wishes) -> Size {
   claim if fails { identical(self, old self) }
@@ -113,7 +124,29 @@ pub fn Shop.pair(edit self, mother_id: Size, father_id: Size, wishes: Wishes) ->
       and @herd.last() is some(newborn)
       and newborn.id == result
       and newborn.parents == (ma.name, pa.name)
-      and breeding.is_foal_of(ma.as_parent(), pa.as_parent(), newborn.frame)
+      and breeding.is_foal_of(parent(ma), parent(pa), newborn.frame)
+      and breeding.is_as_wished(parent(ma), parent(pa), wishes, newborn.frame)
+  }
+
+  // Any two grown and rested chairs can be paired, given room, and 3 crowns for each pick.
+  claim succeeds
+    == (mother_id != father_id
+      and (old self).is_ready_to_breed(mother_id)
+      and (old self).is_ready_to_breed(father_id)
+      and old @herd.size < 10
+      and old @crowns >= 3 * wishes.size)
+
+  claim if succeeds {
+    @crowns == old @crowns - 3 * wishes.size
+      and identical(self, Shop { ..old self, herd: @herd, crowns: @crowns, next_id: @next_id })
+  }
+
+  // The parents have to rest, and no other chair is touched.
+  claim if succeeds {
+    @herd.size == old @herd.size + 1 and every i, was in old @herd {
+      is_parent = (old self).is_at(mother_id, i) or (old self).is_at(father_id, i)
+      @herd[i] == Chair { ..was, has_bred_today: was.has_bred_today or is_parent }
+    }
   }
 
   (mother, father) = (@position_of(mother_id), @position_of(father_id))
