@@ -188,6 +188,18 @@ pub fn Shop.polish(edit self, id: Size) {
   @wax -= 1
 }
 
+spec fn Shop.has_lost(self, before: Shop, id: Size) -> Bool {
+  any at in 0..before.herd.size {
+    before.is_at(id, at) and @herd == before.herd[..at] + before.herd[at + 1..]
+  }
+}
+
+spec fn Shop.has_seen_off(self, before: Shop, number: Size) -> Bool {
+  any at in 0..before.waiting.size {
+    before.waiting[at] == number and @waiting == before.waiting[..at] + before.waiting[at + 1..]
+  }
+}
+
 // The customer tries the chair once more as it is now, and takes it home if it suits them. Returns
 // what they paid.
 pub fn Shop.sell(edit self, id: Size, number: Size) -> Int {
@@ -198,9 +210,33 @@ pub fn Shop.sell(edit self, id: Size, number: Size) -> Int {
       and verdict.suits(Trial(sold, customer(number)))
   }
 
+  // A waiting customer always buys a grown chair that suits them.
+  claim succeeds
+    == (old @waiting.has(number)
+      and (old self).chair(id) is some(tried)
+      and tried.days_old >= 2
+      and verdict.suits(Trial(tried, customer(number))))
+
+  // They pay what they offered, and the ledger records it.
+  claim if succeeds {
+    (old self).chair(id) is some(sold)
+      and Trial(sold, customer(number)).offer() == result
+      and @sales == old @sales + [Sale { day: @day, customer: number, chair: sold, crowns: result }]
+  }
+
   claim if succeeds {
     @crowns == old @crowns + result and @herd.size == old @herd.size - 1
   }
+
+  // That chair and that customer leave, and nothing else changes.
+  claim if succeeds { @has_lost(old self, id) and @has_seen_off(old self, number) }
+  claim identical(self, Shop {
+    ..old self,
+    herd: @herd,
+    waiting: @waiting,
+    sales: @sales,
+    crowns: @crowns,
+  })
 
   at = @position_of(id)
   place_in_line = @waiting.find(number) else fail Refusal.left
