@@ -2,6 +2,7 @@
 import ./balance
 import ./chair { Chair }
 import ./customers { Customer, coats_to_win_over }
+import ./fit
 import ./sitting { Sitting }
 import ./skeleton { Skeleton }
 
@@ -28,6 +29,8 @@ pub table Gripe | stops_sale: Bool {
 }
 
 fn bothers(gripe: Gripe, chair: Chair, customer: Customer, sitting: Sitting) -> Bool {
+  claim result == is_fair(gripe, chair, customer, sitting) by { cases gripe }
+
   frame = chair.frame
   extra_height = frame.seat_height() - customer.best_seat_height()
   extra_depth = frame.seat.depth - customer.best_seat_depth()
@@ -44,6 +47,29 @@ fn bothers(gripe: Gripe, chair: Chair, customer: Customer, sitting: Sitting) -> 
     :a_bit_low => height_unnoticed < -extra_height <= height_tolerated
     :too_deep => extra_depth > depth_unnoticed
     :too_shallow => -extra_depth > depth_unnoticed
+  }
+}
+
+// When each gripe is fair. This is what `bothers` is proved against, so keep the two apart.
+spec fn is_fair(gripe: Gripe, chair: Chair, customer: Customer, sitting: Sitting) -> Bool {
+  frame = chair.frame
+  match gripe {
+    :tipped => any instant in sitting.instants {
+      not balance.stands(sitting.feet, instant.weight.over)
+    }
+    :creaked => any instant in sitting.instants {
+      any stress in instant.stresses { stress.strain > 100 }
+    }
+    :too_high => fit.extra_height(frame, customer) > 45
+    :too_low => fit.extra_height(frame, customer) < -45
+    :too_narrow => not fit.is_wide_enough(frame, customer)
+    :no_back => not fit.has_back_enough(frame, customer)
+    :lacks_wish => not fit.grants_wish(frame, customer)
+    :unfriendly => not fit.is_friendly(chair, customer.slouch)
+    :a_bit_high => 20 < fit.extra_height(frame, customer) <= 45
+    :a_bit_low => -45 <= fit.extra_height(frame, customer) < -20
+    :too_deep => fit.extra_depth(frame, customer) > 80
+    :too_shallow => fit.extra_depth(frame, customer) < -80
   }
 }
 
@@ -74,7 +100,7 @@ pub type Trial {
   claim @sitting.is_of(Skeleton(@chair.frame), @chair.oiled, @customer)
   // The customer names everything that bothered them, and nothing that didn't.
   claim every gripe: Gripe {
-    @gripes.has(gripe) == bothers(gripe, @chair, @customer, @sitting)
+    @gripes.has(gripe) == is_fair(gripe, @chair, @customer, @sitting)
   }
 
 pub fn Trial.new(chair: Chair, customer: Customer) -> Trial {
@@ -95,11 +121,11 @@ pub spec fn suits(trial: Trial) -> Bool {
   }
 
   is_safe_and_silent
-    and (frame.seat_height() - customer.best_seat_height()).abs() <= 45
-    and frame.seat.width >= customer.least_seat_width()
-    and frame.back_height() >= customer.least_back_height()
-    and (if customer.wish is some(wish) { frame.has(wish) } else { true })
-    and takes_to(trial.chair, customer)
+    and fit.extra_height(frame, customer).abs() <= 45
+    and fit.is_wide_enough(frame, customer)
+    and fit.has_back_enough(frame, customer)
+    and fit.grants_wish(frame, customer)
+    and fit.is_friendly(trial.chair, customer.slouch)
 }
 
 // The crowns that the customer will pay, or none if they won't have it. Polish raises an offer, and
