@@ -39,5 +39,9 @@ pub fn name_for(id: Size) -> Text {
   if id < names.size { name } else { "{name} {id / names.size + 1}" }
 }
 
+pub proof fn names_differ(one: Size, other: Size) {
+  claim one == other or name_for(one) != name_for(other)
+}
+
 expect name_for(0) == "Bramble" and name_for(40) == "Bramble 2"
 expect Set.of(List.filled_by(200, id => name_for(id))).size == 200

@@ -49,10 +49,25 @@ pub type Shop {
 }
   claim @crowns >= 0 and @oil >= 0 and @wax >= 0
   claim @herd.size <= max_herd
+  // This isn't asked of every Shop, since a save that broke it would then be thrown away.
+  claim every method {
+    if (old self).tells_chairs_apart() { @tells_chairs_apart() }
+  }
 
 pub Shop is Json
 
+// Each chair has an id of its own, which won't be given out again, and the name that goes with it.
+spec fn Shop.tells_chairs_apart(self) -> Bool {
+  every at, chair in @herd {
+    chair.id < @next_id
+      and chair.name == name_for(chair.id)
+      and every earlier in 0..at { @herd[earlier].id != chair.id }
+  }
+}
+
 pub fn Shop.new(seed: Int) -> Shop {
+  claim result.tells_chairs_apart()
+
   var shop = Shop { seed }
   for breed in [Breed.windsor, :milker, :nodder, :stilt, :ox] { shop.take_in(breed) }
   shop.open_door()
@@ -94,6 +109,26 @@ fn Shop.open_door(edit self) {
 
 // Returns whether a stray wandered in. One does if there's no pair left to breed from.
 pub fn Shop.next_day(edit self) -> Bool {
+  claim @day == old @day + 1 and @crowns == old @crowns + 2 and @oil == 4 and @wax == 2
+  claim result == (old @herd.size < 2)
+  claim @herd.size == old @herd.size + (if result { 1 } else { 0 })
+  claim every i, was in old @herd {
+    @herd[i].days_old == was.days_old + 1
+      and @herd[i] == Chair { ..was, days_old: @herd[i].days_old, has_bred_today: false }
+  }
+
+  // Nobody gives up waiting, and the queue is filled by those who are next, with none skipped.
+  claim @waiting.size == max(old @waiting.size, 3)
+  claim @next_customer == old @next_customer + @waiting.size - old @waiting.size
+  claim every i, number in @waiting {
+    number
+      == if i < old @waiting.size {
+        (old @waiting)[i]
+      } else {
+        old @next_customer + i - old @waiting.size
+      }
+  }
+
   @day += 1
   @crowns += daily_crowns
   @oil = daily_oil
@@ -170,6 +205,24 @@ pub fn Shop.pair(edit self, mother_id: Size, father_id: Size, wishes: Wishes) ->
 
 pub fn Shop.oil_joint(edit self, id: Size, joint: Joint) {
   claim if fails { identical(self, old self) }
+  claim succeeds
+    == (old @oil > 0
+      and (old self).chair(id) is some(dry)
+      and dry.frame.has_joint(joint)
+      and not dry.oiled.has(joint))
+
+  claim if succeeds {
+    identical(self, Shop { ..old self, herd: @herd, oil: old @oil - 1 })
+      and @herd.size == old @herd.size
+      and every i, was in old @herd {
+        @herd[i] == Chair { ..was, oiled: @herd[i].oiled }
+          and if (old self).is_at(id, i) {
+            @herd[i].oiled == was.oiled + [joint]
+          } else {
+            @herd[i].oiled == was.oiled
+          }
+      }
+  }
 
   at = @position_of(id)
   if not @herd[at].frame.has_joint(joint) or @herd[at].oiled.has(joint) { fail Refusal.no_need }
@@ -180,6 +233,15 @@ pub fn Shop.oil_joint(edit self, id: Size, joint: Joint) {
 
 pub fn Shop.polish(edit self, id: Size) {
   claim if fails { identical(self, old self) }
+  claim succeeds == (old @wax > 0 and (old self).chair(id) is some(dull) and dull.shine < 3)
+  claim if succeeds {
+    identical(self, Shop { ..old self, herd: @herd, wax: old @wax - 1 })
+      and @herd.size == old @herd.size
+      and every i, was in old @herd {
+        @herd[i] == Chair { ..was, shine: @herd[i].shine }
+          and @herd[i].shine == was.shine + (if (old self).is_at(id, i) { 1 } else { 0 })
+      }
+  }
 
   at = @position_of(id)
   if @herd[at].shine == max_shine { fail Refusal.no_need }
@@ -251,6 +313,13 @@ pub fn Shop.sell(edit self, id: Size, number: Size) -> Int {
 // Returns the new chair's id.
 pub fn Shop.buy(edit self, breed: Breed) -> Size {
   claim if fails { identical(self, old self) }
+  claim succeeds == (old @herd.size < 10 and old @crowns >= breed.price)
+  claim if succeeds {
+    @crowns == old @crowns - breed.price
+      and @herd.last() is some(bought)
+      and @herd == old @herd + [bought]
+      and bought == Chair { id: result, name: bought.name, frame: breed.frame(), days_old: 2 }
+  }
 
   if @is_full() { fail Refusal.yard_full }
   if @crowns < breed.price { fail Refusal.too_poor }
@@ -260,4 +329,9 @@ pub fn Shop.buy(edit self, breed: Breed) -> Size {
   id
 }
 
-pub fn Shop.turn_loose(edit self, id: Size) { _ = @herd.remove(@position_of(id)) }
+pub fn Shop.turn_loose(edit self, id: Size) {
+  claim succeeds == ((old self).chair(id) is not none)
+  claim if fails { identical(self, old self) } else { @has_lost(old self, id) }
+
+  _ = @herd.remove(@position_of(id))
+}
