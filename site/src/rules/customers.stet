@@ -90,8 +90,21 @@ table greeting(villager: Villager) -> Str {
 
 pub const villager_count = Villager.all.size
 
+// Visitors' heights are in centimeters, and their builds in kilograms to the square meter of height.
+pub const shortest_visitor = 140
+pub const tallest_visitor = 205
+pub const slightest_build = 19
+pub const heaviest_build = 34
+
+pub fn kilos_of(height: Centimeters, build: Int) -> Int { height * height * build / 10_000 }
+
 // Customers are numbered in the order that they come, and a number always gives the same person.
 pub fn customer(number: Size) -> Customer {
+  // A visitor has one of the bodies that studbook.tests finds a chair for.
+  claim if number >= villager_count {
+    shortest_visitor <= result.height <= tallest_visitor and kilos_of(result.height, slightest_build) <= result.kilos and result.kilos <= kilos_of(result.height, heaviest_build)
+  }
+
   villager = Villager.all.get(number) else return visitor(number)
   Customer {
     name: villager.title,
@@ -121,12 +134,12 @@ const visitors_greetings = [
 
 fn visitor(number: Size) -> Customer {
   var rng = random.new(number)
-  height = rng.between(140, 205)
+  height = rng.between(shortest_visitor, tallest_visitor)
   Customer {
     name: "{titles[number % titles.size]} {surnames[number % surnames.size]}",
     greeting: visitors_greetings[number % visitors_greetings.size],
     height,
-    kilos: height * height * rng.between(19, 34) / 10_000,
+    kilos: kilos_of(height, rng.between(slightest_build, heaviest_build)),
     slouch: Slouch.all[rng.below(Slouch.all.size)],
     wish: Feature.all.get(rng.below(2 * Feature.all.size)),
     hat: Hat.all[rng.below(Hat.all.size)],
