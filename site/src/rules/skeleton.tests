@@ -80,3 +80,37 @@ test "a lone runner under a middle leg has two tips" {
   expect feet_of(clover(104, "Tuffet", "Bramble").frame)
     == [(-157, 147), (0, -335), (0, 335), (157, 147)]
 }
+
+test "each part is weighed in its own wood, where it is" {
+  var frame = Breed.milker.frame()
+  leg = Shape { kind: :leg, wood: :oak, girth: 40, length: 400 }
+  frame.fore.reshape(0, Shape { ..leg, side: :left })
+  frame.fore.reshape(1, Shape { ..leg, side: :right })
+  frame.hind.reshape(0, Shape { ..leg, wood: :pine })
+
+  // The round pine seat is 1841 g. Each leg is 503 cc, which is 377 g of oak at z = 92, or 226 g of
+  // pine at z = -117. (2 * 377 * 92 - 226 * 117) / 2821 is 15.
+  expect Skeleton(frame).weight() == Weight { grams: 2821, over: Spot { x: 0, z: 15 } }
+}
+
+test "every leg ends on the floor or on a runner" (seed: u16) {
+  members = Skeleton(mongrel(seed, generations: 25)).members
+  runners = members.filter(member => member.shape.kind == :runner)
+  for leg in members.filter(member => member.shape.kind == :leg) {
+    expect leg.curve.to.y == 0.0 or runners.any(runner => is_on_curve(leg.curve.to, runner.curve))
+  }
+}
+
+test "an armrest ends on the post on its side, even if the arm is the taller" {
+  var frame = Breed.settle.frame()
+  length = each(190, 600)
+  for i in 0..2 {
+    frame.arms.reshape(i, Shape { ..frame.arms.parts[i].shape, length })
+  }
+
+  skeleton = Skeleton(frame)
+  for side in 0..2 {
+    armrest = skeleton.member(:part(:arms, 2 + side))
+    expect is_on_curve(armrest.curve.to, skeleton.member(:part(:back, side)).curve)
+  }
+}
