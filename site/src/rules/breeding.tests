@@ -101,3 +101,15 @@ test "a lone leg isn't marked as fused, even if a second one sprouts beside it f
   foal = breed(twin, twin, Map(), edit rng)
   expect foal.fore.parts.map(part => part.origin) == [:parent("Twin"), :mutation(:sprouted)]
 }
+
+test "each mark is told in the words for that change" {
+  for mark in [Mutation.wider, :narrower, :longer, :shorter, :stouter, :slimmer] {
+    expect mark.words == "grew {mark.name}"
+  }
+
+  expect [Mutation.sprouted, :fused, :benched, :splayed, :regrained, :moody].map(mark => mark.words)
+    == [
+      "sprouted", "fused into one", "forgot to stop growing sideways", "spread outward",
+      "changed wood", "has a temper of its own",
+    ]
+}

@@ -1,6 +1,7 @@
 import ./breeds { Breed }
 import ./chair { Chair }
 import ./helpers { mongrel }
+import ./parts { Shape }
 
 fn trial_of(breed: Breed, customer: Size, shine: Int = 0) -> Trial {
   Trial(Chair { id: 0, name: "Peg", frame: breed.frame(), shine }, customers.customer(customer))
@@ -55,3 +56,42 @@ test "a sprawler needs a seat half as wide as they're tall" {
   expect said(trial_of(:ox, 8)).has("It's too narrow for me. I need 90 cm across.")
   expect not trial_of(:settle, 8).gripes.has(:too_narrow)
 }
+
+test "a gripe about size says which way the chair is wrong, and by how much" {
+  // The Stilt's seat is at 532 mm and the Settle's at 396, and Miss Pim is best at 428.
+  expect said(trial_of(:stilt, 0)) == ["It's 10 cm too high. My feet are dangling."]
+  expect said(trial_of(:settle, 0, shine: 1)) == ["It's 3 cm lower than I'd like."]
+
+  // Alfie is best on a seat that's 288 deep, and the Ox's is 460.
+  expect said(trial_of(:ox, 1)).has("The seat is rather deep for my legs.")
+
+  // The Settle's back is 43 cm, and the Parson is 2 m tall.
+  expect said(trial_of(:settle, 10)).has("The back stops short. I need 44 cm to lean on.")
+}
+
+test "a customer names the wish that the chair lacks" {
+  (number, wish) = each((1, "three legs"), (4, "rockers"), (5, "arms"), (9, "antlers"))
+  expect said(trial_of(:ox, number)).has("I had my heart set on {wish}.")
+}
+
+test "a leaner goes over backward on a deep stool whose hind legs have no splay" {
+  var frame = Breed.stilt.frame()
+  frame.seat.depth = 420
+  for i in 0..2 {
+    frame.hind.reshape(i, Shape { ..frame.hind.parts[i].shape, lean: 0 })
+  }
+
+  trial = Trial(Chair { id: 0, name: "Peg", frame }, customers.customer(10))
+  expect said(trial)[0] == "It tipped me out backward!"
+}
+
+test "a joint is named by its row, and by the side that its branch grows on" {
+  (ox, nodder) = (Breed.ox.frame(), Breed.nodder.frame())
+  expect joint_name(ox, :part(:fore, 3)) == "right front paw"
+  expect joint_name(ox, :part(:hind, 2)) == "left hind paw"
+  expect joint_name(nodder, :part(:fore, 2)) == "front rung"
+  expect joint_name(nodder, :part(:hind, 3)) == "right runner"
+  expect joint_name(Breed.stag.frame(), :part(:back, 9)) == "right antler"
+}
+
+test "a wish that's granted raises the offer" { expect trial_of(:milker, 1).offer() == 40 }
