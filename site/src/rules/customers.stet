@@ -90,7 +90,8 @@ table greeting(villager: Villager) -> Str {
 
 pub const villager_count = Villager.all.size
 
-// Visitors' heights are in centimeters, and their builds in kilograms to the square meter of height.
+// Visitors' heights are in centimeters, and their builds in kilograms to the square meter of
+// height.
 pub const shortest_visitor = 140
 pub const tallest_visitor = 205
 pub const slightest_build = 19
@@ -102,7 +103,9 @@ pub fn kilos_of(height: Centimeters, build: Int) -> Int { height * height * buil
 pub fn customer(number: Size) -> Customer {
   // A visitor has one of the bodies that studbook.tests finds a chair for.
   claim if number >= villager_count {
-    shortest_visitor <= result.height <= tallest_visitor and kilos_of(result.height, slightest_build) <= result.kilos and result.kilos <= kilos_of(result.height, heaviest_build)
+    shortest_visitor <= result.height <= tallest_visitor
+      and kilos_of(result.height, slightest_build) <= result.kilos
+      and result.kilos <= kilos_of(result.height, heaviest_build)
   }
 
   villager = Villager.all.get(number) else return visitor(number)

@@ -70,9 +70,6 @@ pub fn Sitting.new(skeleton: Skeleton, oiled: [Joint], customer: Customer) -> Si
   var instants = List<Instant>()
   for step in 0..=last_step {
     invariant instants.size == step
-    invariant every instant in instants {
-      instant.tips == not balance.stands(feet, instant.weight.over)
-    }
 
     invariant every earlier, instant in instants {
       is_instant_of(instant, earlier, skeleton, oiled, customer)

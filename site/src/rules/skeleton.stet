@@ -91,7 +91,13 @@ pub fn Skeleton.new(frame: Frame) -> Skeleton {
   var feet = legs.map(leg => Foot { leg: leg.joint, spot: foothold(leg, members).spot() })
 
   // A tip that has no leg of its own falls to the leg that holds the runner.
-  for member in members {
+  for at, member in members {
+    invariant every runner in members[..at] {
+      if runner.shape.kind == :runner {
+        has_foot_at(feet, runner.curve.from.spot()) and has_foot_at(feet, runner.curve.to.spot())
+      }
+    }
+
     if member.shape.kind != :runner { continue }
     for spot in [member.curve.from.spot(), member.curve.to.spot()] {
       if not has_foot_at(feet, spot) { feet.push(Foot { leg: member.holder, spot }) }

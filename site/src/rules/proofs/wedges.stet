@@ -17,10 +17,7 @@ proof fn widen_wedge(feet: [Spot], weight: Spot, first: Spot, last: Spot, done: 
 
   if done == feet.size {
     (dx, dz) = (first.z - last.z, last.x - first.x)
-    prove every foot in feet { reach(foot, dx, dz) < reach(weight, dx, dz) } by {
-      prove reach(weight, dx, dz) - reach(foot, dx, dz)
-        == area(weight, first, foot) + area(weight, foot, last)
-    }
+    prove every foot in feet { reach(foot, dx, dz) < reach(weight, dx, dz) }
 
     return
   }
@@ -28,6 +25,7 @@ proof fn widen_wedge(feet: [Spot], weight: Spot, first: Spot, last: Spot, done: 
   foot = feet[done]
   (past_first, before_last) = (area(weight, first, foot), area(weight, foot, last))
   if past_first <= 0 and before_last <= 0 {
+    // The foot is right behind the wedge.
     prove is_in_triangle(weight, first, last, foot)
   } else if before_last < 0 {
     prove every i in 0..done { is_in_wedge(feet[i], weight, first, foot) } by {
@@ -56,6 +54,7 @@ proof fn stays_in_wider_wedge(spot: Spot, weight: Spot, first: Spot, last: Spot,
     is_in_wedge(spot, weight, foot, last)
   }
 
+  // The spot's side of the new edge follows from its sides of the two old ones.
   prove area(weight, first, last) * area(weight, spot, foot)
     == area(weight, spot, last) * area(weight, first, foot)
       - area(weight, first, spot) * area(weight, foot, last)
