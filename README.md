@@ -21,45 +21,66 @@ tried only in Chromium.
 
 ## The rules, and how far they're checked
 
-A proof here is about calls that return. It isn't proved that nothing panics.
+A proof here is about calls that return. It isn't proved that nothing panics. The proofs cover
+site/src/rules, so what the page draws, and which rule each button calls, is only tested. Nobody has
+listened to the sounds.
 
 **Every foal is one connected frame.**
 - Proved: in any frame, each part grows from the seat or from a part that can hold it, and following
-  those leads to the seat.
+  those leads to the seat. Every part is laid out in the room with its own shape and holder, and nothing
+  else is.
 - Only tested: that the parts also touch in space, at both ends of a rung or a rail.
 
 **Each part comes from a named parent or a marked mutation.**
-- Proved: a foal's seat and each of its assemblies comes from one of the two chairs that were paired.
-  A seat or a part that's the same as that parent's bears its name, and one that differs is marked. It's
-  the same as the parent's in every way that its marks don't mention. A part that the parent didn't have
-  is marked as sprouted, and none is dropped unless its row is marked as fused. Breeding takes a piece
-  from the parent that was picked for it.
+- Proved: a foal's seat and each of its assemblies comes from one of the two chairs that were paired,
+  and a piece that was picked and paid for comes from the picked parent. A seat or a part that's the same
+  as that parent's bears its name, and one that differs is marked. It's the same as the parent's in every
+  way that its marks don't mention. A part that the parent didn't have is marked as sprouted, and none is
+  dropped unless its row is marked as fused. Such a row had several legs, and now has one.
+- Proved: in a shop that has been played from new, no two chairs in the yard share a name.
 - Each mark is also proved to meet its definition in marks.stet, such as "longer than the parent's".
-  That those definitions fit the words is only tested, as is that a leg marked as fused was once several.
-- Only tested: that mutations are few, and that no two chairs share a name.
+  The code uses the same definitions, so that they fit the words is only tested.
+- Only tested: that mutations are few, and that chance favors neither parent.
 
 **A chair tips whenever the combined weight falls outside its feet.**
-- Proved: at each instant of a sitting, the chair tips just when no three feet surround the weight,
-  and a weight that's beyond all the feet in any direction is never surrounded. Weights are combined at
-  their center of mass, to the millimeter. Only a fall cuts a sitting short. Both tips of every runner
-  are among the feet that a trial uses.
-- Only tested: that a weight within the feet's outline stands, that every runner is laid out in the room,
-  where the tips, the other feet and the weights are, that the chair's and the sitter's are the two that
-  are combined, that the feet's loads balance, and which parts bear them.
+- Proved: at each instant of a trial, the chair tips if the weight is beyond all of its feet in some
+  direction. Otherwise it stands, unless its feet are all in a line. Only a fall cuts a sitting short.
+- Proved: that weight is this chair's and this customer's, combined at their center of mass to the
+  millimeter. A chair that doesn't tip has borne all of the customer, through the whole of their slouch.
+- Proved: every foot is under the end of one of that chair's legs or paws, or a tip of one of its
+  runners. Every leg has a foot, and both tips of every runner are feet.
+- The proofs stop at the geometry, which is in floats. Only tested: where each part is and that the legs
+  reach the floor, what the chair weighs, where a pose puts the sitter's weight, that a leg with a paw
+  stands on the paw, that the feet's loads balance, and which parts bear them.
 
 **Customers choose from actual fit and strain, and always say what bothered them.**
 - Proved: a customer makes an offer just when the chair never tipped, no joint's strain passed 100%,
   the seat is within 45 mm of their best height, it's wide enough, its back is tall enough, it has
-  what they wished for, and it takes to them. No chair is sold otherwise. A trial lists every gripe
-  that applies and no other, and a refusal has at least one. A seat in the range of heights that a
-  customer asks for is never too high or too low.
-- Only tested: the strains, the sizes that each body needs, which chairs take to whom, when a small
-  gripe applies, and the words that gripes are put into.
+  what they wished for, and it takes to them. A trial lists every gripe that applies and no other, and
+  a refusal has at least one. These are judged by fit.stet, which gives the sizes that a body needs, the
+  wishes and the tempers without calling the code.
+- Proved: the strains are worked out for the seat and every part of that chair, from that sitter's
+  weight and pose and the chair's own oil. Oil on one joint changes no other's strain. A seat in the
+  range of heights that a customer asks for is never too high or too low.
+- Proved: a sale goes through just when the customer is waiting, and the chair is grown and suits them.
+  They pay their offer, the ledger records it, and that chair and that customer leave, and no others.
+- Only tested: the formulas for strain, the size of an offer, and the words that gripes are put into.
+
+**A shop can't get stuck.**
+- Proved: each night brings 2 crowns, refills the oil, the wax and the queue, ages and rests every chair,
+  and adds a stray if there are fewer than two. Any two grown and rested chairs can be paired, and any
+  breed bought, given room and crowns. Any chair can be turned loose. While they last, oil goes on any
+  dry joint and polish on any chair with under three coats, and each changes only the chair that's named.
+- Only tested: that some chair suits each customer. From an empty yard, and by the shop's own moves,
+  studbook.tests breeds chairs for all twelve villagers, and for every height, weight, slouch and wish
+  that a visitor can have. It's proved that no visitor has another height or weight. That shopkeeper
+  takes thousands of days, so this says nothing of how quickly it can be done. Another, who pairs at
+  random, seats the village within 600 days from three starting seeds.
 
 It's also proved that crowns, oil and wax never go below zero, that the yard holds at most ten, and
-that a refused pairing, sale, purchase, oiling or polishing changes nothing. All that the page draws
-is only tested. A scripted shopkeeper seats the whole village from three starting seeds. Nobody has
-listened to the sounds.
+that a refused pairing, sale, purchase, oiling or polishing changes nothing. A save is checked as it's
+read for those limits and for connected frames, and one that fails gives way to a new shop. Its names
+and marks are taken on trust.
 
 ## Where the brief was silent
 
@@ -85,7 +106,8 @@ listened to the sounds.
 ## The code
 
 - site/src/rules has the rules and their claims, and no vars or views. Read frame, breeding, marks,
-  balance, sitting, verdict and shop, in that order.
+  balance, skeleton, sitting, fit, verdict and shop, in that order. The spec functions repeat some of
+  the code's figures on purpose, so a change to a rule has to be made in both.
 - site/src/art draws chairs and people in SVG, from the same points that the physics uses.
 - site/src has the screens, and game.stet has the saved state. The styles are in site/styles.
 - site/src/old_saves has a shop as an earlier version saved it, which a test opens.
