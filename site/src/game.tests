@@ -1,9 +1,10 @@
 // Games that start from an odd saved state, or that are shared between tabs.
 import json
 import test_tabs { BoundingBox, BrowserTab, css, open_tab, wait }
+import ./rules/customers { coats_to_win_over }
 import ./rules/frame { Assembly, Frame, Place }
 import ./rules/helpers { clover, mongrel }
-import ./rules/parts { SeatWidth, Shape }
+import ./rules/parts { SeatWidth, Shape, Temper }
 
 with test_tabs
 
@@ -271,4 +272,27 @@ test "mongrels stay within the yard" {
 test "the chairs that a shop starts with are drawn at full size" {
   tab = open_tab("/")
   expect tab.count(css(`.grow[style="scale: 1;"]`)) == 5
+}
+
+// A shop in which Miss Pim would buy Peg, but for one coat of polish.
+fn one_coat_short(temper: Temper) -> Text {
+  var frame = Breed.windsor.frame()
+  frame.seat.temper = temper
+  shine = coats_to_win_over(temper, :upright) - 1
+  new_shop_with([Chair { id: 0, name: "Peg", frame, days_old: 2, shine }])
+}
+
+test "a second press on Polish doesn't sell the chair that the first won over" {
+  tab = open_saved(one_coat_short(:frisky))
+  tab.resize(700, 900)
+  tab.click("Trial")
+  wait(3s)
+  tab.point_at("Polish", 40.0, 6.0)
+  for _ in 0..2 {
+    tab.pointer_down()
+    tab.pointer_up()
+    wait(300ms)
+  }
+
+  expect tab.is_visible("20 crowns") and tab.is_visible("Peg takes to Miss Pim.")
 }
