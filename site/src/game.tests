@@ -296,3 +296,34 @@ test "a second press on Polish doesn't sell the chair that the first won over" {
 
   expect tab.is_visible("20 crowns") and tab.is_visible("Peg takes to Miss Pim.")
 }
+
+// Each shop is one press short of a sale, and the button is the one to press.
+fn on_the_brink() -> (Text, Text) {
+  oiled: List<Joint> = [:part(:hind, 0), :part(:hind, 1), :part(:back, 0)]
+  nan = Chair { id: 0, name: "Splinter 12", frame: Breed.nodder.frame(), days_old: 2, oiled }
+  each(
+    (one_coat_short(:frisky), "Polish"),
+    (one_coat_short(:doting), "Polish"),
+    (new_shop_with([nan]).replace(`"waiting":[0,1,2]`, `"waiting":[4]`), "Oil the right post"),
+  )
+}
+
+test "on any screen, Sell appears clear of where the buttons for oil and polish were" {
+  set_time_limit(3m)
+  (save, last_press) = on_the_brink()
+  tab = open_saved(save)
+  tab.click("Trial")
+  wait(3s)
+  for (width, height) in [
+    (320, 568), (390, 844), (560, 1600), (700, 900), (950, 1600), (1366, 768),
+  ] {
+    tab.store(:local, "shop", save)
+    tab.resize(width, height)
+    tab.hover(last_press)
+    were = tab.bounding_boxes(css(".verdict button"))
+    tab.click(last_press)
+    sell = tab.bounding_box(css(".verdict .primary"))
+    expect not were.any(button => button.overlaps(sell))
+    expect not tab.overflows_horizontally(css(".verdict, .verdict .primary"))
+  }
+}
