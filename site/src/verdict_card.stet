@@ -34,7 +34,7 @@ pub view VerdictCard(trial: Trial, number: Size, is_over: Bool) {
     if is_over {
       if @offer is some(crowns) {
         <button class="primary" on.click={game.sell(trial.chair.id, number)}>
-          "Sell {trial.chair.name} for {crowns} crowns"
+          <span>"Sell {trial.chair.name} for " <span class="measure">"{crowns} crowns"</span></span>
         </button>
       }
       <div class="opinion">

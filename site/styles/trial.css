@@ -124,6 +124,10 @@
   header p { font-style: italic; line-height: 1.25; }
   h3 { font-size: 1.1rem; }
   h3 + p { font-size: 0.82rem; }
+
+  /* Sell can appear just as Polish or Oil is pressed, and a sale is for good. So it keeps out of
+     their column, where a second press would land. */
+  .primary { height: auto; min-height: 32px; margin-inline-end: 100px; padding-block: 4px; line-height: 1.2; white-space: normal; }
 }
 
 .speech {
