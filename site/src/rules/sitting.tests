@@ -184,3 +184,9 @@ test "with any legs, paws and runners, a chair stands on its feet and its legs b
     }
   }
 }
+
+test "a paw that's held off the floor by a runner doesn't creak" {
+  perched_on = Sitting(Skeleton(clover(6, "Nan", "Bramble").frame), [], customers.customer(3))
+  left_front_paw = Joint.part(:fore, 3)
+  expect peak(perched_on, left_foreleg) > 100 and peak(perched_on, left_front_paw) == 0
+}
