@@ -150,7 +150,7 @@ fn kilos_on(joint: Joint, instant: Instant) -> F64 {
   instant.stresses.first_where(stress => stress.joint == joint)?.kilos else panic("no such joint")
 }
 
-test "with any legs, paws and runners, a chair stands on its feet and its legs bear them" {
+test "with any legs, paws and runners, a chair stands on its feet, and just what's on them bears them" {
   set_time_limit(2m)
   var frame = Breed.nodder.frame()
   leg = frame.fore.parts[0].shape
@@ -167,11 +167,13 @@ test "with any legs, paws and runners, a chair stands on its feet and its legs b
     if instant.tips { continue }
     expect instant.on_feet.sum().is_near(instant.weight.kilos(), 1e-6)
     for member in skeleton.members {
-      if member.shape.kind is not :leg | :runner { continue }
+      if member.shape.kind is not :leg | :paw | :runner { continue }
       var borne = 0.0
       for i, foot in skeleton.feet {
         is_borne = if member.shape.kind == :leg {
           foot.leg == member.joint
+        } else if member.shape.kind == :paw {
+          foot.leg == member.holder and member.curve.to.y == 0.0
         } else {
           foot.spot == member.curve.from.spot()
             or (has_leg_on_two_tips and foot.spot == member.curve.to.spot())
