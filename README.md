@@ -51,7 +51,7 @@ listened to the sounds.
   runners. Every leg has a foot, and both tips of every runner are feet.
 - The proofs stop at the geometry, which is in floats. Only tested: where each part is and that the legs
   reach the floor, what the chair weighs, where a pose puts the sitter's weight, that a leg with a paw
-  stands on the paw, that the feet's loads balance, and which parts bear them.
+  stands on the paw unless it's on a runner, that the feet's loads balance, and which parts bear them.
 
 **Customers choose from actual fit and strain, and always say what bothered them.**
 - Proved: a customer makes an offer just when the chair never tipped, no joint's strain passed 100%,
@@ -87,6 +87,7 @@ and marks are taken on trust.
 - The shortest leg sets a chair's height, and longer legs bend at the knee, which strains them.
 - Both tips of every runner are feet, whatever legs the chair has, and a leg that doesn't stand on a
   runner keeps its own foot. A rocker rocks in the yard, but holds still for a trial.
+- A paw on a leg that stands on a runner is off the floor, and bears nothing.
 - What a tip bears strains its runner, and the nearest leg that stands on that runner. But if all of a
   chair's runners have a leg at both ends, only the back tips count toward the runners' own strain.
 - A seat that's over 14 cm wider than its parent's "forgot to stop growing sideways", and one that

@@ -75,7 +75,7 @@ fn load_on(member: Member, skeleton: Skeleton, loading: Loading) -> F64 {
   on_back = upper_body * max(-loading.pose.spine.z, 0.0)
   match member.shape.kind {
     :leg => load_on_leg(member.joint, skeleton, loading)
-    :paw => load_on_leg(member.holder, skeleton, loading)
+    :paw => load_on_paw(member, skeleton, loading)
     :runner => load_on_runner(member, skeleton, loading)
     :rung | :stretcher => {
       leg = skeleton.member(member.holder)
@@ -91,6 +91,12 @@ fn load_on(member: Member, skeleton: Skeleton, loading: Loading) -> F64 {
 
 fn load_on_leg(leg: Joint, skeleton: Skeleton, loading: Loading) -> F64 {
   load_on_feet(skeleton, loading, foot => foot.leg == leg)
+}
+
+// A paw whose leg stands on a runner isn't a foot, and bears nothing.
+fn load_on_paw(paw: Member, skeleton: Skeleton, loading: Loading) -> F64 {
+  toe = paw.curve.to.spot()
+  load_on_feet(skeleton, loading, foot => foot.leg == paw.holder and foot.spot == toe)
 }
 
 // A runner bears both of its tips, but only the back one if every tip has a leg of its own.
