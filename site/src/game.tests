@@ -327,3 +327,34 @@ test "on any screen, Sell appears clear of where the buttons for oil and polish 
     expect not tab.overflows_horizontally(css(".verdict, .verdict .primary"))
   }
 }
+
+fn breed_clover(tab: BrowserTab) {
+  for button in ["Find a mate", "Pair them", "Into the yard"] { tab.click(button) }
+}
+
+test "a question left open about one shop's Clover doesn't turn the next shop's loose" {
+  (tab, other) = (open_tab("/"), open_tab("/"))
+  breed_clover(tab)
+  tab.click("Turn Clover loose")
+  for button in ["Ledger", "Start a new shop", "Start over"] { other.click(button) }
+  breed_clover(other)
+  tab.click("Turn loose")
+  expect other.is_visible("6 of 10 chairs")
+}
+
+// Every shop's first foal has the same id and name.
+fn shop_with_clover(seed: Int, frame: Frame) -> Text {
+  new_shop_with([Chair { id: 5, name: "Clover", frame, days_old: 2 }])
+    .replace(`"seed":1,`, `"seed":` + "{seed},")
+}
+
+test "a trial left in the background starts afresh for the next shop's Clover" {
+  tab = open_saved(shop_with_clover(1, Breed.ox.frame()))
+  tab.click("Trial")
+  wait(3s)
+  tab.hide()
+  tab.store(:local, "shop", shop_with_clover(2, on_two_legs(Breed.ox.frame())))
+  tab.show()
+  wait(3s)
+  expect tab.is_visible("It fell over before I'd even sat down.")
+}
