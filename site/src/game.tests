@@ -358,3 +358,30 @@ test "a trial left in the background starts afresh for the next shop's Clover" {
   wait(3s)
   expect tab.is_visible("It fell over before I'd even sat down.")
 }
+
+test "whatever a tab was in the middle of, the next shop is untouched and shows as it is" {
+  set_time_limit(3m)
+  (place, begun, answer): (Str, Text, Str?) = each(
+    ("Yard", css("[role=treeitem]", text: "left post wild"), none),
+    ("Yard", "Turn Clover loose", "Turn loose"),
+    ("Yard", "Find a mate", none),
+    ("Shop floor", "Seat Colonel Thrupp", none),
+    ("Ledger", "Start a new shop", "Start over"),
+  )
+
+  tab = open_saved(shop_with_clover(1, Breed.windsor.frame()))
+  tab.click(place)
+  tab.click(begun)
+  wait(3s)
+  tab.hide()
+  next_shop = shop_with_clover(2, on_two_legs(Breed.ox.frame()))
+  tab.store(:local, "shop", next_shop)
+  tab.show()
+  if answer is some(button) { tab.click(button) }
+  expect tab.stored(:local, "shop") == next_shop
+
+  fresh = open_tab("/")
+  fresh.click(if place == "Shop floor" { begun } else { place })
+  wait(3s)
+  expect tab.texts(css("main")) == fresh.texts(css("main"))
+}
