@@ -13,6 +13,10 @@ import ./shop_floor { ShopFloor }
 import ./sounds { SoundSwitch }
 import ./yard { Yard }
 
+// No chair is turned loose, and no shop is wiped, without a yes.
+claim before game.turn_loose(_) { game.confirm returned true }
+claim before game.start_over() { game.confirm returned true }
+
 view Page() {
   var is_reading = false
 
@@ -42,7 +46,8 @@ view Page() {
         chosen={if game.screen == :floor { game.sitter } else { none }}
         on.choose={game.invite(value)}
       />
-      <tabs.Panel id="screens">
+      // What was chosen or playing in one shop means nothing in the next.
+      <tabs.Panel id="screens" key={game.shop.seed}>
         match game.screen {
           :yard => <YardScreen/>
           :floor => <ShopFloor/>

@@ -1,6 +1,5 @@
 // All about the chair that's chosen in the yard.
 import icons { Icon }
-import widgets/dialog
 import ./anatomy { Anatomy }
 import ./art/furniture { Portrait, Tints }
 import ./care { PolishButton }
@@ -104,12 +103,5 @@ view Measures(chair: Chair) {
 
 fn say_goodbye(id: Size, take name: Text) {
   detail = "It will go and live in the woods, and won't come back."
-  if await dialog.confirm(
-    "Turn {name} loose?",
-    detail: detail,
-    accept: "Turn loose",
-    is_destructive: true,
-  ) {
-    game.turn_loose(id)
-  }
+  if await game.confirm("Turn {name} loose?", detail, "Turn loose") { game.turn_loose(id) }
 }

@@ -1,6 +1,7 @@
 // The saved game, and what the shopkeeper is looking at. Every change to the shop goes through
 // here.
 import storage
+import widgets/dialog
 import widgets/toasts
 import ./rules/breeding { Wishes }
 import ./rules/breeds { Breed }
@@ -52,6 +53,19 @@ pub fn next_day() {
 
 // The buttons are disabled for what can't be done, but another tab may have got there first.
 fn explain(refusal: Refusal) { toasts.show(refusal.words, kind: :warning) }
+
+// Asks before a step that can't be undone. A yes counts only for the shop that it was asked about,
+// but until a shop is saved, it's the same as any other new one.
+pub fn confirm(question: Str, detail: Str, accept: Str) -> Bool {
+  asked_about = @saved.found?.seed
+  if not await dialog.confirm(question, detail: detail, accept: accept, is_destructive: true) {
+    return false
+  }
+
+  if asked_about is none or asked_about == @shop.seed { return true }
+  toasts.show("Another tab has started a new shop, so nothing was changed.", kind: :warning)
+  false
+}
 
 pub fn polish(id: Size) {
   @saved.change(it => it.polish(id)) catch refusal { explain(refusal) }

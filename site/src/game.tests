@@ -340,6 +340,7 @@ test "a question left open about one shop's Clover doesn't turn the next shop's 
   breed_clover(other)
   tab.click("Turn loose")
   expect other.is_visible("6 of 10 chairs")
+  expect tab.is_visible("Another tab has started a new shop, so nothing was changed.")
 }
 
 // Every shop's first foal has the same id and name.

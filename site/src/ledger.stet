@@ -1,7 +1,6 @@
 // The record of who has been seated, and on what.
 import fields
 import extra/data_table
-import widgets/dialog
 import ./art/keepsake { Keepsake }
 import ./art/people { Avatar }
 import ./game
@@ -70,12 +69,5 @@ view Snapshot(number: Size) {
 
 fn start_over() {
   detail = "This herd and its ledger will be gone for good."
-  if await dialog.confirm(
-    "Start a new shop?",
-    detail: detail,
-    accept: "Start over",
-    is_destructive: true,
-  ) {
-    game.start_over()
-  }
+  if await game.confirm("Start a new shop?", detail, "Start over") { game.start_over() }
 }

@@ -34,9 +34,10 @@ pub table Refusal | words: Str {
 pub data Sale { day: Int, customer: Size, chair: Chair, crowns: Int }
 pub Sale is Json
 
-// Customers are kept by their numbers.
+// Customers are kept by their numbers. Every shop gives its chairs the same ids and names, so only
+// the seed tells two shops apart.
 pub type Shop {
-  seed: Int,
+  pub readonly seed: Int,
   next_id: Size = 0,
   next_customer: Size = 0,
   pub readonly day: Int = 1,
