@@ -386,3 +386,15 @@ test "whatever a tab was in the middle of, the next shop is untouched and shows 
   wait(3s)
   expect tab.texts(css("main")) == fresh.texts(css("main"))
 }
+
+const unread_notice = "Your saved shop couldn't be read, so this is a new one. If you play on, it takes the old one's place."
+
+test "a player is told that their save couldn't be read, before a move replaces it" {
+  from_a_later_version = json.encode(Shop(1)).replace(`"oak"`, `"yew"`)
+  tab = open_saved(from_a_later_version)
+  expect tab.texts(css("[role=alert]")) == [unread_notice]
+  expect tab.stored(:local, "shop") == from_a_later_version
+  tab.click("Next day")
+  expect tab.count(css("[role=alert]")) == 0
+  expect tab.stored(:local, "shop.unread") == from_a_later_version
+}
