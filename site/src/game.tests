@@ -387,7 +387,8 @@ test "whatever a tab was in the middle of, the next shop is untouched and shows 
   expect tab.texts(css("main")) == fresh.texts(css("main"))
 }
 
-const unread_notice = "Your saved shop couldn't be read, so this is a new one. If you play on, it takes the old one's place."
+const unread_notice =
+  "Your saved shop couldn't be read. If you play on, the one that's shown here takes its place."
 
 test "a player is told that their save couldn't be read, before a move replaces it" {
   from_a_later_version = json.encode(Shop(1)).replace(`"oak"`, `"yew"`)
@@ -397,4 +398,39 @@ test "a player is told that their save couldn't be read, before a move replaces 
   tab.click("Next day")
   expect tab.count(css("[role=alert]")) == 0
   expect tab.stored(:local, "shop.unread") == from_a_later_version
+}
+
+// The save with each of its figures in turn replaced.
+fn with_each_figure(save: Str, figure: Int) -> List<Text> {
+  var damaged = List<Text>()
+  for start in 1..save.size {
+    if save[start - 1] != ':' or not save[start].is_digit() { continue }
+    var end = start
+    while save[end].is_digit() { end += 1 }
+    damaged.push("{save[..start]}{figure}{save[end..]}")
+  }
+
+  damaged
+}
+
+test "whatever figure in a save is damaged, the shop opens and works, or the player is told" {
+  set_time_limit(3m)
+  kid = Chair { ..Shop(1).herd[1], parents: ("Ma", "Pa"), oiled: [:part(:hind, 0)] }
+  tab = open_tab("/")
+  for save in with_each_figure(new_shop_with([kid]), each(-1, 0, 999_999)) {
+    tab.store(:local, "shop", save)
+    tab.reload()
+    is_new_shop = tab.is_visible("5 of 10 chairs")
+    expect is_new_shop == (json.try_decode<Shop>(save) is none)
+    expect tab.texts(css("[role=alert]")).has(unread_notice) == is_new_shop
+    if is_new_shop { continue }
+    for button in ["Shop floor", "Next day", "Yard"] { tab.click(button) }
+  }
+}
+
+test "a tab that's already open says so too, if another saves what it can't read" {
+  tab = open_tab("/")
+  tab.click("Next day")
+  tab.store(:local, "shop", json.encode(Shop(1)).replace(`"oak"`, `"yew"`))
+  expect tab.is_visible("Day 2") and tab.texts(css("[role=alert]")) == [unread_notice]
 }
