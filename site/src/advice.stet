@@ -27,7 +27,7 @@ pub fn advice_for(shop: Shop) -> Str {
     return "A foal takes two nights to grow. Press Next day when you're ready."
   }
 
-  if has_bred { return lore[shop.day % lore.size] }
+  if has_bred { return lore[shop.day.floor_mod(lore.size)] }
   if shop.sales.is_empty() {
     return "Find each customer a chair that won't creak. Choose one of them, above, for a trial sitting."
   }

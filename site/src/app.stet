@@ -42,6 +42,11 @@ view Page() {
       </button>
     </header>
     <main>
+      if game.is_save_unreadable {
+        <p class="alert warning" role="alert">
+          "Your saved shop couldn't be read. If you play on, the one that's shown here takes its place."
+        </p>
+      }
       <Queue
         chosen={if game.screen == :floor { game.sitter } else { none }}
         on.choose={game.invite(value)}

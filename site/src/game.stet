@@ -12,6 +12,7 @@ import ./rules/shop { Refusal, Sale, Shop }
 var first_seed = new_seed()
 live saved = storage.slot("shop", Shop(@first_seed))
 pub live shop = @saved.value
+pub live is_save_unreadable = @saved.is_unreadable
 
 pub table Screen | label: Str {
   yard           | "Yard"
