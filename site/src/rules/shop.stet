@@ -50,10 +50,16 @@ pub type Shop {
 }
   claim @crowns >= 0 and @oil >= 0 and @wax >= 0
   claim @herd.size <= max_herd
-  // This isn't asked of every Shop, since a save that broke it would then be thrown away.
+  // These two aren't asked of every Shop, since a save that broke one would then be thrown away.
   claim every method {
     if (old self).tells_chairs_apart() { @tells_chairs_apart() }
   }
+  claim every method {
+    if (old self).serves_each_once() { @serves_each_once() }
+  }
+  claim every method { @seed == old @seed }
+  // Only a sale changes the ledger.
+  claim every method except [sell] { @sales == old @sales }
 
 pub Shop is Json
 
@@ -66,8 +72,22 @@ spec fn Shop.tells_chairs_apart(self) -> Bool {
   }
 }
 
+// Nobody is in the queue or the ledger twice, or in both, or will be let in again. So twelve sales
+// to villagers are the whole village.
+spec fn Shop.serves_each_once(self) -> Bool {
+  is_queue_fair = every at, number in @waiting {
+    number < @next_customer and every earlier in 0..at { @waiting[earlier] != number }
+  }
+
+  is_queue_fair and every at, sale in @sales {
+    sale.customer < @next_customer
+      and not @waiting.has(sale.customer)
+      and every earlier in 0..at { @sales[earlier].customer != sale.customer }
+  }
+}
+
 pub fn Shop.new(seed: Int) -> Shop {
-  claim result.tells_chairs_apart()
+  claim result.tells_chairs_apart() and result.serves_each_once()
 
   var shop = Shop { seed }
   for breed in [Breed.windsor, :milker, :nodder, :stilt, :ox] { shop.take_in(breed) }
@@ -160,6 +180,9 @@ pub fn Shop.pair(edit self, mother_id: Size, father_id: Size, wishes: Wishes) ->
       and @herd.last() is some(newborn)
       and newborn.id == result
       and newborn.parents == (ma.name, pa.name)
+      and newborn.days_old == 0
+      and newborn.shine == 0
+      and newborn.oiled.is_empty()
       and breeding.is_foal_of(parent(ma), parent(pa), newborn.frame)
       and breeding.is_as_wished(parent(ma), parent(pa), wishes, newborn.frame)
   }
@@ -322,6 +345,8 @@ pub fn Shop.buy(edit self, breed: Breed) -> Size {
       and bought == Chair { id: result, name: bought.name, frame: breed.frame(), days_old: 2 }
   }
 
+  claim identical(self, Shop { ..old self, herd: @herd, crowns: @crowns, next_id: @next_id })
+
   if @is_full() { fail Refusal.yard_full }
   if @crowns < breed.price { fail Refusal.too_poor }
   id = @next_id
@@ -333,6 +358,7 @@ pub fn Shop.buy(edit self, breed: Breed) -> Size {
 pub fn Shop.turn_loose(edit self, id: Size) {
   claim succeeds == ((old self).chair(id) is not none)
   claim if fails { identical(self, old self) } else { @has_lost(old self, id) }
+  claim identical(self, Shop { ..old self, herd: @herd })
 
   _ = @herd.remove(@position_of(id))
 }
