@@ -86,7 +86,8 @@ view Joints(trial: Trial) {
   </hgroup>
   <ul class="joints">
     for i, worst in @dry[..@listed] key i {
-      stress = @peaks.first_where(peak => peak.joint == worst.joint) else continue
+      stress =
+        @peaks.first_where(peak => peak.joint == worst.joint) else panic("oil removed a joint")
       <JointRow chair={trial.chair} stress={stress}/>
     }
   </ul>

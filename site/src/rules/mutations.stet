@@ -171,8 +171,7 @@ fn sprout_roots(edit assembly: Assembly, edit rng: Rng) {
 
 fn sprout_middle(edit assembly: Assembly) {
   if assembly.parts.any(part => part.holder is none and part.shape.side == :middle) { return }
-  first = assembly.parts.first() else return
-  sprout(edit assembly, Shape { ..first.shape, side: :middle }, none)
+  sprout(edit assembly, Shape { ..assembly.parts[0].shape, side: :middle }, none)
 }
 
 // Grows a new kind of branch from each part that can hold it, or from just one if it's a part that

@@ -37,7 +37,7 @@ pub fn complaint(gripe: Gripe, trial: Trial) -> Text {
     :no_back if frame.back_height() == 0 => "I leaned back, and there was nothing there."
     :no_back =>
       "The back stops short. I need {centimeters(customer.least_back_height())} to lean on."
-    :lacks_wish => "I had my heart set on {customer.wish?.words else "something else"}."
+    :lacks_wish => "I had my heart set on {customer.wish?.words else panic("they have no wish")}."
     :unfriendly => "I don't think it likes me."
     :a_bit_high => "It's {height_off} higher than I'd like."
     :a_bit_low => "It's {height_off} lower than I'd like."
