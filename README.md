@@ -19,11 +19,30 @@ tried only in Chromium.
     stet prove          # proves the claims
     stet release        # writes the site to site/dist
 
+## Open questions for the owner
+
+1. **Should a rung be strained from both of its ends?** It eases both legs, but takes its load only from
+   the one that it grows on. Under Dr. Lisle, who lists to the right, Nan's front rung reads 90%, and
+   would read 185% by its right leg. So customers buy some chairs that ought to creak. Going by the worse
+   end turns about one offer in ten on groomed mongrels into a refusal. It's left as it is, since an
+   earlier ticket fixed the figures of that very trial.
+2. **Should an ordinary rocker's runners feel their front tips?** If every runner has a leg at both ends,
+   only its back tip strains it. Mr. Heron, perched on Nan, puts 32 kg on each front tip and 10 on each
+   back one, and the runners read 78% where the worse tip would give 128%. The same ticket fixed these
+   figures. Going by the worse tip changed none of 1,035 offers on groomed rockers.
+3. **Should a birth say what fusing took away?** Legs that fuse lose their rungs, paws and runners, even
+   if the row was picked and paid for, and the mark says only "fused into one".
+4. **Should a save that's been edited by hand be refused if two chairs could share a name?** It opens,
+   and the page can then take one for the other. No move makes such a save, and refusing it loses the shop.
+5. **Does the save need more room, or to outlast a crash?** Each sale adds about 2.7 KB to a store of about
+   5 MB, so after some 1,800 the page will say that it can't save. A browser that's killed can lose the
+   last minute. Mending either means moving the save to another kind of storage.
+
 ## The rules, and how far they're checked
 
-A proof here is about calls that return. It isn't proved that nothing panics. The proofs cover
-site/src/rules, so what the page draws, and which rule each button calls, is only tested. Nobody has
-listened to the sounds.
+A proof here is about calls that return. It isn't proved that nothing panics. Unless it's said
+otherwise, the proofs cover site/src/rules, so what the page draws, and which rule each button calls, is
+only tested. Nobody has listened to the sounds.
 
 **Every foal is one connected frame.**
 - Proved: in any frame, each part grows from the seat or from a part that can hold it, and following
@@ -77,10 +96,18 @@ listened to the sounds.
   takes thousands of days, so this says nothing of how quickly it can be done. Another, who pairs at
   random, seats the village within 600 days from three starting seeds.
 
+**Nothing is lost unawares.**
+- Proved: only a sale changes the ledger, and turning a chair loose changes nothing but the herd. In a
+  shop that has been played from new, nobody is served twice.
+- Proved, of the page: it turns a chair loose or starts a new shop only after `game.confirm` says yes.
+- Only tested: that this asks the player, and drops their yes if another tab has started a new shop
+  meanwhile. Also that Sell, which doesn't ask, never appears where Polish or Oil was just pressed.
+
 It's also proved that crowns, oil and wax never go below zero, that the yard holds at most ten, and
 that a refused pairing, sale, purchase, oiling or polishing changes nothing. A save is checked as it's
-read for those limits and for connected frames, and one that fails gives way to a new shop. Its names
-and marks are taken on trust.
+read for those limits and for connected frames. If it fails, the page says so and shows a new shop. The
+next move replaces that save, and keeps its text in the browser's storage as "shop.unread". A save's
+names, marks and queue are taken on trust.
 
 ## Where the brief was silent
 
@@ -101,6 +128,7 @@ and marks are taken on trust.
 - Sitters lift their heels, so all of their weight is on the chair.
 - Strain follows rules of thumb about load, leverage and girth. It isn't engineering.
 - Oil and polish last for good, and polish wins over a chair whose temper doesn't suit the sitter.
+- A foal is born with no oil or polish.
 - Customers wait for ever. Each day brings 2 crowns, and a stray comes if there's no pair left, so a
   shop can't get stuck.
 
