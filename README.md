@@ -25,11 +25,11 @@ tried only in Chromium.
    the one that it grows on. Under Dr. Lisle, who lists to the right, Nan's front rung reads 90%, and
    would read 185% by its right leg. So customers buy some chairs that ought to creak. Going by the worse
    end turns about one offer in ten on groomed mongrels into a refusal. It's left as it is, since an
-   earlier ticket fixed the figures of that very trial.
+   earlier ticket asked that this very trial keep its figures.
 2. **Should an ordinary rocker's runners feel their front tips?** If every runner has a leg at both ends,
    only its back tip strains it. Mr. Heron, perched on Nan, puts 32 kg on each front tip and 10 on each
-   back one, and the runners read 78% where the worse tip would give 128%. The same ticket fixed these
-   figures. Going by the worse tip changed none of 1,035 offers on groomed rockers.
+   back one, and the runners read 78% where the worse tip would give 128%. The same ticket asked
+   for these to be kept. Going by the worse tip changed none of 1,035 offers on groomed rockers.
 3. **Should a birth say what fusing took away?** Legs that fuse lose their rungs, paws and runners, even
    if the row was picked and paid for, and the mark says only "fused into one".
 4. **Should a save that's been edited by hand be refused if two chairs could share a name?** It opens,
