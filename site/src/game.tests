@@ -131,6 +131,31 @@ test "the floor plan and the green patch take in both tips of each runner" {
   expect not tab.has_text(css(".verdict"), "tipped")
 }
 
+// Opens a shop in which one customer has just tried one chair.
+fn open_trial(chair: Chair, number: Size) -> BrowserTab {
+  save = new_shop_with([Chair { ..chair, days_old: 2 }])
+  tab = open_saved(save.replace(`"waiting":[0,1,2]`, `"waiting":` + "[{number}]"))
+  tab.click("Trial")
+  wait(3s)
+  tab
+}
+
+fn listed_joints(tab: BrowserTab) -> List<Text> {
+  tab.texts(css(".joints li > :is(b, span:first-child)")).chunks(2).map(row => row.join(" "))
+}
+
+const heron = 3
+
+test "side rungs creak under a percher, who then makes no offer" {
+  tab = open_trial(Chair { ..clover(42, "Bramble", "Bodger"), shine: 1 }, heron)
+  expect listed_joints(tab)
+    == ["left side rung 161%", "right side rung 161%", "left hind leg 93%", "right hind leg 93%"]
+  expect tab.texts(css(".gripes .serious"))
+    == ["The left side rung creaked, and so did 1 other joint. People looked at me."]
+  expect tab.count(css(".stage .stick[data-tint=creaking]")) == 2
+  expect tab.count(css(".creak")) == 2 and tab.count(css(".verdict .primary")) == 0
+}
+
 test "the birth announcement and the list of parts give all of a seat's marks" {
   tab = open_saved(json.encode(Shop(477)))
   tab.click("Find a mate")

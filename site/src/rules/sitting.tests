@@ -192,3 +192,14 @@ test "a paw that's held off the floor by a runner doesn't creak" {
   left_front_paw = Joint.part(:fore, 3)
   expect peak(perched_on, left_foreleg) > 100 and peak(perched_on, left_front_paw) == 0
 }
+
+test "a front rung feels the right leg of a chair whose sitter lists to the right" {
+  nan = Sitting(Skeleton(Breed.nodder.frame()), [], lisle)
+  expect peak(nan, :part(:fore, 2)) == 185
+  expect peak(nan, :part(:hind, 1)) == 200 and peak(nan, right_foreleg) == 152
+}
+
+test "side rungs stay quiet under a light sitter who sits upright" {
+  bramble = Sitting(Skeleton(Breed.windsor.frame()), [], customers.customer(0))
+  expect peak(bramble, :part(:hind, each(2, 3))) == 61
+}
