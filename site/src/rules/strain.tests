@@ -1,9 +1,12 @@
-// The figures here are worked out by hand, for a 100 kg sitter on a pine bench with oak legs.
 import ./breeds { Breed }
-import ./frame { Frame }
-import ./parts { Part, Shape }
+import ./customers
+import ./frame { Frame, Place }
+import ./helpers { mongrel }
+import ./parts { Kind, Part, Shape }
+import ./sitting { Sitting }
 import ./space { Point }
 
+// The figures for this are worked out by hand, for a 100 kg sitter. It's pine, with oak legs.
 fn bench() -> Frame {
   ox = Breed.ox.frame()
   Frame { ..Breed.settle.frame(), fore: ox.fore, hind: ox.hind }
@@ -46,4 +49,72 @@ test "a leaner's weight is shared among the posts, and among the rail and spindl
 
   frame.back.grow(Part { shape: Shape { ..frame.back.parts[0].shape, side: :middle } })
   expect strain_on(frame, :part(:back, 0), leaning) == 50
+}
+
+test "a rung takes its load from the leg that gives it more, whichever it grew on" {
+  // The forelegs bear 40 and 30 kg, and the left hind leg 20. Each has 102 mm of leverage before
+  // the rung eases it: 40 kg * 102 mm / 1.45 * 0.45 / 200 mm / (0.011 * 20² * 1.25).
+  var frame = bench()
+  (place, holder, kind) = each(
+    (Place.fore, 0, Kind.rung),
+    (Place.fore, 1, Kind.rung),
+    (Place.fore, 0, Kind.stretcher),
+    (Place.hind, 0, Kind.stretcher),
+  )
+
+  grow(edit frame, :part(place, holder), Shape { kind, wood: :oak, girth: 20, level: 50 })
+  expect strain_on(frame, :part(place, 4)) == 115
+}
+
+fn grow(edit frame: Frame, holder: Joint, shape: Shape) {
+  :part(place, index) = holder else panic("only a part can hold a branch")
+  var row = copy frame.at(place)
+  row.grow(Part { shape, holder: index })
+  frame.put(row)
+}
+
+fn rungs_of(skeleton: Skeleton) -> List<Member> {
+  skeleton.members.filter(member => member.shape.kind is :rung | :stretcher)
+}
+
+// This goes by where the parts are in the room.
+fn legs_joined_by(rung: Member, skeleton: Skeleton) -> List<Joint> {
+  level = F64(rung.shape.level) / 100.0
+  legs = skeleton.members.filter(leg => {
+    leg.shape.kind == :leg
+      and [rung.curve.from, rung.curve.to].any(end => (leg.curve.at(level) - end).length() < 1.0)
+  })
+
+  legs.map(leg => leg.joint)
+}
+
+test "two like rungs between the same legs are strained alike, whichever leg each grew on" (
+  seed: u16,
+  number: u8,
+) {
+  // Each rung is given a twin, which grows from its other end.
+  var frame = mongrel(seed, generations: 25)
+  untwinned = Skeleton(frame)
+  for rung in rungs_of(untwinned) {
+    for leg in legs_joined_by(rung, untwinned) {
+      if leg != rung.holder { grow(edit frame, leg, rung.shape) }
+    }
+  }
+
+  skeleton = Skeleton(frame)
+  rungs = rungs_of(skeleton)
+  instants = Sitting(skeleton, [], customers.customer(number)).instants
+  for rung in rungs {
+    legs = legs_joined_by(rung, skeleton)
+    expect legs.size == 2
+    alike = rungs
+      .filter(other => other.shape == rung.shape and legs_joined_by(other, skeleton) == legs)
+      .map(other => other.joint)
+    for instant in instants {
+      borne = instant.stresses.filter(stress => alike.has(stress.joint))
+      expect borne.all(
+        stress => stress.kilos == borne[0].kilos and stress.strain == borne[0].strain
+      )
+    }
+  }
 }
