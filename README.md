@@ -21,20 +21,15 @@ tried only in Chromium.
 
 ## Open questions for the owner
 
-1. **Should a rung be strained from both of its ends?** It eases both legs, but takes its load only from
-   the one that it grows on. Under Dr. Lisle, who lists to the right, Nan's front rung reads 90%, and
-   would read 185% by its right leg. So customers buy some chairs that ought to creak. Going by the worse
-   end turns about one offer in ten on groomed mongrels into a refusal. It's left as it is, since an
-   earlier ticket asked that this very trial keep its figures.
-2. **Should an ordinary rocker's runners feel their front tips?** If every runner has a leg at both ends,
+1. **Should an ordinary rocker's runners feel their front tips?** If every runner has a leg at both ends,
    only its back tip strains it. Mr. Heron, perched on Nan, puts 32 kg on each front tip and 10 on each
    back one, and the runners read 78% where the worse tip would give 128%. The same ticket asked
    for these to be kept. Going by the worse tip changed none of 1,035 offers on groomed rockers.
-3. **Should a birth say what fusing took away?** Legs that fuse lose their rungs, paws and runners, even
+2. **Should a birth say what fusing took away?** Legs that fuse lose their rungs, paws and runners, even
    if the row was picked and paid for, and the mark says only "fused into one".
-4. **Should a save that's been edited by hand be refused if two chairs could share a name?** It opens,
+3. **Should a save that's been edited by hand be refused if two chairs could share a name?** It opens,
    and the page can then take one for the other. No move makes such a save, and refusing it loses the shop.
-5. **Does the save need more room, or to outlast a crash?** Each sale adds about 2.7 KB to a store of about
+4. **Does the save need more room, or to outlast a crash?** Each sale adds about 2.7 KB to a store of about
    5 MB, so after some 1,800 the page will say that it can't save. A browser that's killed can lose the
    last minute. Mending either means moving the save to another kind of storage.
 
@@ -114,6 +109,8 @@ names, marks and queue are taken on trust.
 - The shortest leg sets a chair's height, and longer legs bend at the knee, which strains them.
 - Both tips of every runner are feet, whatever legs the chair has, and a leg that doesn't stand on a
   runner keeps its own foot. A rocker rocks in the yard, but holds still for a trial.
+- A rung or a side rung eases both of its legs, and at each instant takes its load from whichever gives
+  it more. So its strain doesn't depend on which of them it grew from.
 - A paw on a leg that stands on a runner is off the floor, and bears nothing.
 - What a tip bears strains its runner, and the nearest leg that stands on that runner. But if all of a
   chair's runners have a leg at both ends, only the back tips count toward the runners' own strain.

@@ -114,11 +114,11 @@ pub fn Skeleton.member(self, joint: Joint) -> read Member {
 }
 
 // The leg that holds the far end of a rung.
-pub fn Skeleton.far_holder(self, rung: Member) -> Joint? {
+pub fn Skeleton.far_holder(self, rung: Member) -> Joint {
   level = F64(rung.shape.level) / 100.0
   @members.first_where(
     leg => leg.shape.kind == :leg and leg.curve.at(level) == rung.curve.to
-  )?.joint
+  )?.joint else panic("a rung ends on a leg")
 }
 
 // The chair's own weight.

@@ -77,11 +77,7 @@ fn load_on(member: Member, skeleton: Skeleton, loading: Loading) -> F64 {
     :leg => load_on_leg(member.joint, skeleton, loading)
     :paw => load_on_paw(member, skeleton, loading)
     :runner => load_on_runner(member, skeleton, loading)
-    :rung | :stretcher => {
-      leg = skeleton.member(member.holder)
-      bending = load_on_leg(leg.joint, skeleton, loading) * leverage(leg, skeleton, loading)
-      bending * rung_share / (F64(frame.leg_height()) / 2.0)
-    }
+    :rung | :stretcher => load_on_rung(member, skeleton, loading)
     :post => on_back / F64(frame.count(:post))
     :rail | :spindle => on_back / F64(frame.count(:rail) + frame.count(:spindle))
     :stump | :armrest => 0.6 * upper_body * max(loading.pose.spine.x * member.root.x.sign(), 0.0)
@@ -91,6 +87,20 @@ fn load_on(member: Member, skeleton: Skeleton, loading: Loading) -> F64 {
 
 fn load_on_leg(leg: Joint, skeleton: Skeleton, loading: Loading) -> F64 {
   load_on_feet(skeleton, loading, foot => foot.leg == leg)
+}
+
+// A rung takes its load from whichever of its two legs is being bent harder.
+fn load_on_rung(rung: Member, skeleton: Skeleton, loading: Loading) -> F64 {
+  bending = max(
+    bending_of(rung.holder, skeleton, loading),
+    bending_of(skeleton.far_holder(rung), skeleton, loading),
+  )
+
+  bending * rung_share / (F64(skeleton.frame.leg_height()) / 2.0)
+}
+
+fn bending_of(leg: Joint, skeleton: Skeleton, loading: Loading) -> F64 {
+  load_on_leg(leg, skeleton, loading) * leverage(skeleton.member(leg), skeleton, loading)
 }
 
 // A paw whose leg stands on a runner isn't a foot, and bears nothing.
