@@ -156,6 +156,15 @@ test "side rungs creak under a percher, who then makes no offer" {
   expect tab.count(css(".creak")) == 2 and tab.count(css(".verdict .primary")) == 0
 }
 
+test "a rocker's runners creak under a percher, and the beads on them are as large as his load" {
+  tab = open_trial(Shop(1).herd[2], heron)
+  expect listed_joints(tab).filter(row => row.contains("runner"))
+    == ["left runner 128%", "right runner 128%"]
+
+  // Each front tip has 32.3 kg, and so each foreleg and each runner has too.
+  expect tab.count(css(`.stick[data-tint=creaking] .stream[stroke-width="24.2"]`)) == 4
+}
+
 test "the birth announcement and the list of parts give all of a seat's marks" {
   tab = open_saved(json.encode(Shop(477)))
   tab.click("Find a mate")

@@ -79,7 +79,9 @@ test "listing to the right presses on the right arm alone" {
   expect peak(listing, :part(:arms, 0)) == 0 and peak(listing, :part(:arms, 1)) > 50
 }
 
+const heron = customers.customer(3)
 const lisle = customers.customer(5)
+const stork = customers.customer(10)
 
 test "a rocker whose forelegs have fused holds those who list and sprawl" {
   skeleton = Skeleton(clover(623, "Nan", "Bramble").frame)
@@ -188,7 +190,7 @@ test "with any legs, paws and runners, a chair stands on its feet, and just what
 }
 
 test "a paw that's held off the floor by a runner doesn't creak" {
-  perched_on = Sitting(Skeleton(clover(6, "Nan", "Bramble").frame), [], customers.customer(3))
+  perched_on = Sitting(Skeleton(clover(6, "Nan", "Bramble").frame), [], heron)
   left_front_paw = Joint.part(:fore, 3)
   expect peak(perched_on, left_foreleg) > 100 and peak(perched_on, left_front_paw) == 0
 }
@@ -202,4 +204,22 @@ test "a front rung feels the right leg of a chair whose sitter lists to the righ
 test "side rungs stay quiet under a light sitter who sits upright" {
   bramble = Sitting(Skeleton(Breed.windsor.frame()), [], customers.customer(0))
   expect peak(bramble, :part(:hind, each(2, 3))) == 61
+}
+
+fn runner_peaks(frame: Frame, sitter: Customer) -> List<Int> {
+  skeleton = Skeleton(frame)
+  sitting = Sitting(skeleton, [], sitter)
+  runners = skeleton.members.filter(member => member.shape.kind == :runner)
+  runners.map(runner => peak(sitting, runner.joint))
+}
+
+test "a runner with a leg at both ends feels its front tip as well as its back one" {
+  nan = Breed.nodder.frame()
+  expect runner_peaks(nan, heron) == [128, 128]
+  expect runner_peaks(nan, lisle) == [83, 135]
+  expect runner_peaks(nan, stork) == [100, 100]
+}
+
+test "a runner that has only its hind leg bears both of its tips" {
+  expect runner_peaks(clover(623, "Nan", "Bramble").frame, heron) == [140, 140]
 }
