@@ -163,28 +163,39 @@ test "with any legs, paws and runners, a chair stands on its feet, and just what
   expect skeleton.feet.size == feet.size
   expect skeleton.feet.all(foot => feet.has((foot.spot, foot.leg)))
 
-  has_leg_on_two_tips = feet.any(foot => feet.count(other => other.1 == foot.1) == 2)
-  for instant in Sitting(skeleton, [], lisle).instants {
+  runners = skeleton.members.filter(member => member.shape.kind == :runner)
+  riders = runners.map(runner => skeleton.members.count(member => {
+    member.shape.kind == :leg and stands_on(member.curve.to, runner.curve)
+  }))
+
+  for instant in Sitting(skeleton, [], each(lisle, heron, stork)).instants {
     expect instant.tips == not is_within_outline(feet.map(foot => foot.0), instant.weight.over)
     if instant.tips { continue }
     expect instant.on_feet.sum().is_near(instant.weight.kilos(), 1e-6)
     for member in skeleton.members {
-      if member.shape.kind is not :leg | :paw | :runner { continue }
+      if member.shape.kind is not :leg | :paw { continue }
       var borne = 0.0
       for i, foot in skeleton.feet {
         is_borne = if member.shape.kind == :leg {
           foot.leg == member.joint
-        } else if member.shape.kind == :paw {
-          foot.leg == member.holder and member.curve.to.y == 0.0
         } else {
-          foot.spot == member.curve.from.spot()
-            or (has_leg_on_two_tips and foot.spot == member.curve.to.spot())
+          foot.leg == member.holder and member.curve.to.y == 0.0
         }
 
         if is_borne { borne += instant.on_feet[i] }
       }
 
       expect kilos_on(member.joint, instant).is_near(borne, 1e-6)
+    }
+
+    for i, runner in runners {
+      tips = [runner.curve.from, runner.curve.to].map(tip => {
+        instant.on_feet[skeleton.spots().find(tip.spot()) else panic("a tip isn't a foot")]
+      })
+
+      borne = kilos_on(runner.joint, instant)
+      expect tips.all(kilos => borne >= kilos)
+      expect if riders[i] == 2 { tips.has(borne) } else { borne.is_near(tips.sum(), 1e-6) }
     }
   }
 }
