@@ -21,15 +21,11 @@ tried only in Chromium.
 
 ## Open questions for the owner
 
-1. **Should an ordinary rocker's runners feel their front tips?** If every runner has a leg at both ends,
-   only its back tip strains it. Mr. Heron, perched on Nan, puts 32 kg on each front tip and 10 on each
-   back one, and the runners read 78% where the worse tip would give 128%. The same ticket asked
-   for these to be kept. Going by the worse tip changed none of 1,035 offers on groomed rockers.
-2. **Should a birth say what fusing took away?** Legs that fuse lose their rungs, paws and runners, even
+1. **Should a birth say what fusing took away?** Legs that fuse lose their rungs, paws and runners, even
    if the row was picked and paid for, and the mark says only "fused into one".
-3. **Should a save that's been edited by hand be refused if two chairs could share a name?** It opens,
+2. **Should a save that's been edited by hand be refused if two chairs could share a name?** It opens,
    and the page can then take one for the other. No move makes such a save, and refusing it loses the shop.
-4. **Does the save need more room, or to outlast a crash?** Each sale adds about 2.7 KB to a store of about
+3. **Does the save need more room, or to outlast a crash?** Each sale adds about 2.7 KB to a store of about
    5 MB, so after some 1,800 the page will say that it can't save. A browser that's killed can lose the
    last minute. Mending either means moving the save to another kind of storage.
 
@@ -112,8 +108,9 @@ names, marks and queue are taken on trust.
 - A rung or a side rung eases both of its legs, and at each instant takes its load from whichever gives
   it more. So its strain doesn't depend on which of them it grew from.
 - A paw on a leg that stands on a runner is off the floor, and bears nothing.
-- What a tip bears strains its runner, and the nearest leg that stands on that runner. But if all of a
-  chair's runners have a leg at both ends, only the back tips count toward the runners' own strain.
+- What a tip bears strains the nearest leg that stands on its runner. At each instant, a runner that has
+  a leg at both ends is strained by whichever tip bears more, and one that has only its hind leg by both
+  together. So no runner bears less than its heavier tip.
 - A seat that's over 14 cm wider than its parent's "forgot to stop growing sideways", and one that
   gained less "grew wider".
 - A part that sprouted has no other mark, since its parent had none to set beside it. Fusing accounts for

@@ -94,8 +94,8 @@ test "a rocker with a leg at each end of its runners has four feet, and these fi
   expect sitting.instants[last_step].on_feet.map(kilos => kilos.to_fixed(2))
     == ["8.05", "34.14", "8.05", "31.03"]
   expect sitting.peaks()[..10].map(stress => (stress.joint, stress.strain)) == [
-    (:part(:hind, 1), 200), (:part(:fore, 2), 185), (:part(:fore, 1), 152), (:part(:hind, 3), 123),
-    (:part(:arms, 1), 105), (:seat, 104), (:part(:hind, 0), 100), (:part(:hind, 2), 77),
+    (:part(:hind, 1), 200), (:part(:fore, 2), 185), (:part(:fore, 1), 152), (:part(:hind, 3), 135),
+    (:part(:arms, 1), 105), (:seat, 104), (:part(:hind, 0), 100), (:part(:hind, 2), 83),
     (:part(:fore, 0), 74), (:part(:arms, 3), 39),
   ]
 }

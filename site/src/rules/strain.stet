@@ -109,15 +109,14 @@ fn load_on_paw(paw: Member, skeleton: Skeleton, loading: Loading) -> F64 {
   load_on_feet(skeleton, loading, foot => foot.leg == paw.holder and foot.spot == toe)
 }
 
-// A runner bears both of its tips, but only the back one if every tip has a leg of its own.
+// A runner with a leg at both ends is strained by its heavier tip. If it has only the hind leg that
+// it grows from, then both tips strain it at that leg.
 fn load_on_runner(runner: Member, skeleton: Skeleton, loading: Loading) -> F64 {
   (heel, toe) = (runner.curve.from.spot(), runner.curve.to.spot())
-  has_leg_for_each_tip = skeleton.feet.size == skeleton.frame.count(:leg)
-  load_on_feet(
-    skeleton,
-    loading,
-    foot => foot.spot == heel or (foot.spot == toe and not has_leg_for_each_tip),
-  )
+  on_heel = load_on_feet(skeleton, loading, foot => foot.spot == heel)
+  on_toe = load_on_feet(skeleton, loading, foot => foot.spot == toe)
+  has_foreleg = skeleton.feet.any(foot => foot.spot == toe and foot.leg != runner.holder)
+  if has_foreleg { max(on_heel, on_toe) } else { on_heel + on_toe }
 }
 
 fn load_on_feet(skeleton: Skeleton, loading: Loading, counts: fn(Foot) -> Bool) -> F64 {
