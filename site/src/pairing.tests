@@ -1,3 +1,4 @@
+import json
 import test_tabs { BrowserTab, css, open_tab, wait }
 
 with test_tabs
@@ -87,4 +88,48 @@ test "parents rest until morning, and the last chair has nobody to court" {
   expect tab.is_disabled("Resting")
   tab.click("Next day")
   expect not tab.is_disabled("Find a mate")
+}
+
+fn start_shop(tab: BrowserTab, seed: Int) {
+  tab.store(:local, "shop", json.encode(shop.Shop(seed)))
+  tab.reload()
+}
+
+// Breeds the first foal of a new shop, and returns its announcement's line for each piece.
+fn announce(tab: BrowserTab, seed: Int, mother: Str, father: Str, pick: Str? = none) -> List<Text> {
+  start_shop(tab, seed)
+  tab.click(css(".grazer", showing: mother))
+  court(tab, father)
+  if pick is some(wish) { tab.click(wish) }
+  tab.click(css(".pairing .primary"))
+  tab.texts(css(".birth dd"))
+}
+
+const forelegs = 1
+const hind_legs = 2
+
+test "a row that was paid for says what it lost in fusing, and there's no refund" {
+  tab = open_tab("/")
+  expect announce(tab, 237, "Nan", "Bramble", pick: "Hind legs from Nan")[hind_legs]
+    == "mutation: leg fused into one; 2 runners were lost"
+  expect tab.is_visible("17 crowns")
+  expect announce(tab, 237, "Dowel", "Bramble", pick: "Hind legs from Dowel")[hind_legs]
+    == "mutation: leg fused into one; 1 rung and 2 side rungs were lost"
+}
+
+test "a row that was left to chance says what it lost too" {
+  expect announce(open_tab("/"), 623, "Nan", "Bramble")[forelegs]
+    == "mutation: leg fused into one; 1 rung was lost"
+}
+
+test "a part that sprouts on a fused leg is told beside those that were lost" {
+  told = announce(open_tab("/"), 22529, "Bodger", "Bramble", pick: "Hind legs from Bodger")
+  expect told[hind_legs]
+    == "mutation: leg fused into one; 2 paws were lost; mutation: runner sprouted"
+}
+
+test "a row of bare legs loses nothing in fusing" {
+  told = announce(open_tab("/"), 13, "Tuffet", "Bramble", pick: "Forelegs from Tuffet")
+  expect told[forelegs] == "mutation: leg fused into one"
+  expect not told.any(line => line.contains("lost"))
 }
