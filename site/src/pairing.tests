@@ -1,5 +1,8 @@
 import json
 import test_tabs { BrowserTab, css, open_tab, wait }
+import ./rules/frame { Assembly, Frame, Place }
+import ./rules/helpers { clover }
+import ./rules/parts { Kind }
 
 with test_tabs
 
@@ -132,4 +135,61 @@ test "a row of bare legs loses nothing in fusing" {
   told = announce(open_tab("/"), 13, "Tuffet", "Bramble", pick: "Forelegs from Tuffet")
   expect told[forelegs] == "mutation: leg fused into one"
   expect not told.any(line => line.contains("lost"))
+}
+
+// The losses that a line of the announcement names, such as "2 paws".
+fn losses_in(line: Str) -> List<Text> {
+  var losses = List<Text>()
+  for phrase in line.split_text("; ") {
+    list = phrase.strip_suffix(" was lost") else phrase.strip_suffix(" were lost") else continue
+    for loss in list.replace(" and ", ", ").split_text(", ") { losses.push(loss) }
+  }
+
+  losses.sorted()
+}
+
+// What the parent's row had that the foal's didn't inherit, other than legs.
+fn missing_from(row: Assembly, parents_row: Assembly) -> List<Text> {
+  var missing = List<Text>()
+  for kind in Kind.all {
+    kept = row.parts.count(part => part.shape.kind == kind and part.origin != :mutation(:sprouted))
+    gone = parents_row.count(kind) - kept
+    if kind != :leg and gone > 0 { missing.push(gone.with_noun(kind.noun, "{kind.noun}s")) }
+  }
+
+  missing.sorted()
+}
+
+// The first foal of a new shop, as it would have been with no mutations.
+fn unmutated(seed: Int, mother: Chair, father: Chair) -> Frame {
+  var rng = random.stream(seed, 5)
+  breeding.cross(mother.as_parent(), father.as_parent(), Map(), edit rng)
+}
+
+test "whichever parent a fused row came from, the birth names all that it lost, and nothing else" {
+  set_time_limit(3m)
+  (tab, herd) = (open_tab("/"), shop.Shop(0).herd)
+  (place, sprouts) = (each(Place.fore, Place.hind), each(false, true))
+  var seed = 0
+  for i, giver in herd {
+    if giver.frame.at(place).count(:leg) == 1 { continue }
+    mate = herd[(i + 1) % herd.size]
+    (mother, father) = if i % 2 == 0 { (giver, mate) } else { (mate, giver) }
+
+    // Looks for a birth in which the giver's row fuses, with or without a part sprouting on it.
+    loop {
+      seed += 1
+      if unmutated(seed, mother, father).at(place).parts[0].origin != :parent(giver.name) {
+        continue
+      }
+
+      row = clover(seed, mother.name, father.name).frame.at(place).parts
+      if row[0].origin.marks().has(:fused) and (row.size > 1) == sprouts { break }
+    }
+
+    (foal, inherited) =
+      (clover(seed, mother.name, father.name).frame, unmutated(seed, mother, father))
+    expect announce(tab, seed, mother.name, father.name)[1..].map(line => losses_in(line))
+      == Place.all.map(row => missing_from(foal.at(row), inherited.at(row)))
+  }
 }
