@@ -21,11 +21,9 @@ tried only in Chromium.
 
 ## Open questions for the owner
 
-1. **Should a birth say what fusing took away?** Legs that fuse lose their rungs, paws and runners, even
-   if the row was picked and paid for, and the mark says only "fused into one".
-2. **Should a save that's been edited by hand be refused if two chairs could share a name?** It opens,
+1. **Should a save that's been edited by hand be refused if two chairs could share a name?** It opens,
    and the page can then take one for the other. No move makes such a save, and refusing it loses the shop.
-3. **Does the save need more room, or to outlast a crash?** Each sale adds about 2.7 KB to a store of about
+2. **Does the save need more room, or to outlast a crash?** Each sale adds about 2.7 KB to a store of about
    5 MB, so after some 1,800 the page will say that it can't save. A browser that's killed can lose the
    last minute. Mending either means moving the save to another kind of storage.
 
@@ -115,6 +113,9 @@ names, marks and queue are taken on trust.
   gained less "grew wider".
 - A part that sprouted has no other mark, since its parent had none to set beside it. Fusing accounts for
   up to 12 mm more girth and 6 degrees more splay, and a fused leg is marked with any other difference.
+- Legs that fuse lose what grew on them, even if the row was picked, and there's no refund. The birth
+  announcement counts the rungs, side rungs, paws and runners that the parent's row lost. A side rung
+  belongs to the row that it grew from, and a part that sprouts in the same birth changes no count.
 - Marks are given at birth and saved, so a chair keeps the ones that it was given.
 - A weight exactly on the edge of the feet stands. A chair with two feet always falls.
 - A chair that's too big for its place in the yard, such as a bench, is drawn smaller there, so that the

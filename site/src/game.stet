@@ -7,7 +7,7 @@ import ./rules/breeding { Wishes }
 import ./rules/breeds { Breed }
 import ./rules/chair { Chair }
 import ./rules/frame { Joint }
-import ./rules/shop { Refusal, Sale, Shop }
+import ./rules/shop { Newborn, Refusal, Sale, Shop }
 
 var first_seed = new_seed()
 live saved = storage.slot("shop", Shop(@first_seed))
@@ -80,8 +80,7 @@ pub fn turn_loose(id: Size) {
   @saved.change(it => it.turn_loose(id)) catch refusal { explain(refusal) }
 }
 
-// Returns the foal's id.
-pub fn pair(mother: Size, father: Size, wishes: Wishes) -> Size? {
+pub fn pair(mother: Size, father: Size, wishes: Wishes) -> Newborn? {
   @saved.change(it => it.pair(mother, father, wishes)) catch refusal {
     explain(refusal)
     return none

@@ -1,10 +1,10 @@
 // Shows where each of a chair's parts came from, in words and in colors.
 import ./art/furniture { Tint, Tints }
-import ./rules/breeding { Piece }
+import ./rules/breeding { Losses, Piece }
 import ./rules/chair { Chair }
 import ./rules/frame { Frame, Joint, Place }
 import ./rules/parts { Kind, Origin }
-import ./rules/remarks { centimeters }
+import ./rules/remarks { centimeters, listed }
 
 pub fn origin_in_words(origin: Origin) -> Text {
   match origin {
@@ -44,7 +44,7 @@ pub fn tints(chair: Chair) -> Tints {
 }
 
 // Where one piece of a foal came from, such as "from Nan; mutation: paw sprouted".
-pub fn history(frame: Frame, piece: Piece) -> Text {
+pub fn history(frame: Frame, lost: Losses, piece: Piece) -> Text {
   :assembly(place) = piece else return origin_in_words(frame.seat_origin)
   var phrases = List<Text>()
   for part in frame.at(place).parts {
@@ -57,7 +57,18 @@ pub fn history(frame: Frame, piece: Piece) -> Text {
     if not phrases.has(phrase) { phrases.push(phrase) }
   }
 
+  // The fused leg is the row's first part.
+  if not lost.at(place).is_empty() { phrases.insert(1, losses_in_words(lost.at(place))) }
+
   if phrases.is_empty() { "none" } else { phrases.join("; ") }
+}
+
+// Such as "1 rung and 2 side rungs were lost".
+fn losses_in_words(lost: [Kind]) -> Text {
+  counts = [Kind.rung, :stretcher, :paw, :runner]
+    .filter(kind => lost.has(kind))
+    .map(kind => lost.count(other => other == kind).with_noun(kind.noun, "{kind.noun}s"))
+  "{listed(counts, "and")} {if lost.size == 1 { "was" } else { "were" }} lost"
 }
 
 // What a chair has to pass on in one piece, such as "2 legs, 40 cm, 56 mm oak, paws".

@@ -7,31 +7,31 @@ import ./game
 import ./lineage { Legend }
 import ./measured { Measured }
 import ./queue
-import ./rules/breeding { Piece, Role, Wishes, pieces }
+import ./rules/breeding { Losses, Piece, Role, Wishes, pieces }
 import ./rules/chair { Chair }
 import ./rules/customers
 import ./rules/remarks { centimeters }
-import ./rules/shop { Refusal, crowns_per_wish }
+import ./rules/shop { Newborn, Refusal, crowns_per_wish }
 
 pub view Pairing(mother: Chair, on.close) {
-  var foal_id: Size? = none
+  var newborn: Newborn? = none
 
   fn close() {
-    foal = @foal_id
+    foal = @newborn?.id
     on.close()
     if foal is some(id) { game.choose(id) }
   }
 
   <dialog.Dialog class="pairing" aria-label="A mate for {mother.name}" on.close={close()}>
-    if game.shop.herd.first_where(chair => chair.id == @foal_id) is some(foal) {
-      <Birth foal={foal} on.close={close()}/>
+    if @newborn is some(newborn) and game.shop.chair(newborn.id) is some(foal) {
+      <Birth foal={foal} lost={newborn.lost} on.close={close()}/>
     } else {
-      <Courtship mother={mother} on.birth={@foal_id = value} on.close={close()}/>
+      <Courtship mother={mother} on.birth={@newborn = value} on.close={close()}/>
     }
   </dialog.Dialog>
 }
 
-view Courtship(mother: Chair, on.birth: Size, on.close) {
+view Courtship(mother: Chair, on.birth: Newborn, on.close) {
   var father_id: Size? = none
   var wishes = Wishes()
 
@@ -145,7 +145,7 @@ fn imagine(mother: Chair, father: Chair, wishes: Wishes, seed: Int) -> Chair {
   Chair { id: 0, name: "", frame, parents: (mother.name, father.name) }
 }
 
-view Birth(foal: Chair, on.close) {
+view Birth(foal: Chair, lost: Losses, on.close) {
   <hgroup>
     <h2>"Say hello to {foal.name}"</h2>
     <p>
@@ -161,7 +161,7 @@ view Birth(foal: Chair, on.close) {
     <dl>
       for piece in pieces key piece.label() {
         <dt>{piece.label()}</dt>
-        <dd>{lineage.history(foal.frame, piece)}</dd>
+        <dd>{lineage.history(foal.frame, lost, piece)}</dd>
       }
     </dl>
   </div>

@@ -4,6 +4,7 @@ import random { Rng }
 import ./frame { Frame, Place }
 import ./marks
 import ./mutations
+import ./parts { Kind }
 
 pub type Role = mother | father
 
@@ -24,6 +25,20 @@ pub data Parent { name: Text, frame: Frame }
 // The pieces that are to come from a certain parent. The others are left to chance.
 pub type Wishes = Map<Piece, Role>
 
+// The parts of a parent's legs that went when each row fused. Only the birth announcement tells of
+// these, so they aren't saved.
+pub data Losses { fore: List<Kind>, hind: List<Kind> }
+
+pub fn Losses.at(self, place: Place) -> List<Kind> {
+  match place {
+    :fore => @fore
+    :hind => @hind
+    :back | :arms => []
+  }
+}
+
+pub data Foal { frame: Frame, lost: Losses }
+
 // Whether a piece of `foal` is the parent's and bears its name, but for what's marked.
 spec fn is_from(parent: Parent, foal: Frame, piece: Piece) -> Bool {
   match piece {
@@ -43,16 +58,21 @@ pub spec fn is_as_wished(mother: Parent, father: Parent, wishes: Wishes, foal: F
   }
 }
 
-pub fn breed(mother: Parent, father: Parent, wishes: Wishes, edit rng: Rng) -> Frame {
-  claim is_foal_of(mother, father, result)
-  claim is_as_wished(mother, father, wishes, result)
+pub fn breed(mother: Parent, father: Parent, wishes: Wishes, edit rng: Rng) -> Foal {
+  claim is_foal_of(mother, father, result.frame)
+  claim is_as_wished(mother, father, wishes, result.frame)
 
   inherited = cross(mother, father, wishes, edit rng)
   var foal = copy inherited
   if rng.chance(0.7) { mutations.mutate(edit foal, edit rng) }
   if rng.chance(0.3) { mutations.mutate(edit foal, edit rng) }
   marks.mark_changes(inherited, edit foal)
-  foal
+  lost = Losses {
+    fore: marks.lost_in_fusing(inherited.fore, foal.fore),
+    hind: marks.lost_in_fusing(inherited.hind, foal.hind),
+  }
+
+  Foal { frame: foal, lost }
 }
 
 // A foal as it would be with no mutations.

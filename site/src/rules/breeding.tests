@@ -7,7 +7,7 @@ fn foals_of(mother: Breed, father: Breed, wishes: Wishes = Map()) -> List<Frame>
   var rng = random.new(7)
   ma = Parent { name: "Ma", frame: mother.frame() }
   pa = Parent { name: "Pa", frame: father.frame() }
-  List.filled_by(1000, _ => breed(ma, pa, wishes, edit rng))
+  List.filled_by(1000, _ => breed(ma, pa, wishes, edit rng).frame)
 }
 
 fn origins(frame: Frame) -> List<Origin> {
@@ -78,7 +78,7 @@ test "a foal is marked with just the ways in which it differs from its parent" (
   var rng = random.new(seed)
   twin = Parent { name: "Twin", frame: mongrel(seed, generations: seed % 40) }
   for _ in 0..200 {
-    foal = breed(twin, twin, Map(), edit rng)
+    foal = breed(twin, twin, Map(), edit rng).frame
     expect foal.seat_origin.marks() == expected_on_seat(twin.frame.seat, foal.seat)
     expect (foal.seat_origin == :parent("Twin")) == (foal.seat == twin.frame.seat)
     for place in Place.all {
@@ -98,7 +98,7 @@ test "a lone leg isn't marked as fused, even if a second one sprouts beside it f
   frame.put(Assembly(:fore, frame.fore.parts[0]))
   twin = Parent { name: "Twin", frame }
   var rng = random.new(6292)
-  foal = breed(twin, twin, Map(), edit rng)
+  foal = breed(twin, twin, Map(), edit rng).frame
   expect foal.fore.parts.map(part => part.origin) == [:parent("Twin"), :mutation(:sprouted)]
 }
 

@@ -11,7 +11,7 @@ pub fn mongrel(seed: Int, generations: Int = 12) -> Frame {
   var herd = Breed.all.map(breed => Parent { name: breed.label, frame: breed.frame() })
   for generation in 0..generations {
     mate = herd[rng.below(herd.size)]
-    frame = breeding.breed(herd[herd.size - 1], mate, Map(), edit rng)
+    frame = breeding.breed(herd[herd.size - 1], mate, Map(), edit rng).frame
     herd.push(Parent { name: "Foal {generation}", frame })
   }
 
@@ -21,7 +21,7 @@ pub fn mongrel(seed: Int, generations: Int = 12) -> Frame {
 // The first foal of a new shop, with nothing picked.
 pub fn clover(seed: Int, mother: Str, father: Str) -> Chair {
   var shop = Shop(seed)
-  id = shop.pair(id_of(shop, mother), id_of(shop, father), Map())
+  id = shop.pair(id_of(shop, mother), id_of(shop, father), Map()).id
   shop.chair(id) else panic("the foal isn't in the yard")
 }
 

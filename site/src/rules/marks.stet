@@ -1,7 +1,7 @@
 // The marks on a foal. A mark is judged by setting the part beside its parent's.
 import ./frame { Assembly, Frame, Place }
 import ./mutations
-import ./parts { Mutation, Origin, Part, Seat, Shape }
+import ./parts { Kind, Mutation, Origin, Part, Seat, Shape }
 
 // A seat that gains more than this, in millimeters, has done more than grow wider twice.
 const most_widening = 140
@@ -83,6 +83,12 @@ fn marks_on(was: Shape, now: Shape, is_fused: Bool) -> List<Mutation> {
       is_true_of_part(mark, was, now) and is_true_of_part(mark, mutations.fused(was), now)
     else => is_true_of_part(mark, was, now)
   })
+}
+
+// The kind of each part that grew on the inherited legs, if they've fused in the foal's row.
+pub fn lost_in_fusing(inherited: Assembly, row: Assembly) -> List<Kind> {
+  if not row.parts[0].origin.marks().has(:fused) { return [] }
+  inherited.parts.map(part => part.shape.kind).filter(kind => kind != :leg)
 }
 
 // Whether the marks are all true, and the seat is as it was in every way that they don't mention.

@@ -58,7 +58,7 @@ fn play_a_day(edit shop: Shop, edit rng: Rng) {
   if ranked[0].0 == 0 { return groom_and_sell(edit shop, ranked[0].1, number) }
   if shop.day % 10 == 0 { outcross(edit shop, ranked[0].1, edit rng) }
   for (_, id) in ranked[..min(3, ranked.size)] {
-    _ = shop.pair(id, shop.herd[rng.below(shop.herd.size)].id, Map()) catch _ { 0 }
+    _ = shop.pair(id, shop.herd[rng.below(shop.herd.size)].id, Map()) catch _ { continue }
   }
 }
 

@@ -6,6 +6,14 @@ import ./strain { creak_limit }
 
 pub fn centimeters(millimeters: Int) -> Text { "{(millimeters + 5) / 10} cm" }
 
+// Such as "oak, beech or pine".
+pub fn listed(items: [Text], conjunction: Str) -> Text {
+  require not items.is_empty()
+
+  last = items[items.size - 1]
+  if items.size == 1 { last } else { "{items[..items.size - 1].join(", ")} {conjunction} {last}" }
+}
+
 // Such as "left foreleg", "rail" or "right runner".
 pub fn joint_name(frame: Frame, joint: Joint) -> Text {
   :part(place, index) = joint else return "seat"

@@ -1,7 +1,7 @@
 // The whole game: the herd, the waiting customers, and all that a shopkeeper can do in a day.
 import json { Json }
 import random
-import ./breeding { Parent, Wishes }
+import ./breeding { Foal, Losses, Parent, Wishes }
 import ./breeds { Breed }
 import ./chair { Chair, days_to_grow, max_shine, name_for }
 import ./customers { customer, villager_count }
@@ -171,14 +171,15 @@ spec fn Shop.is_ready_to_breed(self, id: Size) -> Bool {
   @chair(id) is some(chair) and chair.days_old >= 2 and not chair.has_bred_today
 }
 
-// Returns the foal's id.
-pub fn Shop.pair(edit self, mother_id: Size, father_id: Size, wishes: Wishes) -> Size {
+pub data Newborn { id: Size, lost: Losses }
+
+pub fn Shop.pair(edit self, mother_id: Size, father_id: Size, wishes: Wishes) -> Newborn {
   claim if fails { identical(self, old self) }
   claim if succeeds {
     (old self).chair(mother_id) is some(ma)
       and (old self).chair(father_id) is some(pa)
       and @herd.last() is some(newborn)
-      and newborn.id == result
+      and newborn.id == result.id
       and newborn.parents == (ma.name, pa.name)
       and newborn.days_old == 0
       and newborn.shine == 0
@@ -217,14 +218,15 @@ pub fn Shop.pair(edit self, mother_id: Size, father_id: Size, wishes: Wishes) ->
 
   id = @next_id
   var rng = random.stream(@seed, id)
-  frame = breeding.breed(@herd[mother].as_parent(), @herd[father].as_parent(), wishes, edit rng)
+  Foal { frame, lost } =
+    breeding.breed(@herd[mother].as_parent(), @herd[father].as_parent(), wishes, edit rng)
   foal = Chair { id, name: name_for(id), frame, parents: (@herd[mother].name, @herd[father].name) }
   @herd[mother].has_bred_today = true
   @herd[father].has_bred_today = true
   @herd.push(foal)
   @next_id += 1
   @crowns -= wishes.size * crowns_per_wish
-  id
+  Newborn { id, lost }
 }
 
 pub fn Shop.oil_joint(edit self, id: Size, joint: Joint) {

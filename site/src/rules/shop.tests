@@ -10,7 +10,7 @@ fn names(shop: Shop) -> List<Text> { shop.herd.map(chair => chair.name) }
 
 test "a foal names its parents, and can breed after two nights" {
   var shop = Shop(1)
-  foal = shop.pair(windsor, milker, Map())
+  foal = shop.pair(windsor, milker, Map()).id
   expect shop.chair(foal)?.parents == ("Bramble", "Tuffet")
   expect shop.pair(windsor, ox, Map()) fails Refusal.resting
   expect shop.pair(ox, ox, Map()) fails Refusal.same_chair
@@ -24,7 +24,7 @@ test "a foal names its parents, and can breed after two nights" {
 test "wishes are paid for, and name the right parent" {
   var shop = Shop(1)
   wishes = Map.of(breeding.pieces, piece => (piece, Role.father))
-  foal = shop.pair(milker, ox, wishes)
+  foal = shop.pair(milker, ox, wishes).id
   expect shop.crowns == 5
   expect shop.chair(foal)?.frame.hind.parts.last()?.origin == :parent("Bodger")
   expect shop.pair(windsor, nodder, wishes) fails Refusal.too_poor

@@ -53,7 +53,7 @@ fn breed_for(
   for _ in 0..10_000 {
     for _ in 0..2 { _ = shop.next_day() }
     save_up(edit shop, wishes.size * crowns_per_wish)
-    foal = shop.pair(mother, father, wishes)
+    foal = shop.pair(mother, father, wishes).id
     if mutations_of(find(shop, foal).frame) == wanted { return foal }
     shop.turn_loose(foal)
   }
