@@ -45,6 +45,9 @@ only tested. Nobody has listened to the sounds.
   as that parent's bears its name, and one that differs is marked. It's the same as the parent's in every
   way that its marks don't mention. A part that the parent didn't have is marked as sprouted, and none is
   dropped unless its row is marked as fused. Such a row had several legs, and now has one.
+- Proved: a birth reports as lost each rung, side rung, paw and runner of a parent's row that fused, and
+  nothing else. Only tested: the announcement's words for that, and that it's the right parent's row
+  when none was picked and the fused leg could have come from either.
 - Proved: in a shop that has been played from new, no two chairs in the yard share a name.
 - Each mark is also proved to meet its definition in marks.stet, such as "longer than the parent's".
   The code uses the same definitions, so that they fit the words is only tested.

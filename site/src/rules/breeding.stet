@@ -39,28 +39,32 @@ pub fn Losses.at(self, place: Place) -> List<Kind> {
 
 pub data Foal { frame: Frame, lost: Losses }
 
-// Whether a piece of `foal` is the parent's and bears its name, but for what's marked.
-spec fn is_from(parent: Parent, foal: Frame, piece: Piece) -> Bool {
+// Whether a piece of `foal` is the parent's and bears its name, but for what's marked or lost.
+spec fn is_from(parent: Parent, foal: Foal, piece: Piece) -> Bool {
   match piece {
-    :seat => marks.is_seat_from(parent.name, parent.frame.seat, foal)
-    :assembly(place) => marks.is_assembly_from(parent.name, parent.frame.at(place), foal.at(place))
+    :seat => marks.is_seat_from(parent.name, parent.frame.seat, foal.frame)
+    :assembly(place) => {
+      (source, assembly) = (parent.frame.at(place), foal.frame.at(place))
+      marks.is_assembly_from(parent.name, source, assembly)
+        and marks.tells_of_losses(foal.lost.at(place), source, assembly)
+    }
   }
 }
 
-pub spec fn is_foal_of(mother: Parent, father: Parent, foal: Frame) -> Bool {
+pub spec fn is_foal_of(mother: Parent, father: Parent, foal: Foal) -> Bool {
   every piece: Piece { is_from(mother, foal, piece) or is_from(father, foal, piece) }
 }
 
 // Whether each piece that was picked comes from the parent that was picked for it.
-pub spec fn is_as_wished(mother: Parent, father: Parent, wishes: Wishes, foal: Frame) -> Bool {
+pub spec fn is_as_wished(mother: Parent, father: Parent, wishes: Wishes, foal: Foal) -> Bool {
   every piece, role in wishes {
     is_from(if role == :mother { mother } else { father }, foal, piece)
   }
 }
 
 pub fn breed(mother: Parent, father: Parent, wishes: Wishes, edit rng: Rng) -> Foal {
-  claim is_foal_of(mother, father, result.frame)
-  claim is_as_wished(mother, father, wishes, result.frame)
+  claim is_foal_of(mother, father, result)
+  claim is_as_wished(mother, father, wishes, result)
 
   inherited = cross(mother, father, wishes, edit rng)
   var foal = copy inherited

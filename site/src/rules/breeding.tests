@@ -113,3 +113,22 @@ test "each mark is told in the words for that change" {
       "changed wood", "has a temper of its own",
     ]
 }
+
+// The claims can't tell two parents apart by a fused leg if their first legs are alike.
+test "a fused row's losses are those of the parent that gave it" {
+  bare = Breed.stag.frame()
+  var rocking = copy bare
+  rocking.hind.grow(Breed.nodder.frame().hind.parts[2])
+  (ma, pa) = (Parent { name: "Ma", frame: bare }, Parent { name: "Pa", frame: rocking })
+  var seen = Set<Bool>()
+  for seed in 0..2000 {
+    var rng = random.new(seed), same_rng = random.new(seed)
+    is_from_pa = cross(ma, pa, Map(), edit same_rng).hind.count(:runner) == 1
+    foal = breed(ma, pa, Map(), edit rng)
+    if foal.frame.hind.count(:leg) > 1 { continue }
+    expect foal.lost == Losses { fore: [], hind: if is_from_pa { [:runner] } else { [] } }
+    _ = seen.add(is_from_pa)
+  }
+
+  expect seen.size == 2
+}

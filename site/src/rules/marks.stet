@@ -87,6 +87,11 @@ fn marks_on(was: Shape, now: Shape, is_fused: Bool) -> List<Mutation> {
 
 // The kind of each part that grew on the inherited legs, if they've fused in the foal's row.
 pub fn lost_in_fusing(inherited: Assembly, row: Assembly) -> List<Kind> {
+  proved require row.place.root == :leg
+  claim every parent: Text, source: Assembly {
+    if inherited == source.passed_on_by(parent) { tells_of_losses(result, source, row) }
+  }
+
   if not row.parts[0].origin.marks().has(:fused) { return [] }
   inherited.parts.map(part => part.shape.kind).filter(kind => kind != :leg)
 }
@@ -147,5 +152,15 @@ pub spec fn is_assembly_from(parent: Str, source: Assembly, foal: Assembly) -> B
     } else {
       part.origin == :mutation(:sprouted)
     }
+  }
+}
+
+// Whether `lost` has each of the parent's parts, other than legs, that the foal went without. By
+// `is_assembly_from`, that's all of them if its row fused, and otherwise none.
+pub spec fn tells_of_losses(lost: [Kind], source: Assembly, foal: Assembly) -> Bool {
+  is_fused = foal.place.root == :leg and foal.parts[0].origin.marks().has(:fused)
+  every kind: Kind {
+    lost.count(other => other == kind)
+      == if is_fused and kind != :leg { source.count(kind) } else { 0 }
   }
 }

@@ -184,8 +184,14 @@ pub fn Shop.pair(edit self, mother_id: Size, father_id: Size, wishes: Wishes) ->
       and newborn.days_old == 0
       and newborn.shine == 0
       and newborn.oiled.is_empty()
-      and breeding.is_foal_of(parent(ma), parent(pa), newborn.frame)
-      and breeding.is_as_wished(parent(ma), parent(pa), wishes, newborn.frame)
+      and breeding.is_foal_of(parent(ma), parent(pa), Foal {
+        frame: newborn.frame,
+        lost: result.lost,
+      })
+      and breeding.is_as_wished(parent(ma), parent(pa), wishes, Foal {
+        frame: newborn.frame,
+        lost: result.lost,
+      })
   }
 
   // Any two grown and rested chairs can be paired, given room, and 3 crowns for each pick.
