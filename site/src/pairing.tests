@@ -193,3 +193,20 @@ test "whichever parent a fused row came from, the birth names all that it lost, 
       == Place.all.map(row => missing_from(foal.at(row), inherited.at(row)))
   }
 }
+
+test "a double press on Pair them makes one foal, and leaves its announcement open" {
+  tab = open_tab("/")
+  (width, height) = each((390, 844), (700, 900))
+  tab.resize(width, height)
+  start_shop(tab, 477)
+  tab.click("Find a mate")
+  tab.hover("Pair them")
+  for _ in 0..2 {
+    tab.pointer_down()
+    tab.pointer_up()
+    wait(200ms)
+  }
+
+  wait(2s)
+  expect tab.is_visible("6 of 10 chairs") and tab.is_visible("Say hello to Clover")
+}
