@@ -94,6 +94,8 @@ only tested. Nobody has listened to the sounds.
 - Proved, of the page: it turns a chair loose or starts a new shop only after `game.confirm` says yes.
 - Only tested: that this asks the player, and drops their yes if another tab has started a new shop
   meanwhile. Also that Sell, which doesn't ask, never appears where Polish or Oil was just pressed.
+- Only tested: that a double press on Pair them or Sell leaves the birth or the send-off open. For its
+  first half second, each ignores a press outside it, and a repeat of the press that brought it up.
 
 It's also proved that crowns, oil and wax never go below zero, that the yard holds at most ten, and
 that a refused pairing, sale, purchase, oiling or polishing changes nothing. A save is checked as it's

@@ -142,6 +142,7 @@ test "on any screen, an announcement outlasts a double press, wherever the secon
 }
 
 test "an announcement outlasts a double press of a key, and a later press closes it" {
+  set_time_limit(3m)
   tab = open_tab("/")
   (button, news, _) = approach_announcement(tab, is_birth: each(true, false))
   key = each("enter", "space")
@@ -153,25 +154,29 @@ test "an announcement outlasts a double press of a key, and a later press closes
   }
 
   tab.press(key)
-  expect not tab.is_visible(news)
+  expect not tab.is_visible(news) and tab.count(css("dialog[open]")) == 0
 }
 
 test "an announcement's button and Escape close it at once, and a press outside it does later" {
+  set_time_limit(3m)
   tab = open_tab("/")
   tab.resize(390, 844)
   (button, news, dismissal) = approach_announcement(tab, is_birth: each(true, false))
   tab.hover(button)
   press_pointer(tab)
   expect tab.is_visible(news)
-  match each("button", "escape", "outside") {
+  (way, pause) =
+    each(("button", 0s), ("button", 1s), ("escape", 0s), ("escape", 1s), ("outside", 1s))
+
+  wait(pause)
+  match way {
     "button" => tab.click(dismissal)
     "escape" => tab.press("escape")
     else => {
-      wait(1s)
       tab.point_at(css("dialog[open]"), 100.0, -20.0)
       press_pointer(tab)
     }
   }
 
-  expect not tab.is_visible(news)
+  expect not tab.is_visible(news) and tab.count(css("dialog[open]")) == 0
 }

@@ -1,5 +1,5 @@
 // The picture that's taken when a chair goes to its new home.
-import widgets/dialog
+import ./announcement { Announcement }
 import ./art/keepsake { Keepsake }
 import ./game
 import ./rules/customers { customer, villager_count }
@@ -10,7 +10,12 @@ pub view Farewell(sale: Sale) {
   live to_go = villager_count - game.shop.villagers_seated()
   live is_finale = @to_go == 0 and sale.customer < villager_count
 
-  <dialog.Dialog class="send-off" aria-label="Sold" on.close={game.wave_off()}>
+  <Announcement
+    class="send-off"
+    aria-label="Sold"
+    dismissal="Wave them off"
+    on.close={game.wave_off()}
+  >
     <Keepsake chair={sale.chair} owner={@owner}/>
     if @is_finale {
       <h2>"The whole village is sitting comfortably"</h2>
@@ -28,8 +33,5 @@ pub view Farewell(sale: Sale) {
         }
       </p>
     }
-    <footer>
-      <button class="primary" autofocus on.click={game.wave_off()}>"Wave them off"</button>
-    </footer>
-  </dialog.Dialog>
+  </Announcement>
 }

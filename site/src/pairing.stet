@@ -1,6 +1,7 @@
 // The dialog in which a chair is given a mate, and their foal is born.
 import random
 import widgets/dialog
+import ./announcement { Announcement }
 import ./art/furniture { Portrait }
 import ./chair_picker { ChairPicker }
 import ./game
@@ -22,13 +23,20 @@ pub view Pairing(mother: Chair, on.close) {
     if foal is some(id) { game.choose(id) }
   }
 
-  <dialog.Dialog class="pairing" aria-label="A mate for {mother.name}" on.close={close()}>
-    if @newborn is some(newborn) and game.shop.chair(newborn.id) is some(foal) {
-      <Birth foal={foal} lost={newborn.lost} on.close={close()}/>
-    } else {
+  if @newborn is some(newborn) and game.shop.chair(newborn.id) is some(foal) {
+    <Announcement
+      class="pairing"
+      aria-label="A mate for {mother.name}"
+      dismissal="Into the yard"
+      on.close={close()}
+    >
+      <Birth foal={foal} lost={newborn.lost}/>
+    </Announcement>
+  } else {
+    <dialog.Dialog class="pairing" aria-label="A mate for {mother.name}" on.close={close()}>
       <Courtship mother={mother} on.birth={@newborn = value} on.close={close()}/>
-    }
-  </dialog.Dialog>
+    </dialog.Dialog>
+  }
 }
 
 view Courtship(mother: Chair, on.birth: Newborn, on.close) {
@@ -46,7 +54,8 @@ view Courtship(mother: Chair, on.birth: Newborn, on.close) {
     none
   }
 
-  fn pair() {
+  fn pair(click: PointerEvent) {
+    announcement.note_press(click)
     mate = @father else return
     if game.pair(mother.id, mate.id, @wishes) is some(foal) { on.birth(foal) }
   }
@@ -80,7 +89,11 @@ view Courtship(mother: Chair, on.birth: Newborn, on.close) {
       }
     </p>
     <button on.click={on.close()}>"Not today"</button>
-    <button class="primary" disabled={@father is none or @obstacle is not none} on.click={pair()}>
+    <button
+      class="primary"
+      disabled={@father is none or @obstacle is not none}
+      on.click={pair(event)}
+    >
       if @cost == 0 { "Pair them" } else { "Pair them for {@cost} crowns" }
     </button>
   </footer>
@@ -145,7 +158,7 @@ fn imagine(mother: Chair, father: Chair, wishes: Wishes, seed: Int) -> Chair {
   Chair { id: 0, name: "", frame, parents: (mother.name, father.name) }
 }
 
-view Birth(foal: Chair, lost: Losses, on.close) {
+view Birth(foal: Chair, lost: Losses) {
   <hgroup>
     <h2>"Say hello to {foal.name}"</h2>
     <p>
@@ -165,5 +178,4 @@ view Birth(foal: Chair, lost: Losses, on.close) {
       }
     </dl>
   </div>
-  <footer><button class="primary" autofocus on.click={on.close()}>"Into the yard"</button></footer>
 }

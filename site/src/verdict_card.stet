@@ -1,5 +1,6 @@
 // What came of a trial: the customer's words, the chair's feelings, and the strain on its joints.
 import icons { Icon }
+import ./announcement
 import ./art/people { Avatar, Expression }
 import ./art/stage { tint_for }
 import ./care { OilButton, PolishButton }
@@ -23,6 +24,11 @@ pub view VerdictCard(trial: Trial, number: Size, is_over: Bool) {
     :delighted
   }
 
+  fn sell(click: PointerEvent) {
+    announcement.note_press(click)
+    game.sell(trial.chair.id, number)
+  }
+
   <aside class="sheet verdict" aria-label="The verdict">
     <header>
       <Avatar customer={trial.customer} expression={@expression}/>
@@ -33,7 +39,7 @@ pub view VerdictCard(trial: Trial, number: Size, is_over: Bool) {
     </div>
     if is_over {
       if @offer is some(crowns) {
-        <button class="primary" on.click={game.sell(trial.chair.id, number)}>
+        <button class="primary" on.click={sell(event)}>
           <span>"Sell {trial.chair.name} for " <span class="measure">"{crowns} crowns"</span></span>
         </button>
       }
