@@ -145,6 +145,7 @@ fn listed_joints(tab: BrowserTab) -> List<Text> {
 }
 
 const heron = 3
+const lisle = 5
 
 test "side rungs creak under a percher, who then makes no offer" {
   tab = open_trial(Chair { ..clover(42, "Bramble", "Bodger"), shine: 1 }, heron)
@@ -163,6 +164,21 @@ test "a rocker's runners creak under a percher, and the beads on them are as lar
 
   // Each front tip has 32.3 kg, and so each foreleg and each runner has too.
   expect tab.count(css(`.stick[data-tint=creaking] .stream[stroke-width="24.2"]`)) == 4
+}
+
+const no_cure = "No oil will cure a fall. Breed for feet that are farther apart:"
+
+test "after a rocker falls, the advice leaves out paws and runners" {
+  rocker = clover(13, "Tuffet", "Nan")
+  expect rocker.frame.description() == "rocking stool"
+  tab = open_trial(rocker, lisle)
+  expect tab.is_visible("It tipped me out sideways!")
+  expect tab.texts(css(".verdict .remark")) == ["{no_cure} a bigger seat or splayed legs."]
+}
+
+test "after a chair on bare legs falls, the advice has all four cures" {
+  expect open_trial(Shop(1).herd[1], lisle).texts(css(".verdict .remark"))
+    == ["{no_cure} a bigger seat, splayed legs, paws or runners."]
 }
 
 test "the birth announcement and the list of parts give all of a seat's marks" {
