@@ -7,7 +7,7 @@ import ./care { OilButton, PolishButton }
 import ./game
 import ./measured { Measured }
 import ./rules/chair { Chair }
-import ./rules/remarks { chairs_opinion, complaint, joint_name }
+import ./rules/remarks { advice_after_fall, chairs_opinion, complaint, joint_name }
 import ./rules/strain { Stress, creak_limit }
 import ./rules/verdict { Trial, takes_to }
 
@@ -51,9 +51,7 @@ pub view VerdictCard(trial: Trial, number: Size, is_over: Bool) {
         <PolishButton chair={trial.chair}/>
       </div>
       if trial.sitting.tips() {
-        <p class="remark">
-          "No oil will cure a fall. Breed for feet that are farther apart: a bigger seat, splayed legs, paws or runners."
-        </p>
+        <p class="remark">{advice_after_fall(trial.chair.frame)}</p>
       }
       if trial.sitting.instants.size > 1 { <Joints trial={trial}/> }
     }

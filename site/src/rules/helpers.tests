@@ -2,7 +2,8 @@ import random
 import ./breeding { Parent }
 import ./breeds { Breed }
 import ./chair { Chair }
-import ./frame { Frame }
+import ./frame { Assembly, Frame, Place }
+import ./parts { Kind, Part, Shape, Side }
 import ./shop { Shop }
 
 // A chair of very mixed ancestry, such as a player could breed. A larger `generations` is odder.
@@ -27,4 +28,27 @@ pub fn clover(seed: Int, mother: Str, father: Str) -> Chair {
 
 fn id_of(shop: Shop, name: Str) -> Size {
   shop.herd.first_where(chair => chair.name == name)?.id else panic("there's no such chair")
+}
+
+// A chair on each arrangement of legs, paws and runners that can be bred.
+pub fn on_any_legs() -> Frame {
+  var frame = Breed.nodder.frame()
+  leg = frame.fore.parts[0].shape
+  frame.put(any_row(:fore, leg, [none, Kind.paw]))
+  frame.put(any_row(:hind, Shape { ..leg, lean: 12 }, [none, Kind.paw, Kind.runner]))
+  frame
+}
+
+// One of the rows that can be bred: a middle leg, a pair, or both. Each leg ends in one of `soles`.
+fn any_row(place: Place, leg: Shape, soles: [Kind?]) -> Assembly {
+  (middle, pair): (List<Side>, List<Side>) = ([:middle], [:left, :right])
+  sides = each(middle, pair, pair + middle)
+  var row = Assembly(place, Part { shape: Shape { ..leg, side: sides[0] } })
+  for side in sides[1..] { row.grow(Part { shape: Shape { ..leg, side } }) }
+  for holder in 0..sides.size {
+    kind = soles[each(0..soles.size)] else continue
+    row.grow(Part { shape: Shape { kind, wood: leg.wood, girth: 32 }, holder })
+  }
+
+  row
 }

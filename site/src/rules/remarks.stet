@@ -86,3 +86,7 @@ pub fn chairs_opinion(trial: Trial) -> Text {
   "{chair.name} is {temper.name}, and wary of anyone who {trial.customer.slouch.habit}. "
     + "{coats.with_noun("more coat", "more coats")} of polish would win it over."
 }
+
+pub fn advice_after_fall(frame: Frame) -> Text {
+  "No oil will cure a fall. Breed for feet that are farther apart: a bigger seat, splayed legs, paws or runners."
+}

@@ -1,7 +1,8 @@
 import ./breeds { Breed }
 import ./chair { Chair }
-import ./helpers { mongrel }
+import ./helpers { mongrel, on_any_legs }
 import ./parts { Shape }
+import ./skeleton { Skeleton }
 
 fn trial_of(breed: Breed, customer: Size, shine: Int = 0) -> Trial {
   Trial(Chair { id: 0, name: "Peg", frame: breed.frame(), shine }, customers.customer(customer))
@@ -95,3 +96,15 @@ test "a joint is named by its row, and by the side that its branch grows on" {
 }
 
 test "a wish that's granted raises the offer" { expect trial_of(:milker, 1).offer() == 40 }
+
+test "with any legs, paws and runners, the advice after a fall names just the cures that are left" {
+  skeleton = Skeleton(on_any_legs())
+  advice = advice_after_fall(skeleton.frame)
+  has_bare_foot = skeleton.members.any(member => {
+    member.shape.kind == :leg and skeleton.spots().has(member.curve.to.spot())
+  })
+
+  expect advice.contains("a bigger seat") and advice.contains("splayed legs")
+  expect advice.contains("paws") == has_bare_foot
+  expect advice.contains("runners") == skeleton.members.all(member => member.shape.kind != :runner)
+}

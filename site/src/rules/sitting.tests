@@ -1,8 +1,7 @@
 import ./breeds { Breed }
 import ./customers { Slouch }
-import ./frame { Assembly, Frame, Place }
-import ./helpers { clover, mongrel }
-import ./parts { Kind, Part, Shape, Side }
+import ./frame { Frame }
+import ./helpers { clover, mongrel, on_any_legs }
 import ./space { Curve }
 
 fn sit(frame: Frame, kilos: Int, slouch: Slouch, oiled: [Joint] = []) -> Sitting {
@@ -100,20 +99,6 @@ test "a rocker with a leg at each end of its runners has four feet, and these fi
   ]
 }
 
-// One of the rows that can be bred: a middle leg, a pair, or both. Each leg ends in one of `soles`.
-fn any_row(place: Place, leg: Shape, soles: [Kind?]) -> Assembly {
-  (middle, pair): (List<Side>, List<Side>) = ([:middle], [:left, :right])
-  sides = each(middle, pair, pair + middle)
-  var row = Assembly(place, Part { shape: Shape { ..leg, side: sides[0] } })
-  for side in sides[1..] { row.grow(Part { shape: Shape { ..leg, side } }) }
-  for holder in 0..sides.size {
-    kind = soles[each(0..soles.size)] else continue
-    row.grow(Part { shape: Shape { kind, wood: leg.wood, girth: 32 }, holder })
-  }
-
-  row
-}
-
 // Each foot, and the leg that it should strain. This goes by where the parts are in the room.
 fn expected_feet(skeleton: Skeleton) -> List<(Spot, Joint)> {
   legs = skeleton.members.filter(member => member.shape.kind == :leg)
@@ -154,11 +139,7 @@ fn kilos_on(joint: Joint, instant: Instant) -> F64 {
 
 test "with any legs, paws and runners, a chair stands on its feet, and just what's on them bears them" {
   set_time_limit(2m)
-  var frame = Breed.nodder.frame()
-  leg = frame.fore.parts[0].shape
-  frame.put(any_row(:fore, leg, [none, Kind.paw]))
-  frame.put(any_row(:hind, Shape { ..leg, lean: 12 }, [none, Kind.paw, Kind.runner]))
-  skeleton = Skeleton(frame)
+  skeleton = Skeleton(on_any_legs())
   feet = expected_feet(skeleton)
   expect skeleton.feet.size == feet.size
   expect skeleton.feet.all(foot => feet.has((foot.spot, foot.leg)))
