@@ -1,6 +1,7 @@
 // A trial in words: what the customer says, and what the chair does.
 import ./customers
 import ./frame { Frame, Joint }
+import ./skeleton { Skeleton }
 import ./verdict { Gripe, Trial }
 import ./strain { creak_limit }
 
@@ -88,5 +89,8 @@ pub fn chairs_opinion(trial: Trial) -> Text {
 }
 
 pub fn advice_after_fall(frame: Frame) -> Text {
-  "No oil will cure a fall. Breed for feet that are farther apart: a bigger seat, splayed legs, paws or runners."
+  var cures: List<Text> = ["a bigger seat", "splayed legs"]
+  if Skeleton(frame).has_bare_leg() { cures.push("paws") }
+  if frame.count(:runner) == 0 { cures.push("runners") }
+  "No oil will cure a fall. Breed for feet that are farther apart: {listed(cures, "or")}."
 }

@@ -2,7 +2,6 @@ import ./breeds { Breed }
 import ./chair { Chair }
 import ./helpers { mongrel, on_any_legs }
 import ./parts { Shape }
-import ./skeleton { Skeleton }
 
 fn trial_of(breed: Breed, customer: Size, shine: Int = 0) -> Trial {
   Trial(Chair { id: 0, name: "Peg", frame: breed.frame(), shine }, customers.customer(customer))

@@ -121,6 +121,14 @@ pub fn Skeleton.far_holder(self, rung: Member) -> Joint {
   )?.joint else panic("a rung ends on a leg")
 }
 
+// Whether some leg has no paw, and doesn't stand on a runner.
+pub fn Skeleton.has_bare_leg(self) -> Bool {
+  @members.any(leg => {
+    has_paw = @members.any(paw => paw.shape.kind == :paw and paw.holder == leg.joint)
+    leg.shape.kind == :leg and not has_paw and not has_runner(@frame, leg.shape.side)
+  })
+}
+
 // The chair's own weight.
 pub fn Skeleton.weight(self) -> Weight {
   seat = @frame.seat
