@@ -19,13 +19,13 @@ tried only in Chromium.
     stet prove          # proves the claims
     stet release        # writes the site to site/dist
 
-## Open questions for the owner
+## Limits
 
-1. **Should a save that's been edited by hand be refused if two chairs could share a name?** It opens,
-   and the page can then take one for the other. No move makes such a save, and refusing it loses the shop.
-2. **Does the save need more room, or to outlast a crash?** Each sale adds about 2.7 KB to a store of about
-   5 MB, so after some 1,800 the page will say that it can't save. A browser that's killed can lose the
-   last minute. Mending either means moving the save to another kind of storage.
+- A save that's been edited by hand is taken on trust, beyond the few checks that are listed below. If two
+  of its chairs share a name or an id, it still opens, and the page can take one for the other.
+- Each sale adds about 2.7 KB to a store of about 5 MB, so after some 1,800 the page will say that it
+  can't save.
+- A browser that's killed can lose the last minute of play.
 
 ## The rules, and how far they're checked
 
@@ -75,7 +75,9 @@ only tested. Nobody has listened to the sounds.
   range of heights that a customer asks for is never too high or too low.
 - Proved: a sale goes through just when the customer is waiting, and the chair is grown and suits them.
   They pay their offer, the ledger records it, and that chair and that customer leave, and no others.
-- Only tested: the formulas for strain, the size of an offer, and the words that gripes are put into.
+- Only tested: the formulas for strain, the size of an offer, the words that gripes are put into, and the
+  advice after a fall. That includes that a rung is strained alike from either of its legs, and that no
+  runner bears less than its heavier tip.
 
 **A shop can't get stuck.**
 - Proved: each night brings 2 crowns, refills the oil, the wax and the queue, ages and rests every chair,
@@ -101,7 +103,7 @@ It's also proved that crowns, oil and wax never go below zero, that the yard hol
 that a refused pairing, sale, purchase, oiling or polishing changes nothing. A save is checked as it's
 read for those limits and for connected frames. If it fails, the page says so and shows a new shop. The
 next move replaces that save, and keeps its text in the browser's storage as "shop.unread". A save's
-names, marks and queue are taken on trust.
+names, marks and queue aren't checked.
 
 ## Where the brief was silent
 
