@@ -7,7 +7,10 @@ After that, visitors keep coming.
 - **Choose a customer** for a trial sitting. You see the weight run down to the floor, which joints
   creak, and whether the chair goes over. You can wind the sitting back, and walk round it.
 - **Choose a chair in the yard** to see where each part came from, or to find it a mate. For 3 crowns
-  a piece, you can pick which parent gives the seat, forelegs, hind legs, back or arms.
+  a piece, you can pick which parent gives the seat, forelegs, hind legs, back or arms. You're shown the
+  odds that the foal would suit each waiting customer, and can have the picks made for one of them.
+- **Open a customer's prospects** to see which chairs would suit them, and which pairs could have a foal
+  that does. If there are none, you're told which of the dealer's breeds would help.
 - **Next day** refills the oil and the wax, grows the foals and lets in new customers.
 - **The dealer** sells wild bloodlines, and **the ledger** has a picture of each villager you've seated.
 
@@ -104,6 +107,28 @@ that a refused pairing, sale, purchase, oiling or polishing changes nothing. A s
 read for those limits and for connected frames. If it fails, the page says so and shows a new shop. The
 next move replaces that save, and keeps its text in the browser's storage as "shop.unread". A save's
 names, marks and queue aren't checked.
+
+## Forecasts
+
+A chair **would suit** a customer if, once grown, it would get an offer after its **care**: a drop of oil
+on each dry joint that creaks, and the fewest further coats of polish that win it over. The oil, wax and
+crowns on hand don't matter. Its **obstacles** are the gripes that would still stop the sale.
+
+- **Odds** count every way that the unpicked pieces could fall, from 32 down to 1, and leave mutations
+  out. If no foal would suit, each obstacle is counted, commonest first, and then in the order that
+  customers say them. If every foal would, the neediest one's care is shown. That's the foal with the
+  most drops plus coats, and of those the most drops.
+- **Picking for a customer** replaces the picks with the fewest that make every remaining foal suit, and
+  of those the ones whose neediest foal needs least. Any tie is settled at the first piece that differs,
+  from the seat down: the chair that's being found a mate comes first, then its mate, and then chance.
+- **Prospects** list the chairs that would suit, least care first, and the three best pairs, by fewest
+  picks and then better odds. Young and resting chairs count. Only if there are neither, they list the
+  dealer's breeds that would suit or could have a foal that does, cheapest first. Ties keep the yard's
+  order, or the dealer's. In a pair, the chair that's earlier in the yard is the one that's found a mate.
+- A pair is ready when both are grown and rested. If the yard is full or the picks cost too much, it's
+  still listed, and the mate dialog says what's in the way.
+- **A birth** says which waiting customers the real foal would suit, and with what care.
+- A customer who refuses a seat as too high or too low gives its height, and the range that they asked for.
 
 ## Where the brief was silent
 
