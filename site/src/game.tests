@@ -127,7 +127,7 @@ test "the floor plan and the green patch take in both tips of each runner" {
     == "M -202.0 -313.0 L 202.0 -313.0 L 202.0 313.0 L -202.0 313.0 Z"
   expect tab.attribute(css(".stage .stance"), "d")?.split_text(" L ").list().size == 4
   expect tab.is_visible("81 kg falls 8.0 cm inside the feet")
-  expect tab.is_visible("It's 7 cm too low. My knees are round my ears.")
+  expect tab.is_visible("The seat is 39 cm high, and I need 42 to 49. My knees are round my ears.")
   expect not tab.has_text(css(".verdict"), "tipped")
 }
 

@@ -65,12 +65,23 @@ test "a customer who isn't suited says why, and can't be sold to" {
   tab = open_tab("/")
   try_chair(tab, "Young Alfie", "Bodger")
   expect tab.texts(css(".gripes .serious")) == [
-    "It's 15 cm too high. My feet are dangling.",
+    "The seat is 46 cm high, and I need 27 to 34. My feet are dangling.",
     "I had my heart set on three legs.",
     "I don't think it likes me.",
   ]
   expect tab.texts(css(".gripes li:not(.serious)")) == ["The seat is rather deep for my legs."]
   expect tab.count(css(".verdict .primary")) == 0
+}
+
+test "a seat that's refused is set beside the range, and one that's a little off still sells" {
+  tab = open_tab("/")
+  try_chair(tab, "Colonel Thrupp", "Nan")
+  expect tab.is_visible("The seat is 39 cm high, and I need 43 to 51. My knees are round my ears.")
+  try_chair(tab, "Miss Pim", "Dowel")
+  expect tab.is_visible("The seat is 53 cm high, and I need 39 to 46. My feet are dangling.")
+  try_chair(tab, "Miss Pim", "Bodger")
+  expect tab.texts(css(".gripes li")) == ["It's 3 cm higher than I'd like."]
+  expect tab.is_visible("Sell Bodger for 25 crowns")
 }
 
 // Sells the first two villagers a chair each, which brings in Mr. Heron and Granny Oake.

@@ -39,8 +39,8 @@ pub fn complaint(gripe: Gripe, trial: Trial) -> Text {
   match gripe {
     :tipped => about_the_fall(trial)
     :creaked => about_the_creak(trial)
-    :too_high => "It's {height_off} too high. My feet are dangling."
-    :too_low => "It's {height_off} too low. My knees are round my ears."
+    :too_high => "{about_the_height(trial)} My feet are dangling."
+    :too_low => "{about_the_height(trial)} My knees are round my ears."
     :too_narrow =>
       "It's too narrow for me. I need {centimeters(customer.least_seat_width())} across."
     :no_back if frame.back_height() == 0 => "I leaned back, and there was nothing there."
@@ -53,6 +53,12 @@ pub fn complaint(gripe: Gripe, trial: Trial) -> Text {
     :too_deep => "The seat is rather deep for my legs."
     :too_shallow => "The seat is rather shallow for my legs."
   }
+}
+
+fn about_the_height(trial: Trial) -> Text {
+  height = centimeters(trial.chair.frame.seat_height())
+  (lowest, highest) = verdict.heights_that_suit(trial.customer)
+  "The seat is {height} high, and I need {lowest} to {highest}."
 }
 
 fn about_the_fall(trial: Trial) -> Text {

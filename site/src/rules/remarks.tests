@@ -26,7 +26,7 @@ test "a refusal gives every reason" {
   expect trial.offer() is none
   expect said(trial) == [
     "The middle hind leg creaked, and so did 2 other joints. People looked at me.",
-    "It's 16 cm too low. My knees are round my ears.",
+    "The seat is 31 cm high, and I need 43 to 51. My knees are round my ears.",
     "It's too narrow for me. I need 43 cm across.",
     "I leaned back, and there was nothing there.",
     "I don't think it likes me.",
@@ -59,7 +59,8 @@ test "a sprawler needs a seat half as wide as they're tall" {
 
 test "a gripe about size says which way the chair is wrong, and by how much" {
   // The Stilt's seat is at 532 mm and the Settle's at 396, and Miss Pim is best at 428.
-  expect said(trial_of(:stilt, 0)) == ["It's 10 cm too high. My feet are dangling."]
+  expect said(trial_of(:stilt, 0))
+    == ["The seat is 53 cm high, and I need 39 to 46. My feet are dangling."]
   expect said(trial_of(:settle, 0, shine: 1)) == ["It's 3 cm lower than I'd like."]
 
   // Alfie is best on a seat that's 288 deep, and the Ox's is 460.
@@ -67,6 +68,24 @@ test "a gripe about size says which way the chair is wrong, and by how much" {
 
   // The Settle's back is 43 cm, and the Parson is 2 m tall.
   expect said(trial_of(:settle, 10)).has("The back stops short. I need 44 cm to lean on.")
+}
+
+test "a seat that's refused for its height is never said to be within the range" (number: u8) {
+  sitter = customers.customer(number)
+  (lowest, highest) = verdict.heights_that_suit(sitter)
+  var frame = Breed.ox.frame()
+  frame.fore.reshape(0, Shape {
+    ..frame.fore.parts[0].shape,
+    length: sitter.best_seat_height() + each(-46, 46) - frame.seat.thickness,
+  })
+
+  frame.fore.reshape(1, Shape { ..frame.fore.parts[0].shape, side: :right })
+  for i in 0..2 { frame.hind.reshape(i, frame.fore.parts[i].shape) }
+  sentence = said(Trial(Chair { id: 0, name: "Peg", frame }, sitter))
+      .first_where(words => words.contains("I need {lowest} to {highest}."))
+    else panic("the height wasn't refused")
+  height = sentence.words().list()[3].to_int() else panic("no height was given")
+  expect height < lowest or height > highest
 }
 
 test "a customer names the wish that the chair lacks" {
