@@ -11,7 +11,8 @@ import ./queue
 import ./rules/breeding { Losses, Piece, Role, Wishes, pieces }
 import ./rules/chair { Chair }
 import ./rules/customers
-import ./rules/remarks { centimeters }
+import ./rules/forecast { care_to_suit }
+import ./rules/remarks { care_in_words, centimeters }
 import ./rules/shop { Newborn, Refusal, crowns_per_wish }
 
 pub view Pairing(mother: Chair, on.close) {
@@ -165,6 +166,9 @@ view Birth(foal: Chair, lost: Losses) {
       <Measured text="It will be a full-grown {foal.frame.description()} in two days, with its seat {centimeters(foal.frame.seat_height())} high."/>
     </p>
   </hgroup>
+  <ul class="suited" aria-label="Whom it would suit">
+    for line in whom_it_would_suit(foal, game.shop.waiting) { <li>{line}</li> }
+  </ul>
   <div class="birth">
     <figure>
       <Portrait frame={foal.frame} turn={30.0}/>
@@ -178,4 +182,12 @@ view Birth(foal: Chair, lost: Losses) {
       }
     </dl>
   </div>
+}
+
+fn whom_it_would_suit(foal: Chair, waiting: [Size]) -> List<Text> {
+  lines = waiting.map(customers.customer).filter_map(person => {
+    "It would suit {person.name}, with {care_in_words(try care_to_suit(foal, person))}."
+  })
+
+  if lines.is_empty() { ["It would suit none of the waiting customers."] } else { lines }
 }

@@ -210,3 +210,45 @@ test "a double press on Pair them makes one foal, and leaves its announcement op
   wait(2s)
   expect tab.is_visible("6 of 10 chairs") and tab.is_visible("Say hello to Clover")
 }
+
+// Pairs Bramble and Bodger with the picks that make every unmutated foal suit the Colonel.
+fn breed_for_the_colonel(tab: BrowserTab, seed: Int) {
+  start_shop(tab, seed)
+  court(tab, "Bodger")
+  for wish in ["Seat from Bodger", "Hind legs from Bodger", "Back from Bramble"] { tab.click(wish) }
+  tab.click("Pair them for 9 crowns")
+}
+
+test "a birth says whom the foal would suit, and the Colonel buys it after that care" {
+  tab = open_tab("/")
+  breed_for_the_colonel(tab, 4)
+  expect tab.texts(css(".suited li")) == [
+    "It would suit Miss Pim, with no care.",
+    "It would suit Colonel Thrupp, with 2 drops of oil.",
+  ]
+
+  tab.click("Into the yard")
+  expect tab.is_visible("11 crowns")
+  for button in ["Next day", "Next day", "Seat Colonel Thrupp"] { tab.click(button) }
+  wait(3s)
+  tab.click("Oil the left post")
+  expect tab.count(css(".verdict .primary")) == 0
+  tab.click("Oil the right post")
+  expect tab.is_visible("Sell Clover for 30 crowns")
+}
+
+test "a birth's forecast takes in the foal's mutations" {
+  tab = open_tab("/")
+  breed_for_the_colonel(tab, 5)
+  expect tab.has_text(css(".birth"), "leg grew shorter")
+  expect tab.texts(css(".suited li")) == ["It would suit Miss Pim, with no care."]
+}
+
+test "a birth says so if the foal would suit nobody" {
+  tab = open_tab("/")
+  start_shop(tab, 4)
+  court(tab, "Tuffet")
+  for wish in ["Forelegs from Tuffet", "Hind legs from Bramble"] { tab.click(wish) }
+  tab.click("Pair them for 6 crowns")
+  expect tab.texts(css(".suited li")) == ["It would suit none of the waiting customers."]
+}

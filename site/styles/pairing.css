@@ -52,6 +52,15 @@ dialog.pairing {
   figcaption { display: grid; align-content: start; min-height: 76px; color: inherit; line-height: 1.25; }
 }
 
+.suited {
+  margin: 8px 0 0;
+  padding: 0;
+  font-weight: 600;
+  list-style: none;
+
+  li { margin: 0; }
+}
+
 .birth {
   display: grid;
   grid-template-columns: 3fr 2fr;

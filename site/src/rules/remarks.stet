@@ -1,5 +1,6 @@
 // A trial in words: what the customer says, and what the chair does.
 import ./customers
+import ./forecast { Care }
 import ./frame { Frame, Joint }
 import ./skeleton { Skeleton }
 import ./verdict { Gripe, Trial }
@@ -99,4 +100,18 @@ pub fn advice_after_fall(frame: Frame) -> Text {
   if Skeleton(frame).has_bare_leg() { cures.push("paws") }
   if frame.count(:runner) == 0 { cures.push("runners") }
   "No oil will cure a fall. Breed for feet that are farther apart: {listed(cures, "or")}."
+}
+
+// Such as "2 drops of oil and 1 coat of polish".
+pub fn care_in_words(care: Care) -> Text {
+  var needs = List<Text>()
+  if not care.drops.is_empty() {
+    needs.push("{care.drops.size.with_noun("drop", "drops")} of oil")
+  }
+
+  if care.coats > 0 {
+    needs.push("{care.coats.with_noun("coat", "coats")} of polish")
+  }
+
+  if needs.is_empty() { "no care" } else { listed(needs, "and") }
 }

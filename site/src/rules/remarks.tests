@@ -126,3 +126,8 @@ test "with any legs, paws and runners, the advice after a fall names just the cu
   expect advice.contains("paws") == has_bare_foot
   expect advice.contains("runners") == skeleton.members.all(member => member.shape.kind != :runner)
 }
+
+test "care is given in drops and coats" {
+  expect care_in_words(Care { drops: [], coats: 0 }) == "no care"
+  expect care_in_words(Care { drops: [:seat], coats: 2 }) == "1 drop of oil and 2 coats of polish"
+}
