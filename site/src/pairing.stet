@@ -34,7 +34,11 @@ pub view Pairing(mother: Chair, on.close) {
       <Birth foal={foal} lost={newborn.lost}/>
     </Announcement>
   } else {
-    <dialog.Dialog class="pairing" aria-label="A mate for {mother.name}" on.close={close()}>
+    <dialog.Dialog
+      class="pairing courting"
+      aria-label="A mate for {mother.name}"
+      on.close={close()}
+    >
       <Courtship mother={mother} on.birth={@newborn = value} on.close={close()}/>
     </dialog.Dialog>
   }

@@ -252,3 +252,20 @@ test "a birth says so if the foal would suit nobody" {
   tab.click("Pair them for 6 crowns")
   expect tab.texts(css(".suited li")) == ["It would suit none of the waiting customers."]
 }
+
+fn is_in_view(tab: BrowserTab, target: Str) -> Bool {
+  (box, window) = (tab.bounding_box(target), tab.bounding_box(css("dialog[open]")))
+  window.y <= box.y and box.y + box.height <= window.y + window.height
+}
+
+test "on any screen, Pair them is in view as soon as the dialog opens, and stays there" {
+  tab = open_tab("/")
+  (width, height) = each((390, 844), (320, 568), (844, 390), (1366, 768))
+  tab.resize(width, height)
+  tab.click("Find a mate")
+  wait(1s)
+  expect is_in_view(tab, "Pair them") and tab.bounding_box("Pair them").y < F64(height - 32)
+  tab.click("Arms from Tuffet")
+  tab.scroll_by(css("dialog[open]"), 0.0, 2000.0)
+  expect is_in_view(tab, "Pair them for 3 crowns")
+}

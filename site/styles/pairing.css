@@ -11,6 +11,21 @@ dialog.pairing {
   figure { margin: 0; }
 }
 
+/* The buttons stay in view while the rest scrolls, and what has the focus stays clear of them. */
+dialog.courting {
+  padding-bottom: 0;
+  scroll-padding-bottom: 130px;
+
+  footer {
+    position: sticky;
+    bottom: 0;
+    margin-top: 0;
+    padding-block: 10px 14px;
+    border-top: 1px solid var(--rule);
+    background: var(--paper);
+  }
+}
+
 .courtship { display: grid; grid-template-columns: minmax(0, 1fr) 200px; gap: 18px; }
 
 .wishes {
@@ -100,7 +115,7 @@ dialog.pairing {
   gap: 4px 14px;
   margin: 14px 0 0;
   padding: 10px 0;
-  border-block: 1px solid var(--rule);
+  border-top: 1px solid var(--rule);
   font-size: 0.8rem;
   line-height: 1.25;
   list-style: none;
