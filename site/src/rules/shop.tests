@@ -1,3 +1,6 @@
+import codec
+import json
+import sha256
 import ./breeding { Piece, Role }
 
 // The first five chairs.
@@ -75,4 +78,19 @@ test "an empty yard fills with strays until there's a pair" {
   for id in 0..5 { shop.turn_loose(id) }
   expect [shop.next_day(), shop.next_day(), shop.next_day()] == [true, true, false]
   expect names(shop) == ["Clover", "Tenon"]
+}
+
+// The digest was taken before there were any forecasts.
+test "the same shop, pair and picks give the same foal as they always have" {
+  var born = ""
+  for seed in 0..200 {
+    var shop = Shop(seed)
+    role = Role.all[seed % 2]
+    wishes = Map.of(breeding.pieces[seed % 3..seed % 3 + seed % 4], piece => (piece, role))
+    _ = shop.pair(seed % 5, (seed % 5 + 1 + seed / 5 % 4) % 5, wishes)
+    born.add(json.encode(shop.herd[5]))
+  }
+
+  expect codec.hex(sha256.sha256(born))
+    == "7c43e6a2f6818d234b1886d6309460714ffc933c0b7e2204dec6282ffad4a3a8"
 }
