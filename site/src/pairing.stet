@@ -7,7 +7,7 @@ import ./chair_picker { ChairPicker }
 import ./game
 import ./lineage { Legend }
 import ./measured { Measured }
-import ./queue
+import ./reminders { Reminders }
 import ./rules/breeding { Losses, Piece, Role, Wishes, pieces }
 import ./rules/chair { Chair }
 import ./rules/customers
@@ -80,12 +80,7 @@ view Courtship(mother: Chair, on.birth: Newborn, on.close) {
   } else {
     <p>"No other chair is both grown and rested. Try again tomorrow."</p>
   }
-  <ul class="reminders" aria-label="What the customers need">
-    for number in game.shop.waiting {
-      person = customers.customer(number)
-      <li><b>"{person.name}, {person.kilos} kg"</b>{queue.needs(person)}</li>
-    }
-  </ul>
+  <Reminders mother={mother.as_parent()} father={@father?.as_parent()} wishes={@wishes}/>
   <footer>
     <p role="status" class.danger={@obstacle is not none}>
       {

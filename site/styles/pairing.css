@@ -11,8 +11,12 @@ dialog.pairing {
   figure { margin: 0; }
 }
 
-/* The buttons stay in view while the rest scrolls, and what has the focus stays clear of them. */
+/* The buttons stay in view while the rest scrolls, and what has the focus stays clear of them. It
+   hangs from the top, so that the picks don't move under the pointer as the odds change length. */
 dialog.courting {
+  --top: max(16px, 50dvh - 400px);
+  max-height: calc(100dvh - var(--top) - 16px);
+  margin-top: var(--top);
   padding-bottom: 0;
   scroll-padding-bottom: 130px;
 
@@ -102,9 +106,16 @@ dialog.courting {
 }
 
 @media (width < 640px) {
-  .courtship, .birth { grid-template-columns: minmax(0, 1fr); gap: 10px; }
+  .birth { grid-template-columns: minmax(0, 1fr); gap: 10px; }
   .wishes { grid-template-columns: 1fr 64px 1fr; font-size: 0.85rem; }
-  .possible-foal { grid-template-columns: 1fr 1fr; align-items: center; }
+
+  /* The odds come straight after the picks that they follow. */
+  dialog.courting[open] { display: flex; flex-direction: column; gap: 0; }
+  dialog.courting > * { flex: none; }
+  .courtship { display: contents; }
+  .wishes { margin-top: 10px; }
+  .possible-foal, dialog.courting footer { order: 1; }
+  dialog.courting .possible-foal { grid-template-columns: 1fr 1fr; align-items: center; margin-bottom: 10px; }
   .possible-foal svg { height: 110px; }
   .birth svg { height: 200px; }
 }
@@ -112,13 +123,23 @@ dialog.courting {
 .reminders {
   display: grid;
   grid-template-columns: repeat(auto-fit, minmax(200px, 1fr));
-  gap: 4px 14px;
-  margin: 14px 0 0;
-  padding: 10px 0;
-  border-top: 1px solid var(--rule);
+  gap: 8px 14px;
+  margin: 0;
+  padding: 6px 0 10px;
   font-size: 0.8rem;
   line-height: 1.25;
   list-style: none;
 
   li { display: grid; align-content: start; margin: 0; }
+  small { color: inherit; font-size: inherit; }
+  .odds { margin: 2px 0 0; color: var(--green); font-size: 0.88rem; font-weight: 600; }
+  .hopeless { color: #8a4b12; font-weight: normal; }
+}
+
+dialog .odds-note {
+  margin: 12px 0 0;
+  padding-top: 6px;
+  border-top: 1px solid var(--rule);
+  color: var(--muted-foreground);
+  font-size: 0.8rem;
 }

@@ -81,11 +81,53 @@ pub fn breed(mother: Parent, father: Parent, wishes: Wishes, edit rng: Rng) -> F
 
 // A foal as it would be with no mutations.
 pub fn cross(mother: Parent, father: Parent, wishes: Wishes, edit rng: Rng) -> Frame {
-  seat = donor(:seat, mother, father, wishes, edit rng)
-  fore = donor(:assembly(:fore), mother, father, wishes, edit rng)
-  hind = donor(:assembly(:hind), mother, father, wishes, edit rng)
-  back = donor(:assembly(:back), mother, father, wishes, edit rng)
-  arms = donor(:assembly(:arms), mother, father, wishes, edit rng)
+  way = Way {
+    seat: donor(:seat, wishes, edit rng),
+    fore: donor(:assembly(:fore), wishes, edit rng),
+    hind: donor(:assembly(:hind), wishes, edit rng),
+    back: donor(:assembly(:back), wishes, edit rng),
+    arms: donor(:assembly(:arms), wishes, edit rng),
+  }
+
+  way.frame(mother, father)
+}
+
+fn donor(piece: Piece, wishes: Wishes, edit rng: Rng) -> Role {
+  if wishes.get(piece) is some(role) { return role }
+  if rng.chance(0.5) { :mother } else { :father }
+}
+
+// One of the ways that the pieces can fall, as the parent that gives each.
+pub data Way { seat: Role, fore: Role, hind: Role, back: Role, arms: Role }
+
+pub const ways: List<Way> = List.filled_by(32, number => Way {
+  seat: Role.all[number / 16],
+  fore: Role.all[number / 8 % 2],
+  hind: Role.all[number / 4 % 2],
+  back: Role.all[number / 2 % 2],
+  arms: Role.all[number % 2],
+})
+
+fn Way.donor_of(self, piece: Piece) -> Role {
+  match piece {
+    :seat => @seat
+    :assembly(:fore) => @fore
+    :assembly(:hind) => @hind
+    :assembly(:back) => @back
+    :assembly(:arms) => @arms
+  }
+}
+
+pub fn Way.grants(self, wishes: Wishes) -> Bool {
+  wishes.all((piece, role) => @donor_of(piece) == role)
+}
+
+pub fn Way.frame(self, mother: Parent, father: Parent) -> Frame {
+  seat = parent_in(@seat, mother, father)
+  fore = parent_in(@fore, mother, father)
+  hind = parent_in(@hind, mother, father)
+  back = parent_in(@back, mother, father)
+  arms = parent_in(@arms, mother, father)
   Frame {
     seat: seat.frame.seat,
     seat_origin: :parent(seat.name),
@@ -96,7 +138,6 @@ pub fn cross(mother: Parent, father: Parent, wishes: Wishes, edit rng: Rng) -> F
   }
 }
 
-fn donor(piece: Piece, mother: Parent, father: Parent, wishes: Wishes, edit rng: Rng) -> Parent {
-  is_from_mother = if wishes.get(piece) is some(role) { role == :mother } else { rng.chance(0.5) }
-  if is_from_mother { mother } else { father }
+fn parent_in(role: Role, mother: Parent, father: Parent) -> read Parent {
+  if role == :mother { mother } else { father }
 }

@@ -1,7 +1,8 @@
 // A trial in words: what the customer says, and what the chair does.
-import ./customers
+import ./customers { Customer }
 import ./forecast { Care }
 import ./frame { Frame, Joint }
+import ./odds { Odds, Tally }
 import ./skeleton { Skeleton }
 import ./verdict { Gripe, Trial }
 import ./strain { creak_limit }
@@ -114,4 +115,32 @@ pub fn care_in_words(care: Care) -> Text {
   }
 
   if needs.is_empty() { "no care" } else { listed(needs, "and") }
+}
+
+// Such as "4 of 32 would suit."
+pub fn odds_in_words(odds: Odds, customer: Customer) -> Text {
+  if odds.suiting == 0 {
+    obstacles = odds.obstacles.map(tally => tally_in_words(tally, customer))
+    return "None of {odds.foals} would suit: {listed(obstacles, "and")}."
+  }
+
+  count = "{odds.suiting} of {odds.foals} would suit"
+  care = odds.neediest else return "{count}."
+  whose = if odds.foals > 1 and care.amount() > 0 { " for the neediest" } else { "" }
+  "{count}, with {care_in_words(care)}{whose}."
+}
+
+fn tally_in_words(tally: Tally, customer: Customer) -> Text {
+  (are, s) = if tally.foals == 1 { ("is", "s") } else { ("are", "") }
+  match tally.obstacle {
+    :tipped => "{tally.foals} tip{s} over"
+    :creaked => "{tally.foals} creak{s}"
+    :too_high => "{tally.foals} {are} too high"
+    :too_low => "{tally.foals} {are} too low"
+    :too_narrow => "{tally.foals} {are} too narrow"
+    :no_back => "{tally.foals} lack{s} the back"
+    :lacks_wish => "{tally.foals} lack{s} {customer.wish?.words else panic("they have no wish")}"
+    :unfriendly | :a_bit_high | :a_bit_low | :too_deep | :too_shallow =>
+      panic("that gripe doesn't stop a sale after care")
+  }
 }

@@ -1,0 +1,34 @@
+// What the mate dialog says of each waiting customer: their needs, and the odds of suiting them.
+import ./game
+import ./queue
+import ./rules/breeding { Parent, Wishes }
+import ./rules/customers { Customer, customer }
+import ./rules/odds { Odds, outcomes }
+import ./rules/remarks { odds_in_words }
+
+// Until there's a father, this has only their needs.
+pub view Reminders(mother: Parent, father: Parent?, wishes: Wishes) {
+  if father is not none and not game.shop.waiting.is_empty() {
+    <p class="odds-note">"The odds leave out mutations."</p>
+  }
+  <ul class="reminders" aria-label="What the customers need">
+    for number in game.shop.waiting {
+      person = customer(number)
+      <li>
+        <b>"{person.name}, {person.kilos} kg"</b>
+        <small>{queue.needs(person)}</small>
+        if father is some(mate) {
+          <Chances mother={mother} father={mate} person={person} wishes={wishes}/>
+        }
+      </li>
+    }
+  </ul>
+}
+
+view Chances(mother: Parent, father: Parent, person: Customer, wishes: Wishes) {
+  // The trials depend on the pair alone, so a change of picks doesn't run them again.
+  live all = outcomes(mother, father, person)
+  live chances = Odds(@all, wishes)
+
+  <p class="odds" class.hopeless={@chances.suiting == 0}>{odds_in_words(@chances, person)}</p>
+}
