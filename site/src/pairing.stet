@@ -80,7 +80,7 @@ view Courtship(mother: Chair, on.birth: Newborn, on.close) {
   } else {
     <p>"No other chair is both grown and rested. Try again tomorrow."</p>
   }
-  <Reminders mother={mother.as_parent()} father={@father?.as_parent()} wishes={@wishes}/>
+  <Reminders mother={mother.as_parent()} father={@father?.as_parent()} wishes={edit @wishes}/>
   <footer>
     <p role="status" class.danger={@obstacle is not none}>
       {

@@ -211,11 +211,11 @@ test "a double press on Pair them makes one foal, and leaves its announcement op
   expect tab.is_visible("6 of 10 chairs") and tab.is_visible("Say hello to Clover")
 }
 
-// Pairs Bramble and Bodger with the picks that make every unmutated foal suit the Colonel.
 fn breed_for_the_colonel(tab: BrowserTab, seed: Int) {
   start_shop(tab, seed)
   court(tab, "Bodger")
-  for wish in ["Seat from Bodger", "Hind legs from Bodger", "Back from Bramble"] { tab.click(wish) }
+  tab.click("Pick for Colonel Thrupp")
+  expect tab.texts(css(".odds"))[2] == "4 of 4 would suit, with 5 drops of oil for the neediest."
   tab.click("Pair them for 9 crowns")
 }
 

@@ -3,11 +3,11 @@ import ./game
 import ./queue
 import ./rules/breeding { Parent, Wishes }
 import ./rules/customers { Customer, customer }
-import ./rules/odds { Odds, outcomes }
+import ./rules/odds { Odds, best_picks, cares_of, outcomes }
 import ./rules/remarks { odds_in_words }
 
 // Until there's a father, this has only their needs.
-pub view Reminders(mother: Parent, father: Parent?, wishes: Wishes) {
+pub view Reminders(mother: Parent, father: Parent?, edit wishes: Wishes) {
   if father is not none and not game.shop.waiting.is_empty() {
     <p class="odds-note">"The odds leave out mutations."</p>
   }
@@ -18,17 +18,23 @@ pub view Reminders(mother: Parent, father: Parent?, wishes: Wishes) {
         <b>"{person.name}, {person.kilos} kg"</b>
         <small>{queue.needs(person)}</small>
         if father is some(mate) {
-          <Chances mother={mother} father={mate} person={person} wishes={wishes}/>
+          <Chances mother={mother} father={mate} person={person} wishes={edit @wishes}/>
         }
       </li>
     }
   </ul>
 }
 
-view Chances(mother: Parent, father: Parent, person: Customer, wishes: Wishes) {
+view Chances(mother: Parent, father: Parent, person: Customer, edit wishes: Wishes) {
   // The trials depend on the pair alone, so a change of picks doesn't run them again.
   live all = outcomes(mother, father, person)
-  live chances = Odds(@all, wishes)
+  live chances = Odds(@all, @wishes)
+  live picks = best_picks(cares_of(@all))
 
   <p class="odds" class.hopeless={@chances.suiting == 0}>{odds_in_words(@chances, person)}</p>
+  if @picks is some(best) {
+    <button class="small" aria-label="Pick for {person.name}" on.click={@wishes = best}>
+      "Pick for them"
+    </button>
+  }
 }

@@ -58,3 +58,33 @@ test "the picks stay where they are as the odds change length" {
   tab.click("Seat from Bramble")
   expect tab.bounding_box("Seat from Bramble").y == before.y
 }
+
+fn shown_picks(tab: BrowserTab, parents: [Str]) -> List<Text> {
+  labels = breeding.pieces.flat_map(piece => parents.map(name => "{piece.label()} from {name}"))
+  labels.filter(label => tab.attribute(label, "aria-pressed") == "true")
+}
+
+test "picking for a customer replaces the picks, and spends nothing" {
+  tab = open_dialog("Bramble", "Tuffet")
+  expect tab.is_visible("Pick for Young Alfie") and not tab.is_visible("Pick for Colonel Thrupp")
+  court(tab, "Bodger")
+  for pick in ["Seat from Bramble", "Arms from Bodger"] { tab.click(pick) }
+  tab.click("Pick for Colonel Thrupp")
+  expect shown_picks(tab, ["Bramble", "Bodger"])
+    == ["Seat from Bodger", "Hind legs from Bodger", "Back from Bramble"]
+  expect shown_odds(tab)[2] == "4 of 4 would suit, with 5 drops of oil for the neediest."
+  expect tab.is_visible("Pair them for 9 crowns") and tab.is_visible("20 crowns")
+  tab.click("Pick for Miss Pim")
+  expect shown_picks(tab, ["Bramble", "Bodger"]).is_empty() and tab.is_visible("Pair them")
+  expect tab.stored(:local, "shop") is none
+}
+
+test "of two picks that would each do, the one that needs less care is taken" {
+  tab = open_dialog("Dowel", "Bodger")
+  expect shown_odds(tab)[0] == "24 of 32 would suit."
+  tab.click("Hind legs from Bodger")
+  expect shown_odds(tab)[0] == "16 of 16 would suit, with 2 drops of oil for the neediest."
+  tab.click("Pick for Miss Pim")
+  expect shown_picks(tab, ["Dowel", "Bodger"]) == ["Forelegs from Bodger"]
+  expect shown_odds(tab)[0] == "16 of 16 would suit, with no care."
+}

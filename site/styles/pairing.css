@@ -110,10 +110,10 @@ dialog.courting {
   .wishes { grid-template-columns: 1fr 64px 1fr; font-size: 0.85rem; }
 
   /* The odds come straight after the picks that they follow. */
-  dialog.courting[open] { display: flex; flex-direction: column; gap: 0; }
+  dialog.courting[open] { display: flex; flex-direction: column; gap: 0; padding: 12px 16px 0; }
   dialog.courting > * { flex: none; }
   .courtship { display: contents; }
-  .wishes { margin-top: 10px; }
+  .wishes { margin-bottom: 8px; }
   .possible-foal, dialog.courting footer { order: 1; }
   dialog.courting .possible-foal { grid-template-columns: 1fr 1fr; align-items: center; margin-bottom: 10px; }
   .possible-foal svg { height: 110px; }
@@ -131,6 +131,7 @@ dialog.courting {
   list-style: none;
 
   li { display: grid; align-content: start; margin: 0; }
+  button { justify-self: start; margin-top: 4px; }
   small { color: inherit; font-size: inherit; }
   .odds { margin: 2px 0 0; color: var(--green); font-size: 0.88rem; font-weight: 600; }
   .hopeless { color: #8a4b12; font-weight: normal; }
@@ -142,4 +143,11 @@ dialog .odds-note {
   border-top: 1px solid var(--rule);
   color: var(--muted-foreground);
   font-size: 0.8rem;
+}
+
+@media (width < 640px) {
+  .reminders { grid-template-columns: minmax(0, 1fr); }
+  .reminders li { grid-template-columns: minmax(0, 1fr) auto; }
+  .reminders li > * { grid-column: 1; }
+  .reminders li > button { grid-area: 1 / 2 / 4; align-self: start; margin-inline-start: 8px; }
 }

@@ -1,6 +1,6 @@
 // How many of a pair's foals would suit a customer. Mutations are left out, and no seed is looked
 // at, so none can be given away.
-import ./breeding { Parent, Way, Wishes, ways }
+import ./breeding { Parent, Piece, Role, Way, Wishes, pieces, ways }
 import ./chair { Chair }
 import ./customers { Customer }
 import ./forecast { Care, Forecast }
@@ -40,3 +40,50 @@ pub fn Odds.new(all: [Outcome], wishes: Wishes) -> Odds {
 }
 
 fn neediest(cares: [Care]) -> Care? { cares.max_by(care => (care.amount(), care.drops.size)) }
+
+// The ways in which a pair's foal would suit a customer, with the care that each would need.
+pub type Cares = Map<Way, Care>
+
+pub fn cares_of(all: [Outcome]) -> Cares {
+  var cares = Cares()
+  for outcome in all {
+    cares[outcome.way] = outcome.forecast.care_if_it_suits() else continue
+  }
+
+  cares
+}
+
+// All that could be picked, in the order that settles a tie. From the seat down, the mother's piece
+// comes first, then the father's, and then chance.
+const all_picks = picks_among(pieces)
+
+fn picks_among(open: [Piece]) -> List<Wishes> {
+  var all: List<Wishes> = [Wishes()]
+  for piece in open {
+    all = all.flat_map(picks => Role.all.map(role => with_pick(picks, piece, role)) + [picks])
+  }
+
+  all
+}
+
+fn with_pick(take picks: Wishes, piece: Piece, role: Role) -> Wishes {
+  picks[piece] = role
+  picks
+}
+
+// The fewest picks that make every remaining foal suit, and of those the ones whose neediest foal
+// needs least. It's none if no foal would suit.
+pub fn best_picks(cares: Cares) -> Wishes? {
+  all_picks
+    .filter(picks => ways.all(way => not way.grants(picks) or cares.has(way)))
+    .min_by(picks => (picks.size, most_care(cares, picks)))
+}
+
+fn most_care(cares: Cares, picks: Wishes) -> Int {
+  var most = 0
+  for way, care in cares {
+    if way.grants(picks) { most = max(most, care.amount()) }
+  }
+
+  most
+}
