@@ -6,7 +6,7 @@ import ./care { PolishButton }
 import ./game
 import ./lineage { Legend }
 import ./pairing { Pairing }
-import ./rules/chair { Chair, days_to_grow, max_shine }
+import ./rules/chair { Chair, max_shine }
 import ./rules/frame { Joint }
 import ./rules/remarks { centimeters }
 import ./rules/skeleton { Skeleton }
@@ -91,9 +91,7 @@ view Measures(chair: Chair) {
       <dt>"Polish"</dt><dd>"{chair.shine} of {max_shine}"</dd>
     </dl>
     if not chair.is_grown() {
-      <p class="remark">
-        "It will be this size in {(days_to_grow - chair.days_old).with_noun("day", "days")}."
-      </p>
+      <p class="remark">"It will be this size in {chair.days_to_go().with_noun("day", "days")}."</p>
     }
     if not @skeleton.stands_alone() {
       <p class="remark">"Its feet don't surround its weight, so it can't stand."</p>
