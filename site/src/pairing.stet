@@ -165,9 +165,6 @@ view Birth(foal: Chair, lost: Losses) {
       <Measured text="It will be a full-grown {foal.frame.description()} in two days, with its seat {centimeters(foal.frame.seat_height())} high."/>
     </p>
   </hgroup>
-  <ul class="suited" aria-label="Whom it would suit">
-    for line in whom_it_would_suit(foal, game.shop.waiting) { <li>{line}</li> }
-  </ul>
   <div class="birth">
     <figure>
       <Portrait frame={foal.frame} turn={30.0}/>
@@ -181,6 +178,9 @@ view Birth(foal: Chair, lost: Losses) {
       }
     </dl>
   </div>
+  <ul class="suited" aria-label="Whom it would suit">
+    for line in whom_it_would_suit(foal, game.shop.waiting) { <li>{line}</li> }
+  </ul>
 }
 
 fn whom_it_would_suit(foal: Chair, waiting: [Size]) -> List<Text> {

@@ -72,12 +72,16 @@ dialog.courting {
 }
 
 .suited {
-  margin: 8px 0 0;
+  margin: 12px 0 0;
   padding: 0;
   font-weight: 600;
   list-style: none;
+  text-align: center;
 
   li { margin: 0; }
+
+  /* Where Pair them was, a quick press would be ignored as the second half of a double one. */
+  + footer { justify-content: center; }
 }
 
 .birth {
