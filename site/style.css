@@ -3,6 +3,7 @@
 @import "./styles/yard.css";
 @import "./styles/cards.css";
 @import "./styles/pairing.css";
+@import "./styles/prospects.css";
 @import "./styles/trial.css";
 @import "./styles/counter.css";
 

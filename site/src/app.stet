@@ -47,11 +47,12 @@ view Page() {
           "Your saved shop couldn't be read. If you play on, the one that's shown here takes its place."
         </p>
       }
+      // What was chosen, open or playing in one shop means nothing in the next.
       <Queue
+        key={game.shop.seed}
         chosen={if game.screen == :floor { game.sitter } else { none }}
         on.choose={game.invite(value)}
       />
-      // What was chosen or playing in one shop means nothing in the next.
       <tabs.Panel id="screens" key={game.shop.seed}>
         match game.screen {
           :yard => <YardScreen/>

@@ -35,7 +35,7 @@ test "seating the last villager ends the game, and the shop stays open" {
   expect tab.has_text(css("dialog"), "all 12, in 2 days")
   tab.click("Wave them off")
   tab.click("Next day")
-  expect tab.is_visible("12 of 12") and tab.count(css(".queue button")) == 3
+  expect tab.is_visible("12 of 12") and tab.count(css(".queue .caller")) == 3
 }
 
 test "a chair that can't stand lies in the yard, and falls before anyone sits" {
@@ -416,6 +416,7 @@ test "whatever a tab was in the middle of, the next shop is untouched and shows 
     ("Yard", css("[role=treeitem]", text: "left post wild"), none),
     ("Yard", "Turn Clover loose", "Turn loose"),
     ("Yard", "Find a mate", none),
+    ("Yard", "Prospects for Miss Pim", none),
     ("Shop floor", "Seat Colonel Thrupp", none),
     ("Ledger", "Start a new shop", "Start over"),
   )

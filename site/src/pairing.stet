@@ -15,7 +15,8 @@ import ./rules/forecast { care_to_suit }
 import ./rules/remarks { care_in_words, centimeters }
 import ./rules/shop { Newborn, Refusal, crowns_per_wish }
 
-pub view Pairing(mother: Chair, on.close) {
+// It opens with `mate` chosen and `picks` made.
+pub view Pairing(mother: Chair, mate: Size? = none, picks: Wishes = Wishes(), on.close) {
   var newborn: Newborn? = none
 
   fn close() {
@@ -39,14 +40,20 @@ pub view Pairing(mother: Chair, on.close) {
       aria-label="A mate for {mother.name}"
       on.close={close()}
     >
-      <Courtship mother={mother} on.birth={@newborn = value} on.close={close()}/>
+      <Courtship
+        mother={mother}
+        first_mate={mate}
+        first_picks={picks}
+        on.birth={@newborn = value}
+        on.close={close()}
+      />
     </dialog.Dialog>
   }
 }
 
-view Courtship(mother: Chair, on.birth: Newborn, on.close) {
-  var father_id: Size? = none
-  var wishes = Wishes()
+view Courtship(mother: Chair, first_mate: Size?, first_picks: Wishes, on.birth: Newborn, on.close) {
+  var father_id = first_mate
+  var wishes = first_picks
 
   live suitors = game.shop.herd.filter(chair => chair.id != mother.id and chair.can_breed())
   live father = @suitors.first_where(chair => chair.id == @father_id) else @suitors.first()

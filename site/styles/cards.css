@@ -117,6 +117,25 @@
   button span { display: grid; line-height: 1.22; }
   small { font-size: 0.82rem; font-weight: normal; }
   .needs { color: var(--green); }
+
+  .caller { display: grid; grid-template-columns: minmax(0, 1fr) auto; }
+  .seat-them { border-radius: 14px 0 0 14px; }
+
+  .ask {
+    flex-direction: column;
+    justify-content: center;
+    gap: 2px;
+    border-left: none;
+    border-radius: 0 14px 14px 0;
+    color: var(--green);
+    font-size: 0.82rem;
+  }
+
+  @media (width < 1200px) {
+    .caller { grid-template: 1fr auto / minmax(0, 1fr); }
+    .seat-them { border-radius: 14px 14px 0 0; }
+    .ask { flex-direction: row; gap: 6px; border: 1px solid var(--rule); border-top: none; border-radius: 0 0 14px 14px; }
+  }
 }
 
 .tally { display: grid; align-content: center; margin: 0; padding-right: 6px; font-size: 0.85rem; line-height: 1.2; }

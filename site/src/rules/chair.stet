@@ -25,7 +25,11 @@ pub Chair is Json
 pub fn Chair.is_grown(self) -> Bool { @days_old >= days_to_grow }
 pub fn Chair.can_breed(self) -> Bool { @is_grown() and not @has_bred_today }
 pub fn Chair.days_to_go(self) -> Int { max(days_to_grow - @days_old, 0) }
-pub fn Chair.days_until_it_can_breed(self) -> Int { max(@days_to_go(), if @has_bred_today { 1 } else { 0 }) }
+
+pub fn Chair.days_until_it_can_breed(self) -> Int {
+  max(@days_to_go(), if @has_bred_today { 1 } else { 0 })
+}
+
 pub fn Chair.as_parent(self) -> Parent { Parent { name: @name, frame: @frame } }
 
 const names = [

@@ -1,0 +1,143 @@
+import json
+import test_tabs { BrowserTab, css, open_tab, role, wait }
+import ./rules/shop { Shop }
+
+with test_tabs
+
+fn open_shop(shop: Shop) -> BrowserTab { open_saved(json.encode(shop)) }
+
+fn open_saved(text: Str) -> BrowserTab {
+  tab = open_tab("/")
+  tab.store(:local, "shop", text)
+  tab.reload()
+  tab
+}
+
+fn rows(tab: BrowserTab) -> List<Text> { tab.texts(css(".prospects li")) }
+
+// Opens a customer's prospects, reads them and closes them.
+fn read_prospects(tab: BrowserTab, name: Str) -> List<Text> {
+  tab.click("Prospects for {name}")
+  found = rows(tab)
+  tab.click("Close")
+  found
+}
+
+fn choose_row(tab: BrowserTab, list: Literal, name: Str) {
+  tab.click(css("{list} button", showing: name))
+}
+
+test "a new shop's prospects list chairs and then pairs, and looking changes nothing" {
+  tab = open_shop(Shop(4))
+  expect read_prospects(tab, "Miss Pim") == [
+    "Bramble Needs no care.",
+    "Bodger Needs no care.",
+    "Nan Needs 1 coat of polish.",
+    "Bramble and Nan 32 of 32 would suit, with no picks. Ready now.",
+    "Bramble and Bodger 32 of 32 would suit, with no picks. Ready now.",
+    "Nan and Bodger 32 of 32 would suit, with no picks. Ready now.",
+  ]
+
+  expect read_prospects(tab, "Young Alfie") == [
+    "Tuffet Needs no care.",
+    "Tuffet and Bodger 16 of 32 would suit, or all with 1 pick for 3 crowns. Ready now.",
+    "Bramble and Tuffet 12 of 32 would suit, or all with 2 picks for 6 crowns. Ready now.",
+    "Tuffet and Nan 8 of 32 would suit, or all with 2 picks for 6 crowns. Ready now.",
+  ]
+
+  expect tab.count(css(".showroom")) == 0 and tab.stored(:local, "shop") == json.encode(Shop(4))
+}
+
+test "choosing a chair starts its trial with that customer" {
+  tab = open_tab("/")
+  tab.click("Prospects for Young Alfie")
+  choose_row(tab, ".candidates", "Tuffet")
+  expect tab.is_visible(role(:img, "Young Alfie tries Tuffet"))
+    and tab.count(css("dialog[open]")) == 0
+}
+
+test "choosing a pair opens the mate dialog with its picks, and the foal is then a prospect" {
+  tab = open_shop(Shop(4))
+  tab.click("Dealer")
+  tab.click("Prospects for Colonel Thrupp")
+  expect rows(tab)
+    == ["Bramble and Bodger 4 of 32 would suit, or all with 3 picks for 9 crowns. Ready now."]
+  expect tab.is_visible("No chair in the yard would suit.")
+    and not tab.is_visible("From the dealer")
+  choose_row(tab, ".couples", "Bramble and Bodger")
+  expect tab.count(css(".wishes [aria-pressed=true]")) == 3
+  for pick in ["Seat from Bodger", "Hind legs from Bodger", "Back from Bramble"] {
+    expect tab.attribute(pick, "aria-pressed") == "true"
+  }
+
+  tab.click("Pair them for 9 crowns")
+  tab.click("Into the yard")
+  expect tab.texts(css(".chair-card h2")) == ["Clover"] and tab.is_visible("11 crowns")
+
+  for (growing, waiting) in [
+    (" It has 2 days to grow.", "in 2 days"),
+    (" It has 1 day to grow.", "in 1 day"),
+    ("", "now"),
+  ] {
+    tab.click("Prospects for Colonel Thrupp")
+    expect rows(tab)[0] == "Clover Needs 2 drops of oil.{growing}"
+    expect rows(tab)[1].starts_with("Bodger and Clover")
+      and rows(tab)[1].ends_with("Ready {waiting}.")
+    expect tab.count(css(".prospect:disabled"), showing: "Clover")
+      == if waiting == "now" { 0 } else { tab.count(css(".prospect"), showing: "Clover") }
+    tab.click("Close")
+    tab.click("Next day")
+  }
+}
+
+test "a pair that's resting is listed, and can't be chosen until tomorrow" {
+  var shop = Shop(1)
+  shop.turn_loose(shop.pair(0, 1, Map()).id)
+  tab = open_shop(shop)
+  tab.click("Prospects for Colonel Thrupp")
+  expect rows(tab)[0].ends_with("Ready in 1 day.") and tab.is_disabled(css(".couples button"))
+}
+
+fn on_day_two() -> Shop {
+  var shop = Shop(1)
+  for id in 0..2 { _ = shop.sell(id, id) }
+  _ = shop.next_day()
+  shop
+}
+
+test "the dealer's breeds are named only when the yard is no help" {
+  tab = open_shop(on_day_two())
+  expect read_prospects(tab, "Mr. Heron")
+    == ["Nan and Dowel 4 of 32 would suit, or all with 3 picks for 9 crowns. Ready now."]
+  tab.click("Prospects for Colonel Thrupp")
+  expect tab.is_visible("From the dealer")
+  expect rows(tab) == [
+    "Common Windsor, 25 crowns It could have a foal that suits with Bodger.",
+    "Highland Stag, 60 crowns It would suit by itself, with 4 drops of oil and 1 coat of polish. It could have a foal that suits with Nan, Dowel or Bodger.",
+    "Chapel Settle, 80 crowns It could have a foal that suits with Bodger.",
+  ]
+}
+
+test "open prospects follow what another tab does, and close if the customer goes home" {
+  var shop = on_day_two()
+  tab = open_shop(shop)
+  tab.click("Prospects for Granny Oake")
+  expect rows(tab)[0] == "Nan Needs 4 drops of oil."
+  shop.oil_joint(2, :part(:back, 0))
+  tab.store(:local, "shop", json.encode(shop))
+  expect rows(tab)[0] == "Nan Needs 3 drops of oil."
+
+  shop.oil_joint(2, :part(:back, 1))
+  for leg in 0..2 { shop.oil_joint(2, :part(:hind, leg)) }
+  _ = shop.sell(2, 4)
+  tab.store(:local, "shop", json.encode(shop))
+  expect tab.count(css("dialog[open]")) == 0
+  expect not read_prospects(tab, "Mr. Heron").any(row => row.contains("Nan"))
+}
+
+test "if nothing would do, the prospects say what it will take" {
+  tab = open_saved(json.encode(Shop(1)).replace(`"waiting":[0,1,2]`, `"waiting":[6]`))
+  tab.click("Prospects for Dot the Milkmaid")
+  expect rows(tab).is_empty()
+    and tab.is_visible("It will take more than one pairing, or a mutation.")
+}
