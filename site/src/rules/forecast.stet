@@ -20,7 +20,13 @@ pub fn Forecast.new(chair: Chair, customer: Customer) -> Forecast {
     coats: max(coats_to_win_over(chair.frame.seat.temper, customer.slouch) - chair.shine, 0),
   }
 
-  gripes = Trial(cared_for(chair, care), customer).gripes
+  // Polish makes no difference to a sitting, so only oil calls for another.
+  gripes = if care.drops.is_empty() {
+    trial.gripes.filter(gripe => gripe != :unfriendly)
+  } else {
+    Trial(cared_for(chair, care), customer).gripes
+  }
+
   Forecast { care, obstacles: gripes.filter(gripe => gripe.stops_sale) }
 }
 
@@ -38,5 +44,6 @@ pub fn Forecast.care_if_it_suits(self) -> Care? {
 
 // The care after which a chair would suit, or none if it wouldn't.
 pub fn care_to_suit(chair: Chair, customer: Customer) -> Care? {
+  if verdict.is_misfit(chair.frame, customer) { return none }
   Forecast(chair, customer).care_if_it_suits()
 }

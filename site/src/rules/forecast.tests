@@ -38,6 +38,16 @@ fn sitter_for(chair: Chair, number: Size) -> Customer {
   Customer { ..customer(number), height, wish: none }
 }
 
+test "a chair is a misfit just when a trial finds fault with its size or with what it lacks" (
+  seed: u16,
+  number: u8,
+) {
+  (frame, sitter) = (mongrel(seed), customer(number))
+  gripes = Trial(Chair { id: 0, name: "Peg", frame }, sitter).gripes
+  expect verdict.is_misfit(frame, sitter)
+    == gripes.any(gripe => gripe is :too_high | :too_low | :too_narrow | :no_back | :lacks_wish)
+}
+
 test "a chair sells after its care and not after less, or else after no care at all" {
   var suited = 0, needy = 0
   for seed in 0..600 {

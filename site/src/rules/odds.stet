@@ -3,7 +3,7 @@
 import ./breeding { Parent, Piece, Role, Way, Wishes, pieces, ways }
 import ./chair { Chair }
 import ./customers { Customer }
-import ./forecast { Care, Forecast }
+import ./forecast { Care, Forecast, care_to_suit }
 import ./verdict { Gripe }
 
 // A foal as it's born, with no oil or polish.
@@ -48,6 +48,16 @@ pub fn cares_of(all: [Outcome]) -> Cares {
   var cares = Cares()
   for outcome in all {
     cares[outcome.way] = outcome.forecast.care_if_it_suits() else continue
+  }
+
+  cares
+}
+
+// The same, but quicker, since it doesn't find out what's wrong with the others.
+pub fn cares_for_foals(mother: Parent, father: Parent, customer: Customer) -> Cares {
+  var cares = Cares()
+  for way in ways {
+    cares[way] = care_to_suit(foal(way, mother, father), customer) else continue
   }
 
   cares

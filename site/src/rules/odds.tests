@@ -32,6 +32,13 @@ test "a foal that's born with no mutation is one of those counted, and fares as 
   expect unmutated > 40
 }
 
+test "the quick way to the foals that suit finds the same as the full forecasts" {
+  herd = Shop(1).herd
+  (ma, pa) = (herd[each(0..3)].as_parent(), herd[each(3, 4)].as_parent())
+  sitter = customer(each(0..12))
+  expect cares_for_foals(ma, pa, sitter) == cares_of(outcomes(ma, pa, sitter))
+}
+
 test "the neediest foal has the most drops plus coats, and then the most drops" {
   cares = [
     Care { drops: [], coats: 2 },

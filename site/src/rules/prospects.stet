@@ -1,11 +1,11 @@
 // How a customer could be seated: on a chair in the yard, on a foal of two of them, or else with
 // the dealer's help.
-import ./breeding { Parent, Wishes }
+import ./breeding { Wishes }
 import ./breeds { Breed }
 import ./chair { Chair }
 import ./customers { Customer }
 import ./forecast { Care, care_to_suit }
-import ./odds { Cares, best_picks, cares_of, outcomes }
+import ./odds { best_picks, cares_for_foals }
 
 const most_pairs = 3
 
@@ -34,10 +34,6 @@ fn candidates(herd: [Chair], customer: Customer) -> List<Candidate> {
   herd
     .filter_map(chair => Candidate { chair, care: try care_to_suit(chair, customer) })
     .sorted_by(candidate => candidate.care.amount())
-}
-
-fn cares_for_foals(mother: Parent, father: Parent, customer: Customer) -> Cares {
-  cares_of(outcomes(mother, father, customer))
 }
 
 fn best_couples(herd: [Chair], customer: Customer) -> List<Couple> {

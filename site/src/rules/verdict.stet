@@ -3,6 +3,7 @@ import ./balance
 import ./chair { Chair }
 import ./customers { Customer, coats_to_win_over }
 import ./fit
+import ./frame { Frame }
 import ./sitting { Sitting }
 import ./skeleton { Skeleton }
 
@@ -84,6 +85,14 @@ pub fn heights_that_suit(customer: Customer) -> (Int, Int) {
 
   best = customer.best_seat_height()
   ((best - height_tolerated + 5).ceil_div(10), (best + height_tolerated - 4) / 10)
+}
+
+// Whether a frame is sure to be refused for its size or for what it lacks, which takes no sitting.
+pub fn is_misfit(frame: Frame, customer: Customer) -> Bool {
+  (frame.seat_height() - customer.best_seat_height()).abs() > height_tolerated
+    or frame.seat.width < customer.least_seat_width()
+    or frame.back_height() < customer.least_back_height()
+    or (customer.wish is some(wish) and not frame.has(wish))
 }
 
 pub fn takes_to(chair: Chair, customer: Customer) -> Bool {
