@@ -1,6 +1,7 @@
 import json
 import test_tabs { BrowserTab, css, open_tab, role, wait }
-import ./rules/shop { Shop }
+import ./rules/chair { Chair, name_for }
+import ./rules/shop { Refusal, Shop }
 
 with test_tabs
 
@@ -140,4 +141,18 @@ test "if nothing would do, the prospects say what it will take" {
   tab.click("Prospects for Dot the Milkmaid")
   expect rows(tab).is_empty()
     and tab.is_visible("It will take more than one pairing, or a mutation.")
+}
+
+test "a full yard of chairs that all need oil has ten prospects and three pairs, which fit a phone" {
+  herd = List.filled_by(10, id => Chair { ..Shop(1).herd[2], id, name: name_for(id) })
+  save = json.encode(on_day_two()).replace(json.encode(on_day_two().herd), json.encode(herd))
+  tab = open_saved(save)
+  tab.resize(320, 568)
+  tab.click("Prospects for Granny Oake")
+  expect rows(tab)[..10] == herd.map(chair => "{chair.name} Needs 4 drops of oil.")
+  expect tab.texts(css(".couples b"))
+    == ["Bramble and Tuffet", "Bramble and Nan", "Bramble and Dowel"]
+  expect not tab.overflows_horizontally(css(".prospects, .prospect"))
+  choose_row(tab, ".couples", "Bramble and Dowel")
+  expect tab.is_disabled("Pair them") and tab.is_visible(Refusal.yard_full.words)
 }

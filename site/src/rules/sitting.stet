@@ -66,7 +66,7 @@ pub fn Sitting.new(skeleton: Skeleton, oiled: [Joint], customer: Customer) -> Si
     instant.weight.grams == skeleton.weight().grams + 1000 * customer.kilos
   }
 
-  feet = skeleton.spots()
+  (feet, own_weight) = (skeleton.spots(), skeleton.weight())
   var instants = List<Instant>()
   for step in 0..=last_step {
     invariant instants.size == step
@@ -75,7 +75,7 @@ pub fn Sitting.new(skeleton: Skeleton, oiled: [Joint], customer: Customer) -> Si
       is_instant_of(instant, earlier, skeleton, oiled, customer)
     }
 
-    instants.push(instant_at(step, skeleton, feet, oiled, customer))
+    instants.push(instant_at(step, skeleton, feet, own_weight, oiled, customer))
     if instants[step].tips { break }
   }
 
@@ -86,10 +86,12 @@ fn instant_at(
   step: Int,
   skeleton: Skeleton,
   feet: [Spot],
+  own_weight: Weight,
   oiled: [Joint],
   customer: Customer,
 ) -> Instant {
   proved require 0 <= step <= last_step and feet == skeleton.spots()
+  proved require own_weight == skeleton.weight()
   claim result.tips == not balance.stands(feet, result.weight.over)
   claim is_instant_of(result, step, skeleton, oiled, customer)
 
@@ -100,7 +102,7 @@ fn instant_at(
     over: pose.center().spot(),
   }
 
-  weight = balance.combine([skeleton.weight(), sitter])
+  weight = balance.combine([own_weight, sitter])
   on_feet = balance.loads(feet, weight)
   loading = Loading {
     pose,

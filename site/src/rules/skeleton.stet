@@ -23,10 +23,21 @@ pub data Member {
 // Where a leg's load reaches the floor. A leg that's alone on its runner has two, one at each tip.
 pub data Foot { leg: Joint, spot: Spot }
 
+// How the members share their loads. It's worked out once, since every instant of a trial asks.
+// Each list has an item for each member, and `legs_joined` has the positions of a rung's two legs.
+pub data Bracing {
+  legs_joined: List<(Size, Size)?>,
+  rungs_held: List<Int>,
+  leg_height: Int,
+  posts: Int,
+  rails_and_spindles: Int,
+}
+
 pub type Skeleton {
   pub readonly frame: Frame,
   pub readonly members: List<Member>,
   pub readonly feet: List<Foot>,
+  pub readonly bracing: Bracing,
 }
   // Every part of the frame is in the room, and nothing else is.
   claim every place: Place {
@@ -104,21 +115,35 @@ pub fn Skeleton.new(frame: Frame) -> Skeleton {
     }
   }
 
-  Skeleton { frame, members, feet }
+  Skeleton { frame, members, feet, bracing: Bracing(frame, members) }
+}
+
+fn Bracing.new(frame: Frame, members: [Member]) -> Bracing {
+  legs_joined = members.map(member => legs_joined_by(member, members))
+  Bracing {
+    legs_joined,
+    rungs_held: List.filled_by(members.size, at => {
+      legs_joined.count(legs => legs is some((near, far)) and (near == at or far == at))
+    }),
+    leg_height: frame.leg_height(),
+    posts: frame.count(:post),
+    rails_and_spindles: frame.count(:rail) + frame.count(:spindle),
+  }
+}
+
+fn legs_joined_by(rung: Member, members: [Member]) -> (Size, Size)? {
+  if rung.shape.kind is not :rung | :stretcher { return none }
+  level = F64(rung.shape.level) / 100.0
+  near = members.find_where(leg => leg.joint == rung.holder) else panic("a rung grows from a leg")
+  far = members.find_where(leg => leg.shape.kind == :leg and leg.curve.at(level) == rung.curve.to)
+    else panic("a rung ends on a leg")
+  (near, far)
 }
 
 pub fn Skeleton.spots(self) -> List<Spot> { @feet.map(foot => foot.spot) }
 
 pub fn Skeleton.member(self, joint: Joint) -> read Member {
   @members[@members.find_where(member => member.joint == joint) else panic("there's no such part")]
-}
-
-// The leg that holds the far end of a rung.
-pub fn Skeleton.far_holder(self, rung: Member) -> Joint {
-  level = F64(rung.shape.level) / 100.0
-  @members.first_where(
-    leg => leg.shape.kind == :leg and leg.curve.at(level) == rung.curve.to
-  )?.joint else panic("a rung ends on a leg")
 }
 
 // Whether some leg has no paw, and doesn't stand on a runner.

@@ -29,9 +29,9 @@ pub fn stresses(skeleton: Skeleton, loading: Loading, oiled: [Joint]) -> List<St
   claim every i, member in skeleton.members { result[i + 1].joint == member.joint }
 
   seat = stress(:seat, loading.sitter_kilos, seat_effort(skeleton, loading), oiled)
-  [seat] + skeleton.members.map(member => {
-    kilos = load_on(member, skeleton, loading)
-    stress(member.joint, kilos, effort(member, kilos, skeleton, loading), oiled)
+  [seat] + List.filled_by(skeleton.members.size, at => {
+    kilos = load_on(at, skeleton, loading)
+    stress(skeleton.members[at].joint, kilos, effort(at, kilos, skeleton, loading), oiled)
   })
 }
 
@@ -69,17 +69,18 @@ fn seat_effort(skeleton: Skeleton, loading: Loading) -> F64 {
     / (12.5 * F64(seat.thickness).powi(2) * seat.wood.strength)
 }
 
-fn load_on(member: Member, skeleton: Skeleton, loading: Loading) -> F64 {
-  frame = skeleton.frame
+// Here and below, `at` is a position in the skeleton's members.
+fn load_on(at: Size, skeleton: Skeleton, loading: Loading) -> F64 {
+  member = skeleton.members[at]
   upper_body = loading.sitter_kilos * upper_body_share
   on_back = upper_body * max(-loading.pose.spine.z, 0.0)
   match member.shape.kind {
     :leg => load_on_leg(member.joint, skeleton, loading)
     :paw => load_on_paw(member, skeleton, loading)
     :runner => load_on_runner(member, skeleton, loading)
-    :rung | :stretcher => load_on_rung(member, skeleton, loading)
-    :post => on_back / F64(frame.count(:post))
-    :rail | :spindle => on_back / F64(frame.count(:rail) + frame.count(:spindle))
+    :rung | :stretcher => load_on_rung(at, skeleton, loading)
+    :post => on_back / F64(skeleton.bracing.posts)
+    :rail | :spindle => on_back / F64(skeleton.bracing.rails_and_spindles)
     :stump | :armrest => 0.6 * upper_body * max(loading.pose.spine.x * member.root.x.sign(), 0.0)
     :antler => 0.0
   }
@@ -90,17 +91,14 @@ fn load_on_leg(leg: Joint, skeleton: Skeleton, loading: Loading) -> F64 {
 }
 
 // A rung takes its load from whichever of its two legs is being bent harder.
-fn load_on_rung(rung: Member, skeleton: Skeleton, loading: Loading) -> F64 {
-  bending = max(
-    bending_of(rung.holder, skeleton, loading),
-    bending_of(skeleton.far_holder(rung), skeleton, loading),
-  )
-
-  bending * rung_share / (F64(skeleton.frame.leg_height()) / 2.0)
+fn load_on_rung(at: Size, skeleton: Skeleton, loading: Loading) -> F64 {
+  (near, far) = skeleton.bracing.legs_joined[at] else panic("a rung joins two legs")
+  bending = max(bending_of(near, skeleton, loading), bending_of(far, skeleton, loading))
+  bending * rung_share / (F64(skeleton.bracing.leg_height) / 2.0)
 }
 
-fn bending_of(leg: Joint, skeleton: Skeleton, loading: Loading) -> F64 {
-  load_on_leg(leg, skeleton, loading) * leverage(skeleton.member(leg), skeleton, loading)
+fn bending_of(at: Size, skeleton: Skeleton, loading: Loading) -> F64 {
+  load_on_leg(skeleton.members[at].joint, skeleton, loading) * leverage(at, skeleton, loading)
 }
 
 // A paw whose leg stands on a runner isn't a foot, and bears nothing.
@@ -130,25 +128,23 @@ fn load_on_feet(skeleton: Skeleton, loading: Loading, counts: fn(Foot) -> Bool) 
 
 // How many millimeters of leverage the load has on a leg. Splay and a bent knee add to it, and
 // rungs take some away.
-fn leverage(leg: Member, skeleton: Skeleton, loading: Loading) -> F64 {
+fn leverage(at: Size, skeleton: Skeleton, loading: Loading) -> F64 {
+  leg = skeleton.members[at]
   splay = (leg.curve.to - leg.curve.from).on_floor().length()
   racking = (least_shove + loading.shove) * leg.curve.from.y
-  rungs = skeleton.members.count(rung => {
-    rung.shape.kind is :rung | :stretcher
-      and (rung.holder == leg.joint or skeleton.far_holder(rung) == leg.joint)
-  })
-
+  rungs = skeleton.bracing.rungs_held[at]
   (splay + leg.curve.bow.length() + racking) / (1.0 + rung_share * F64(rungs))
 }
 
 // The load on a member as a fraction of what makes it creak. The constants were chosen so that a
 // Windsor is comfortable under 60 kg and in trouble under 100.
-fn effort(member: Member, kilos: F64, skeleton: Skeleton, loading: Loading) -> F64 {
+fn effort(at: Size, kilos: F64, skeleton: Skeleton, loading: Loading) -> F64 {
+  member = skeleton.members[at]
   against_pressing = F64(member.shape.girth).powi(2) * member.shape.wood.strength
   against_bending = against_pressing * F64(member.shape.girth)
   span = member.curve.span()
   match member.shape.kind {
-    :leg => kilos * leverage(member, skeleton, loading) / (0.047 * against_bending)
+    :leg => kilos * leverage(at, skeleton, loading) / (0.047 * against_bending)
     :runner => kilos * runner_overhang / (0.12 * against_bending)
     :post | :stump => kilos * min(span, 420.0) / (0.14 * against_bending)
     :rail => kilos * span / (0.04 * against_bending)
