@@ -2,7 +2,7 @@
 // Stet's own guard doesn't cover keys, or two presses that the browser counts apart.
 import widgets/dialog
 
-const double_press_time = 500ms
+pub const double_press_time = 500ms
 
 // How many pixels a finger may stray between the two halves.
 const double_press_reach = 16.0
@@ -15,8 +15,12 @@ fn press_of(click: PointerEvent) -> Press {
   if click.click_count == 0 { :keyboard } else { :pointer(click.client_x, click.client_y) }
 }
 
-// A button that brings up an announcement passes its click to this.
+// A button that brings up an announcement or the mate dialog passes its click to this.
 pub fn note_press(click: PointerEvent) { @opening_press = press_of(click) }
+
+pub fn repeats_opening_press(click: PointerEvent) -> Bool {
+  are_alike(@opening_press, press_of(click))
+}
 
 fn are_alike(first: Press, second: Press) -> Bool {
   match (first, second) {

@@ -1,6 +1,7 @@
 // All about the chair that's chosen in the yard.
 import icons { Icon }
 import ./anatomy { Anatomy }
+import ./announcement
 import ./art/furniture { Portrait, Tints }
 import ./care { PolishButton }
 import ./game
@@ -18,6 +19,11 @@ pub view ChairCard(chair: Chair) {
   var part: Joint? = none
 
   live tints = highlighted(if @shows_parentage { lineage.tints(chair) } else { Tints() }, @part)
+
+  fn find_mate(click: PointerEvent) {
+    announcement.note_press(click)
+    @is_pairing = true
+  }
 
   <aside class="sheet chair-card" aria-label="About {chair.name}">
     <hgroup>
@@ -40,7 +46,7 @@ pub view ChairCard(chair: Chair) {
       </div>
     }
     <div class="actions" id="chair-actions">
-      <button class="primary" disabled={not chair.can_breed()} on.click={@is_pairing = true}>
+      <button class="primary" disabled={not chair.can_breed()} on.click={find_mate(event)}>
         <Icon name={icons.heart}/>
         if chair.can_breed() {
           "Find a mate"

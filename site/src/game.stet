@@ -25,6 +25,9 @@ pub var screen = Screen.yard
 var chosen_id: Size? = none
 var sitter_number: Size? = none
 
+// A trial starts afresh when this changes, even if it's of the same chair and customer.
+pub var trials_started = 0
+
 // The sale that has just been made, until its buyer is waved off.
 pub var fresh_sale: Sale? = none
 
@@ -45,6 +48,12 @@ pub fn go_to(screen: Screen) { @screen = screen }
 pub fn invite(number: Size) {
   @sitter_number = number
   @screen = :floor
+}
+
+pub fn start_trial(id: Size, number: Size) {
+  choose(id)
+  invite(number)
+  @trials_started += 1
 }
 
 pub fn next_day() {

@@ -54,6 +54,7 @@ pub view Pairing(mother: Chair, mate: Size? = none, picks: Wishes = Wishes(), on
 view Courtship(mother: Chair, first_mate: Size?, first_picks: Wishes, on.birth: Newborn, on.close) {
   var father_id = first_mate
   var wishes = first_picks
+  var is_fresh = true
 
   live suitors = game.shop.herd.filter(chair => chair.id != mother.id and chair.can_breed())
   live father = @suitors.first_where(chair => chair.id == @father_id) else @suitors.first()
@@ -66,7 +67,14 @@ view Courtship(mother: Chair, first_mate: Size?, first_picks: Wishes, on.birth: 
     none
   }
 
+  task wait_out_double_press {
+    await sleep(announcement.double_press_time)
+    @is_fresh = false
+  }
+
   fn pair(click: PointerEvent) {
+    // The button may have appeared under the one that opened the dialog.
+    if @is_fresh and announcement.repeats_opening_press(click) { return }
     announcement.note_press(click)
     mate = @father else return
     if game.pair(mother.id, mate.id, @wishes) is some(foal) { on.birth(foal) }

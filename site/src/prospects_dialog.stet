@@ -1,5 +1,6 @@
 // The dialog that lists the chairs, pairs and breeds that could seat one customer.
 import widgets/dialog
+import ./announcement
 import ./art/furniture { Portrait }
 import ./game
 import ./pairing { Pairing }
@@ -16,8 +17,7 @@ pub view ProspectsDialog(number: Size, on.close) {
   live person = customer(number)
 
   fn try_out(id: Size) {
-    game.choose(id)
-    game.invite(number)
+    game.start_trial(id, number)
     on.close()
   }
 
@@ -88,8 +88,13 @@ view CandidateRow(candidate: Candidate, on.choose) {
 view CoupleRow(couple: Couple, on.choose) {
   live days = couple.days_until_ready()
 
+  fn choose(click: PointerEvent) {
+    announcement.note_press(click)
+    on.choose()
+  }
+
   <li>
-    <button class="prospect" disabled={@days > 0} on.click={on.choose()}>
+    <button class="prospect" disabled={@days > 0} on.click={choose(event)}>
       <Portrait frame={couple.mother.frame} shine={couple.mother.shine}/>
       <Portrait frame={couple.father.frame} shine={couple.father.shine}/>
       <span>

@@ -156,3 +156,39 @@ test "a full yard of chairs that all need oil has ten prospects and three pairs,
   choose_row(tab, ".couples", "Bramble and Dowel")
   expect tab.is_disabled("Pair them") and tab.is_visible(Refusal.yard_full.words)
 }
+
+test "a double press on a pair doesn't pair them, though Pair them appears under it" {
+  tab = open_shop(Shop(4))
+  tab.resize(390, 500)
+  pair = css(".couples button", showing: "Tuffet and Nan")
+  tab.click("Prospects for Young Alfie")
+  tab.click(pair)
+  button = tab.bounding_box("Pair them for 6 crowns")
+  tab.click("Not today")
+
+  tab.click("Prospects for Young Alfie")
+  (x, y) = (button.x + button.width / 2.0, button.y + button.height / 2.0)
+  tab.hover(pair)
+  row = tab.bounding_box(pair)
+  tab.point_at(pair, x - row.x, y - row.y)
+  for pause in [200ms, 1s] {
+    tab.pointer_down()
+    tab.pointer_up()
+    wait(pause)
+    expect tab.is_visible("Pair them for 6 crowns") and tab.is_visible("20 crowns")
+  }
+
+  tab.pointer_down()
+  tab.pointer_up()
+  expect tab.is_visible("Say hello to Clover")
+}
+
+test "choosing the chair that has just been tried starts its trial again, with no Sell to press" {
+  tab = open_tab("/")
+  tab.click("Seat Miss Pim")
+  wait(3s)
+  expect tab.is_visible("Sell Bramble for 30 crowns")
+  tab.click("Prospects for Miss Pim")
+  choose_row(tab, ".candidates", "Bramble")
+  expect tab.is_visible("Let me just settle…") and not tab.is_visible("Sell Bramble for 30 crowns")
+}

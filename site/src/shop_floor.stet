@@ -24,7 +24,7 @@ pub view ShopFloor() {
   <div class="shop-floor">
     match (@chair, game.sitter) {
       (some(chair), some(number)) => {
-        <TrialSitting key={(chair.id, number)} chair={chair} number={number}/>
+        <TrialSitting key={(chair.id, number, game.trials_started)} chair={chair} number={number}/>
         <ChairPicker
           label="Chairs to try"
           chairs={@grown}
