@@ -99,6 +99,8 @@ h1, h2, h3 { color: var(--ink); font-family: var(--font-heading); letter-spacing
 
 dialog { background: var(--paper); color: var(--ink); }
 
+dialog h2:focus { outline: none; }
+
 dialog.instructions {
   width: min(600px, 100vw - 24px);
   max-width: none;
@@ -107,4 +109,9 @@ dialog.instructions {
   dl { display: grid; grid-template-columns: auto 1fr; gap: 10px 16px; }
   dt { color: var(--green); font: 700 1.1rem var(--font-heading); }
   dd { margin: 0; }
+
+  @media (width < 640px) {
+    dl { grid-template-columns: minmax(0, 1fr); gap: 2px; }
+    dd { margin-bottom: 8px; }
+  }
 }

@@ -37,7 +37,8 @@ pub fn advice_for(shop: Shop) -> Str {
 
 pub view Instructions(on.close) {
   <dialog.Dialog class="instructions" aria-label="How to keep chairs" on.close={on.close()}>
-    <h2>"How to keep chairs"</h2>
+    // If the button had the focus, a phone would open this at its end.
+    <h2 tabindex="-1" autofocus>"How to keep chairs"</h2>
     <p>
       "There are {villager_count} villagers with nothing to sit on. See how few days it takes you to seat them all."
     </p>
@@ -53,6 +54,14 @@ pub view Instructions(on.close) {
       <dt>"Breed"</dt>
       <dd>
         "A foal takes its seat, forelegs, hind legs, back and arms each whole from one parent, and may add a mutation or two. A chair can have one foal a day."
+      </dd>
+      <dt>"Odds"</dt>
+      <dd>
+        "A chair would suit someone if they'd buy it once it's grown and has had its care: oil on each joint that creaks, and polish to win it over. A pair's pieces can fall in 32 ways, and each pick halves them. As you find a mate, you're told how many would suit each customer, leaving out mutations. “Pick for them” makes the fewest picks that leave only foals that suit."
+      </dd>
+      <dt>"Prospects"</dt>
+      <dd>
+        "A customer's prospects list the chairs that would suit them, and the three best pairs to breed from. If there are none, they name the dealer's breeds that would help. Looking is free."
       </dd>
       <dt>"Sell"</dt>
       <dd>

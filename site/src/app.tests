@@ -44,8 +44,11 @@ test "the advice follows what the shopkeeper has done" {
 
 test "the instructions open and close" {
   tab = open_tab("/")
+  tab.resize(390, 844)
   tab.click("How to play")
+  expect tab.bounding_box(css(".instructions h2")).y > 0.0
   expect tab.is_visible(role(:heading, "How to keep chairs"))
+  expect tab.texts(css(".instructions dt")) == ["Try", "Tend", "Breed", "Odds", "Prospects", "Sell"]
   tab.click("Back to the chairs")
   expect not tab.is_visible(role(:heading, "How to keep chairs"))
 }

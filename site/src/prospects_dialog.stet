@@ -31,7 +31,9 @@ pub view ProspectsDialog(number: Size, on.close) {
     <Pairing mother={mother} mate={couple.father.id} picks={couple.picks} on.close={on.close()}/>
   } else if game.shop.waiting.has(number) {
     <dialog.Dialog class="prospects" aria-label="{@person.name}'s prospects" on.close={on.close()}>
-      <hgroup><h2>"{@person.name}'s prospects"</h2><p>{queue.needs(@person)}</p></hgroup>
+      <hgroup>
+        <h2 tabindex="-1" autofocus>"{@person.name}'s prospects"</h2><p>{queue.needs(@person)}</p>
+      </hgroup>
       <Lists person={@person} on.try_out={try_out(value)} on.court={court(value)}/>
       <footer><button on.click={on.close()}>"Close"</button></footer>
     </dialog.Dialog>
