@@ -35,6 +35,11 @@ pub spec fn is_sum_of(whole: Weight, one: Weight, other: Weight) -> Bool {
   whole.grams == one.grams + other.grams and 0 <= across < whole.grams and 0 <= along < whole.grams
 }
 
+pub proof fn has_one_sum(whole: Weight, again: Weight, one: Weight, other: Weight) {
+  require is_sum_of(whole, one, other) and is_sum_of(again, one, other)
+  claim whole == again
+}
+
 // Twice the area of a triangle. It's negative if the corners go round the other way.
 fn area(a: Spot, b: Spot, c: Spot) -> Int { (b.x - a.x) * (c.z - a.z) - (b.z - a.z) * (c.x - a.x) }
 

@@ -31,6 +31,7 @@ pub type Sitting { pub readonly feet: List<Spot>, pub readonly instants: List<In
   // Only a fall cuts a sitting short.
   claim @instants.size == last_step + 1
     or (@instants.size > 0 and @instants[@instants.size - 1].tips)
+  claim @instants.size <= last_step + 1
 
 // Whether this is that customer's sitting on that chair, with those joints oiled.
 pub spec fn Sitting.is_of(self, skeleton: Skeleton, oiled: [Joint], customer: Customer) -> Bool {
@@ -52,8 +53,10 @@ spec fn is_instant_of(
   shove = customer.slouch.shove * slouched
   loading = Loading { pose, sitter_kilos: sitter.kilos(), shove, on_feet }
   identical(pose, Pose(customer, skeleton.frame, slouched))
+    and skeleton.weight() returns _
     and balance.is_sum_of(weight, skeleton.weight(), sitter)
     and identical(on_feet, balance.loads(skeleton.spots(), weight))
+    and strain.stresses(skeleton, loading, oiled) returns _
     and identical(stresses, strain.stresses(skeleton, loading, oiled))
 }
 
@@ -91,7 +94,7 @@ fn instant_at(
   customer: Customer,
 ) -> Instant {
   proved require 0 <= step <= last_step and feet == skeleton.spots()
-  proved require own_weight == skeleton.weight()
+  proved require skeleton.weight() returns _ and own_weight == skeleton.weight()
   claim result.tips == not balance.stands(feet, result.weight.over)
   claim is_instant_of(result, step, skeleton, oiled, customer)
 
@@ -113,6 +116,46 @@ fn instant_at(
 
   stresses = strain.stresses(skeleton, loading, oiled)
   Instant { pose, weight, tips: not balance.stands(feet, weight.over), on_feet, stresses }
+}
+
+// Whether two instants differ only in the strain on joints that are oiled in one and not the other.
+pub spec fn differ_only_by_oil(
+  one: Instant,
+  oiled: [Joint],
+  other: Instant,
+  others: [Joint],
+) -> Bool {
+  one.tips == other.tips
+    and one.stresses.size == other.stresses.size
+    and every i, stress in one.stresses {
+      stress.joint == other.stresses[i].joint
+        and if oiled.has(stress.joint) == others.has(stress.joint) {
+          stress.strain == other.stresses[i].strain
+        }
+    }
+}
+
+pub proof fn oil_changes_nothing_else(
+  skeleton: Skeleton,
+  customer: Customer,
+  one: Sitting,
+  oiled: [Joint],
+  other: Sitting,
+  others: [Joint],
+  step: Size,
+) {
+  require one.is_of(skeleton, oiled, customer) and other.is_of(skeleton, others, customer)
+  require step < one.instants.size and step < other.instants.size
+  claim differ_only_by_oil(one.instants[step], oiled, other.instants[step], others)
+
+  (this, that) = (one.instants[step], other.instants[step])
+  prove is_instant_of(this, step, skeleton, oiled, customer)
+  prove is_instant_of(that, step, skeleton, others, customer)
+  sitter = Weight { grams: customer.kilos * 125 * min(step, 8), over: this.pose.center().spot() }
+  balance.has_one_sum(this.weight, that.weight, skeleton.weight(), sitter)
+  shove = customer.slouch.shove * (F64(max(step - 8, 0)) / 32.0)
+  loading = Loading { pose: this.pose, sitter_kilos: sitter.kilos(), shove, on_feet: this.on_feet }
+  strain.oil_stays_on_its_joint(skeleton, loading, oiled, others)
 }
 
 pub fn Sitting.tips(self) -> Bool { @instants.any(instant => instant.tips) }

@@ -1,6 +1,6 @@
 // What a customer makes of a chair once they've sat in it.
 import ./balance
-import ./chair { Chair }
+import ./chair { Chair, Shine }
 import ./customers { Customer, coats_to_win_over }
 import ./fit
 import ./frame { Frame }
@@ -89,6 +89,19 @@ pub fn heights_that_suit(customer: Customer) -> (Int, Int) {
 
 // Whether a frame is sure to be refused for its size or for what it lacks, which takes no sitting.
 pub fn is_misfit(frame: Frame, customer: Customer) -> Bool {
+  claim result
+    == (fit.extra_height(frame, customer).abs() > 45
+      or not fit.is_wide_enough(frame, customer)
+      or not fit.has_back_enough(frame, customer)
+      or not fit.grants_wish(frame, customer))
+
+  prove frame.seat_height() - customer.best_seat_height() == fit.extra_height(frame, customer)
+  prove (frame.seat.width >= customer.least_seat_width()) == fit.is_wide_enough(frame, customer)
+  prove (frame.back_height() >= customer.least_back_height())
+    == fit.has_back_enough(frame, customer)
+  prove (customer.wish is some(wanted) and not frame.has(wanted))
+    == not fit.grants_wish(frame, customer)
+
   (frame.seat_height() - customer.best_seat_height()).abs() > height_tolerated
     or frame.seat.width < customer.least_seat_width()
     or frame.back_height() < customer.least_back_height()
@@ -106,7 +119,8 @@ pub type Trial {
   pub readonly gripes: List<Gripe>,
 }
   // The weights and strains are those of this customer on this chair, oiled as it is.
-  claim @sitting.is_of(Skeleton(@chair.frame), @chair.oiled, @customer)
+  claim Skeleton(@chair.frame) returns _
+    and @sitting.is_of(Skeleton(@chair.frame), @chair.oiled, @customer)
   // The customer names everything that bothered them, and nothing that didn't.
   claim every gripe: Gripe {
     @gripes.has(gripe) == is_fair(gripe, @chair, @customer, @sitting)
@@ -115,8 +129,20 @@ pub type Trial {
 pub fn Trial.new(chair: Chair, customer: Customer) -> Trial {
   claim result.chair == chair and result.customer == customer
   claim result.sitting.feet == Skeleton(chair.frame).spots()
+  claim identical(result.sitting, Sitting(Skeleton(chair.frame), chair.oiled, customer))
 
-  sitting = Sitting(Skeleton(chair.frame), chair.oiled, customer)
+  judged(chair, customer, Sitting(Skeleton(chair.frame), chair.oiled, customer))
+}
+
+// The same trial of a chair that has more or less polish.
+pub fn Trial.polished(take self, shine: Shine) -> Trial {
+  judged(Chair { ..@chair, shine }, @customer, @sitting)
+}
+
+fn judged(chair: Chair, customer: Customer, take sitting: Sitting) -> Trial {
+  proved require Skeleton(chair.frame) returns _
+    and sitting.is_of(Skeleton(chair.frame), chair.oiled, customer)
+
   gripes = Gripe.all.filter(gripe => bothers(gripe, chair, customer, sitting))
   Trial { chair, customer, sitting, gripes }
 }
