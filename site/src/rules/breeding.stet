@@ -81,6 +81,11 @@ pub fn breed(mother: Parent, father: Parent, wishes: Wishes, edit rng: Rng) -> F
 
 // A foal as it would be with no mutations.
 pub fn cross(mother: Parent, father: Parent, wishes: Wishes, edit rng: Rng) -> Frame {
+  // It's one of the foals that the odds count.
+  claim any counted in ways {
+    counted.grants(wishes) and result == counted.frame(mother, father)
+  }
+
   way = Way {
     seat: donor(:seat, wishes, edit rng),
     fore: donor(:assembly(:fore), wishes, edit rng),
@@ -89,6 +94,7 @@ pub fn cross(mother: Parent, father: Parent, wishes: Wishes, edit rng: Rng) -> F
     arms: donor(:assembly(:arms), wishes, edit rng),
   }
 
+  prove ways.has(way) by { every_way_is_listed(way) }
   way.frame(mother, father)
 }
 
@@ -107,6 +113,8 @@ pub const ways: List<Way> = List.filled_by(32, number => Way {
   back: Role.all[number / 2 % 2],
   arms: Role.all[number % 2],
 })
+
+pub proof fn every_way_is_listed(way: Way) { claim ways.has(way) }
 
 fn Way.donor_of(self, piece: Piece) -> Role {
   match piece {

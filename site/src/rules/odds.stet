@@ -15,6 +15,10 @@ pub data Outcome { way: Way, forecast: Forecast }
 
 // What a customer would make of each of a pair's 32 foals.
 pub fn outcomes(mother: Parent, father: Parent, customer: Customer) -> List<Outcome> {
+  claim result.size == ways.size and every i, outcome in result {
+    outcome.way == ways[i] and outcome.forecast == Forecast(foal(ways[i], mother, father), customer)
+  }
+
   ways.map(way => Outcome { way, forecast: Forecast(foal(way, mother, father), customer) })
 }
 
@@ -25,17 +29,38 @@ pub data Odds { foals: Int, suiting: Int, obstacles: List<Tally>, neediest: Care
 
 // The odds among the foals that the picks leave.
 pub fn Odds.new(all: [Outcome], wishes: Wishes) -> Odds {
-  left = all.filter(outcome => outcome.way.grants(wishes)).map(outcome => outcome.forecast)
-  cares = left.filter_map(forecast => forecast.care_if_it_suits())
+  spec remaining = all.filter(it => it.way.grants(wishes))
+  claim result.foals == remaining.size
+  claim result.suiting == remaining.count(it => it.forecast.obstacles.is_empty())
+  claim every tally in result.obstacles {
+    tally.foals == remaining.count(it => it.forecast.obstacles.has(tally.obstacle))
+  }
+
+  claim every i in 1..result.obstacles.size {
+    result.obstacles[i - 1].foals >= result.obstacles[i].foals
+  }
+
+  // Care is shown only if every foal would suit, and none of them needs more.
+  claim if result.neediest is some(care) {
+    every it in all {
+      if it.way.grants(wishes) {
+        it.forecast.obstacles.is_empty() and it.forecast.care.amount() <= care.amount()
+      }
+    }
+  }
+
+  left = all.filter(it => it.way.grants(wishes))
+  suiting = left.count(it => it.forecast.obstacles.is_empty())
+  is_sure = left.all(it => it.forecast.obstacles.is_empty())
   tallies = Gripe.all.map(obstacle => {
-    Tally { obstacle, foals: left.count(forecast => forecast.obstacles.has(obstacle)) }
+    Tally { obstacle, foals: left.count(it => it.forecast.obstacles.has(obstacle)) }
   })
 
   Odds {
     foals: left.size,
-    suiting: cares.size,
+    suiting,
     obstacles: tallies.filter(tally => tally.foals > 0).sorted_by(tally => -tally.foals),
-    neediest: if cares.size == left.size { neediest(cares) } else { none },
+    neediest: if is_sure { neediest(left.map(it => it.forecast.care)) } else { none },
   }
 }
 
@@ -45,6 +70,12 @@ fn neediest(cares: [Care]) -> Care? { cares.max_by(care => (care.amount(), care.
 pub type Cares = Map<Way, Care>
 
 pub fn cares_of(all: [Outcome]) -> Cares {
+  claim every way, care in result {
+    any outcome in all {
+      outcome.way == way and outcome.forecast.care_if_it_suits() == care
+    }
+  }
+
   var cares = Cares()
   for outcome in all {
     cares[outcome.way] = outcome.forecast.care_if_it_suits() else continue
@@ -55,6 +86,10 @@ pub fn cares_of(all: [Outcome]) -> Cares {
 
 // The same, but quicker, since it doesn't find out what's wrong with the others.
 pub fn cares_for_foals(mother: Parent, father: Parent, customer: Customer) -> Cares {
+  claim every way in ways {
+    result.get(way) == care_to_suit(foal(way, mother, father), customer)
+  }
+
   var cares = Cares()
   for way in ways {
     cares[way] = care_to_suit(foal(way, mother, father), customer) else continue
@@ -84,6 +119,17 @@ fn with_pick(take picks: Wishes, piece: Piece, role: Role) -> Wishes {
 // The fewest picks that make every remaining foal suit, and of those the ones whose neediest foal
 // needs least. It's none if no foal would suit.
 pub fn best_picks(cares: Cares) -> Wishes? {
+  // Nobody pays for picks that could still give a foal that doesn't suit.
+  claim if result is some(best) {
+    every way in ways { not way.grants(best) or cares.has(way) }
+  }
+
+  claim every other in all_picks {
+    if every way in ways { not way.grants(other) or cares.has(way) } {
+      result is some(best) and best.size <= other.size
+    }
+  }
+
   all_picks
     .filter(picks => ways.all(way => not way.grants(picks) or cares.has(way)))
     .min_by(picks => (picks.size, most_care(cares, picks)))

@@ -31,6 +31,16 @@ pub fn Prospects.new(herd: [Chair], customer: Customer) -> Prospects {
 }
 
 fn candidates(herd: [Chair], customer: Customer) -> List<Candidate> {
+  claim every it in result {
+    herd.has(it.chair) and care_to_suit(it.chair, customer) == it.care
+  }
+
+  claim every chair in herd {
+    care_to_suit(chair, customer) is none or any it in result { it.chair == chair }
+  }
+
+  claim every i in 1..result.size { result[i - 1].care.amount() <= result[i].care.amount() }
+
   herd
     .filter_map(chair => Candidate { chair, care: try care_to_suit(chair, customer) })
     .sorted_by(candidate => candidate.care.amount())
