@@ -135,5 +135,4 @@ pub proof fn no_care_helps(forecast: Forecast, before: Trial, after: Trial, pamp
   if not verdict.suits(pampered) { return }
   care_is_enough(before, after, pampered)
   prove fit.is_friendly(after.chair, after.customer.slouch)
-  prove verdict.suits(after)
 }

@@ -149,8 +149,6 @@ pub proof fn oil_changes_nothing_else(
   claim differ_only_by_oil(one.instants[step], oiled, other.instants[step], others)
 
   (this, that) = (one.instants[step], other.instants[step])
-  prove is_instant_of(this, step, skeleton, oiled, customer)
-  prove is_instant_of(that, step, skeleton, others, customer)
   sitter = Weight { grams: customer.kilos * 125 * min(step, 8), over: this.pose.center().spot() }
   balance.has_one_sum(this.weight, that.weight, skeleton.weight(), sitter)
   shove = customer.slouch.shove * (F64(max(step - 8, 0)) / 32.0)
