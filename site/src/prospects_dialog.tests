@@ -91,6 +91,14 @@ test "choosing a pair opens the mate dialog with its picks, and the foal is then
   }
 }
 
+test "the focus goes back to the customer when their prospects are done with" {
+  tab = open_tab("/")
+  tab.click("Prospects for Miss Pim")
+  if each(false, true) { choose_row(tab, ".couples", "Bramble and Nan") }
+  tab.press("escape")
+  expect tab.count(css("dialog[open]")) == 0 and tab.is_focused("Prospects for Miss Pim")
+}
+
 test "a pair that's resting is listed, and can't be chosen until tomorrow" {
   var shop = Shop(1)
   shop.turn_loose(shop.pair(0, 1, Map()).id)
