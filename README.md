@@ -28,6 +28,8 @@ tried only in Chromium.
   of its chairs share a name or an id, it still opens, and the page can take one for the other.
 - Each sale adds about 2.7 KB to a store of about 5 MB, so after some 1,800 the page will say that it
   can't save.
+- Prospects hold a trial for each foal that's the right size. With ten chairs they opened in 0.2 s for
+  mongrels, and in 0.6 s when every foal needed oil. Ten such chairs with 48 rungs added to each took 1.9 s.
 - A browser that's killed can lose the last minute of play.
 
 ## The rules, and how far they're checked
@@ -82,6 +84,21 @@ only tested. Nobody has listened to the sounds.
   advice after a fall. That includes that a rung is strained alike from either of its legs, and that no
   runner bears less than its heavier tip.
 
+**A forecast is true, and looking changes nothing.**
+- Proved: a chair's care is one drop for each dry joint that creaks, and the fewest further coats that win
+  it over. Its obstacles are just the gripes that stop a sale after that care, and it gets an offer if it
+  has none. If it has any, no further oil or polish gets it one.
+- Proved: before it mutates, a foal is one of the 32 that are forecast, and one that its picks leave. The
+  odds give the number of those that are left, of those that would suit, and of those with each obstacle
+  that's named, commonest first. If care is shown, they all suit, and none needs more drops plus coats.
+- Proved: picks that are made for a customer leave only foals that suit, and no fewer would, of the sets
+  that are tried. Only tested: that those are all 243, that the choice among equals goes by care and then
+  by the fixed rule, that no foal is counted twice, and which foals a pick leaves.
+- Proved: the chairs that are found for a customer's prospects are those that would suit, each with its
+  care, least first. Only tested, against a slow model: the pairs, the dealer's breeds, and all the ties.
+- Only tested: that no obstacle is left unnamed, when a pair is ready, and all of the words. Also that
+  looking leaves the save as it was, and that 200 shops bear the same foals as before there were forecasts.
+
 **A shop can't get stuck.**
 - Proved: each night brings 2 crowns, refills the oil, the wax and the queue, ages and rests every chair,
   and adds a stray if there are fewer than two. Any two grown and rested chairs can be paired, and any
@@ -101,6 +118,8 @@ only tested. Nobody has listened to the sounds.
   meanwhile. Also that Sell, which doesn't ask, never appears where Polish or Oil was just pressed.
 - Only tested: that a double press on Pair them or Sell leaves the birth or the send-off open. For its
   first half second, each ignores a press outside it, and a repeat of the press that brought it up.
+- Only tested: that a double press on a pair in the prospects doesn't pair them. For its first half second,
+  Pair them ignores a repeat of the press that opened the mate dialog.
 
 It's also proved that crowns, oil and wax never go below zero, that the yard holds at most ten, and
 that a refused pairing, sale, purchase, oiling or polishing changes nothing. A save is checked as it's
@@ -164,8 +183,8 @@ crowns on hand don't matter. Its **obstacles** are the gripes that would still s
 ## The code
 
 - site/src/rules has the rules and their claims, and no vars or views. Read frame, breeding, marks,
-  balance, skeleton, sitting, fit, verdict and shop, in that order. The spec functions repeat some of
-  the code's figures on purpose, so a change to a rule has to be made in both.
+  balance, skeleton, sitting, fit, verdict, shop, forecast, odds and prospects, in that order. The spec
+  functions repeat some of the code's figures on purpose, so a change to a rule has to be made in both.
 - site/src/art draws chairs and people in SVG, from the same points that the physics uses.
 - site/src has the screens, and game.stet has the saved state. The styles are in site/styles.
 - site/src/old_saves has a shop as an earlier version saved it, which a test opens.
