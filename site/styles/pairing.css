@@ -5,6 +5,7 @@ dialog.pairing {
   max-width: none;
 
   h2 { font-size: 1.5rem; }
+  h2, hgroup { margin: 0; }
   .chair-picker, .birth { margin-top: 12px; }
   footer { align-items: center; }
   footer p { flex: 1 1 240px; margin: 0; font-size: 0.88rem; }
@@ -142,7 +143,7 @@ dialog.courting {
 }
 
 dialog .odds-note {
-  margin: 12px 0 0;
+  margin: 0;
   padding-top: 6px;
   border-top: 1px solid var(--rule);
   color: var(--muted-foreground);
