@@ -44,6 +44,7 @@ proof fn care_is_enough(dry: Trial, cared: Trial, best: Trial) {
 
   // Oil doesn't stop a fall, so the dry sitting wasn't cut short.
   prove best.sitting.instants.size == 41
+
   compare(dry, best, dry.sitting.instants.size - 1)
 
   // Whatever creaked must have been oiled in the best trial too.
