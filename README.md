@@ -149,6 +149,23 @@ crowns on hand don't matter. Its **obstacles** are the gripes that would still s
 - **A birth** says which waiting customers the real foal would suit, and with what care.
 - A customer who refuses a seat as too high or too low gives its height, and the range that they asked for.
 
+## Names
+
+Any chair in the yard can be renamed from its card, for free and as often as you like. A name changes no
+trial, offer or odds, and no foal's shape. A rename that's refused or canceled changes nothing.
+
+- Spaces of any kind are dropped from the ends, and a run of them inside becomes one. What's left must
+  have 1 to 16 characters, counted as a reader would, so a letter with its accent is one.
+- **In the yard, a name means one chair,** since that's how a part says which parent it came from. So a
+  name is refused if another chair in the yard has it, or if it's the name of a parent of a chair in the
+  yard, even one that has left. Any other is free, including that of a chair that's been sold.
+- Capitals make a different name. Two ways of typing the same accent don't.
+- A chair's foals in the yard know it by its new name, on their cards and in their lists of parts.
+- The ledger keeps the names that a chair and its parents had at the sale.
+- If the name that a foal, a stray or a dealer's chair would have had is taken, it gets the next free
+  number, as in "Clover 2".
+- Saving the name that a chair already has just closes the field.
+
 ## Where the brief was silent
 
 - The shortest leg sets a chair's height, and longer legs bend at the knee, which strains them.
