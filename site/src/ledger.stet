@@ -7,11 +7,21 @@ import ./game
 import ./rules/customers { customer, villager_count }
 import ./rules/shop { Sale }
 
-data Entry { day: Int, customer: Text, chair: Text, kind: Text, parents: Text, crowns: Int }
+data Entry {
+  chair_id: Int,
+  day: Int,
+  customer: Text,
+  chair: Text,
+  kind: Text,
+  parents: Text,
+  crowns: Int,
+}
+
 Entry is fields.Fields
 
 fn entry_for(sale: Sale) -> Entry {
   Entry {
+    chair_id: sale.chair.id,
     day: sale.day,
     customer: customer(sale.customer).name,
     chair: sale.chair.name,
@@ -32,7 +42,7 @@ pub view Ledger() {
   ]
   live table = data_table.table(
     game.shop.sales.map(entry_for),
-    entry => entry.chair,
+    entry => "{entry.chair_id}",
     @columns,
     is_paged: false,
   )

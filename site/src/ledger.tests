@@ -1,4 +1,6 @@
+import json
 import test_tabs { css, open_tab, wait }
+import ./rules/shop { Shop }
 
 with test_tabs
 
@@ -23,4 +25,16 @@ test "the ledger records a sale, and a new shop wipes it only if that's confirme
   tab.click("Start a new shop")
   tab.click("Start over")
   expect tab.is_visible("0 of 12") and tab.is_visible("Day 1") and tab.is_visible("5 of 10 chairs")
+}
+
+test "two chairs that were sold under one name each have their row" {
+  var shop = Shop(1)
+  for id in 0..2 { _ = shop.sell(id, id) }
+  tab = open_tab("/")
+  tab.store(:local, "shop", json.encode(shop).replace("Tuffet", "Bramble"))
+  tab.click("Ledger")
+  expect tab.texts(css("tbody td")).chunks(6).map(row => row.join(", ")) == [
+    "1, Miss Pim, Bramble, chair, wild, 30",
+    "1, Young Alfie, Bramble, three-legged stool, wild, 40",
+  ]
 }
