@@ -2,6 +2,7 @@
 import json { Json }
 import ./breeding { Parent }
 import ./frame { Frame, Joint }
+import ./naming { is_same_name }
 
 pub const max_shine = 3
 pub const days_to_grow = 2
@@ -39,10 +40,24 @@ const names = [
   "Brad", "Thimble", "Kerf", "Parsnip", "Juniper", "Auger", "Muffin", "Ogee", "Teasel", "Shellac",
 ]
 
-// No two chairs ever share a name, so a name is enough to say which parent a part came from.
+// Each id has a name of its own, which its chair arrives with unless that has been taken.
 pub fn name_for(id: Size) -> Text {
   name = names[id % names.size]
   if id < names.size { name } else { "{name} {id / names.size + 1}" }
+}
+
+// The first of "Clover", "Clover 2", "Clover 3" and so on, from the id's own, that isn't taken.
+pub fn free_name(id: Size, herd: [Chair]) -> Text {
+  claim not is_taken(result, herd)
+  claim is_taken(name_for(id), herd) or result == name_for(id)
+
+  var number = id
+  while is_taken(name_for(number), herd) { number += names.size }
+  name_for(number)
+}
+
+pub fn is_taken(name: Str, herd: [Chair]) -> Bool {
+  herd.any(chair => is_same_name(chair.name, name))
 }
 
 pub proof fn names_differ(one: Size, other: Size) {

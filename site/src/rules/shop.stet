@@ -3,9 +3,10 @@ import json { Json }
 import random
 import ./breeding { Foal, Losses, Parent, Wishes }
 import ./breeds { Breed }
-import ./chair { Chair, days_to_grow, max_shine, name_for }
+import ./chair { Chair, days_to_grow, free_name, is_taken, max_shine }
 import ./customers { customer, villager_count }
 import ./frame { Joint }
+import ./naming { is_same_name, length_of, longest_name, tidied }
 import ./verdict { Trial }
 
 pub const max_herd = 10
@@ -29,13 +30,16 @@ pub table Refusal | words: Str {
   no_wax          | "The wax is used up until morning."
   no_need         | "That wouldn't make any difference."
   not_wanted      | "The customer won't have that chair."
+  no_name         | "A name needs at least one character that isn't a space."
+  long_name       | "A name can have at most 16 characters."
+  name_taken      | "Another chair in the yard has that name."
 }
 
 pub data Sale { day: Int, customer: Size, chair: Chair, crowns: Int }
 pub Sale is Json
 
-// Customers are kept by their numbers. Every shop gives its chairs the same ids and names, so only
-// the seed tells two shops apart.
+// Customers are kept by their numbers. Every shop gives its chairs the same ids, so only the seed
+// tells two shops apart.
 pub type Shop {
   pub readonly seed: Int,
   next_id: Size = 0,
@@ -63,12 +67,12 @@ pub type Shop {
 
 pub Shop is Json
 
-// Each chair has an id of its own, which won't be given out again, and the name that goes with it.
+// Each chair has an id of its own, which won't be given out again, and a name of its own.
 spec fn Shop.tells_chairs_apart(self) -> Bool {
   every at, chair in @herd {
-    chair.id < @next_id
-      and chair.name == name_for(chair.id)
-      and every earlier in 0..at { @herd[earlier].id != chair.id }
+    chair.id < @next_id and every earlier in 0..at {
+      @herd[earlier].id != chair.id and not is_same_name(@herd[earlier].name, chair.name)
+    }
   }
 }
 
@@ -113,7 +117,7 @@ fn Shop.take_in(edit self, breed: Breed) {
   if @is_full() { return }
   @herd.push(Chair {
     id: @next_id,
-    name: name_for(@next_id),
+    name: free_name(@next_id, @herd),
     frame: breed.frame(),
     days_old: days_to_grow,
   })
@@ -226,7 +230,8 @@ pub fn Shop.pair(edit self, mother_id: Size, father_id: Size, wishes: Wishes) ->
   var rng = random.stream(@seed, id)
   Foal { frame, lost } =
     breeding.breed(@herd[mother].as_parent(), @herd[father].as_parent(), wishes, edit rng)
-  foal = Chair { id, name: name_for(id), frame, parents: (@herd[mother].name, @herd[father].name) }
+  parents = (@herd[mother].name, @herd[father].name)
+  foal = Chair { id, name: free_name(id, @herd), frame, parents }
   @herd[mother].has_bred_today = true
   @herd[father].has_bred_today = true
   @herd.push(foal)
@@ -280,6 +285,16 @@ pub fn Shop.polish(edit self, id: Size) {
   if @wax == 0 { fail Refusal.no_wax }
   @herd[at].shine += 1
   @wax -= 1
+}
+
+pub fn Shop.rename(edit self, id: Size, typed: Str) {
+  at = @position_of(id)
+  name = tidied(typed)
+  if is_same_name(name, @herd[at].name) { return }
+  if length_of(name) == 0 { fail Refusal.no_name }
+  if length_of(name) > longest_name { fail Refusal.long_name }
+  if is_taken(name, @herd) { fail Refusal.name_taken }
+  @herd[at].name = name
 }
 
 spec fn Shop.has_lost(self, before: Shop, id: Size) -> Bool {
