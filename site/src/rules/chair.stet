@@ -33,6 +33,27 @@ pub fn Chair.days_until_it_can_breed(self) -> Int {
 
 pub fn Chair.as_parent(self) -> Parent { Parent { name: @name, frame: @frame } }
 
+// This chair, once the one called `was` is called `now`. That may be itself, or one of its parents.
+pub fn Chair.after_renaming(self, was: Str, now: Str) -> Chair {
+  Chair {
+    ..self,
+    name: renamed(@name, was, now),
+    frame: @frame.with_parent_renamed(was, now),
+    parents: @parents.map(((mother, father)) => (renamed(mother, was, now), renamed(father, was, now))),
+  }
+}
+
+fn renamed(name: Str, was: Str, now: Str) -> Text {
+  if name == was { now } else { name }
+}
+
+pub fn Chair.is_called(self, name: Str) -> Bool { is_same_name(@name, name) }
+
+pub fn Chair.has_parent_called(self, name: Str) -> Bool {
+  (mother, father) = @parents else return false
+  is_same_name(mother, name) or is_same_name(father, name)
+}
+
 const names = [
   "Bramble", "Tuffet", "Nan", "Dowel", "Bodger", "Clover", "Tenon", "Mortise", "Pippin", "Burr",
   "Wobble", "Conker", "Hazel", "Gimlet", "Shim", "Peg", "Mallet", "Sorrel", "Bevel", "Acorn",
@@ -56,8 +77,9 @@ pub fn free_name(id: Size, herd: [Chair]) -> Text {
   name_for(number)
 }
 
+// A part gives its parent only by name, so a parent's name stays taken while its foal is here.
 pub fn is_taken(name: Str, herd: [Chair]) -> Bool {
-  herd.any(chair => is_same_name(chair.name, name))
+  herd.any(chair => chair.is_called(name) or chair.has_parent_called(name))
 }
 
 pub proof fn names_differ(one: Size, other: Size) {

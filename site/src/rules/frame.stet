@@ -68,6 +68,11 @@ pub fn Assembly.passed_on_by(self, name: Str) -> Assembly {
   Assembly { place: @place, parts: @parts.map(part => Part { ..part, origin: :parent(name) }) }
 }
 
+fn Assembly.with_parent_renamed(self, was: Str, now: Str) -> Assembly {
+  parts = @parts.map(part => Part { ..part, origin: part.origin.renamed(was, now) })
+  Assembly { place: @place, parts }
+}
+
 pub fn Assembly.count(self, kind: Kind) -> Int { @parts.count(part => part.shape.kind == kind) }
 
 pub spec fn Assembly.has_several_legs(self) -> Bool {
@@ -120,6 +125,18 @@ pub fn Frame.put(edit self, take assembly: Assembly) {
     :hind => @hind = assembly
     :back => @back = assembly
     :arms => @arms = assembly
+  }
+}
+
+// The same frame, with all that came from the chair called `was` labeled as coming from `now`.
+pub fn Frame.with_parent_renamed(self, was: Str, now: Str) -> Frame {
+  Frame {
+    seat: @seat,
+    seat_origin: @seat_origin.renamed(was, now),
+    fore: @fore.with_parent_renamed(was, now),
+    hind: @hind.with_parent_renamed(was, now),
+    back: @back.with_parent_renamed(was, now),
+    arms: @arms.with_parent_renamed(was, now),
   }
 }
 

@@ -1,4 +1,9 @@
+import json
+import ./chair { Chair }
+import ./customers { customer }
+import ./odds { outcomes }
 import ./shop { Refusal, Shop }
+import ./verdict { Trial }
 
 // The first five chairs, and the first foal.
 const bramble = 0
@@ -60,4 +65,129 @@ test "a foal, a bought chair or a stray whose name is taken gets the next free n
   expect names(shop)[5..] == ["Clover 3", "Tenon 2"]
   for id in [bramble, tuffet, nan, bodger, clover, 6] { shop.turn_loose(id) }
   expect shop.next_day() and names(shop) == ["Mortise", "Mortise 2"]
+}
+
+test "a foal knows its parents by their new names, even if they swap" {
+  var shop = Shop(4)
+  _ = shop.pair(bramble, bodger, Map())
+  born = json.encode(shop.herd[clover])
+  expect born.contains(`{"parent":"Bramble"}`) and born.contains(`{"parent":"Bodger"}`)
+  for (id, name) in [(bramble, "Ox"), (bodger, "Bramble"), (bramble, "Bodger")] {
+    shop.rename(id, name)
+  }
+
+  expect shop.herd[clover].parents == ("Bodger", "Bramble")
+  expect json.encode(shop.herd[clover])
+    == born.replace("Bramble", "Ox").replace("Bodger", "Bramble").replace("Ox", "Bodger")
+}
+
+test "the name of a parent that has left goes to no other chair while its foal is in the yard" {
+  var shop = Shop(1)
+  shop.rename(bodger, "Tenon")
+  _ = shop.pair(bramble, bodger, Map())
+  _ = shop.sell(bramble, 0)
+  shop.turn_loose(bodger)
+  for id in [nan, clover] {
+    for name in ["Bramble", "Tenon"] { expect shop.rename(id, name) fails Refusal.parents_name }
+  }
+
+  _ = shop.buy(:milker)
+  expect names(shop).last() == "Tenon 2"
+  shop.turn_loose(clover)
+  expect shop.rename(nan, "Bramble") succeeds
+}
+
+test "the ledger keeps the names that a chair and its parents had at the sale" {
+  var shop = Shop(4)
+  _ = shop.pair(bramble, nan, Map())
+  for _ in 0..2 { _ = shop.next_day() }
+  for _ in 0..2 { shop.polish(clover) }
+  shop.rename(clover, "Kid")
+  _ = shop.sell(clover, 0)
+  shop.rename(bramble, "Kid")
+  expect shop.sales.map(sale => (sale.chair.name, sale.chair.parents))
+    == [("Kid", some(("Bramble", "Nan")))]
+}
+
+// These are few, so that they often clash with each other and with the names of newcomers.
+const wanted_names = [
+  "Bramble", "Nan", "Clover", "Clover 2", "Tenon", "Mortise", "Pippin", "Duchess",
+]
+
+// Each number is a chair's place in the yard, or a name's among those that are wanted.
+type Move = rename(u8, u8) | pair(u8, u8) | buy | sell(u8) | turn_loose(u8) | next_day
+
+// Returns false if the move is refused.
+fn make(move: Move, edit shop: Shop) -> Bool {
+  ids = shop.herd.map(chair => chair.id) + [999]
+  {
+    match move {
+      :rename(at, name) => shop.rename(ids[at % ids.size], wanted_names[name % wanted_names.size])
+      :pair(one, other) => _ = shop.pair(ids[one % ids.size], ids[other % ids.size], Map())
+      :buy => _ = shop.buy(:milker)
+      :sell(at) => _ = shop.sell(ids[at % ids.size], 0)
+      :turn_loose(at) => shop.turn_loose(ids[at % ids.size])
+      :next_day => _ = shop.next_day()
+    }
+  } catch _ {
+    return false
+  }
+
+  true
+}
+
+// Expects the chairs of one shop to be those of the other, but for their names. Each name in the
+// one's yard, whether a chair's, a parent's or on a part, has to stand for just one in the other's.
+fn expect_alike(named: Shop, plain: Shop) {
+  expect (named.crowns, named.waiting, named.herd.size)
+    == (plain.crowns, plain.waiting, plain.herd.size)
+  var meanings = Set<(Text, Text)>()
+  for at, chair in named.herd {
+    twin = plain.herd[at]
+    meanings.add((chair.name, twin.name))
+    var expected = json.encode(Chair { ..twin, name: "" })
+    if (chair.parents, twin.parents) is (some(parents), some(plain_parents)) {
+      meanings.add((parents.0, plain_parents.0))
+      meanings.add((parents.1, plain_parents.1))
+      expected = expected
+        .replace("\"{plain_parents.0}\"", "MOTHER")
+        .replace("\"{plain_parents.1}\"", "\"{parents.1}\"")
+        .replace("MOTHER", "\"{parents.0}\"")
+    }
+
+    expect json.encode(Chair { ..chair, name: "" }) == expected
+  }
+
+  for (name, plain_name) in meanings {
+    for (other, plain_other) in meanings { expect (name == other) == (plain_name == plain_other) }
+  }
+}
+
+test "a shop with renames plays as one without, and each name means one chair" (
+  seed: u16,
+  moves: List<Move>,
+) {
+  var named = Shop(seed), plain = Shop(seed)
+  for move in moves {
+    is_made = make(move, edit named)
+    if move is not :rename(_, _) { expect make(move, edit plain) == is_made }
+    expect_alike(named, plain)
+  }
+}
+
+test "a name changes no trial, offer or odds" {
+  var plain = Shop(each(0..4))
+  _ = plain.pair(bramble, bodger, Map())
+  var named = copy plain
+  for id in 0..=clover { named.rename(id, "Chair {id}") }
+  for person in plain.waiting.map(customer) {
+    for at in [bramble, clover] {
+      (trial, plain_trial) = (Trial(named.herd[at], person), Trial(plain.herd[at], person))
+      expect trial.sitting == plain_trial.sitting and trial.gripes == plain_trial.gripes
+      expect trial.offer() == plain_trial.offer()
+    }
+
+    expect outcomes(named.herd[clover].as_parent(), named.herd[tuffet].as_parent(), person)
+      == outcomes(plain.herd[clover].as_parent(), plain.herd[tuffet].as_parent(), person)
+  }
 }

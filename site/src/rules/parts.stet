@@ -112,6 +112,10 @@ pub fn Origin.marked(self, marks: [Mutation]) -> Origin {
   }
 }
 
+pub fn Origin.renamed(self, was: Str, now: Str) -> Origin {
+  if self == :parent(was) { :parent(now) } else { self }
+}
+
 // `holder` is the position in the same assembly of the part that this one grows from. It's none for
 // a part that grows from the seat.
 pub data Part { shape: Shape, holder: Size? = none, origin: Origin = :wild }

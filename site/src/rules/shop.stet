@@ -3,7 +3,7 @@ import json { Json }
 import random
 import ./breeding { Foal, Losses, Parent, Wishes }
 import ./breeds { Breed }
-import ./chair { Chair, days_to_grow, free_name, is_taken, max_shine }
+import ./chair { Chair, days_to_grow, free_name, max_shine }
 import ./customers { customer, villager_count }
 import ./frame { Joint }
 import ./naming { is_same_name, length_of, longest_name, tidied }
@@ -33,6 +33,7 @@ pub table Refusal | words: Str {
   no_name         | "A name needs at least one character that isn't a space."
   long_name       | "A name can have at most 16 characters."
   name_taken      | "Another chair in the yard has that name."
+  parents_name    | "A chair in the yard has a parent of that name, and the two would be mixed up."
 }
 
 pub data Sale { day: Int, customer: Size, chair: Chair, crowns: Int }
@@ -287,14 +288,16 @@ pub fn Shop.polish(edit self, id: Size) {
   @wax -= 1
 }
 
+// The chair's foals in the yard know it by its new name too.
 pub fn Shop.rename(edit self, id: Size, typed: Str) {
-  at = @position_of(id)
+  was = @herd[@position_of(id)].name
   name = tidied(typed)
-  if is_same_name(name, @herd[at].name) { return }
+  if is_same_name(was, name) { return }
   if length_of(name) == 0 { fail Refusal.no_name }
   if length_of(name) > longest_name { fail Refusal.long_name }
-  if is_taken(name, @herd) { fail Refusal.name_taken }
-  @herd[at].name = name
+  if @herd.any(chair => chair.is_called(name)) { fail Refusal.name_taken }
+  if @herd.any(chair => chair.has_parent_called(name)) { fail Refusal.parents_name }
+  @herd = @herd.map(chair => chair.after_renaming(was, name))
 }
 
 spec fn Shop.has_lost(self, before: Shop, id: Size) -> Bool {
