@@ -6,6 +6,7 @@ import ./art/furniture { Portrait, Tints }
 import ./care { PolishButton }
 import ./game
 import ./lineage { Legend }
+import ./nameplate { Nameplate }
 import ./pairing { Pairing }
 import ./rules/chair { Chair, max_shine }
 import ./rules/frame { Joint }
@@ -26,10 +27,7 @@ pub view ChairCard(chair: Chair) {
   }
 
   <aside class="sheet chair-card" aria-label="About {chair.name}">
-    <hgroup>
-      <h2>{chair.name}</h2>
-      <p>{introduction(chair)}</p>
-    </hgroup>
+    <Nameplate chair={chair}><p class="muted">{introduction(chair)}</p></Nameplate>
     <div class="likeness">
       <div>
         <Portrait frame={chair.frame} shine={chair.shine} turn={F64(@turn)} tints={@tints}/>

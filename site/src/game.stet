@@ -85,6 +85,12 @@ pub fn oil(id: Size, joint: Joint) {
   @saved.change(it => it.oil_joint(id, joint)) catch refusal { explain(refusal) }
 }
 
+// Returns why the name was refused, if it was, to be said beside the field.
+pub fn rename(id: Size, typed: Str) -> Refusal? {
+  @saved.change(it => it.rename(id, typed)) catch refusal { return refusal }
+  none
+}
+
 pub fn turn_loose(id: Size) {
   @saved.change(it => it.turn_loose(id)) catch refusal { explain(refusal) }
 }

@@ -1,5 +1,25 @@
 /* The chosen chair's card. */
 
+.nameplate {
+  display: flex;
+  flex-wrap: wrap;
+  align-items: center;
+  gap: 0 8px;
+
+  /* A long name wraps, and leaves room for Rename beside it. */
+  h2 { max-width: calc(100% - 104px); overflow-wrap: anywhere; }
+  p { flex: 0 0 100%; font-size: 0.92rem; }
+}
+
+.renaming {
+  display: grid;
+  grid-template-columns: minmax(0, 1fr) auto auto;
+  gap: 0 6px;
+
+  p { grid-column: 1 / -1; font-size: 0.88rem; line-height: 1.25; }
+  p:not(:empty) { margin-top: 4px; }
+}
+
 .likeness {
   display: grid;
   grid-template-columns: 1fr 140px;

@@ -1,0 +1,180 @@
+import json
+import test_tabs { BrowserTab, css, open_tab, role, wait }
+import ./rules/shop { Shop }
+
+with test_tabs
+
+fn open_shop(seed: Int) -> BrowserTab {
+  tab = open_tab("/")
+  tab.store(:local, "shop", json.encode(Shop(seed)))
+  tab.reload()
+  tab
+}
+
+fn choose(tab: BrowserTab, name: Str) { tab.click(css(".grazer", showing: name)) }
+
+fn begin_renaming(tab: BrowserTab, was: Str, typed: Str) {
+  choose(tab, was)
+  tab.click("Rename")
+  tab.type("Name", typed)
+}
+
+fn rename(tab: BrowserTab, was: Str, typed: Str) {
+  begin_renaming(tab, was, typed)
+  tab.press("enter")
+}
+
+fn tags(tab: BrowserTab) -> List<Text> { tab.texts(css(".tag b")) }
+fn heading(tab: BrowserTab) -> Text { tab.texts(css(".chair-card h2")).join("") }
+fn refusal(tab: BrowserTab) -> Text { tab.texts(css(".renaming [role=alert]")).join("") }
+fn is_field_open(tab: BrowserTab) -> Bool { tab.is_visible(css(".renaming input")) }
+
+test "Rename opens a field with the present name, ready to type over" {
+  tab = open_tab("/")
+  tab.click("Rename")
+  expect is_field_open(tab) and tab.value("Name") == "Bramble" and tab.is_focused("Name")
+  for key in ["o", "x"] { tab.press(key) }
+  expect tab.value("Name") == "ox"
+}
+
+test "a new name is free, shows at once, and is in the prospects after a reload" {
+  tab = open_tab("/")
+  begin_renaming(tab, "Bramble", "Duchess")
+  if each(true, false) { tab.press("enter") } else { tab.click("Save") }
+  expect tags(tab) == ["Duchess", "Tuffet", "Nan", "Dowel", "Bodger"] and heading(tab) == "Duchess"
+  expect tab.is_focused("Rename") and not is_field_open(tab)
+  expect tab.texts(css(".stock li")) == ["Day 1", "20 crowns", "4 oil", "2 wax"]
+  tab.reload()
+  tab.click("Prospects for Miss Pim")
+  expect tab.texts(css(".prospects li"))[..4] == [
+    "Duchess Needs no care.",
+    "Bodger Needs no care.",
+    "Nan Needs 1 coat of polish.",
+    "Duchess and Nan 32 of 32 would suit, with no picks. Ready now.",
+  ]
+}
+
+test "a chair is tried, sold and recorded under its new name" {
+  tab = open_tab("/")
+  rename(tab, "Bramble", "Duchess")
+  tab.click("Seat Miss Pim")
+  wait(3s)
+  expect tab.is_visible("Duchess takes to Miss Pim.")
+  tab.click("Sell Duchess for 30 crowns")
+  expect tab.is_visible("Duchess goes home with Miss Pim")
+  tab.click("Wave them off")
+  tab.click("Ledger")
+  expect tab.texts(css(".album small"))[0] == "on Duchess"
+  expect tab.texts(css("tbody td")) == ["1", "Miss Pim", "Duchess", "chair", "wild", "30"]
+}
+
+test "spaces are tidied, and accents and punctuation are shown as they were typed" {
+  tab = open_tab("/")
+  rename(tab, "Nan", "  Old   Nodder ")
+  tab.click("Rename")
+  expect heading(tab) == "Old Nodder" and tab.value("Name") == "Old Nodder"
+  rename(tab, "Old Nodder", "Madame Récamière")
+  expect heading(tab) == "Madame Récamière"
+  rename(tab, "Dowel", "<b>Stilts</b>")
+  expect heading(tab) == "<b>Stilts</b>"
+  expect tags(tab) == ["Bramble", "Tuffet", "Madame Récamière", "<b>Stilts</b>", "Bodger"]
+}
+
+test "a refused name gets its reason, and is left to be mended" {
+  tab = if each(true, false) { open_shop(1) } else { open_tab("/") }
+  save = tab.stored(:local, "shop")
+  begin_renaming(tab, "Tuffet", "")
+  for (typed, reason) in [
+    ("", "A name needs at least one character that isn't a space."),
+    ("   ", "A name needs at least one character that isn't a space."),
+    ("Nan", "Another chair in the yard has that name."),
+    ("Lord Creaksworthy", "A name can have at most 16 characters."),
+  ] {
+    tab.type("Name", typed)
+    expect refusal(tab) == ""
+    tab.click("Save")
+    expect refusal(tab) == reason and tab.value("Name") == typed and tab.is_focused("Name")
+    expect heading(tab) == "Tuffet" and tab.stored(:local, "shop") == save
+  }
+
+  tab.press("backspace")
+  tab.click("Save")
+  expect heading(tab) == "Lord Creaksworth" and not is_field_open(tab)
+}
+
+test "Escape, Cancel, choosing another chair and saving the same name all change nothing" {
+  tab = if each(true, false) { open_shop(1) } else { open_tab("/") }
+  save = tab.stored(:local, "shop")
+  for by_key in [true, false] {
+    begin_renaming(tab, "Bodger", "Ox")
+    if by_key { tab.press("escape") } else { tab.click("Cancel") }
+    expect heading(tab) == "Bodger" and tab.is_focused("Rename") and not is_field_open(tab)
+  }
+
+  begin_renaming(tab, "Bodger", "Ox")
+  choose(tab, "Nan")
+  expect heading(tab) == "Nan" and not is_field_open(tab)
+  tab.click("Rename")
+  expect tab.value("Name") == "Nan"
+  tab.click("Save")
+  expect tab.is_focused("Rename") and not is_field_open(tab)
+  expect tags(tab) == ["Bramble", "Tuffet", "Nan", "Dowel", "Bodger"]
+  expect tab.stored(:local, "shop") == save
+}
+
+test "names change no odds, and a foal can be renamed on the day of its birth" {
+  tab = open_shop(4)
+  rename(tab, "Bodger", "Big Ox")
+  choose(tab, "Bramble")
+  tab.click("Find a mate")
+  tab.click(css(`.chair-picker [aria-label="Big Ox"]`))
+  expect tab.texts(css(".odds"))[2].starts_with("4 of 32")
+  tab.click("Pick for Colonel Thrupp")
+  tab.click("Pair them for 9 crowns")
+  expect tab.is_visible("Say hello to Clover")
+  expect tab.texts(css(".suited li")) == [
+    "It would suit Miss Pim, with no care.",
+    "It would suit Colonel Thrupp, with 2 drops of oil.",
+  ]
+
+  tab.click("Into the yard")
+  rename(tab, "Clover", "For the Colonel")
+  tab.click("Prospects for Colonel Thrupp")
+  expect tab.texts(css(".prospects li"))[0]
+    == "For the Colonel Needs 2 drops of oil. It has 2 days to grow."
+}
+
+const old_save: [u8] = embed "old_saves/one_mark_each.json"
+
+test "in an old save, a foal's card gives its parents' new names, and its parts keep their colors" {
+  tab = open_tab("/")
+  tab.store(:local, "shop", old_save.utf8_lossy())
+  choose(tab, "Clover")
+  tab.click("Color by parent")
+  parts = tab.texts(css("[role=treeitem]")).join("; ")
+  pink = tab.count(css(".chair-card .chair [data-tint=mother]"))
+  expect parts.contains("from Bramble") and pink > 0
+
+  rename(tab, "Bramble", "Duchess")
+  rename(tab, "Bodger", "Bramble")
+  choose(tab, "Clover")
+  tab.click("Color by parent")
+  expect tab.has_text(css(".nameplate"), "foal of Duchess and Bramble.")
+  expect tab.texts(css(".legend li")) == ["Duchess", "Bramble", "Mutation"]
+  expect tab.texts(css("[role=treeitem]")).join("; ")
+    == parts.replace("Bramble", "Duchess").replace("Bodger", "Bramble")
+  expect tab.count(css(".chair-card .chair [data-tint=mother]")) == pink
+}
+
+test "two tabs can't give one name to two chairs, or rename a chair that has gone" {
+  (tab, other) = (open_shop(1), open_tab("/"))
+  begin_renaming(tab, "Nan", "Duchess")
+  rename(other, "Dowel", "Duchess")
+  tab.click("Save")
+  expect refusal(tab) == "Another chair in the yard has that name."
+
+  tab.type("Name", "Countess")
+  choose(other, "Nan")
+  for button in ["Turn Nan loose", "Turn loose"] { other.click(button) }
+  expect tags(tab) == ["Bramble", "Tuffet", "Duchess", "Bodger"] and not is_field_open(tab)
+}
