@@ -81,6 +81,12 @@ h1, h2, h3 { color: var(--ink); font-family: var(--font-heading); letter-spacing
 
 .measure { white-space: nowrap; }
 
+/* These can show a chair's name, which may be one word that's wider than its place. */
+.tag b, .nameplate, .legend, .tree-detail, .farewell, .chair-picker b, .wishes > b, .birth dd,
+.prospect, .verdict .primary, .opinion p, .album small, .send-off, dialog h2 {
+  overflow-wrap: anywhere;
+}
+
 .yard-screen { display: grid; grid-template-columns: minmax(0, 1fr) 370px; gap: 14px; }
 
 @media (width < 960px) {

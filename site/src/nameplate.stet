@@ -21,10 +21,12 @@ pub view Nameplate(chair: Chair, children: view()) {
   }
 
   <header class="nameplate">
-    <h2>{chair.name}</h2>
-    <button id="rename" class="ghost small" aria-expanded={@is_renaming} on.click={open()}>
-      <Icon name={icons.pencil}/>"Rename"
-    </button>
+    <div>
+      <h2>{chair.name}</h2>
+      <button id="rename" class="ghost small" aria-expanded={@is_renaming} on.click={open()}>
+        <Icon name={icons.pencil}/>"Rename"
+      </button>
+    </div>
     children()
   </header>
   if @is_renaming { <NameForm chair={chair} on.close={close()}/> }

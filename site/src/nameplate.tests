@@ -178,3 +178,59 @@ test "two tabs can't give one name to two chairs, or rename a chair that has gon
   for button in ["Turn Nan loose", "Turn loose"] { other.click(button) }
   expect tags(tab) == ["Bramble", "Tuffet", "Duchess", "Bodger"] and not is_field_open(tab)
 }
+
+const widest = "WWWWWWWWWWWWWWWW"
+
+fn are_apart(tab: BrowserTab, neighbors: Literal) -> Bool {
+  boxes = tab.bounding_boxes(css(neighbors))
+  boxes.size > 1 and every at, box in boxes { not boxes[..at].any(other => other.overlaps(box)) }
+}
+
+fn fits(tab: BrowserTab, parts: Literal) -> Bool {
+  not tab.overflows_horizontally(css("html")) and not tab.overflows_horizontally(css(parts))
+}
+
+test "on a phone, the widest name covers no neighbor, and its card shows it whole" {
+  tab = open_tab("/")
+  tab.resize(390, 844)
+  rename(tab, "Tuffet", widest)
+  expect are_apart(tab, ".tag") and fits(tab, ".tag, .tag b")
+  expect heading(tab) == widest and fits(tab, ".chair-card, .chair-card h2")
+  (name, button) = (tab.bounding_box(css(".chair-card h2")), tab.bounding_box("Rename"))
+  expect button.x >= name.x + name.width and button.y < name.y + name.height
+
+  choose(tab, "Bramble")
+  tab.click("Find a mate")
+  expect are_apart(tab, ".chair-picker b") and fits(tab, "dialog[open], .chair-picker button")
+}
+
+test "the widest names fit wherever a name is shown" {
+  set_time_limit(2m)
+  var shop = Shop(4)
+  for id in 0..5 { shop.rename(id, "{widest[1..]}{id}") }
+  tab = open_tab("/")
+  tab.store(:local, "shop", json.encode(shop))
+  tab.resize(each(320, 390, 700, 1366), 844)
+  tab.click("Find a mate")
+  expect fits(tab, "dialog[open], .chair-picker button, .wishes")
+  tab.click("Pair them")
+  expect fits(tab, "dialog[open]")
+  tab.click("Into the yard")
+  rename(tab, "Clover", widest)
+  for button in ["Color by parent", "Rename"] { tab.click(button) }
+  expect are_apart(tab, ".tag") and fits(tab, ".tag, .chair-card, [role=treeitem] *")
+  tab.click("Turn {widest} loose")
+  expect fits(tab, "dialog[open]")
+  tab.press("escape")
+
+  tab.click("Prospects for Miss Pim")
+  expect fits(tab, "dialog[open], .prospect")
+  tab.click(css(".candidates button", showing: "W0"))
+  wait(3s)
+  expect fits(tab, ".chair-picker button, .verdict, .verdict .primary")
+  tab.click(css(".verdict .primary"))
+  expect fits(tab, "dialog[open]")
+  tab.click("Wave them off")
+  tab.click("Ledger")
+  expect fits(tab, ".album li")
+}

@@ -1,14 +1,9 @@
 /* The chosen chair's card. */
 
 .nameplate {
-  display: flex;
-  flex-wrap: wrap;
-  align-items: center;
-  gap: 0 8px;
-
-  /* A long name wraps, and leaves room for Rename beside it. */
-  h2 { max-width: calc(100% - 104px); overflow-wrap: anywhere; }
-  p { flex: 0 0 100%; font-size: 0.92rem; }
+  > div { display: flex; align-items: center; gap: 8px; }
+  button { flex: none; }
+  p { font-size: 0.92rem; }
 }
 
 .renaming {
@@ -86,7 +81,7 @@
 }
 
 .selected-part { display: flex; align-items: center; justify-content: space-between; min-height: 30px; }
-.farewell { align-self: start; color: #9a3324; font-size: 0.88rem; }
+.farewell { align-self: start; height: auto; color: #9a3324; font-size: 0.88rem; text-align: start; white-space: normal; }
 
 .chair-picker {
   display: flex;
@@ -98,6 +93,7 @@
     display: flex;
     flex: 0 0 76px;
     flex-direction: column;
+    justify-content: start;
     gap: 0;
     height: auto;
     padding: 4px 2px;
@@ -110,6 +106,7 @@
   button:hover { background: white; }
   button[aria-pressed="true"] { border-color: var(--green); background: #e4efdf; box-shadow: 0 0 0 1px var(--green); }
   svg { width: 66px; height: 58px; }
+  b { white-space: normal; }
 }
 
 /* The waiting customers. */

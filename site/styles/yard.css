@@ -56,6 +56,7 @@
 .tag {
   position: relative;
   display: grid;
+  max-width: calc(100% - 2px);
   padding: 2px 8px 3px;
   border-radius: 8px;
   background: rgb(255 250 240 / 0.75);
