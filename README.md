@@ -6,9 +6,9 @@ After that, visitors keep coming.
 
 - **Choose a customer** for a trial sitting. You see the weight run down to the floor, which joints
   creak, and whether the chair goes over. You can wind the sitting back, and walk round it.
-- **Choose a chair in the yard** to see where each part came from, or to find it a mate. For 3 crowns
-  a piece, you can pick which parent gives the seat, forelegs, hind legs, back or arms. You're shown the
-  odds that the foal would suit each waiting customer, and can have the picks made for one of them.
+- **Choose a chair in the yard** to rename it, see where each part came from, or find it a mate. For 3
+  crowns a piece, you can pick which parent gives the seat, forelegs, hind legs, back or arms. You're shown
+  the odds that the foal would suit each waiting customer, and can have the picks made for one of them.
 - **Open a customer's prospects** to see which chairs would suit them, and which pairs could have a foal
   that does. If there are none, you're told which of the dealer's breeds would help.
 - **Next day** refills the oil and the wax, grows the foals and lets in new customers.

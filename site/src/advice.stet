@@ -1,6 +1,7 @@
 // What a new shopkeeper needs to be told: a line in the yard, and a page of instructions.
 import widgets/dialog
 import ./rules/customers { villager_count }
+import ./rules/naming { longest_name }
 import ./rules/shop { Shop, daily_oil, daily_wax }
 
 const lore = [
@@ -62,6 +63,10 @@ pub view Instructions(on.close) {
       <dt>"Prospects"</dt>
       <dd>
         "A customer's prospects list the chairs that would suit them, and the three best pairs to breed from. If there are none, they name the dealer's breeds that would help. Looking is free."
+      </dd>
+      <dt>"Rename"</dt>
+      <dd>
+        "Press Rename on a chair's card to give it a name of your own, of up to {longest_name} characters. It's free. You can't use the name of another chair in the yard, or of one of their parents."
       </dd>
       <dt>"Sell"</dt>
       <dd>

@@ -48,7 +48,8 @@ test "the instructions open and close" {
   tab.click("How to play")
   expect tab.bounding_box(css(".instructions h2")).y > 0.0
   expect tab.is_visible(role(:heading, "How to keep chairs"))
-  expect tab.texts(css(".instructions dt")) == ["Try", "Tend", "Breed", "Odds", "Prospects", "Sell"]
+  expect tab.texts(css(".instructions dt"))
+    == ["Try", "Tend", "Breed", "Odds", "Prospects", "Rename", "Sell"]
   tab.click("Back to the chairs")
   expect not tab.is_visible(role(:heading, "How to keep chairs"))
 }
