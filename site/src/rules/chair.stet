@@ -1,7 +1,7 @@
 // A living chair: its frame, its age, and the care that it has had.
 import json { Json }
 import ./breeding { Parent }
-import ./frame { Frame, Joint }
+import ./frame { Frame, Joint, Place }
 import ./naming { is_same_name }
 
 pub const max_shine = 3
@@ -39,12 +39,49 @@ pub fn Chair.after_renaming(self, was: Str, now: Str) -> Chair {
     ..self,
     name: renamed(@name, was, now),
     frame: @frame.with_parent_renamed(was, now),
-    parents: @parents.map(((mother, father)) => (renamed(mother, was, now), renamed(father, was, now))),
+    parents: @parents.map(
+      ((mother, father)) => (renamed(mother, was, now), renamed(father, was, now))
+    ),
   }
 }
 
 fn renamed(name: Str, was: Str, now: Str) -> Text {
   if name == was { now } else { name }
+}
+
+// Whether this is `other` in all but its own name, its parents' and those that its parts bear.
+pub spec fn Chair.is_but_for_names(self, other: Chair) -> Bool {
+  self == Chair { ..other, name: @name, parents: @parents, frame: @frame }
+    and (@parents is none) == (other.parents is none)
+    and @frame.seat == other.frame.seat
+    and @frame.seat_origin.marks() == other.frame.seat_origin.marks()
+    and every place: Place {
+      (parts, others) = (@frame.at(place).parts, other.frame.at(place).parts)
+      parts.size == others.size and every i, part in parts {
+        part.shape == others[i].shape
+          and part.holder == others[i].holder
+          and part.origin.marks() == others[i].origin.marks()
+      }
+    }
+}
+
+// Whether all that bore the mother's name in `before` bears the mother's now, and likewise the
+// father's, and the two can still be told apart.
+pub spec fn Chair.credits_parents_as(self, before: Chair) -> Bool {
+  (old_mother, old_father) = before.parents else return true
+  (mother, father) = @parents else return false
+  (mother == father) == (old_mother == old_father)
+    and credits(@frame, mother, before.frame, old_mother)
+    and credits(@frame, father, before.frame, old_father)
+}
+
+spec fn credits(frame: Frame, name: Str, before: Frame, old_name: Str) -> Bool {
+  (before.seat_origin != :parent(old_name) or frame.seat_origin == :parent(name))
+    and every place: Place {
+      every i, part in before.at(place).parts {
+        part.origin != :parent(old_name) or frame.at(place).parts.get(i)?.origin == :parent(name)
+      }
+    }
 }
 
 pub fn Chair.is_called(self, name: Str) -> Bool { is_same_name(@name, name) }
@@ -70,6 +107,9 @@ pub fn name_for(id: Size) -> Text {
 // The first of "Clover", "Clover 2", "Clover 3" and so on, from the id's own, that isn't taken.
 pub fn free_name(id: Size, herd: [Chair]) -> Text {
   claim not is_taken(result, herd)
+
+  // This follows from the first, but `Shop.pair` isn't proved in time without it.
+  claim every chair in herd { not is_same_name(chair.name, result) }
   claim is_taken(name_for(id), herd) or result == name_for(id)
 
   var number = id

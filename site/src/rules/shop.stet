@@ -3,7 +3,7 @@ import json { Json }
 import random
 import ./breeding { Foal, Losses, Parent, Wishes }
 import ./breeds { Breed }
-import ./chair { Chair, days_to_grow, free_name, max_shine }
+import ./chair { Chair, days_to_grow, free_name, is_taken, max_shine }
 import ./customers { customer, villager_count }
 import ./frame { Joint }
 import ./naming { is_same_name, length_of, longest_name, tidied }
@@ -138,6 +138,10 @@ pub fn Shop.next_day(edit self) -> Bool {
   claim @day == old @day + 1 and @crowns == old @crowns + 2 and @oil == 4 and @wax == 2
   claim result == (old @herd.size < 2)
   claim @herd.size == old @herd.size + (if result { 1 } else { 0 })
+  claim if result {
+    not is_taken(@herd[old @herd.size].name, @herd[..old @herd.size])
+  }
+
   claim every i, was in old @herd {
     @herd[i].days_old == was.days_old + 1
       and @herd[i] == Chair { ..was, days_old: @herd[i].days_old, has_bred_today: false }
@@ -185,6 +189,7 @@ pub fn Shop.pair(edit self, mother_id: Size, father_id: Size, wishes: Wishes) ->
       and (old self).chair(father_id) is some(pa)
       and @herd.last() is some(newborn)
       and newborn.id == result.id
+      and not is_taken(newborn.name, @herd[..old @herd.size])
       and newborn.parents == (ma.name, pa.name)
       and newborn.days_old == 0
       and newborn.shine == 0
@@ -231,11 +236,10 @@ pub fn Shop.pair(edit self, mother_id: Size, father_id: Size, wishes: Wishes) ->
   var rng = random.stream(@seed, id)
   Foal { frame, lost } =
     breeding.breed(@herd[mother].as_parent(), @herd[father].as_parent(), wishes, edit rng)
-  parents = (@herd[mother].name, @herd[father].name)
-  foal = Chair { id, name: free_name(id, @herd), frame, parents }
   @herd[mother].has_bred_today = true
   @herd[father].has_bred_today = true
-  @herd.push(foal)
+  parents = (@herd[mother].name, @herd[father].name)
+  @herd.push(Chair { id, name: free_name(id, @herd), frame, parents })
   @next_id += 1
   @crowns -= wishes.size * crowns_per_wish
   Newborn { id, lost }
@@ -290,6 +294,40 @@ pub fn Shop.polish(edit self, id: Size) {
 
 // The chair's foals in the yard know it by its new name too.
 pub fn Shop.rename(edit self, id: Size, typed: Str) {
+  claim if fails { identical(self, old self) }
+  claim succeeds
+    == ((old self).chair(id) is some(named)
+      and (named.is_called(tidied(typed))
+        or (1 <= length_of(tidied(typed)) <= 16 and not is_taken(tidied(typed), old @herd))))
+
+  claim if succeeds {
+    (old self).chair(id) is some(named)
+      and if named.is_called(tidied(typed)) {
+        identical(self, old self)
+      } else {
+        @chair(id)?.name == tidied(typed)
+      }
+  }
+
+  // It's free, and changes nothing about any chair but names.
+  claim identical(self, Shop { ..old self, herd: @herd })
+  claim @herd.size == old @herd.size
+    and every i, was in old @herd { @herd[i].is_but_for_names(was) }
+
+  claim if (old self).tells_chairs_apart() {
+    every i, was in old @herd { was.id == id or @herd[i].name == was.name }
+  }
+
+  // No chair becomes a foal's parent by taking a name, or stops being one by giving it up.
+  claim every f, foal in old @herd {
+    every p, was in old @herd {
+      (@herd[f].parents?.0 == @herd[p].name) == (foal.parents?.0 == was.name)
+        and (@herd[f].parents?.1 == @herd[p].name) == (foal.parents?.1 == was.name)
+    }
+  }
+
+  claim every i, was in old @herd { @herd[i].credits_parents_as(was) }
+
   was = @herd[@position_of(id)].name
   name = tidied(typed)
   if is_same_name(was, name) { return }
@@ -368,6 +406,7 @@ pub fn Shop.buy(edit self, breed: Breed) -> Size {
     @crowns == old @crowns - breed.price
       and @herd.last() is some(bought)
       and @herd == old @herd + [bought]
+      and not is_taken(bought.name, old @herd)
       and bought == Chair { id: result, name: bought.name, frame: breed.frame(), days_old: 2 }
   }
 
