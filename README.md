@@ -26,6 +26,7 @@ tried only in Chromium.
 
 - A save that's been edited by hand is taken on trust, beyond the few checks that are listed below. If two
   of its chairs share a name or an id, it still opens, and the page can take one for the other.
+- Names that only look alike, as with a Cyrillic letter or an invisible character, count as different.
 - Each sale adds about 2.7 KB to a store of about 5 MB, so after some 1,800 the page will say that it
   can't save.
 - Prospects hold a trial for each foal that's the right size. With ten chairs they opened in 0.2 s for
@@ -98,6 +99,17 @@ only tested. Nobody has listened to the sounds.
   care, least first. Only tested, against a slow model: the pairs, the dealer's breeds, and all the ties.
 - Only tested: that no obstacle is left unnamed, when a pair is ready, and all of the words. Also that
   looking leaves the save as it was, and that 200 shops bear the same foals as before there were forecasts.
+
+**A rename changes only names, and mixes up no chairs.**
+- Proved: a chair in the yard takes a new name just when that has 1 to 16 characters, once it's tidied, and
+  isn't taken. A refused name, or the one that it has, changes nothing. A rename changes nothing outside
+  the herd, no chair's shape, marks, age or care, and in a shop played from new, no other chair's own name.
+- Proved: a rename makes no chair a foal's parent by name, and stops none from being one. A part that bore
+  its mother's or father's name still does, and those two names still differ.
+- Proved: no foal, stray or bought chair arrives with a name that's taken.
+- Only tested: how spaces are tidied and characters counted, and which names are the same or taken, since
+  the claims use the code's own definitions. Also the number that a newcomer gets, that canceling changes
+  nothing, that long names fit, and that trials, offers, odds and foals' shapes pay no heed to names.
 
 **A shop can't get stuck.**
 - Proved: each night brings 2 crowns, refills the oil, the wax and the queue, ages and rests every chair,
@@ -200,8 +212,9 @@ trial, offer or odds, and no foal's shape. A rename that's refused or canceled c
 ## The code
 
 - site/src/rules has the rules and their claims, and no vars or views. Read frame, breeding, marks,
-  balance, skeleton, sitting, fit, verdict, shop, forecast, odds and prospects, in that order. The spec
-  functions repeat some of the code's figures on purpose, so a change to a rule has to be made in both.
+  balance, skeleton, sitting, fit, verdict, naming, chair, shop, forecast, odds and prospects, in that
+  order. The spec functions repeat some of the code's figures on purpose, so a change to a rule has to be
+  made in both.
 - site/src/art draws chairs and people in SVG, from the same points that the physics uses.
 - site/src has the screens, and game.stet has the saved state. The styles are in site/styles.
 - site/src/old_saves has a shop as an earlier version saved it, which a test opens.
