@@ -54,7 +54,7 @@ test "wishes shape the foal, and are charged for" {
 
   tab.click("Into the yard")
   expect tab.is_visible("8 crowns") and tab.is_visible("6 of 10 chairs")
-  expect tab.has_text(css(".chair-card hgroup"), "foal of Bramble and Tuffet")
+  expect tab.has_text(css(".chair-card .nameplate"), "foal of Bramble and Tuffet")
     and tab.is_disabled("Too young")
 }
 
