@@ -35,29 +35,26 @@ tried only in Chromium.
 
 ## The rules, and how far they're checked
 
-A proof here is about calls that return. It isn't proved that nothing panics. Unless it's said
-otherwise, the proofs cover site/src/rules, so what the page draws, and which rule each button calls, is
-only tested. Nobody has listened to the sounds.
+The proofs cover the rules in site/src/rules, and one thing about the page, which is marked below. What the
+page draws, and which rule each button calls, is only tested. It isn't proved that a move never stops with
+an error. Nobody has listened to the sounds.
 
 **Every foal is one connected frame.**
 - Proved: in any frame, each part grows from the seat or from a part that can hold it, and following
-  those leads to the seat. Every part is laid out in the room with its own shape and holder, and nothing
-  else is.
+  those leads to the seat. The chair that's put on trial has all of those parts, and no others.
 - Only tested: that the parts also touch in space, at both ends of a rung or a rail.
 
 **Each part comes from a named parent or a marked mutation.**
-- Proved: a foal's seat and each of its assemblies comes from one of the two chairs that were paired,
-  and a piece that was picked and paid for comes from the picked parent. A seat or a part that's the same
-  as that parent's bears its name, and one that differs is marked. It's the same as the parent's in every
-  way that its marks don't mention. A part that the parent didn't have is marked as sprouted, and none is
-  dropped unless its row is marked as fused. Such a row had several legs, and now has one.
+- Proved: a foal's seat, forelegs, hind legs, back and arms each come from one of the two chairs that were
+  paired. A piece that was picked and paid for comes from the picked parent.
+- Proved: a seat or a part that's the same as that parent's bears its name. One that differs is marked, and
+  is the same in every way that its marks don't mention. A part that the parent didn't have is marked as
+  sprouted. None is dropped unless a row of several legs is marked as fused into one.
 - Proved: a birth reports as lost each rung, side rung, paw and runner of a parent's row that fused, and
   nothing else. Only tested: the announcement's words for that, and that it's the right parent's row
   when none was picked and the fused leg could have come from either.
-- Proved: in a shop that has been played from new, no two chairs in the yard share a name.
-- Each mark is also proved to meet its definition in marks.stet, such as "longer than the parent's".
-  The code uses the same definitions, so that they fit the words is only tested.
-- Only tested: that mutations are few, and that chance favors neither parent.
+- Only tested: that a mark's words fit the change, so that a leg that "grew longer" isn't shorter. Also that
+  mutations are few, and that chance favors neither parent.
 
 **A chair tips whenever the combined weight falls outside its feet.**
 - Proved: at each instant of a trial, the chair tips if the weight is beyond all of its feet in some
@@ -74,42 +71,47 @@ only tested. Nobody has listened to the sounds.
 - Proved: a customer makes an offer just when the chair never tipped, no joint's strain passed 100%,
   the seat is within 45 mm of their best height, it's wide enough, its back is tall enough, it has
   what they wished for, and it takes to them. A trial lists every gripe that applies and no other, and
-  a refusal has at least one. These are judged by fit.stet, which gives the sizes that a body needs, the
-  wishes and the tempers without calling the code.
+  a refusal has at least one. The sizes that a body needs, the wishes and the tempers are checked against
+  a separate statement of them, in fit.stet.
 - Proved: the strains are worked out for the seat and every part of that chair, from that sitter's
   weight and pose and the chair's own oil. Oil on one joint changes no other's strain. A seat in the
   range of heights that a customer asks for is never too high or too low.
 - Proved: a sale goes through just when the customer is waiting, and the chair is grown and suits them.
   They pay their offer, the ledger records it, and that chair and that customer leave, and no others.
-- Only tested: the formulas for strain, the size of an offer, the words that gripes are put into, and the
-  advice after a fall. That includes that a rung is strained alike from either of its legs, and that no
-  runner bears less than its heavier tip.
+- Only tested: the formulas for strain, including that a rung is strained alike from either of its legs, and
+  that no runner bears less than its heavier tip. Also the size of an offer, the words that gripes are put
+  into, and the advice after a fall.
 
 **A forecast is true, and looking changes nothing.**
 - Proved: a chair's care is one drop for each dry joint that creaks, and the fewest further coats that win
   it over. Its obstacles are just the gripes that stop a sale after that care, and it gets an offer if it
   has none. If it has any, no further oil or polish gets it one.
-- Proved: before it mutates, a foal is one of the 32 that are forecast, and one that its picks leave. The
-  odds give the number of those that are left, of those that would suit, and of those with each obstacle
-  that's named, commonest first. If care is shown, they all suit, and none needs more drops plus coats.
-- Proved: picks that are made for a customer leave only foals that suit, and no fewer would, of the sets
-  that are tried. Only tested: that those are all 243, that the choice among equals goes by care and then
-  by the fixed rule, that no foal is counted twice, and which foals a pick leaves.
-- Proved: the chairs that are found for a customer's prospects are those that would suit, each with its
-  care, least first. Only tested, against a slow model: the pairs, the dealer's breeds, and all the ties.
-- Only tested: that no obstacle is left unnamed, when a pair is ready, and all of the words. Also that
-  looking leaves the save as it was, and that 200 shops bear the same foals as before there were forecasts.
+- Proved: before it mutates, a foal is one of the 32 that are forecast, and one that its picks leave.
+- Proved: of the foals that the picks leave, the odds rightly count those that would suit, and those with
+  each obstacle that's named, commonest first. If care is shown, they all suit, and none needs more drops
+  plus coats.
+- "Pick for them" makes the fewest picks that leave only foals that suit, and prospects list every chair
+  that would suit, least care first. Both start from a list of the foals or chairs that suit. Choosing and
+  sorting from that list is proved. That the list itself is right, and leaves none out, is only tested.
+- Only tested, of odds and picks: which foals a pick leaves, that no foal is counted twice, that a foal is
+  forecast with no oil or polish, that no obstacle is left unnamed, and that all 243 sets of picks are tried.
+- Only tested: the pairs and the dealer's breeds in the prospects, when a pair is ready, how ties are
+  settled, and all of the words. Also that looking leaves the save as it was, and that 200 shops bear the
+  same foals as before there were forecasts.
 
 **A rename changes only names, and mixes up no chairs.**
 - Proved: a chair in the yard takes a new name just when that has 1 to 16 characters, once it's tidied, and
-  isn't taken. A refused name, or the one that it has, changes nothing. A rename changes nothing outside
-  the herd, no chair's shape, marks, age or care, and in a shop played from new, no other chair's own name.
-- Proved: a rename makes no chair a foal's parent by name, and stops none from being one. A part that bore
-  its mother's or father's name still does, and those two names still differ.
-- Proved: no foal, stray or bought chair arrives with a name that's taken.
-- Only tested: how spaces are tidied and characters counted, and which names are the same or taken, since
-  the claims use the code's own definitions. Also the number that a newcomer gets, that canceling changes
-  nothing, that long names fit, and that trials, offers, odds and foals' shapes pay no heed to names.
+  isn't taken. A refused name, or the one that it has, changes nothing.
+- Proved: a rename changes no chair's shape, marks, age or care, and nothing outside the herd.
+- Proved: after a rename, a foal names the same chairs in the yard as its parents. A part that bore its
+  mother's or father's name still does, and those two names still differ.
+- Proved: no foal, stray or bought chair arrives with a name that's taken. In a shop that has been played
+  from new, no two chairs in the yard share a name, and renaming one renames no other.
+- Those proofs take on trust how spaces are tidied and characters counted, and which names count as the
+  same or as taken. That is only tested.
+- Only tested: the number that a newcomer gets, that canceling changes nothing, and that trials, offers,
+  odds and foals' shapes pay no heed to names. Also that long names fit, though no test covers the ledger's
+  table of sales, which cuts them short (REVIEWS.md).
 
 **A shop can't get stuck.**
 - Proved: each night brings 2 crowns, refills the oil, the wax and the queue, ages and rests every chair,
@@ -123,11 +125,13 @@ only tested. Nobody has listened to the sounds.
   random, seats the village within 600 days from three starting seeds.
 
 **Nothing is lost unawares.**
-- Proved: only a sale changes the ledger, and turning a chair loose changes nothing but the herd. In a
-  shop that has been played from new, nobody is served twice.
-- Proved, of the page: it turns a chair loose or starts a new shop only after `game.confirm` says yes.
-- Only tested: that this asks the player, and drops their yes if another tab has started a new shop
-  meanwhile. Also that Sell, which doesn't ask, never appears where Polish or Oil was just pressed.
+- Proved: until you start a new shop, only a sale changes the ledger. Turning a chair loose changes nothing
+  but the herd. In a shop that has been played from new, nobody is served twice.
+- Proved, of the page: it turns a chair loose or starts a new shop only after that has been confirmed.
+  Only tested: that confirming means asking you, and that your yes is dropped if another tab has started a
+  new shop meanwhile.
+- Only tested: that Sell, which doesn't ask, never appears where Polish or Oil was just pressed, and that
+  the shop is still there after a reload.
 - Only tested: that a double press on Pair them or Sell leaves the birth or the send-off open. For its
   first half second, each ignores a press outside it, and a repeat of the press that brought it up.
 - Only tested: that a double press on a pair in the prospects doesn't pair them. For its first half second,
