@@ -57,3 +57,63 @@ gives as limits.
 Two slips, planted in a copy, passed the proofs of the files that they affect. One had "Pick for them"
 overlook half of the foals that suit. The other left out of the prospects any chair that needs two coats.
 README.md called both jobs proved, and now says which part is only tested.
+
+## 2027-01-09, second review, of e850414
+
+Three small bugs: one false statement, and two things that are out of sight on a phone. I found no wrong
+verdict, odds or sum, no panic and no lost save. The code hasn't changed, so the bugs above still stand.
+
+**Tried,** on the released site in Chromium, where the first review hadn't looked:
+- Three games of over 100 days, played through the page by following the prospects: 455 births and 35
+  sales. Each chair sold after just the care that was forecast, and the crowns added up throughout.
+- 5,600 random presses, with keys and renames, in two tabs at once, at a desktop's size and a phone's.
+- Holding Enter down on pairing, selling, buying, turning loose and starting over. A double press or tap
+  where closing a dialog uncovers Buy or Polish. Escape while typing a name with a Japanese input method.
+- Going back to the page, or waking it, after another tab has played. Also storage that's blocked, and
+  two unreadable saves in a row, both of which were kept.
+- Dark mode, forced colors, short screens and a phone on its side.
+- Reaching every row in the list of parts, by keys and by scrolling, for bred chairs of up to 69 parts.
+
+### Bugs
+
+**1. Prospects say "It will take more than one pairing, or a mutation" when one pairing would do.**
+- Input: with any seed, sell Bramble to Miss Pim, turn Nan and Dowel loose, and press Next day. Open
+  Mr. Heron's prospects.
+- Right answer: that two of the dealer's breeds could have a foal that suits, or at least not that it
+  can't be done. README.md says that "you're told which of the dealer's breeds would help", and that
+  prospects list those that "could have a foal that does".
+- What it did: it named no breed, and gave that sentence. With the 52 crowns in hand, I bought a Common
+  Windsor and a Tavern Stilt. That same day, his prospects listed the two with "4 of 32 would suit".
+- It also came up unsought, for Keeper Bracken, in one of the three games, with nine chairs in the yard.
+  An Oaken Ox and a Highland Stag have 2 foals of 32 that suit him. A player who believes the sentence
+  breeds blind instead.
+- The ticket for prospects (1fe7ff2) asked for these words whenever no breed helps by itself or with a
+  chair in the yard. So the page does as it was told, and the cure may need the owner's word.
+
+**2. On a phone, the floor plan hides the whole head of a customer who sprawls.**
+- Input: in a window of 390 by 844 pixels, seat Perpetua Quill on a Chapel Settle, and let her settle.
+- Right answer: the sitter can be seen. The trial is the game's main picture, and her face is part of it.
+- What it did: her head and hat are wholly behind "Kilos on each foot", so she's a body that ends at the
+  shoulders. Professor Grubb, on a bred bench, was the same.
+
+**3. On a short screen, a birth opens at its end, with the foal's name out of sight.**
+- Input: in a window of 390 by 664 pixels, about what a phone's browser leaves, and with seed 4, find
+  Bramble a mate. Choose Bodger, pick for the Colonel and pair them.
+- Right answer: it opens at "Say hello to Clover", which is the only place where it names the foal.
+- What it did: its first whole line is "seat 46 cm high.", and you have to scroll up for the name. The
+  name is also hidden at 360 by 640, 844 by 390 and 1280 by 560, but not at 390 by 844 or 1366 by 650.
+
+### For the owner to decide
+
+- **Hard customers can fill the queue for a long time.** README.md says that nobody leaves, and promises
+  nothing of how soon each can be suited. For 64 of the first 200 visitors, no unmutated foal of any two
+  breeds would do, and five of the first six are among them. My player, which paired at random when the
+  prospects had nothing, made 12 sales in its best game's first 34 days, and 2 in the next 69. Parson
+  Stork, a villager, was still waiting at the end of all three games.
+- **A large save that can't be read stops all saving.** With one of 3.4 MB that was cut short, the page
+  said that it couldn't save, and a reload lost the moves since, even after "Start a new shop". README.md
+  says that the next move replaces such a save. One of 2.4 MB was replaced and kept, so this takes both
+  damage and about a thousand sales.
+- **A second press on Close can buy a chair,** if the browser doesn't count the two as a double click. At
+  1280 by 600, closing the Colonel's prospects over the dealer's cart uncovers "Buy for 35 crowns", and a
+  separate click 0.2 s later bought a Nodder. A true double click or double tap was ignored.
