@@ -144,11 +144,45 @@ test "open prospects follow what another tab does, and close if the customer goe
   expect not read_prospects(tab, "Mr. Heron").any(row => row.contains("Nan"))
 }
 
+const no_hope = "It will take more than one pairing, or a mutation."
+
+test "if only two of the dealer's breeds would do, the three cheapest pairs are listed" {
+  var shop = Shop(1)
+  _ = shop.sell(0, 0)
+  for id in [2, 3] { shop.turn_loose(id) }
+  _ = shop.next_day()
+  tab = open_shop(shop)
+  tab.resize(320, 568)
+  tab.click("Prospects for Mr. Heron")
+  expect not tab.is_visible(no_hope)
+  expect rows(tab) == [
+    "Common Windsor and Tavern Stilt, 50 crowns 4 of 32 would suit.",
+    "Hearthside Nodder and Tavern Stilt, 60 crowns 4 of 32 would suit.",
+    "Tavern Stilt and Highland Stag, 85 crowns 4 of 32 would suit.",
+  ]
+
+  expect not tab.overflows_horizontally(css(".prospects, .prospect"))
+  for button in ["Close", "Dealer", "Buy for 25 crowns: Common Windsor"] { tab.click(button) }
+  expect read_prospects(tab, "Mr. Heron")
+    == ["Tavern Stilt, 25 crowns It could have a foal that suits with Clover."]
+}
+
+test "a pair of breeds is listed once no single breed would help, even if it costs too much" {
+  tab = open_saved(json.encode(Shop(1)).replace(`"waiting":[0,1,2]`, `"waiting":[9,6]`))
+  expect read_prospects(tab, "Keeper Bracken")
+    == ["Highland Stag, 60 crowns It could have a foal that suits with Bodger."]
+  for button in ["Bodger, stool", "Turn Bodger loose", "Turn loose"] { tab.click(button) }
+  expect tab.is_visible("20 crowns")
+  expect read_prospects(tab, "Keeper Bracken")
+    == ["Oaken Ox and Highland Stag, 95 crowns 2 of 32 would suit."]
+  tab.click("Prospects for Dot the Milkmaid")
+  expect rows(tab).is_empty() and tab.is_visible(no_hope)
+}
+
 test "if nothing would do, the prospects say what it will take" {
   tab = open_saved(json.encode(Shop(1)).replace(`"waiting":[0,1,2]`, `"waiting":[6]`))
   tab.click("Prospects for Dot the Milkmaid")
-  expect rows(tab).is_empty()
-    and tab.is_visible("It will take more than one pairing, or a mutation.")
+  expect rows(tab).is_empty() and tab.is_visible(no_hope)
 }
 
 test "a full yard of chairs that all need oil has ten prospects and three pairs, which fit a phone" {
