@@ -63,7 +63,7 @@ view Lists(person: Customer, on.try_out: Size, on.court: Couple) {
   </ul>
   if @found.chairs.is_empty() and @found.couples.is_empty() {
     <h3>"From the dealer"</h3>
-    if @found.leads.is_empty() { <p>"It will take more than one pairing, or a mutation."</p> }
+    if @found.is_hopeless() { <p>"It will take more than one pairing, or a mutation."</p> }
     <ul class="leads">
       for lead in @found.leads key lead.breed { <LeadRow lead={lead}/> }
     </ul>

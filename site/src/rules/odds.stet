@@ -11,6 +11,12 @@ fn foal(way: Way, mother: Parent, father: Parent) -> Chair {
   Chair { id: 0, name: "", frame: way.frame(mother, father) }
 }
 
+pub spec fn no_foal_suits(mother: Chair, father: Chair, customer: Customer) -> Bool {
+  every way in ways {
+    care_to_suit(foal(way, mother.as_parent(), father.as_parent()), customer) is none
+  }
+}
+
 pub data Outcome { way: Way, forecast: Forecast }
 
 // What a customer would make of each of a pair's 32 foals.

@@ -5,7 +5,7 @@ import ./breeds { Breed }
 import ./chair { Chair }
 import ./customers { Customer }
 import ./forecast { Care, care_to_suit }
-import ./odds { best_picks, cares_for_foals }
+import ./odds { best_picks, cares_for_foals, no_foal_suits }
 
 const most_pairs = 3
 
@@ -24,7 +24,28 @@ pub data Lead { breed: Breed, care: Care?, mates: List<Text> }
 
 pub data Prospects { chairs: List<Candidate>, couples: List<Couple>, leads: List<Lead> }
 
+// Whether the player is told that it will take more than one pairing.
+pub fn Prospects.is_hopeless(self) -> Bool {
+  @chairs.is_empty() and @couples.is_empty() and @leads.is_empty()
+}
+
 pub fn Prospects.new(herd: [Chair], customer: Customer) -> Prospects {
+  // Nobody is told to give up on a chair or a pair that would do, wherever it would come from.
+  claim if result.is_hopeless() {
+    every at, chair in herd {
+      care_to_suit(chair, customer) is none
+        and (every mate in herd[at + 1..] { no_foal_suits(chair, mate, customer) })
+        and every breed in Breed.all { no_foal_suits(wild(breed), chair, customer) }
+    }
+  }
+
+  claim if result.is_hopeless() {
+    every at, breed in Breed.all {
+      care_to_suit(wild(breed), customer) is none
+        and every mate in Breed.all[at + 1..] { no_foal_suits(wild(breed), wild(mate), customer) }
+    }
+  }
+
   (chairs, couples) = (candidates(herd, customer), best_couples(herd, customer))
   is_yard_no_help = chairs.is_empty() and couples.is_empty()
   Prospects { chairs, couples, leads: if is_yard_no_help { leads(herd, customer) } else { [] } }
@@ -69,8 +90,11 @@ fn leads(herd: [Chair], customer: Customer) -> List<Lead> {
 }
 
 fn lead_for(breed: Breed, herd: [Chair], customer: Customer) -> Lead {
-  wild = Chair { id: 0, name: breed.label, frame: breed.frame() }
+  bought = wild(breed)
   mates =
-    herd.filter(mate => cares_for_foals(wild.as_parent(), mate.as_parent(), customer).size > 0)
-  Lead { breed, care: care_to_suit(wild, customer), mates: mates.map(mate => mate.name) }
+    herd.filter(mate => cares_for_foals(bought.as_parent(), mate.as_parent(), customer).size > 0)
+  Lead { breed, care: care_to_suit(bought, customer), mates: mates.map(mate => mate.name) }
 }
+
+// A chair as the dealer sells it.
+fn wild(breed: Breed) -> Chair { Chair { id: 0, name: breed.label, frame: breed.frame() } }

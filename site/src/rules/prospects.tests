@@ -80,6 +80,21 @@ test "prospects agree with a slow model, in yards of up to five mongrels" {
     == if chairs.is_empty() and couples.is_empty() { model_leads(herd, sitter) } else { [] }
 }
 
+test "prospects give up just when no chair or foal would sell, from the yard, the dealer or both" {
+  set_time_limit(3m)
+  number = each(0..18)
+  herd = List.filled_by(number % 3, id => {
+    Chair { id, name: "Odd {id}", frame: mongrel(10 * number + id, generations: 4) }
+  })
+
+  // A chair's foals with its twin are all like itself.
+  frames = herd.map(chair => chair.frame) + Breed.all.map(breed => breed.frame())
+  sitter = customer(number)
+  would_one_sell =
+    frames.any(one => frames.any(other => foals_that_sell(one, other, sitter).has(true)))
+  expect Prospects(herd, sitter).is_hopeless() == not would_one_sell
+}
+
 test "a pair is ready on the first day that the shop will pair it" {
   var shop = Shop(1)
   foal = shop.pair(0, 1, Map()).id
