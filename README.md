@@ -10,7 +10,7 @@ After that, visitors keep coming.
   crowns a piece, you can pick which parent gives the seat, forelegs, hind legs, back or arms. You're shown
   the odds that the foal would suit each waiting customer, and can have the picks made for one of them.
 - **Open a customer's prospects** to see which chairs would suit them, and which pairs could have a foal
-  that does. If there are none, you're told which of the dealer's breeds would help.
+  that does. If there are none, you're told which of the dealer's breeds would help, singly or in pairs.
 - **Next day** refills the oil and the wax, grows the foals and lets in new customers.
 - **The dealer** sells wild bloodlines, and **the ledger** has a picture of each villager you've seated.
 
@@ -95,9 +95,12 @@ an error. Nobody has listened to the sounds.
   sorting from that list is proved. That the list itself is right, and leaves none out, is only tested.
 - Only tested, of odds and picks: which foals a pick leaves, that no foal is counted twice, that a foal is
   forecast with no oil or polish, that no obstacle is left unnamed, and that all 243 sets of picks are tried.
-- Only tested: the pairs and the dealer's breeds in the prospects, when a pair is ready, how ties are
-  settled, and all of the words. Also that looking leaves the save as it was, and that 200 shops bear the
-  same foals as before there were forecasts.
+- Proved: prospects give up only if no chair in the yard and no breed would suit, nor any unmutated foal of
+  two of those. Only tested: that it makes no difference which of the two is the mother, that two of one
+  breed are no better than one, and that they do give up when nothing would suit.
+- Only tested: which pairs, breeds and pairs of breeds the prospects list, when a pair is ready, how ties
+  are settled, and all of the words. Also that looking leaves the save as it was, and that 200 shops bear
+  the same foals as before there were forecasts.
 
 **A rename changes only names, and mixes up no chairs.**
 - Proved: a chair in the yard takes a new name just when that has 1 to 16 characters, once it's tidied, and
@@ -160,6 +163,10 @@ crowns on hand don't matter. Its **obstacles** are the gripes that would still s
   picks and then better odds. Young and resting chairs count. Only if there are neither, they list the
   dealer's breeds that would suit or could have a foal that does, cheapest first. Ties keep the yard's
   order, or the dealer's. In a pair, the chair that's earlier in the yard is the one that's found a mate.
+- If no chair, pair or single breed would help, prospects list the three cheapest **pairs of breeds** that
+  could have a foal that suits, whatever crowns you have. The dealer's order settles which of the two is
+  named first, and a tie goes by the first breed and then the second. Only if there's no such pair either
+  do they say that it will take more than one pairing, or a mutation.
 - A pair is ready when both are grown and rested. If the yard is full or the picks cost too much, it's
   still listed, and the mate dialog says what's in the way.
 - **A birth** says which waiting customers the real foal would suit, and with what care.

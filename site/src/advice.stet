@@ -62,7 +62,7 @@ pub view Instructions(on.close) {
       </dd>
       <dt>"Prospects"</dt>
       <dd>
-        "A customer's prospects list the chairs that would suit them, and the three best pairs to breed from. If there are none, they name the dealer's breeds that would help. Looking is free."
+        "A customer's prospects list the chairs that would suit them, and the three best pairs to breed from. If there are none, they name the dealer's breeds that would help, singly or else in pairs. Looking is free."
       </dd>
       <dt>"Rename"</dt>
       <dd>

@@ -6,7 +6,7 @@ import ./game
 import ./pairing { Pairing }
 import ./queue
 import ./rules/customers { Customer, customer }
-import ./rules/prospects { Candidate, Couple, Lead, Prospects }
+import ./rules/prospects { Candidate, Couple, Lead, Prospects, WildPair }
 import ./rules/remarks { care_in_words, listed }
 import ./rules/shop { crowns_per_wish }
 
@@ -64,8 +64,12 @@ view Lists(person: Customer, on.try_out: Size, on.court: Couple) {
   if @found.chairs.is_empty() and @found.couples.is_empty() {
     <h3>"From the dealer"</h3>
     if @found.is_hopeless() { <p>"It will take more than one pairing, or a mutation."</p> }
+    if not @found.wild_pairs.is_empty() {
+      <p>"No one breed would help, but two could have a foal that suits."</p>
+    }
     <ul class="leads">
       for lead in @found.leads key lead.breed { <LeadRow lead={lead}/> }
+      for pair in @found.wild_pairs key (pair.first, pair.second) { <WildPairRow pair={pair}/> }
     </ul>
   }
 }
@@ -122,6 +126,17 @@ view LeadRow(lead: Lead) {
       if not lead.mates.is_empty() {
         " It could have a foal that suits with {listed(lead.mates, "or")}."
       }
+    </span>
+  </li>
+}
+
+view WildPairRow(pair: WildPair) {
+  <li class="prospect">
+    <Portrait frame={pair.first.frame()}/>
+    <Portrait frame={pair.second.frame()}/>
+    <span>
+      <b>"{pair.first.label} and {pair.second.label}, {pair.price()} crowns"</b>
+      " {pair.suiting} of 32 would suit."
     </span>
   </li>
 }

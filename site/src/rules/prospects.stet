@@ -22,11 +22,21 @@ pub fn Couple.days_until_ready(self) -> Int {
 // chairs that `mates` names.
 pub data Lead { breed: Breed, care: Care?, mates: List<Text> }
 
-pub data Prospects { chairs: List<Candidate>, couples: List<Couple>, leads: List<Lead> }
+// Two of the dealer's breeds, of whose 32 foals `suiting` would suit.
+pub data WildPair { first: Breed, second: Breed, suiting: Int }
+
+pub fn WildPair.price(self) -> Int { @first.price + @second.price }
+
+pub data Prospects {
+  chairs: List<Candidate>,
+  couples: List<Couple>,
+  leads: List<Lead> = [],
+  wild_pairs: List<WildPair> = [],
+}
 
 // Whether the player is told that it will take more than one pairing.
 pub fn Prospects.is_hopeless(self) -> Bool {
-  @chairs.is_empty() and @couples.is_empty() and @leads.is_empty()
+  @chairs.is_empty() and @couples.is_empty() and @leads.is_empty() and @wild_pairs.is_empty()
 }
 
 pub fn Prospects.new(herd: [Chair], customer: Customer) -> Prospects {
@@ -47,8 +57,12 @@ pub fn Prospects.new(herd: [Chair], customer: Customer) -> Prospects {
   }
 
   (chairs, couples) = (candidates(herd, customer), best_couples(herd, customer))
-  is_yard_no_help = chairs.is_empty() and couples.is_empty()
-  Prospects { chairs, couples, leads: if is_yard_no_help { leads(herd, customer) } else { [] } }
+  var found = Prospects { chairs, couples }
+
+  // Each of these is tried only if nothing before it would help.
+  if found.is_hopeless() { found.leads = leads(herd, customer) }
+  if found.is_hopeless() { found.wild_pairs = cheapest_wild_pairs(customer) }
+  found
 }
 
 fn candidates(herd: [Chair], customer: Customer) -> List<Candidate> {
@@ -68,11 +82,30 @@ fn candidates(herd: [Chair], customer: Customer) -> List<Candidate> {
 }
 
 fn best_couples(herd: [Chair], customer: Customer) -> List<Couple> {
+  claim if result.is_empty() {
+    every at, mother in herd {
+      every father in herd[at + 1..] { no_foal_suits(mother, father, customer) }
+    }
+  }
+
   var couples = List<Couple>()
   for at, mother in herd {
-    for father in herd[at + 1..] {
+    invariant if couples.is_empty() {
+      every i in 0..at {
+        every mate in herd[i + 1..] { no_foal_suits(herd[i], mate, customer) }
+      }
+    }
+
+    spec had = couples.size
+    for tried, father in herd[at + 1..] {
+      invariant couples.size >= had
+      invariant if couples.is_empty() {
+        every mate in herd[at + 1..][..tried] { no_foal_suits(mother, mate, customer) }
+      }
+
       cares = cares_for_foals(mother.as_parent(), father.as_parent(), customer)
-      picks = best_picks(cares) else continue
+      if cares.is_empty() { continue }
+      picks = best_picks(cares) else panic("five picks make sure of any one foal")
       couples.push(Couple { mother, father, suiting: cares.size, picks })
     }
   }
@@ -83,6 +116,13 @@ fn best_couples(herd: [Chair], customer: Customer) -> List<Couple> {
 }
 
 fn leads(herd: [Chair], customer: Customer) -> List<Lead> {
+  claim if result.is_empty() {
+    every breed in Breed.all {
+      care_to_suit(wild(breed), customer) is none
+        and every mate in herd { no_foal_suits(wild(breed), mate, customer) }
+    }
+  }
+
   Breed.all
     .map(breed => lead_for(breed, herd, customer))
     .filter(lead => lead.care is not none or not lead.mates.is_empty())
@@ -90,10 +130,36 @@ fn leads(herd: [Chair], customer: Customer) -> List<Lead> {
 }
 
 fn lead_for(breed: Breed, herd: [Chair], customer: Customer) -> Lead {
+  claim result.care == care_to_suit(wild(breed), customer)
+  claim if result.mates.is_empty() {
+    every mate in herd { no_foal_suits(wild(breed), mate, customer) }
+  }
+
   bought = wild(breed)
   mates =
     herd.filter(mate => cares_for_foals(bought.as_parent(), mate.as_parent(), customer).size > 0)
   Lead { breed, care: care_to_suit(bought, customer), mates: mates.map(mate => mate.name) }
+}
+
+// Two of one breed are left out, since their foals are all of that breed.
+fn cheapest_wild_pairs(customer: Customer) -> List<WildPair> {
+  claim if result.is_empty() {
+    every at, first in Breed.all {
+      every second in Breed.all[at + 1..] { no_foal_suits(wild(first), wild(second), customer) }
+    }
+  }
+
+  var pairs = List<WildPair>()
+  for at, first in Breed.all {
+    for second in Breed.all[at + 1..] {
+      suiting = cares_for_foals(wild(first).as_parent(), wild(second).as_parent(), customer).size
+      if suiting > 0 { pairs.push(WildPair { first, second, suiting }) }
+    }
+  }
+
+  pairs.sort_by(pair => pair.price())
+  pairs.truncate(most_pairs)
+  pairs
 }
 
 // A chair as the dealer sells it.

@@ -61,6 +61,31 @@ fn model_leads(herd: [Chair], sitter: Customer) -> List<(Breed, Bool, List<Text>
     .filter(lead => lead.1 or not lead.2.is_empty())
 }
 
+// The cheapest three, each as its price, its breeds' places at the dealer's, and its foals that
+// sell.
+fn model_wild_pairs(sitter: Customer) -> List<(Int, Int, Int, Int)> {
+  var all = List<(Int, Int, Int, Int)>()
+  for one in Breed.all {
+    for other in Breed.all.filter(breed => Int(breed) > Int(one)) {
+      selling = foals_that_sell(one.frame(), other.frame(), sitter).count(it => it)
+      if selling > 0 {
+        all.push((one.price + other.price, Int(one), Int(other), selling))
+      }
+    }
+  }
+
+  all.sorted()[..min(all.size, 3)]
+}
+
+fn as_in_model(pair: WildPair) -> (Int, Int, Int, Int) {
+  (pair.price(), Int(pair.first), Int(pair.second), pair.suiting)
+}
+
+test "the cheapest pairs of breeds agree with a slow model" {
+  sitter = customer(each(0..40))
+  expect cheapest_wild_pairs(sitter).map(as_in_model) == model_wild_pairs(sitter)
+}
+
 test "prospects agree with a slow model, in yards of up to five mongrels" {
   set_time_limit(3m)
   number = each(0..24)
@@ -69,7 +94,7 @@ test "prospects agree with a slow model, in yards of up to five mongrels" {
   })
 
   sitter = customer(number)
-  Prospects { chairs, couples, leads: found_leads } = Prospects(herd, sitter)
+  Prospects { chairs, couples, leads: found_leads, wild_pairs } = Prospects(herd, sitter)
   expect chairs.map(it => it.chair.id).sorted()
     == herd.filter(chair => could_sell(chair.frame, sitter)).map(chair => chair.id)
   order = chairs.map(it => (it.care.drops.size + it.care.coats, it.chair.id))
@@ -78,6 +103,8 @@ test "prospects agree with a slow model, in yards of up to five mongrels" {
     == model_couples(herd, sitter)
   expect found_leads.map(it => (it.breed, it.care is not none, it.mates))
     == if chairs.is_empty() and couples.is_empty() { model_leads(herd, sitter) } else { [] }
+  is_last_resort = chairs.is_empty() and couples.is_empty() and found_leads.is_empty()
+  expect wild_pairs.map(as_in_model) == if is_last_resort { model_wild_pairs(sitter) } else { [] }
 }
 
 test "prospects give up just when no chair or foal would sell, from the yard, the dealer or both" {
