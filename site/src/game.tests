@@ -485,3 +485,32 @@ test "a tab that's already open says so too, if another saves what it can't read
   tab.store(:local, "shop", json.encode(Shop(1)).replace(`"oak"`, `"yew"`))
   expect tab.is_visible("Day 2") and tab.texts(css("[role=alert]")) == [unread_notice]
 }
+
+fn says_unsaved(tab: BrowserTab) -> Bool { tab.screen().contains("couldn't be saved") }
+
+fn dismiss_notices(tab: BrowserTab) {
+  while tab.is_visible("Dismiss") { tab.click("Dismiss") }
+}
+
+test "with the storage full, every screen says that play isn't saved, until a move is" {
+  tab = open_saved(json.encode(Shop(1)))
+  if each(false, true) { tab.resize(390, 844) }
+  tab.set_storage_full(true)
+  tab.click("Next day")
+  expect says_unsaved(tab)
+  dismiss_notices(tab)
+  tab.click("Find a mate")
+  tab.click(css(".chair-picker [aria-label=Bodger]"))
+  for button in ["Pair them", "Into the yard", "Next day", "Next day"] { tab.click(button) }
+  for screen in Screen.all {
+    tab.click(screen.label)
+    expect says_unsaved(tab)
+  }
+
+  tab.set_storage_full(false)
+  expect says_unsaved(tab)
+  tab.click("Next day")
+  expect not says_unsaved(tab)
+  tab.reload()
+  expect tab.is_visible("Day 5") and tab.texts(css(".tag b")).last() == "Clover"
+}
