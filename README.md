@@ -28,7 +28,9 @@ tried only in Chromium.
   of its chairs share a name or an id, it still opens, and the page can take one for the other.
 - Names that only look alike, as with a Cyrillic letter or an invisible character, count as different.
 - Each sale adds about 2.7 KB to a store of about 5 MB, so after some 1,800 the page will say that it
-  can't save.
+  can't save. With much-bred chairs, that came after 1,273.
+- If another tab saves while this one has moves that it couldn't, this one can't save again until it's
+  reloaded, which loses those moves. It says so throughout.
 - Prospects hold a trial for each foal that's the right size. With ten chairs they opened in 0.2 s for
   mongrels, and in 0.6 s when every foal needed oil. Ten such chairs with 48 rungs added to each took 1.9 s.
 - A browser that's killed can lose the last minute of play.
@@ -135,6 +137,7 @@ an error. Nobody has listened to the sounds.
   new shop meanwhile.
 - Only tested: that Sell, which doesn't ask, never appears where Polish or Oil was just pressed, and that
   the shop is still there after a reload.
+- Only tested: that after any kind of move that couldn't be saved, the page says so until one is.
 - Only tested: that a double press on Pair them or Sell leaves the birth or the send-off open. For its
   first half second, each ignores a press outside it, and a repeat of the press that brought it up.
 - Only tested: that a double press on a pair in the prospects doesn't pair them. For its first half second,
@@ -145,6 +148,13 @@ that a refused pairing, sale, purchase, oiling or polishing changes nothing. A s
 read for those limits and for connected frames. If it fails, the page says so and shows a new shop. The
 next move replaces that save, and keeps its text in the browser's storage as "shop.unread". A save's
 names, marks and queue aren't checked.
+
+## Saving
+
+Each move is saved as it's made. **If the last one couldn't be, a notice says so** on every screen, and in
+every dialog but a yes-or-no question. It can't be dismissed, and goes when a move is saved, which saves
+those before it too. You can play on meanwhile. The notice has a row of its own, so it covers no button.
+As you scroll, it stays at the top edge, and the rest passes out of sight behind it.
 
 ## Forecasts
 

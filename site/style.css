@@ -64,6 +64,25 @@ h1, h2, h3 { color: var(--ink); font-family: var(--font-heading); letter-spacing
 .next-day { background: #35405c; border-color: #35405c; color: #fff6d8; }
 .next-day:hover { background: #46537a; }
 
+/* It takes up room of its own, and then stays at the top edge as the rest scrolls past. */
+.unsaved {
+  position: sticky;
+  top: 0;
+  z-index: 2;
+  margin: 0 0 10px;
+  padding: 6px 12px;
+  background: #9a3324;
+  color: white;
+  font-size: 0.9rem;
+  line-height: 1.25;
+  text-align: center;
+}
+
+/* This masks what would scroll on into the dialog's padding. */
+dialog .unsaved { box-shadow: 0 -24px var(--paper); }
+
+html:has(.unsaved), dialog:has(.unsaved) { scroll-padding-top: 5rem; }
+
 .sheet {
   display: flex;
   flex-direction: column;

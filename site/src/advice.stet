@@ -3,6 +3,7 @@ import widgets/dialog
 import ./rules/customers { villager_count }
 import ./rules/naming { longest_name }
 import ./rules/shop { Shop, daily_oil, daily_wax }
+import ./save_notice { SaveNotice }
 
 const lore = [
   "The shortest leg sets a chair's height. Longer ones bend at the knee, and creak there.",
@@ -38,6 +39,7 @@ pub fn advice_for(shop: Shop) -> Str {
 
 pub view Instructions(on.close) {
   <dialog.Dialog class="instructions" aria-label="How to keep chairs" on.close={on.close()}>
+    <SaveNotice/>
     // If the button had the focus, a phone would open this at its end.
     <h2 tabindex="-1" autofocus>"How to keep chairs"</h2>
     <p>

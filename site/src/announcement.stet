@@ -1,6 +1,7 @@
 // A dialog for news that's shown only once, which the second half of a double press mustn't close.
 // Stet's own guard doesn't cover keys, or two presses that the browser counts apart.
 import widgets/dialog
+import ./save_notice { SaveNotice }
 
 pub const double_press_time = 500ms
 
@@ -48,6 +49,7 @@ pub view Announcement(dismissal: Str, on.close, children: view(), ...dialog) {
     on.cancel={if @is_fresh { on.close() }}
     ...
   >
+    <SaveNotice/>
     children()
     <footer>
       <button class="primary" autofocus on.click={dismiss(press_of(event))}>{dismissal}</button>

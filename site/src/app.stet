@@ -9,6 +9,7 @@ import ./farewell { Farewell }
 import ./game { Screen }
 import ./ledger { Ledger }
 import ./queue { Queue }
+import ./save_notice { SaveNotice }
 import ./shop_floor { ShopFloor }
 import ./sounds { SoundSwitch }
 import ./yard { Yard }
@@ -42,6 +43,7 @@ view Page() {
       </button>
     </header>
     <main>
+      <SaveNotice/>
       if game.is_save_unreadable {
         <p class="alert warning" role="alert">
           "Your saved shop couldn't be read. If you play on, the one that's shown here takes its place."

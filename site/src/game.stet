@@ -10,9 +10,10 @@ import ./rules/frame { Joint }
 import ./rules/shop { Newborn, Refusal, Sale, Shop }
 
 var first_seed = new_seed()
-live saved = storage.slot("shop", Shop(@first_seed))
+live saved = storage.slot("shop", Shop(@first_seed), shows_notice: false)
 pub live shop = @saved.value
 pub live is_save_unreadable = @saved.is_unreadable
+pub live is_last_move_unsaved = @saved.has_failed
 
 pub table Screen | label: Str {
   yard           | "Yard"

@@ -14,6 +14,7 @@ import ./rules/customers
 import ./rules/forecast { care_to_suit }
 import ./rules/remarks { care_in_words, centimeters }
 import ./rules/shop { Newborn, Refusal, crowns_per_wish }
+import ./save_notice { SaveNotice }
 
 // It opens with `mate` chosen and `picks` made.
 pub view Pairing(mother: Chair, mate: Size? = none, picks: Wishes = Wishes(), on.close) {
@@ -40,6 +41,7 @@ pub view Pairing(mother: Chair, mate: Size? = none, picks: Wishes = Wishes(), on
       aria-label="A mate for {mother.name}"
       on.close={close()}
     >
+      <SaveNotice/>
       <Courtship
         mother={mother}
         first_mate={mate}

@@ -9,6 +9,7 @@ import ./rules/customers { Customer, customer }
 import ./rules/prospects { Candidate, Couple, Lead, Prospects, WildPair }
 import ./rules/remarks { care_in_words, listed }
 import ./rules/shop { crowns_per_wish }
+import ./save_notice { SaveNotice }
 
 // If a pair is chosen, their mate dialog takes this one's place.
 pub view ProspectsDialog(number: Size, on.close) {
@@ -31,6 +32,7 @@ pub view ProspectsDialog(number: Size, on.close) {
     <Pairing mother={mother} mate={couple.father.id} picks={couple.picks} on.close={on.close()}/>
   } else if game.shop.waiting.has(number) {
     <dialog.Dialog class="prospects" aria-label="{@person.name}'s prospects" on.close={on.close()}>
+      <SaveNotice/>
       <hgroup>
         <h2 tabindex="-1" autofocus>"{@person.name}'s prospects"</h2><p>{queue.needs(@person)}</p>
       </hgroup>
