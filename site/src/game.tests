@@ -4,7 +4,7 @@ import test_tabs { BoundingBox, BrowserTab, css, open_tab, wait }
 import ./rules/customers { coats_to_win_over }
 import ./rules/frame { Assembly, Frame, Place }
 import ./rules/helpers { clover, mongrel }
-import ./rules/parts { SeatWidth, Shape, Temper }
+import ./rules/parts { Part, SeatWidth, Shape, Temper }
 
 with test_tabs
 
@@ -144,6 +144,7 @@ fn listed_joints(tab: BrowserTab) -> List<Text> {
   tab.texts(css(".joints li > :is(b, span:first-child)")).chunks(2).map(row => row.join(" "))
 }
 
+const pim = 0
 const heron = 3
 const lisle = 5
 
@@ -178,6 +179,27 @@ test "after a rocker falls, the advice leaves out paws and runners" {
 
 test "after a chair on bare legs falls, the advice has all four cures" {
   expect open_trial(Shop(1).herd[1], lisle).texts(css(".verdict .remark"))
+    == ["{no_cure} a bigger seat, splayed legs, paws or runners."]
+}
+
+test "after a two-legged chair falls, the advice is more legs, even if it has a runner" {
+  var foal = clover(366, "Tuffet", "Bramble")
+  expect foal.frame.count(:leg) == 2
+  if each(false, true) {
+    var hind = copy foal.frame.hind
+    hind.grow(Part { shape: Shape { kind: :runner, wood: :pine, girth: 32 }, holder: 0 })
+    foal.frame.put(hind)
+    expect foal.frame.count(:runner) == 1
+  }
+
+  tab = open_trial(foal, pim)
+  expect tab.is_visible("It fell over before I'd even sat down.")
+  expect tab.texts(css(".verdict .remark"))
+    == ["No oil will cure a fall. No chair can stand on two feet, so breed for more legs."]
+}
+
+test "after Dowel falls under Mr. Heron, the advice has all four cures" {
+  expect open_trial(Shop(1).herd[3], heron).texts(css(".verdict .remark"))
     == ["{no_cure} a bigger seat, splayed legs, paws or runners."]
 }
 
