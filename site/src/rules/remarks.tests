@@ -1,5 +1,6 @@
 import ./breeds { Breed }
 import ./chair { Chair }
+import ./frame { Place }
 import ./helpers { mongrel, on_any_legs }
 import ./parts { Shape }
 
@@ -115,16 +116,35 @@ test "a joint is named by its row, and by the side that its branch grows on" {
 
 test "a wish that's granted raises the offer" { expect trial_of(:milker, 1).offer() == 40 }
 
-test "with any legs, paws and runners, the advice after a fall names just the cures that are left" {
+// Whether a chair would stand by itself, given the biggest seat and the most splay.
+fn can_be_stood_up(take frame: Frame) -> Bool {
+  frame.seat.width = 1300
+  for place in [Place.fore, :hind] {
+    var row = copy frame.at(place)
+    for i, part in frame.at(place).parts {
+      if part.shape.kind == :leg { row.reshape(i, Shape { ..part.shape, lean: 28 }) }
+    }
+
+    frame.put(row)
+  }
+
+  Skeleton(frame).stands_alone()
+}
+
+test "with any legs, paws and runners, the advice after a fall names just the cures that could work" {
   skeleton = Skeleton(on_any_legs())
   advice = advice_after_fall(skeleton.frame)
+  is_curable = can_be_stood_up(skeleton.frame)
   has_bare_foot = skeleton.members.any(member => {
     member.shape.kind == :leg and skeleton.spots().has(member.curve.to.spot())
   })
 
-  expect advice.contains("a bigger seat") and advice.contains("splayed legs")
-  expect advice.contains("paws") == has_bare_foot
-  expect advice.contains("runners") == skeleton.members.all(member => member.shape.kind != :runner)
+  has_runner = skeleton.members.any(member => member.shape.kind == :runner)
+  expect advice.contains("more legs") == not is_curable
+  expect advice.contains("a bigger seat") == is_curable
+  expect advice.contains("splayed legs") == is_curable
+  expect advice.contains("paws") == (is_curable and has_bare_foot)
+  expect advice.contains("runners") == (is_curable and not has_runner)
 }
 
 test "care is given in drops and coats" {
