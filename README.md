@@ -219,8 +219,8 @@ trial, offer or odds, and no foal's shape. A rename that's refused or canceled c
   belongs to the row that it grew from, and a part that sprouts in the same birth changes no count.
 - Marks are given at birth and saved, so a chair keeps the ones that it was given.
 - A weight exactly on the edge of the feet stands. A chair with two feet always falls.
-- The advice after a fall leaves out runners if the chair has any, and paws if every leg has a paw or
-  stands on a runner.
+- After a chair with two feet falls, the only advice is more legs, even if it has a runner. For any other,
+  the advice leaves out runners if the chair has any, and paws if every leg has a paw or stands on a runner.
 - A chair that's too big for its place in the yard, such as a bench, is drawn smaller there, so that the
   yard's edge never cuts it off.
 - Sitters lift their heels, so all of their weight is on the chair.

@@ -97,8 +97,13 @@ pub fn chairs_opinion(trial: Trial) -> Text {
 }
 
 pub fn advice_after_fall(frame: Frame) -> Text {
+  skeleton = Skeleton(frame)
+  if skeleton.feet.size < 3 {
+    return "No oil will cure a fall. No chair can stand on two feet, so breed for more legs."
+  }
+
   var cures: List<Text> = ["a bigger seat", "splayed legs"]
-  if Skeleton(frame).has_bare_leg() { cures.push("paws") }
+  if skeleton.has_bare_leg() { cures.push("paws") }
   if frame.count(:runner) == 0 { cures.push("runners") }
   "No oil will cure a fall. Breed for feet that are farther apart: {listed(cures, "or")}."
 }
