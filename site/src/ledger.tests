@@ -1,5 +1,5 @@
 import json
-import test_tabs { css, open_tab, wait }
+import test_tabs { BrowserTab, css, open_tab, wait }
 import ./rules/shop { Shop }
 
 with test_tabs
@@ -37,4 +37,42 @@ test "two chairs that were sold under one name each have their row" {
     "1, Miss Pim, Bramble, chair, wild, 30",
     "1, Young Alfie, Bramble, three-legged stool, wild, 40",
   ]
+}
+
+// An entry could be cut short by the edge of its cell, of the table or of the window.
+fn expect_sales_whole(tab: BrowserTab) {
+  expect not tab.overflows_horizontally(css("td, td *, th, th *"))
+  expect not tab.overflows_horizontally(css(".data-table, html"))
+}
+
+test "the table of sales shows a chair's name and both of its parents' in full" {
+  var shop = Shop(4)
+  shop.rename(0, "Madame Récamière")
+  shop.rename(4, "Lord Creaksworth")
+  tab = open_tab("/")
+  tab.store(:local, "shop", json.encode(shop))
+  tab.click("Find a mate")
+  tab.click(css(`.chair-picker [aria-label="Lord Creaksworth"]`))
+  for button in [
+    "Pick for Colonel Thrupp",
+    "Pair them for 9 crowns",
+    "Into the yard",
+    "Next day",
+    "Next day",
+    "Rename",
+  ] {
+    tab.click(button)
+  }
+
+  widest = "W".repeat(16)
+  tab.type("Name", widest)
+  for button in ["Save", "Seat Miss Pim"] { tab.click(button) }
+  wait(3s)
+  for button in ["Sell {widest} for 25 crowns", "Wave them off", "Ledger"] { tab.click(button) }
+  for width in [1366, 320, 768, 1024, 1920] {
+    tab.resize(width, 900)
+    expect tab.texts(css("tbody td"))
+      == ["3", "Miss Pim", widest, "chair", "Madame Récamière and Lord Creaksworth", "25"]
+    expect_sales_whole(tab)
+  }
 }
