@@ -1,5 +1,7 @@
 import json
 import test_tabs { BrowserTab, css, open_tab, wait }
+import ./rules/chair { Chair }
+import ./rules/helpers { mongrel }
 import ./rules/shop { Shop }
 
 with test_tabs
@@ -75,4 +77,41 @@ test "the table of sales shows a chair's name and both of its parents' in full" 
       == ["3", "Miss Pim", widest, "chair", "Madame Récamière and Lord Creaksworth", "25"]
     expect_sales_whole(tab)
   }
+}
+
+const names = ["Jo", "Lord Creaksworth", "W".repeat(16), "כיסא", "Ǆ".repeat(16)]
+
+// Sales of odd chairs, with long names and short ones, so that the rows differ in height.
+fn open_ledger(count: Int) -> BrowserTab {
+  sales = List.filled_by(count, id => {
+    parents = (names[id / 2 % names.size], names[id / 3 % names.size])
+    chair = Chair { id, name: names[id % names.size], frame: mongrel(id % 20, 30), parents }
+    Sale { day: 1000 + id, customer: id, chair, crowns: 55 }
+  })
+
+  save = json.encode(Shop(1)).replace(`"sales":[]`, `"sales":` + json.encode(sales))
+  tab = open_tab("/")
+  tab.store(:local, "shop", save)
+  tab.click("Ledger")
+  tab
+}
+
+// At 770 pixels, the rows have only just stopped being cards.
+test "whatever was sold and to whom, every entry is whole at any width" {
+  set_time_limit(2m)
+  tab = open_ledger(18)
+  for width in 320..=1920 by 50 {
+    tab.resize(width, 6000)
+    expect tab.count(css("tbody td")) == 18 * 6
+    expect_sales_whole(tab)
+  }
+}
+
+test "a long ledger scrolls to its last sale, though only the rows in view are drawn" {
+  set_time_limit(2m)
+  tab = open_ledger(100)
+  tab.resize(each(390, 1024), 800)
+  expect not tab.is_visible("1099")
+  for _ in 0..8 { tab.scroll_by(css("main"), 0.0, 9999.0) }
+  expect 0.0 < tab.bounding_box(css("td", text: "1099")).y < 800.0
 }
