@@ -115,8 +115,8 @@ an error. Nobody has listened to the sounds.
 - Those proofs take on trust how spaces are tidied and characters counted, and which names count as the
   same or as taken. That is only tested.
 - Only tested: the number that a newcomer gets, that canceling changes nothing, and that trials, offers,
-  odds and foals' shapes pay no heed to names. Also that long names fit, though no test covers the ledger's
-  table of sales, which cuts them short (REVIEWS.md).
+  odds and foals' shapes pay no heed to names. Also that long names fit, and that every entry in the table
+  of sales is whole, at widths from 320 to 1920 pixels.
 
 **A shop can't get stuck.**
 - Proved: each night brings 2 crowns, refills the oil, the wax and the queue, ages and rests every chair,
@@ -194,7 +194,8 @@ trial, offer or odds, and no foal's shape. A rename that's refused or canceled c
   yard, even one that has left. Any other is free, including that of a chair that's been sold.
 - Capitals make a different name. Two ways of typing the same accent don't.
 - A chair's foals in the yard know it by its new name, on their cards and in their lists of parts.
-- The ledger keeps the names that a chair and its parents had at the sale.
+- The ledger keeps the names that a chair and its parents had at the sale. Its table shows every entry
+  whole, on more lines if need be.
 - If the name that a foal, a stray or a dealer's chair would have had is taken, it gets the next free
   number, as in "Clover 2".
 - Saving the name that a chair already has just closes the field.

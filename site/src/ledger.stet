@@ -34,10 +34,10 @@ fn entry_for(sale: Sale) -> Entry {
 pub view Ledger() {
   live columns = [
     data_table.column("day", "Day", numeric: true),
-    data_table.column("customer", "Customer"),
-    data_table.column("chair", "Chair"),
-    data_table.column("kind", "Kind"),
-    data_table.column("parents", "Parents"),
+    data_table.column("customer", "Customer", cell_class: "wrap"),
+    data_table.column("chair", "Chair", cell_class: "wrap"),
+    data_table.column("kind", "Kind", cell_class: "wrap"),
+    data_table.column("parents", "Parents", cell_class: "wrap"),
     data_table.column("crowns", "Crowns", numeric: true),
   ]
   live table = data_table.table(

@@ -37,7 +37,7 @@
   p { display: grid; line-height: 1.2; text-align: center; }
 }
 
-.counter table { border: 1px solid var(--rule); }
+.counter table { min-width: 0; border: 1px solid var(--rule); }
 .counter :is(th, td) { padding-inline: 14px; }
 .counter .farewell { justify-self: start; }
 
