@@ -179,6 +179,47 @@ test "two tabs can't give one name to two chairs, or rename a chair that has gon
   expect tags(tab) == ["Bramble", "Tuffet", "Duchess", "Bodger"] and not is_field_open(tab)
 }
 
+test "a name that can't be seen, or is another's but for what can't be, is refused" {
+  tab = open_shop(1)
+  for (was, typed, reason) in [
+    ("Nan", "\u{200b}", "A name needs at least one character that isn't a space."),
+    ("Nan", "\u{202e}", "A name needs at least one character that isn't a space."),
+    ("Dowel", "Nan\u{200b}", "Another chair in the yard has that name."),
+    ("Bodger", "Tuf\u{ad}fet", "Another chair in the yard has that name."),
+  ] {
+    rename(tab, was, typed)
+    expect tab.stored(:local, "shop") == json.encode(Shop(1))
+    expect refusal(tab) == reason
+    tab.click("Cancel")
+  }
+}
+
+test "a name can't turn the writing round, but joined emoji and Hebrew are kept as typed" {
+  astronaut = "\u{1f469}\u{200d}\u{1f680}"
+  tab = open_tab("/")
+  for (was, typed) in [("Nan", astronaut), ("Dowel", "כיסא"), ("Bramble", "\u{202e}abc")] {
+    rename(tab, was, typed)
+  }
+
+  expect tags(tab) == ["abc", "Tuffet", astronaut, "כיסא", "Bodger"]
+  tab.click("Seat Miss Pim")
+  wait(3s)
+  expect tab.texts(css(".verdict .primary")) == ["Sell abc for 30 crowns"]
+}
+
+test "a shop that was saved with such names opens, and they can be mended one at a time" {
+  save = json.encode(Shop(1)).replace("Nan", "\u{200b}").replace("Bodger", "Tuf\u{ad}fet")
+  tab = open_tab("/")
+  tab.store(:local, "shop", save)
+  tab.reload()
+  expect tab.is_visible("5 of 10 chairs")
+  tab.click(css(".herd li:last-child .grazer"))
+  tab.click("Rename")
+  tab.type("Name", "Ox")
+  tab.click("Save")
+  expect tab.stored(:local, "shop") == save.replace("Tuf\u{ad}fet", "Ox")
+}
+
 const widest = "WWWWWWWWWWWWWWWW"
 
 fn are_apart(tab: BrowserTab, neighbors: Literal) -> Bool {
