@@ -41,6 +41,87 @@ test "a name that's empty, too long or another chair's is refused, and nothing c
   expect shop.rename(tuffet, "Zoe\u{308}") fails Refusal.name_taken
 }
 
+fn with_property(name: Str) -> List<Char> {
+  ranges = unicode.property_ranges(name) else panic("Unicode has no such property")
+  var all = List<Char>()
+  for ends in ranges.chunks(2) {
+    for code in ends[0]..=ends[1] {
+      all.push(Char.of(u32(code)) else panic("that's a surrogate"))
+    }
+  }
+
+  all
+}
+
+// All that Unicode says has no picture, other than spaces. The last few are those that Chromium was
+// also found to draw as nothing.
+fn invisibles() -> List<Char> {
+  with_property("Default_Ignorable_Code_Point")
+    + with_property("Control").filter(c => not c.is_space())
+    + ['\u{2800}', '\u{fff9}', '\u{fffa}', '\u{fffb}', '\u{fffc}']
+}
+
+test "no invisible character makes a name, or makes a taken one free" {
+  var shop = Shop(1)
+  shop.rename(bramble, "Old Zoë")
+  _ = shop.pair(bramble, bodger, Map())
+  shop.turn_loose(bodger)
+  for c in invisibles() {
+    for blank in ["{c}", " {c} {c}"] { expect shop.rename(nan, blank) fails Refusal.no_name }
+    for twin in ["{c}Old Zoë", "O{c}ld Zoë", "Old {c} Zoë", "Old Zoe{c}\u{308}", "Old Zoë {c}"] {
+      expect shop.rename(nan, twin) fails Refusal.name_taken
+    }
+
+    expect shop.rename(nan, "Bod{c}ger") fails Refusal.parents_name
+  }
+}
+
+test "a name with an invisible character keeps any other chair from the name without it" {
+  for c in invisibles() {
+    var shop = Shop(1)
+    shop.rename(nan, "Clo{c}ver")
+    expect shop.rename(tuffet, "Clover") fails Refusal.name_taken
+    _ = shop.buy(:milker)
+    expect names(shop).last() == "Clover 2"
+  }
+}
+
+test "a name loses what sets the direction of writing, and keeps other invisible characters" {
+  dropped = with_property("Bidi_Control") + ['\u{feff}']
+  var shop = Shop(1)
+  for c in invisibles() {
+    shop.rename(nan, "{c} a{c}b")
+    expect names(shop)[nan] == if dropped.has(c) { "ab" } else { "{c} a{c}b" }
+  }
+
+  shop.rename(nan, "\u{202b}Lord Creaksworth\u{202c}")
+  expect names(shop)[nan] == "Lord Creaksworth"
+}
+
+test "a chair's own name isn't in its way, so invisible characters can be put in or taken out" {
+  var shop = Shop(1)
+  _ = shop.pair(nan, bodger, Map())
+  for name in ["\u{1f469}\u{1f680}", "\u{1f469}\u{200d}\u{1f680}", "N\u{ad}an", "Nan"] {
+    shop.rename(nan, name)
+    expect names(shop)[nan] == name and shop.herd[clover].parents?.0 == name
+  }
+}
+
+test "an old save's names can be mended, but not into nothing or into another chair's" {
+  save = json.encode(Shop(1))
+    .replace("Bramble", "\u{202e}abc")
+    .replace("Nan", "\u{200b}")
+    .replace("Bodger", "Tuf\u{ad}fet")
+  var shop = json.decode<Shop>(save)
+  _ = shop.pair(tuffet, bodger, Map())
+  expect shop.rename(nan, "") fails Refusal.no_name
+  expect shop.rename(bodger, "Tuffet") fails Refusal.name_taken
+  shop.rename(bramble, "abc")
+  shop.rename(bodger, "Ox")
+  expect names(shop) == ["abc", "Tuffet", "\u{200b}", "Dowel", "Ox", "Clover"]
+  expect shop.herd[clover].parents == ("Tuffet", "Ox")
+}
+
 test "a young or resting chair can be renamed" {
   var shop = Shop(1)
   _ = shop.pair(bramble, bodger, Map())
