@@ -26,7 +26,13 @@ tried only in Chromium.
 
 - A save that's been edited by hand is taken on trust, beyond the few checks that are listed below. If two
   of its chairs share a name or an id, it still opens, and the page can take one for the other.
-- Names that only look alike, as with a Cyrillic letter or an invisible character, count as different.
+- **Names that only look alike count as different.** Two names are one only if they match, character for
+  character, once invisible characters are left out, spaces are tidied and accents are typed one way (see
+  Names). So Nan can share the yard with "Nаn" that has a Cyrillic а, with the full-width "Ｎａｎ" and with
+  "nan", and "Ill" with "lll". A blank that isn't a space, such as Braille's, counts as nothing and not as
+  a space. A character that's blank only in some font counts as seen.
+- A name from an older save is kept as it is, even if it's invisible, passes for another or turns the words
+  after it round. Renaming the chair mends that, but not in the ledger.
 - Each sale adds about 2.7 KB to a store of about 5 MB, so after some 1,800 the page will say that it
   can't save. With much-bred chairs, that came after 1,273.
 - If another tab saves while this one has moves that it couldn't, this one can't save again until it's
@@ -105,15 +111,17 @@ an error. Nobody has listened to the sounds.
   the same foals as before there were forecasts.
 
 **A rename changes only names, and mixes up no chairs.**
-- Proved: a chair in the yard takes a new name just when that has 1 to 16 characters, once it's tidied, and
-  isn't taken. A refused name, or the one that it has, changes nothing.
+- Proved: a chair in the yard takes a new name just when, once it's tidied, that can be seen, has at most
+  16 characters, and couldn't pass for another chair's or a parent's. A refused name, or the one that it has,
+  changes nothing.
 - Proved: a rename changes no chair's shape, marks, age or care, and nothing outside the herd.
 - Proved: after a rename, a foal names the same chairs in the yard as its parents. A part that bore its
   mother's or father's name still does, and those two names still differ.
 - Proved: no foal, stray or bought chair arrives with a name that's taken. In a shop that has been played
-  from new, no two chairs in the yard share a name, and renaming one renames no other.
-- Those proofs take on trust how spaces are tidied and characters counted, and which names count as the
-  same or as taken. That is only tested.
+  from new, no chair in the yard has a name that could pass for another's. In any shop, renaming one
+  renames no other, unless the two names were exactly the same.
+- Those proofs take on trust how a name is tidied and its characters counted, which names can be seen, and
+  which could pass for each other or are taken. That is only tested, with each invisible character in turn.
 - Only tested: the number that a newcomer gets, that canceling changes nothing, and that trials, offers,
   odds and foals' shapes pay no heed to names. Also that long names fit, and that every entry in the table
   of sales is whole, at widths from 320 to 1920 pixels.
@@ -187,8 +195,13 @@ crowns on hand don't matter. Its **obstacles** are the gripes that would still s
 Any chair in the yard can be renamed from its card, for free and as often as you like. A name changes no
 trial, offer or odds, and no foal's shape. A rename that's refused or canceled changes nothing.
 
-- Spaces of any kind are dropped from the ends, and a run of them inside becomes one. What's left must
-  have 1 to 16 characters, counted as a reader would, so a letter with its accent is one.
+- The twelve characters that set the direction of writing are dropped, and so is a byte order mark. Spaces of
+  any kind are dropped from the ends, and a run of them inside becomes one. What's left must have 1 to 16
+  characters, counted as a reader would, so a letter with its accent is one.
+- **Other invisible characters are ignored in deciding whether a name is empty or taken.** They're Unicode's
+  default ignorable and control characters, the blank Braille cell, and U+FFF9 to U+FFFC. They stay in the
+  name, so joined emoji show as typed, and one that stands by itself counts toward the 16. Emoji that differ
+  only by them are one name, as the flags of Scotland and Wales are.
 - **In the yard, a name means one chair,** since that's how a part says which parent it came from. So a
   name is refused if another chair in the yard has it, or if it's the name of a parent of a chair in the
   yard, even one that has left. Any other is free, including that of a chair that's been sold.
@@ -198,7 +211,8 @@ trial, offer or odds, and no foal's shape. A rename that's refused or canceled c
   whole, on more lines if need be.
 - If the name that a foal, a stray or a dealer's chair would have had is taken, it gets the next free
   number, as in "Clover 2".
-- Saving the name that a chair already has just closes the field.
+- Saving the name that a chair already has just closes the field. With invisible characters put in or taken
+  out, it's a new name, which the chair's own doesn't stand in the way of.
 
 ## Where the brief was silent
 

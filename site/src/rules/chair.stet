@@ -2,7 +2,7 @@
 import json { Json }
 import ./breeding { Parent }
 import ./frame { Frame, Joint, Place }
-import ./naming { is_same_name }
+import ./naming { is_same_name, passes_for }
 
 pub const max_shine = 3
 pub const days_to_grow = 2
@@ -86,9 +86,9 @@ spec fn credits(frame: Frame, name: Str, before: Frame, old_name: Str) -> Bool {
 
 pub fn Chair.is_called(self, name: Str) -> Bool { is_same_name(@name, name) }
 
-pub fn Chair.has_parent_called(self, name: Str) -> Bool {
+pub fn Chair.has_parent(self, is_match: fn(Str) -> Bool) -> Bool {
   (mother, father) = @parents else return false
-  is_same_name(mother, name) or is_same_name(father, name)
+  is_match(mother) or is_match(father)
 }
 
 const names = [
@@ -109,7 +109,7 @@ pub fn free_name(id: Size, herd: [Chair]) -> Text {
   claim not is_taken(result, herd)
 
   // This follows from the first, but `Shop.pair` isn't proved in time without it.
-  claim every chair in herd { not is_same_name(chair.name, result) }
+  claim every chair in herd { not passes_for(chair.name, result) }
   claim is_taken(name_for(id), herd) or result == name_for(id)
 
   var number = id
@@ -119,7 +119,17 @@ pub fn free_name(id: Size, herd: [Chair]) -> Text {
 
 // A part gives its parent only by name, so a parent's name stays taken while its foal is here.
 pub fn is_taken(name: Str, herd: [Chair]) -> Bool {
-  herd.any(chair => chair.is_called(name) or chair.has_parent_called(name))
+  herd.any(chair => passes_for(chair.name, name) or chair.has_parent(it => passes_for(it, name)))
+}
+
+// Whether a name in the yard that isn't `own`, a chair's or a parent's, could pass for this one.
+pub spec fn is_anothers(name: Str, own: Str, herd: [Chair]) -> Bool {
+  any chair in herd {
+    (chair.name != own and passes_for(chair.name, name))
+      or (chair.parents is some((mother, father))
+        and ((mother != own and passes_for(mother, name))
+          or (father != own and passes_for(father, name))))
+  }
 }
 
 pub proof fn names_differ(one: Size, other: Size) {

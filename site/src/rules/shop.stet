@@ -3,10 +3,10 @@ import json { Json }
 import random
 import ./breeding { Foal, Losses, Parent, Wishes }
 import ./breeds { Breed }
-import ./chair { Chair, days_to_grow, free_name, is_taken, max_shine }
+import ./chair { Chair, days_to_grow, free_name, is_anothers, is_taken, max_shine }
 import ./customers { customer, villager_count }
 import ./frame { Joint }
-import ./naming { is_same_name, length_of, longest_name, tidied }
+import ./naming { can_be_seen, is_same_name, length_of, longest_name, passes_for, tidied }
 import ./verdict { Trial }
 
 pub const max_herd = 10
@@ -68,11 +68,12 @@ pub type Shop {
 
 pub Shop is Json
 
-// Each chair has an id of its own, which won't be given out again, and a name of its own.
+// Each chair has an id of its own, which won't be given out again, and a name that no other
+// could pass for.
 spec fn Shop.tells_chairs_apart(self) -> Bool {
   every at, chair in @herd {
     chair.id < @next_id and every earlier in 0..at {
-      @herd[earlier].id != chair.id and not is_same_name(@herd[earlier].name, chair.name)
+      @herd[earlier].id != chair.id and not passes_for(@herd[earlier].name, chair.name)
     }
   }
 }
@@ -298,7 +299,9 @@ pub fn Shop.rename(edit self, id: Size, typed: Str) {
   claim succeeds
     == ((old self).chair(id) is some(named)
       and (named.is_called(tidied(typed))
-        or (1 <= length_of(tidied(typed)) <= 16 and not is_taken(tidied(typed), old @herd))))
+        or (can_be_seen(tidied(typed))
+          and length_of(tidied(typed)) <= 16
+          and not is_anothers(tidied(typed), named.name, old @herd))))
 
   claim if succeeds {
     (old self).chair(id) is some(named)
@@ -314,8 +317,9 @@ pub fn Shop.rename(edit self, id: Size, typed: Str) {
   claim @herd.size == old @herd.size
     and every i, was in old @herd { @herd[i].is_but_for_names(was) }
 
-  claim if (old self).tells_chairs_apart() {
-    every i, was in old @herd { was.id == id or @herd[i].name == was.name }
+  // No other chair is renamed, even one in an old save whose name could pass for this one's.
+  claim every i, was in old @herd {
+    was.name == (old self).chair(id)?.name or @herd[i].name == was.name
   }
 
   // No chair becomes a foal's parent by taking a name, or stops being one by giving it up.
@@ -331,10 +335,18 @@ pub fn Shop.rename(edit self, id: Size, typed: Str) {
   was = @herd[@position_of(id)].name
   name = tidied(typed)
   if is_same_name(was, name) { return }
-  if length_of(name) == 0 { fail Refusal.no_name }
+  if not can_be_seen(name) { fail Refusal.no_name }
   if length_of(name) > longest_name { fail Refusal.long_name }
-  if @herd.any(chair => chair.is_called(name)) { fail Refusal.name_taken }
-  if @herd.any(chair => chair.has_parent_called(name)) { fail Refusal.parents_name }
+
+  // A chair's own name isn't in its way, so invisible characters can be put in or taken out.
+  if @herd.any(chair => chair.name != was and passes_for(chair.name, name)) {
+    fail Refusal.name_taken
+  }
+
+  if @herd.any(chair => chair.has_parent(it => it != was and passes_for(it, name))) {
+    fail Refusal.parents_name
+  }
+
   @herd = @herd.map(chair => chair.after_renaming(was, name))
 }
 
