@@ -39,7 +39,17 @@ tried only in Chromium.
   reloaded, which loses those moves. It says so throughout.
 - Prospects hold a trial for each foal that's the right size. With ten chairs they opened in 0.2 s for
   mongrels, and in 0.6 s when every foal needed oil. Ten such chairs with 48 rungs added to each took 1.9 s.
-- A browser that's killed can lose the last minute of play.
+- A browser that's killed can lose the last minute of play. The page can't tell, so it says nothing.
+- A save that can't be read, and is too large to keep a copy of, stops all saving, even after "Start a new
+  shop". That happened at 3.4 MB, and not at 2.4. The page says that it can't save.
+- Customers wait for ever, so hard ones can fill the queue for a long time. For 64 of the first 200 visitors,
+  no unmutated foal of any two breeds would do.
+- Visitors' names repeat after 77, so two waiting customers can share one.
+- On a phone, the ledger's sales have no labels, and the floor plan can hide the head of a customer who
+  sprawls.
+- On a short screen, a birth opens scrolled to its end, with the foal's name out of sight.
+- A quick second press on the prospects' Close can buy a chair from the dealer's cart behind it, if the
+  browser counts the two presses apart.
 
 ## The rules, and how far they're checked
 
@@ -154,8 +164,8 @@ an error. Nobody has listened to the sounds.
 It's also proved that crowns, oil and wax never go below zero, that the yard holds at most ten, and
 that a refused pairing, sale, purchase, oiling or polishing changes nothing. A save is checked as it's
 read for those limits and for connected frames. If it fails, the page says so and shows a new shop. The
-next move replaces that save, and keeps its text in the browser's storage as "shop.unread". A save's
-names, marks and queue aren't checked.
+next move replaces that save, if there's room to keep its text in the browser's storage as "shop.unread".
+A save's names, marks and queue aren't checked.
 
 ## Saving
 
