@@ -31,6 +31,9 @@ tried only in Chromium.
   Names). So Nan can share the yard with "Nаn" that has a Cyrillic а, with the full-width "Ｎａｎ" and with
   "nan", and "Ill" with "lll". A blank that isn't a space, such as Braille's, counts as nothing and not as
   a space. A character that's blank only in some font counts as seen.
+- A name wraps only between its characters. A made-up one that's wider than its place, such as a dozen emoji
+  joined in a chain, runs over its neighbors, and in the table of sales has to be scrolled in its cell. A
+  tall stack of accents is cut off at the top of its row there.
 - A name from an older save is kept as it is, even if it's invisible, passes for another or turns the words
   after it round. Renaming the chair mends that, but not in the ledger.
 - Each sale adds about 2.7 KB to a store of about 5 MB, so after some 1,800 the page will say that it

@@ -39,6 +39,10 @@
 
 .counter table { min-width: 0; border: 1px solid var(--rule); }
 .counter :is(th, td) { padding-inline: 14px; }
+
+/* A chain of joined emoji is one character, which can't wrap however long it is. */
+.counter td.wrap { overflow: auto hidden; text-overflow: clip; }
+
 .counter .farewell { justify-self: start; }
 
 @media (width < 960px) {
