@@ -67,7 +67,7 @@ view Lists(person: Customer, on.try_out: Size, on.court: Couple) {
     <h3>"From the dealer"</h3>
     if @found.is_hopeless() { <p>"It will take more than one pairing, or a mutation."</p> }
     if not @found.wild_pairs.is_empty() {
-      <p>"No one breed would help, but two could have a foal that suits."</p>
+      <p>"No single breed would help, but two could have a foal that suits."</p>
     }
     <ul class="leads">
       for lead in @found.leads key lead.breed { <LeadRow lead={lead}/> }
