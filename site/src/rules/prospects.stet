@@ -96,9 +96,7 @@ fn best_couples(herd: [Chair], customer: Customer) -> List<Couple> {
       }
     }
 
-    spec had = couples.size
     for tried, father in herd[at + 1..] {
-      invariant couples.size >= had
       invariant if couples.is_empty() {
         every mate in herd[at + 1..][..tried] { no_foal_suits(mother, mate, customer) }
       }
