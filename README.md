@@ -38,8 +38,8 @@ tried only in Chromium.
   after it round. Renaming the chair mends that, but not in the ledger.
 - Each sale adds about 2.7 KB to a store of about 5 MB, so after some 1,800 the page will say that it
   can't save. With much-bred chairs, that came after 1,273.
-- If another tab saves while this one has moves that it couldn't, this one can't save again until it's
-  reloaded, which loses those moves. It says so throughout.
+- If another tab saves while this one has moves that it couldn't, this one can't save its shop again,
+  even if there's room, and a reload loses those moves. Its notice stays up until then.
 - Prospects hold a trial for each foal that's the right size. With ten chairs they opened in 0.2 s for
   mongrels, and in 0.6 s when every foal needed oil. Ten such chairs with 48 rungs added to each took 1.9 s.
 - A browser that's killed can lose the last minute of play. The page can't tell, so it says nothing.
@@ -117,8 +117,9 @@ an error. Nobody has listened to the sounds.
 - Only tested, of odds and picks: which foals a pick leaves, that no foal is counted twice, that a foal is
   forecast with no oil or polish, that no obstacle is left unnamed, and that all 243 sets of picks are tried.
 - Proved: prospects give up only if no chair in the yard and no breed would suit, nor any unmutated foal of
-  two of those. Only tested: that it makes no difference which of the two is the mother, that two of one
-  breed are no better than one, and that they do give up when nothing would suit.
+  two of those. Only tested: that a breed is forecast as the dealer sells it, that it makes no difference
+  which of two is the mother, that two of one breed are no better than one, and that prospects do give up
+  when nothing would suit.
 - Only tested: which pairs, breeds and pairs of breeds the prospects list, when a pair is ready, how ties
   are settled, and all of the words. Also that looking leaves the save as it was, and that 200 shops bear
   the same foals as before there were forecasts.
