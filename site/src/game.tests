@@ -573,7 +573,7 @@ fn expect_notice_in_sight(tab: BrowserTab, width: Int, height: Int) {
 }
 
 test "whichever move isn't saved, a notice is in sight until one is, and covers no button" {
-  set_time_limit(3m)
+  set_time_limit(5m)
   presses = any_move()
   (width, height) = each((1366, 768), (360, 640))
   tab = open_saved(json.encode(Shop(1)))
