@@ -1,4 +1,5 @@
 import test_tabs { BrowserTab, css, open_tab, role, wait }
+import ./page_helpers { choose_in_picker, press_pointer }
 
 with test_tabs
 
@@ -102,7 +103,7 @@ test "no sentence that wraps parts a figure from its unit" {
   tab.click("Dealer")
   expect_unbroken(tab, ".counter small")
   tab.click("Seat Colonel Thrupp")
-  tab.click(css(".chair-picker [aria-label=Tuffet]"))
+  choose_in_picker(tab, "Tuffet")
   wait(3s)
   expect_unbroken(tab, ".gripes li")
   expect_unbroken(tab, ".floor-plan figcaption")
@@ -117,11 +118,6 @@ fn approach_announcement(tab: BrowserTab, is_birth: Bool) -> (Text, Text, Text) 
   if is_birth { return ("Pair them", "Say hello to Clover", "Into the yard") }
   tab.type("Settle", "40")
   ("Sell Bramble for 30 crowns", "Bramble goes home with Miss Pim", "Wave them off")
-}
-
-fn press_pointer(tab: BrowserTab) {
-  tab.pointer_down()
-  tab.pointer_up()
 }
 
 test "on any screen, an announcement outlasts a double press, wherever the second lands" {

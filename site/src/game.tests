@@ -1,23 +1,16 @@
 // Games that start from an odd saved state, or that are shared between tabs.
 import json
 import test_tabs { BoundingBox, BrowserTab, css, open_tab, wait }
+import ./page_helpers {
+  choose_in_picker, edited_save, old_save, open_saved, open_shop, press_pointer,
+}
 import ./rules/customers { coats_to_win_over }
 import ./rules/frame { Assembly, Frame, Place }
 import ./rules/helpers { clover, mongrel }
 import ./rules/parts { Part, SeatWidth, Shape, Temper }
+import ./rules/shop { staged }
 
 with test_tabs
-
-fn open_saved(text: Str) -> BrowserTab {
-  tab = open_tab("/")
-  tab.store(:local, "shop", text)
-  tab.reload()
-  tab
-}
-
-fn new_shop_with(herd: [Chair]) -> Text {
-  json.encode(Shop(1)).replace(json.encode(Shop(1).herd), json.encode(herd))
-}
 
 fn sell_bramble(tab: BrowserTab) {
   tab.click("Seat Miss Pim")
@@ -28,7 +21,7 @@ fn sell_bramble(tab: BrowserTab) {
 test "seating the last villager ends the game, and the shop stays open" {
   sales =
     List.filled_by(11, i => Sale { day: 1, customer: i + 1, chair: Shop(1).herd[1], crowns: 5 })
-  tab = open_saved(json.encode(Shop(1)).replace(`"sales":[]`, `"sales":` + json.encode(sales)))
+  tab = open_shop(staged(Shop(1), sales: sales))
   tab.click("Next day")
   sell_bramble(tab)
   expect tab.is_visible("The whole village is sitting comfortably")
@@ -41,7 +34,7 @@ test "seating the last villager ends the game, and the shop stays open" {
 test "a chair that can't stand lies in the yard, and falls before anyone sits" {
   var frame = Breed.milker.frame()
   frame.put(Assembly(:fore, frame.hind.parts[0]))
-  tab = open_saved(new_shop_with([Chair { id: 0, name: "Flop", frame, days_old: 2 }]))
+  tab = open_shop(staged(Shop(1), herd: [Chair { id: 0, name: "Flop", frame, days_old: 2 }]))
   expect tab.attribute(css(".roam"), "data-gait") == "fallen"
   expect tab.is_visible("Its feet don't surround its weight, so it can't stand.")
   tab.click("Trial")
@@ -51,7 +44,7 @@ test "a chair that can't stand lies in the yard, and falls before anyone sits" {
 }
 
 test "an empty yard says what to do, and a stray comes" {
-  tab = open_saved(new_shop_with([]))
+  tab = open_shop(staged(Shop(1), herd: []))
   expect tab.is_visible("The yard is empty, but strays come by night. Press Next day.")
   tab.click("Shop floor")
   expect tab.is_visible("There's no full-grown chair to sit on. Wait a day, or see the dealer.")
@@ -63,7 +56,7 @@ test "an empty yard says what to do, and a stray comes" {
 test "a full yard refuses foals and purchases, and says why" {
   herd =
     List.filled_by(10, id => Chair { id, name: "Odd {id}", frame: mongrel(id, 30), days_old: 2 })
-  tab = open_saved(new_shop_with(herd))
+  tab = open_shop(staged(Shop(1), herd: herd))
   tab.click("Find a mate")
   expect tab.is_disabled("Pair them") and tab.is_visible(Refusal.yard_full.words)
   tab.click("Not today")
@@ -72,7 +65,7 @@ test "a full yard refuses foals and purchases, and says why" {
 }
 
 test "a damaged save gives way to a new shop" {
-  tab = open_saved(json.encode(Shop(1)).replace(`"crowns":20`, `"crowns":-5`))
+  tab = open_saved(edited_save(Shop(1), [(`"crowns":20`, `"crowns":-5`)]))
   expect tab.is_visible("20 crowns") and tab.is_visible("5 of 10 chairs")
 }
 
@@ -101,7 +94,9 @@ test "the tree and the colors give each part's parent or mutation" {
   frame.put(Breed.milker.frame().fore.passed_on_by("Ma"))
   frame.fore.reshape(1, Shape { ..frame.fore.parts[1].shape, girth: 53 })
   frame.fore.relabel(1, :mutation(:stouter))
-  tab = open_saved(new_shop_with([Chair { id: 0, name: "Kid", frame, parents: ("Ma", "Pa") }]))
+  tab = open_shop(staged(Shop(1), herd: [
+    Chair { id: 0, name: "Kid", frame, parents: ("Ma", "Pa") },
+  ]))
   expect tab.texts(css("[role=treeitem]")) == [
     "seat from Pa",
     "left foreleg from Ma",
@@ -119,7 +114,7 @@ test "the tree and the colors give each part's parent or mutation" {
 
 test "the floor plan and the green patch take in both tips of each runner" {
   rocker = Chair { ..clover(623, "Nan", "Bramble"), days_old: 2 }
-  tab = open_saved(new_shop_with([rocker]).replace(`"waiting":[0,1,2]`, `"waiting":[5]`))
+  tab = open_shop(staged(Shop(1), herd: [rocker], waiting: [lisle]))
   tab.click("Seat Dr. Lisle")
   wait(3s)
   expect tab.count(css(".floor-plan .foot")) == 5
@@ -133,8 +128,7 @@ test "the floor plan and the green patch take in both tips of each runner" {
 
 // Opens a shop in which one customer has just tried one chair.
 fn open_trial(chair: Chair, number: Size) -> BrowserTab {
-  save = new_shop_with([Chair { ..chair, days_old: 2 }])
-  tab = open_saved(save.replace(`"waiting":[0,1,2]`, `"waiting":` + "[{number}]"))
+  tab = open_shop(staged(Shop(1), herd: [Chair { ..chair, days_old: 2 }], waiting: [number]))
   tab.click("Trial")
   wait(3s)
   tab
@@ -204,9 +198,9 @@ test "after Dowel falls under Mr. Heron, the advice has all four cures" {
 }
 
 test "the birth announcement and the list of parts give all of a seat's marks" {
-  tab = open_saved(json.encode(Shop(477)))
+  tab = open_shop(Shop(477))
   tab.click("Find a mate")
-  tab.click(css(".chair-picker [aria-label=Bodger]"))
+  choose_in_picker(tab, "Bodger")
   tab.click("Pair them")
   marks = "mutation: forgot to stop growing sideways and grew stouter"
   expect tab.texts(css(".birth dd")) == [marks, "from Bramble", "from Bramble", "none", "none"]
@@ -214,9 +208,6 @@ test "the birth announcement and the list of parts give all of a seat's marks" {
   tab.click("Into the yard")
   expect tab.texts(css("[role=treeitem]"))[0] == "seat {marks}"
 }
-
-// This was saved when a part could have only one mark.
-const old_save: [u8] = embed "old_saves/one_mark_each.json"
 
 test "an old save opens, and its chairs keep the marks that they were given" {
   tab = open_saved(old_save.utf8_lossy())
@@ -239,7 +230,7 @@ test "the list of parts shows the longest marks in full" {
   var frame = Breed.milker.frame()
   frame.seat_origin = :mutations([:benched, :moody])
   frame.hind.relabel(0, :mutations([:fused, :splayed]))
-  tab = open_saved(new_shop_with([
+  tab = open_shop(staged(Shop(1), herd: [
     Chair { id: 0, name: "Kid", frame, oiled: [:seat, :part(:hind, 0)] },
   ]))
   for width in [1366, 360] {
@@ -276,7 +267,9 @@ const deepest_graze = 56
 
 test "a bench that grazes at the end of a full row is whole" {
   benches = List.filled(10, Breed.settle.frame())
-  tab = open_saved(new_shop_with(in_step(benches, deepest_graze, faces_right: each(false, true))))
+  tab = open_shop(
+    staged(Shop(1), herd: in_step(benches, deepest_graze, faces_right: each(false, true)))
+  )
   tab.resize(1366, 768)
   expect is_herd_whole(tab)
 }
@@ -310,7 +303,7 @@ fn expect_always_whole(frame: Frame, herd_size: Int) {
   for tenths in [0, 22, deepest_graze, 78] {
     for faces_right in [false, true] {
       herd = in_step(List.filled(herd_size, frame), tenths, faces_right)
-      tab.store(:local, "shop", new_shop_with(herd))
+      tab.store(:local, "shop", json.encode(staged(Shop(1), herd: herd)))
       expect tab.count(css(".grazer")) == herd_size
       for width in [320, 525, 960, 1920] {
         tab.resize(width, 600)
@@ -347,22 +340,21 @@ test "the chairs that a shop starts with are drawn at full size" {
 }
 
 // A shop in which Miss Pim would buy Peg, but for one coat of polish.
-fn one_coat_short(temper: Temper) -> Text {
+fn one_coat_short(temper: Temper) -> Shop {
   var frame = Breed.windsor.frame()
   frame.seat.temper = temper
   shine = coats_to_win_over(temper, :upright) - 1
-  new_shop_with([Chair { id: 0, name: "Peg", frame, days_old: 2, shine }])
+  staged(Shop(1), herd: [Chair { id: 0, name: "Peg", frame, days_old: 2, shine }])
 }
 
 test "a second press on Polish doesn't sell the chair that the first won over" {
-  tab = open_saved(one_coat_short(:frisky))
+  tab = open_shop(one_coat_short(:frisky))
   tab.resize(700, 900)
   tab.click("Trial")
   wait(3s)
   tab.point_at("Polish", 40.0, 6.0)
   for _ in 0..2 {
-    tab.pointer_down()
-    tab.pointer_up()
+    press_pointer(tab)
     wait(300ms)
   }
 
@@ -370,26 +362,26 @@ test "a second press on Polish doesn't sell the chair that the first won over" {
 }
 
 // Each shop is one press short of a sale, and the button is the one to press.
-fn on_the_brink() -> (Text, Text) {
+fn on_the_brink() -> (Shop, Text) {
   oiled: List<Joint> = [:part(:hind, 0), :part(:hind, 1), :part(:back, 0)]
   nan = Chair { id: 0, name: "Splinter 12", frame: Breed.nodder.frame(), days_old: 2, oiled }
   each(
     (one_coat_short(:frisky), "Polish"),
     (one_coat_short(:doting), "Polish"),
-    (new_shop_with([nan]).replace(`"waiting":[0,1,2]`, `"waiting":[4]`), "Oil the right post"),
+    (staged(Shop(1), herd: [nan], waiting: [4]), "Oil the right post"),
   )
 }
 
 test "on any screen, Sell appears clear of where the buttons for oil and polish were" {
   set_time_limit(3m)
-  (save, last_press) = on_the_brink()
-  tab = open_saved(save)
+  (brink, last_press) = on_the_brink()
+  tab = open_shop(brink)
   tab.click("Trial")
   wait(3s)
   for (width, height) in [
     (320, 568), (390, 844), (560, 1600), (700, 900), (950, 1600), (1366, 768),
   ] {
-    tab.store(:local, "shop", save)
+    tab.store(:local, "shop", json.encode(brink))
     tab.resize(width, height)
     tab.hover(last_press)
     were = tab.bounding_boxes(css(".verdict button"))
@@ -416,17 +408,16 @@ test "a question left open about one shop's Clover doesn't turn the next shop's 
 }
 
 // Every shop's first foal has the same id and name.
-fn shop_with_clover(seed: Int, frame: Frame) -> Text {
-  new_shop_with([Chair { id: 5, name: "Clover", frame, days_old: 2 }])
-    .replace(`"seed":1,`, `"seed":` + "{seed},")
+fn save_with_clover(seed: Int, frame: Frame) -> Text {
+  json.encode(staged(Shop(seed), herd: [Chair { id: 5, name: "Clover", frame, days_old: 2 }]))
 }
 
 test "a trial left in the background starts afresh for the next shop's Clover" {
-  tab = open_saved(shop_with_clover(1, Breed.ox.frame()))
+  tab = open_saved(save_with_clover(1, Breed.ox.frame()))
   tab.click("Trial")
   wait(3s)
   tab.hide()
-  tab.store(:local, "shop", shop_with_clover(2, on_two_legs(Breed.ox.frame())))
+  tab.store(:local, "shop", save_with_clover(2, on_two_legs(Breed.ox.frame())))
   tab.show()
   wait(3s)
   expect tab.is_visible("It fell over before I'd even sat down.")
@@ -443,12 +434,12 @@ test "whatever a tab was in the middle of, the next shop is untouched and shows 
     ("Ledger", "Start a new shop", "Start over"),
   )
 
-  tab = open_saved(shop_with_clover(1, Breed.windsor.frame()))
+  tab = open_saved(save_with_clover(1, Breed.windsor.frame()))
   tab.click(place)
   tab.click(begun)
   wait(3s)
   tab.hide()
-  next_shop = shop_with_clover(2, on_two_legs(Breed.ox.frame()))
+  next_shop = save_with_clover(2, on_two_legs(Breed.ox.frame()))
   tab.store(:local, "shop", next_shop)
   tab.show()
   if answer is some(button) { tab.click(button) }
@@ -464,7 +455,7 @@ const unread_notice =
   "Your saved shop couldn't be read. If you play on, the one that's shown here takes its place."
 
 test "a player is told that their save couldn't be read, before a move replaces it" {
-  from_a_later_version = json.encode(Shop(1)).replace(`"oak"`, `"yew"`)
+  from_a_later_version = edited_save(Shop(1), [(`"oak"`, `"yew"`)])
   tab = open_saved(from_a_later_version)
   expect tab.texts(css("[role=alert]")) == [unread_notice]
   expect tab.stored(:local, "shop") == from_a_later_version
@@ -490,7 +481,7 @@ test "whatever figure in a save is damaged, the shop opens and works, or the pla
   set_time_limit(3m)
   kid = Chair { ..Shop(1).herd[1], parents: ("Ma", "Pa"), oiled: [:part(:hind, 0)] }
   tab = open_tab("/")
-  for save in with_each_figure(new_shop_with([kid]), each(-1, 0, 999_999)) {
+  for save in with_each_figure(json.encode(staged(Shop(1), herd: [kid])), each(-1, 0, 999_999)) {
     tab.store(:local, "shop", save)
     tab.reload()
     is_new_shop = tab.is_visible("5 of 10 chairs")
@@ -504,7 +495,7 @@ test "whatever figure in a save is damaged, the shop opens and works, or the pla
 test "a tab that's already open says so too, if another saves what it can't read" {
   tab = open_tab("/")
   tab.click("Next day")
-  tab.store(:local, "shop", json.encode(Shop(1)).replace(`"oak"`, `"yew"`))
+  tab.store(:local, "shop", edited_save(Shop(1), [(`"oak"`, `"yew"`)]))
   expect tab.is_visible("Day 2") and tab.texts(css("[role=alert]")) == [unread_notice]
 }
 
@@ -515,14 +506,14 @@ fn dismiss_notices(tab: BrowserTab) {
 }
 
 test "with the storage full, every screen says that play isn't saved, until a move is" {
-  tab = open_saved(json.encode(Shop(1)))
+  tab = open_shop(Shop(1))
   if each(false, true) { tab.resize(390, 844) }
   tab.set_storage_full(true)
   tab.click("Next day")
   expect says_unsaved(tab)
   dismiss_notices(tab)
   tab.click("Find a mate")
-  tab.click(css(".chair-picker [aria-label=Bodger]"))
+  choose_in_picker(tab, "Bodger")
   for button in ["Pair them", "Into the yard", "Next day", "Next day"] { tab.click(button) }
   for screen in Screen.all {
     tab.click(screen.label)
@@ -576,7 +567,7 @@ test "whichever move isn't saved, a notice is in sight until one is, and covers 
   set_time_limit(5m)
   presses = any_move()
   (width, height) = each((1366, 768), (360, 640))
-  tab = open_saved(json.encode(Shop(1)))
+  tab = open_shop(Shop(1))
   tab.resize(width, height)
   tab.set_storage_full(true)
   press_all(tab, presses)
@@ -594,7 +585,7 @@ test "whichever move isn't saved, a notice is in sight until one is, and covers 
 }
 
 test "no dialog hides that the last move wasn't saved" {
-  tab = open_saved(json.encode(Shop(1)))
+  tab = open_shop(Shop(1))
   tab.resize(360, 640)
   tab.set_storage_full(true)
   tab.click("Next day")
@@ -607,7 +598,7 @@ test "no dialog hides that the last move wasn't saved" {
 }
 
 test "neither a refused move nor another tab's saved one takes the notice away" {
-  (tab, other) = (open_saved(json.encode(Shop(1))), open_tab("/"))
+  (tab, other) = (open_shop(Shop(1)), open_tab("/"))
   tab.set_storage_full(true)
   tab.click("Polish")
   dismiss_notices(tab)

@@ -1,8 +1,8 @@
-import json
 import test_tabs { BrowserTab, css, open_tab, wait }
+import ./page_helpers { choose_in_picker, edited_save, open_saved, open_shop }
 import ./rules/chair { Chair }
 import ./rules/helpers { mongrel }
-import ./rules/shop { Shop }
+import ./rules/shop { Shop, staged }
 
 with test_tabs
 
@@ -32,8 +32,7 @@ test "the ledger records a sale, and a new shop wipes it only if that's confirme
 test "two chairs that were sold under one name each have their row" {
   var shop = Shop(1)
   for id in 0..2 { _ = shop.sell(id, id) }
-  tab = open_tab("/")
-  tab.store(:local, "shop", json.encode(shop).replace("Tuffet", "Bramble"))
+  tab = open_saved(edited_save(shop, [("Tuffet", "Bramble")]))
   tab.click("Ledger")
   expect tab.texts(css("tbody td")).chunks(6).map(row => row.join(", ")) == [
     "1, Miss Pim, Bramble, chair, wild, 30",
@@ -51,10 +50,9 @@ test "the table of sales shows a chair's name and both of its parents' in full" 
   var shop = Shop(4)
   shop.rename(0, "Madame Récamière")
   shop.rename(4, "Lord Creaksworth")
-  tab = open_tab("/")
-  tab.store(:local, "shop", json.encode(shop))
+  tab = open_shop(shop)
   tab.click("Find a mate")
-  tab.click(css(`.chair-picker [aria-label="Lord Creaksworth"]`))
+  choose_in_picker(tab, "Lord Creaksworth")
   for button in [
     "Pick for Colonel Thrupp",
     "Pair them for 9 crowns",
@@ -89,9 +87,7 @@ fn open_ledger(count: Int) -> BrowserTab {
     Sale { day: 1000 + id, customer: id, chair, crowns: 55 }
   })
 
-  save = json.encode(Shop(1)).replace(`"sales":[]`, `"sales":` + json.encode(sales))
-  tab = open_tab("/")
-  tab.store(:local, "shop", save)
+  tab = open_shop(staged(Shop(1), sales: sales))
   tab.click("Ledger")
   tab
 }

@@ -1,20 +1,12 @@
 import json
 import test_tabs { BrowserTab, css, open_tab, role, wait }
+import ./page_helpers { choose_in_yard, court, edited_save, old_save, open_saved, open_shop }
 import ./rules/shop { Shop }
 
 with test_tabs
 
-fn open_shop(seed: Int) -> BrowserTab {
-  tab = open_tab("/")
-  tab.store(:local, "shop", json.encode(Shop(seed)))
-  tab.reload()
-  tab
-}
-
-fn choose(tab: BrowserTab, name: Str) { tab.click(css(".grazer", showing: name)) }
-
 fn begin_renaming(tab: BrowserTab, was: Str, typed: Str) {
-  choose(tab, was)
+  choose_in_yard(tab, was)
   tab.click("Rename")
   tab.type("Name", typed)
 }
@@ -81,7 +73,7 @@ test "spaces are tidied, and accents and punctuation are shown as they were type
 }
 
 test "a refused name gets its reason, and is left to be mended" {
-  tab = if each(true, false) { open_shop(1) } else { open_tab("/") }
+  tab = if each(true, false) { open_shop(Shop(1)) } else { open_tab("/") }
   save = tab.stored(:local, "shop")
   begin_renaming(tab, "Tuffet", "")
   for (typed, reason) in [
@@ -103,7 +95,7 @@ test "a refused name gets its reason, and is left to be mended" {
 }
 
 test "Escape, Cancel, choosing another chair and saving the same name all change nothing" {
-  tab = if each(true, false) { open_shop(1) } else { open_tab("/") }
+  tab = if each(true, false) { open_shop(Shop(1)) } else { open_tab("/") }
   save = tab.stored(:local, "shop")
   for by_key in [true, false] {
     begin_renaming(tab, "Bodger", "Ox")
@@ -112,7 +104,7 @@ test "Escape, Cancel, choosing another chair and saving the same name all change
   }
 
   begin_renaming(tab, "Bodger", "Ox")
-  choose(tab, "Nan")
+  choose_in_yard(tab, "Nan")
   expect heading(tab) == "Nan" and not is_field_open(tab)
   tab.click("Rename")
   expect tab.value("Name") == "Nan"
@@ -123,11 +115,9 @@ test "Escape, Cancel, choosing another chair and saving the same name all change
 }
 
 test "names change no odds, and a foal can be renamed on the day of its birth" {
-  tab = open_shop(4)
+  tab = open_shop(Shop(4))
   rename(tab, "Bodger", "Big Ox")
-  choose(tab, "Bramble")
-  tab.click("Find a mate")
-  tab.click(css(`.chair-picker [aria-label="Big Ox"]`))
+  court(tab, "Bramble", "Big Ox")
   expect tab.texts(css(".odds"))[2].starts_with("4 of 32")
   tab.click("Pick for Colonel Thrupp")
   tab.click("Pair them for 9 crowns")
@@ -144,12 +134,9 @@ test "names change no odds, and a foal can be renamed on the day of its birth" {
     == "For the Colonel Needs 2 drops of oil. It has 2 days to grow."
 }
 
-const old_save: [u8] = embed "old_saves/one_mark_each.json"
-
 test "in an old save, a foal's card gives its parents' new names, and its parts keep their colors" {
-  tab = open_tab("/")
-  tab.store(:local, "shop", old_save.utf8_lossy())
-  choose(tab, "Clover")
+  tab = open_saved(old_save.utf8_lossy())
+  choose_in_yard(tab, "Clover")
   tab.click("Color by parent")
   parts = tab.texts(css("[role=treeitem]")).join("; ")
   pink = tab.count(css(".chair-card .chair [data-tint=mother]"))
@@ -157,7 +144,7 @@ test "in an old save, a foal's card gives its parents' new names, and its parts 
 
   rename(tab, "Bramble", "Duchess")
   rename(tab, "Bodger", "Bramble")
-  choose(tab, "Clover")
+  choose_in_yard(tab, "Clover")
   tab.click("Color by parent")
   expect tab.has_text(css(".nameplate"), "foal of Duchess and Bramble.")
   expect tab.texts(css(".legend li")) == ["Duchess", "Bramble", "Mutation"]
@@ -167,20 +154,20 @@ test "in an old save, a foal's card gives its parents' new names, and its parts 
 }
 
 test "two tabs can't give one name to two chairs, or rename a chair that has gone" {
-  (tab, other) = (open_shop(1), open_tab("/"))
+  (tab, other) = (open_shop(Shop(1)), open_tab("/"))
   begin_renaming(tab, "Nan", "Duchess")
   rename(other, "Dowel", "Duchess")
   tab.click("Save")
   expect refusal(tab) == "Another chair in the yard has that name."
 
   tab.type("Name", "Countess")
-  choose(other, "Nan")
+  choose_in_yard(other, "Nan")
   for button in ["Turn Nan loose", "Turn loose"] { other.click(button) }
   expect tags(tab) == ["Bramble", "Tuffet", "Duchess", "Bodger"] and not is_field_open(tab)
 }
 
 test "a name that can't be seen, or is another's but for what can't be, is refused" {
-  tab = open_shop(1)
+  tab = open_shop(Shop(1))
   for (was, typed, reason) in [
     ("Nan", "\u{200b}", "A name needs at least one character that isn't a space."),
     ("Nan", "\u{202e}", "A name needs at least one character that isn't a space."),
@@ -208,10 +195,8 @@ test "a name can't turn the writing round, but joined emoji and Hebrew are kept 
 }
 
 test "a shop that was saved with such names opens, and they can be mended one at a time" {
-  save = json.encode(Shop(1)).replace("Nan", "\u{200b}").replace("Bodger", "Tuf\u{ad}fet")
-  tab = open_tab("/")
-  tab.store(:local, "shop", save)
-  tab.reload()
+  save = edited_save(Shop(1), [("Nan", "\u{200b}"), ("Bodger", "Tuf\u{ad}fet")])
+  tab = open_saved(save)
   expect tab.is_visible("5 of 10 chairs")
   tab.click(css(".herd li:last-child .grazer"))
   tab.click("Rename")
@@ -240,7 +225,7 @@ test "on a phone, the widest name covers no neighbor, and its card shows it whol
   (name, button) = (tab.bounding_box(css(".chair-card h2")), tab.bounding_box("Rename"))
   expect button.x >= name.x + name.width and button.y < name.y + name.height
 
-  choose(tab, "Bramble")
+  choose_in_yard(tab, "Bramble")
   tab.click("Find a mate")
   expect are_apart(tab, ".chair-picker b") and fits(tab, "dialog[open], .chair-picker button")
 }
@@ -249,8 +234,7 @@ test "the widest names fit wherever a name is shown" {
   set_time_limit(2m)
   var shop = Shop(4)
   for id in 0..5 { shop.rename(id, "{widest[1..]}{id}") }
-  tab = open_tab("/")
-  tab.store(:local, "shop", json.encode(shop))
+  tab = open_shop(shop)
   tab.resize(each(320, 390, 700, 1366), 844)
   tab.click("Find a mate")
   expect fits(tab, "dialog[open], .chair-picker button, .wishes")

@@ -1,19 +1,15 @@
-import json
 import test_tabs { BrowserTab, css, open_tab, wait }
+import ./page_helpers { court, open_shop, press_pointer }
 import ./rules/frame { Assembly, Frame, Place }
 import ./rules/helpers { clover }
 import ./rules/parts { Kind }
+import ./rules/shop { Shop }
 
 with test_tabs
 
-fn court(tab: BrowserTab, mate: Str) {
-  tab.click("Find a mate")
-  tab.click(css(".chair-picker [aria-label={mate}]"))
-}
-
 test "the dialog says what each parent has to pass on" {
   tab = open_tab("/")
-  court(tab, "Bodger")
+  court(tab, "Bramble", "Bodger")
   expect tab.texts(css(".wishes button[data-tint=father]")) == [
     "56 cm wide, 60 mm oak, placid",
     "2 legs, 40 cm, 56 mm oak, paws",
@@ -28,7 +24,7 @@ test "the dialog says what each parent has to pass on" {
 
 test "wishes shape the foal, and are charged for" {
   tab = open_tab("/")
-  court(tab, "Tuffet")
+  court(tab, "Bramble", "Tuffet")
   for wish in [
     "Seat from Bramble",
     "Forelegs from Bramble",
@@ -60,7 +56,7 @@ test "wishes shape the foal, and are charged for" {
 
 test "a wish can be changed or taken back, and a closed dialog costs nothing" {
   tab = open_tab("/")
-  court(tab, "Nan")
+  court(tab, "Bramble", "Nan")
   tab.click("Seat from Bramble")
   tab.click("Seat from Nan")
   expect tab.is_visible("Pair them for 3 crowns")
@@ -69,7 +65,7 @@ test "a wish can be changed or taken back, and a closed dialog costs nothing" {
   tab.click("Arms from Nan")
   tab.press("escape")
   expect tab.is_visible("20 crowns") and tab.is_visible("5 of 10 chairs")
-  court(tab, "Nan")
+  court(tab, "Bramble", "Nan")
   expect tab.is_visible("Pair them")
 }
 
@@ -93,16 +89,9 @@ test "parents rest until morning, and the last chair has nobody to court" {
   expect not tab.is_disabled("Find a mate")
 }
 
-fn start_shop(tab: BrowserTab, seed: Int) {
-  tab.store(:local, "shop", json.encode(shop.Shop(seed)))
-  tab.reload()
-}
-
-// Breeds the first foal of a new shop, and returns its announcement's line for each piece.
-fn announce(tab: BrowserTab, seed: Int, mother: Str, father: Str, pick: Str? = none) -> List<Text> {
-  start_shop(tab, seed)
-  tab.click(css(".grazer", showing: mother))
-  court(tab, father)
+// Breeds a foal, and returns its announcement's line for each piece.
+fn announce(tab: BrowserTab, mother: Str, father: Str, pick: Str? = none) -> List<Text> {
+  court(tab, mother, father)
   if pick is some(wish) { tab.click(wish) }
   tab.click(css(".pairing .primary"))
   tab.texts(css(".birth dd"))
@@ -112,27 +101,27 @@ const forelegs = 1
 const hind_legs = 2
 
 test "a row that was paid for says what it lost in fusing, and there's no refund" {
-  tab = open_tab("/")
-  expect announce(tab, 237, "Nan", "Bramble", pick: "Hind legs from Nan")[hind_legs]
+  tab = open_shop(Shop(237))
+  expect announce(tab, "Nan", "Bramble", pick: "Hind legs from Nan")[hind_legs]
     == "mutation: leg fused into one; 2 runners were lost"
   expect tab.is_visible("17 crowns")
-  expect announce(tab, 237, "Dowel", "Bramble", pick: "Hind legs from Dowel")[hind_legs]
+  expect announce(open_shop(Shop(237)), "Dowel", "Bramble", pick: "Hind legs from Dowel")[hind_legs]
     == "mutation: leg fused into one; 1 rung and 2 side rungs were lost"
 }
 
 test "a row that was left to chance says what it lost too" {
-  expect announce(open_tab("/"), 623, "Nan", "Bramble")[forelegs]
+  expect announce(open_shop(Shop(623)), "Nan", "Bramble")[forelegs]
     == "mutation: leg fused into one; 1 rung was lost"
 }
 
 test "a part that sprouts on a fused leg is told beside those that were lost" {
-  told = announce(open_tab("/"), 22529, "Bodger", "Bramble", pick: "Hind legs from Bodger")
+  told = announce(open_shop(Shop(22529)), "Bodger", "Bramble", pick: "Hind legs from Bodger")
   expect told[hind_legs]
     == "mutation: leg fused into one; 2 paws were lost; mutation: runner sprouted"
 }
 
 test "a row of bare legs loses nothing in fusing" {
-  told = announce(open_tab("/"), 13, "Tuffet", "Bramble", pick: "Forelegs from Tuffet")
+  told = announce(open_shop(Shop(13)), "Tuffet", "Bramble", pick: "Forelegs from Tuffet")
   expect told[forelegs] == "mutation: leg fused into one"
   expect not told.any(line => line.contains("lost"))
 }
@@ -168,7 +157,7 @@ fn unmutated(seed: Int, mother: Chair, father: Chair) -> Frame {
 
 test "whichever parent a fused row came from, the birth names all that it lost, and nothing else" {
   set_time_limit(3m)
-  (tab, herd) = (open_tab("/"), shop.Shop(0).herd)
+  herd = Shop(0).herd
   (place, sprouts) = (each(Place.fore, Place.hind), each(false, true))
   var seed = 0
   for i, giver in herd {
@@ -189,21 +178,21 @@ test "whichever parent a fused row came from, the birth names all that it lost, 
 
     (foal, inherited) =
       (clover(seed, mother.name, father.name).frame, unmutated(seed, mother, father))
-    expect announce(tab, seed, mother.name, father.name)[1..].map(line => losses_in(line))
+    tab = open_shop(Shop(seed))
+    expect announce(tab, mother.name, father.name)[1..].map(line => losses_in(line))
       == Place.all.map(row => missing_from(foal.at(row), inherited.at(row)))
+    tab.close()
   }
 }
 
 test "a double press on Pair them makes one foal, and leaves its announcement open" {
-  tab = open_tab("/")
+  tab = open_shop(Shop(477))
   (width, height) = each((390, 844), (700, 900))
   tab.resize(width, height)
-  start_shop(tab, 477)
   tab.click("Find a mate")
   tab.hover("Pair them")
   for _ in 0..2 {
-    tab.pointer_down()
-    tab.pointer_up()
+    press_pointer(tab)
     wait(200ms)
   }
 
@@ -211,17 +200,16 @@ test "a double press on Pair them makes one foal, and leaves its announcement op
   expect tab.is_visible("6 of 10 chairs") and tab.is_visible("Say hello to Clover")
 }
 
-fn breed_for_the_colonel(tab: BrowserTab, seed: Int) {
-  start_shop(tab, seed)
-  court(tab, "Bodger")
+fn breed_for_the_colonel(tab: BrowserTab) {
+  court(tab, "Bramble", "Bodger")
   tab.click("Pick for Colonel Thrupp")
   expect tab.texts(css(".odds"))[2] == "4 of 4 would suit, with 5 drops of oil for the neediest."
   tab.click("Pair them for 9 crowns")
 }
 
 test "a birth says whom the foal would suit, and the Colonel buys it after that care" {
-  tab = open_tab("/")
-  breed_for_the_colonel(tab, 4)
+  tab = open_shop(Shop(4))
+  breed_for_the_colonel(tab)
   expect tab.texts(css(".suited li")) == [
     "It would suit Miss Pim, with no care.",
     "It would suit Colonel Thrupp, with 2 drops of oil.",
@@ -238,16 +226,15 @@ test "a birth says whom the foal would suit, and the Colonel buys it after that 
 }
 
 test "a birth's forecast takes in the foal's mutations" {
-  tab = open_tab("/")
-  breed_for_the_colonel(tab, 5)
+  tab = open_shop(Shop(5))
+  breed_for_the_colonel(tab)
   expect tab.has_text(css(".birth"), "leg grew shorter")
   expect tab.texts(css(".suited li")) == ["It would suit Miss Pim, with no care."]
 }
 
 test "a birth says so if the foal would suit nobody" {
-  tab = open_tab("/")
-  start_shop(tab, 4)
-  court(tab, "Tuffet")
+  tab = open_shop(Shop(4))
+  court(tab, "Bramble", "Tuffet")
   for wish in ["Forelegs from Tuffet", "Hind legs from Bramble"] { tab.click(wish) }
   tab.click("Pair them for 6 crowns")
   expect tab.texts(css(".suited li")) == ["It would suit none of the waiting customers."]

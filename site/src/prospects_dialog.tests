@@ -1,18 +1,10 @@
 import json
 import test_tabs { BrowserTab, css, open_tab, role, wait }
+import ./page_helpers { open_shop, press_pointer }
 import ./rules/chair { Chair, name_for }
-import ./rules/shop { Refusal, Shop }
+import ./rules/shop { Refusal, Shop, staged }
 
 with test_tabs
-
-fn open_shop(shop: Shop) -> BrowserTab { open_saved(json.encode(shop)) }
-
-fn open_saved(text: Str) -> BrowserTab {
-  tab = open_tab("/")
-  tab.store(:local, "shop", text)
-  tab.reload()
-  tab
-}
 
 fn rows(tab: BrowserTab) -> List<Text> { tab.texts(css(".prospects li")) }
 
@@ -168,7 +160,7 @@ test "if only two of the dealer's breeds would do, the three cheapest pairs are 
 }
 
 test "a pair of breeds is listed once no single breed would help, even if it costs too much" {
-  tab = open_saved(json.encode(Shop(1)).replace(`"waiting":[0,1,2]`, `"waiting":[9,6]`))
+  tab = open_shop(staged(Shop(1), waiting: [9, 6]))
   expect read_prospects(tab, "Keeper Bracken")
     == ["Highland Stag, 60 crowns It could have a foal that suits with Bodger."]
   for button in ["Bodger, stool", "Turn Bodger loose", "Turn loose"] { tab.click(button) }
@@ -180,15 +172,14 @@ test "a pair of breeds is listed once no single breed would help, even if it cos
 }
 
 test "if nothing would do, the prospects say what it will take" {
-  tab = open_saved(json.encode(Shop(1)).replace(`"waiting":[0,1,2]`, `"waiting":[6]`))
+  tab = open_shop(staged(Shop(1), waiting: [6]))
   tab.click("Prospects for Dot the Milkmaid")
   expect rows(tab).is_empty() and tab.is_visible(no_hope)
 }
 
 test "a full yard of chairs that all need oil has ten prospects and three pairs, which fit a phone" {
   herd = List.filled_by(10, id => Chair { ..Shop(1).herd[2], id, name: name_for(id) })
-  save = json.encode(on_day_two()).replace(json.encode(on_day_two().herd), json.encode(herd))
-  tab = open_saved(save)
+  tab = open_shop(staged(on_day_two(), herd: herd))
   tab.resize(320, 568)
   tab.click("Prospects for Granny Oake")
   expect rows(tab)[..10] == herd.map(chair => "{chair.name} Needs 4 drops of oil.")
@@ -214,14 +205,12 @@ test "a double press on a pair doesn't pair them, though Pair them appears under
   row = tab.bounding_box(pair)
   tab.point_at(pair, x - row.x, y - row.y)
   for pause in [200ms, 1s] {
-    tab.pointer_down()
-    tab.pointer_up()
+    press_pointer(tab)
     wait(pause)
     expect tab.is_visible("Pair them for 6 crowns") and tab.is_visible("20 crowns")
   }
 
-  tab.pointer_down()
-  tab.pointer_up()
+  press_pointer(tab)
   expect tab.is_visible("Say hello to Clover")
 }
 

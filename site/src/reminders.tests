@@ -1,14 +1,11 @@
 import test_tabs { BrowserTab, css, open_tab }
+import ./page_helpers { choose_in_picker, court }
 
 with test_tabs
 
-fn court(tab: BrowserTab, mate: Str) { tab.click(css(".chair-picker [aria-label={mate}]")) }
-
 fn open_dialog(mother: Str, mate: Str) -> BrowserTab {
   tab = open_tab("/")
-  tab.click(css(".grazer", showing: mother))
-  tab.click("Find a mate")
-  court(tab, mate)
+  court(tab, mother, mate)
   tab
 }
 
@@ -24,7 +21,7 @@ test "each customer has odds or obstacles, which follow the mate" {
     "None of 32 would suit: 32 are too narrow, 28 creak, 24 are too low and 16 lack the back.",
   ]
 
-  court(tab, "Bodger")
+  choose_in_picker(tab, "Bodger")
   expect shown_odds(tab) == [
     "32 of 32 would suit, with no care.",
     "None of 32 would suit: 32 are too high and 32 lack three legs.",
@@ -67,7 +64,7 @@ fn shown_picks(tab: BrowserTab, parents: [Str]) -> List<Text> {
 test "picking for a customer replaces the picks, and spends nothing" {
   tab = open_dialog("Bramble", "Tuffet")
   expect tab.is_visible("Pick for Young Alfie") and not tab.is_visible("Pick for Colonel Thrupp")
-  court(tab, "Bodger")
+  choose_in_picker(tab, "Bodger")
   for pick in ["Seat from Bramble", "Arms from Bodger"] { tab.click(pick) }
   tab.click("Pick for Colonel Thrupp")
   expect shown_picks(tab, ["Bramble", "Bodger"])

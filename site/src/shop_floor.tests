@@ -1,12 +1,7 @@
 import test_tabs { BrowserTab, css, open_tab, role, wait }
+import ./page_helpers { choose_in_picker, try_chair }
 
 with test_tabs
-
-fn try_chair(tab: BrowserTab, sitter: Str, chair: Str) {
-  tab.click("Seat {sitter}")
-  tab.click(css(".chair-picker [aria-label={chair}]"))
-  wait(3s)
-}
 
 test "the feet bear the chair alone at first, and then the sitter too" {
   tab = open_tab("/")
@@ -39,7 +34,7 @@ test "a trial can be stopped partway and played again, and starts afresh for ano
   tab.click("Sit again")
   wait(3s)
   expect tab.value("Settle") == "40"
-  tab.click(css(".chair-picker [aria-label=Nan]"))
+  choose_in_picker(tab, "Nan")
   expect tab.value("Settle") != "40" and tab.is_visible(role(:img, "Colonel Thrupp tries Nan"))
 }
 

@@ -3,6 +3,21 @@ import json
 import sha256
 import ./breeding { Piece, Role }
 
+// The shop with whatever is given put in place of its own, to save a test from playing that far.
+pub fn staged(
+  shop: Shop,
+  herd: List<Chair>? = none,
+  waiting: List<Size>? = none,
+  sales: List<Sale>? = none,
+) -> Shop {
+  Shop {
+    ..shop,
+    herd: herd else shop.herd,
+    waiting: waiting else shop.waiting,
+    sales: sales else shop.sales,
+  }
+}
+
 // The first five chairs.
 const windsor = 0
 const milker = 1

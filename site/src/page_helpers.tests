@@ -1,0 +1,59 @@
+// The steps and questions that several of the page's tests share. Chairs and customers to try them
+// on are in rules/helpers.tests, and rules/shop.tests can stage a shop.
+import json
+import test_tabs { BrowserTab, css, open_tab, wait }
+import ./rules/shop { Shop }
+
+// This was saved when a part could have only one mark.
+pub const old_save: [u8] = embed "old_saves/one_mark_each.json"
+
+pub fn open_shop(shop: Shop) -> BrowserTab { open_saved(json.encode(shop)) }
+
+pub fn open_saved(text: Str) -> BrowserTab {
+  tab = open_tab("/")
+  tab.store(:local, "shop", text)
+  tab.reload()
+  tab
+}
+
+// A shop's save with some of its text replaced, for what no Shop could hold or no move could make.
+pub fn edited_save(shop: Shop, edits: [(Str, Str)]) -> Text {
+  var save = json.encode(shop)
+  for (was, now) in edits {
+    if not save.contains(was) {
+      panic("the save doesn't have the text that's to be replaced")
+    }
+
+    save = save.replace(was, now)
+  }
+
+  save
+}
+
+pub fn choose_in_yard(tab: BrowserTab, name: Str) { tab.click(css(".grazer", showing: name)) }
+
+// The picker is the row of portraits in the mate dialog and on the shop floor.
+pub fn choose_in_picker(tab: BrowserTab, name: Str) {
+  tab.click(css(".chair-picker [aria-label=\"{name}\"]"))
+}
+
+// Opens the mate dialog for two chairs.
+pub fn court(tab: BrowserTab, mother: Str, father: Str) {
+  choose_in_yard(tab, mother)
+  tab.click("Find a mate")
+  choose_in_picker(tab, father)
+}
+
+// Seats a customer, and waits for them to settle.
+pub fn try_chair(tab: BrowserTab, sitter: Str, chair: Str) {
+  tab.click("Seat {sitter}")
+  choose_in_picker(tab, chair)
+  wait(3s)
+}
+
+// Presses wherever the pointer is. The browser counts two of these apart, and not as a double
+// click.
+pub fn press_pointer(tab: BrowserTab) {
+  tab.pointer_down()
+  tab.pointer_up()
+}
