@@ -6,7 +6,7 @@ import ./page_helpers {
 }
 import ./rules/customers { coats_to_win_over }
 import ./rules/frame { Assembly, Frame, Place }
-import ./rules/helpers { clover, mongrel }
+import ./rules/helpers { dowel, first_foal, heron, lisle, mongrel, nan, oake, pim, tuffet }
 import ./rules/parts { Part, SeatWidth, Shape, Temper }
 import ./rules/shop { staged }
 
@@ -19,8 +19,13 @@ fn sell_bramble(tab: BrowserTab) {
 }
 
 test "seating the last villager ends the game, and the shop stays open" {
-  sales =
-    List.filled_by(11, i => Sale { day: 1, customer: i + 1, chair: Shop(1).herd[1], crowns: 5 })
+  sales = List.filled_by(11, i => Sale {
+    day: 1,
+    customer: i + 1,
+    chair: Shop(1).herd[tuffet],
+    crowns: 5,
+  })
+
   tab = open_shop(staged(Shop(1), sales: sales))
   tab.click("Next day")
   sell_bramble(tab)
@@ -113,7 +118,7 @@ test "the tree and the colors give each part's parent or mutation" {
 }
 
 test "the floor plan and the green patch take in both tips of each runner" {
-  rocker = Chair { ..clover(623, "Nan", "Bramble"), days_old: 2 }
+  rocker = Chair { ..first_foal(623, "Nan", "Bramble"), days_old: 2 }
   tab = open_shop(staged(Shop(1), herd: [rocker], waiting: [lisle]))
   tab.click("Seat Dr. Lisle")
   wait(3s)
@@ -138,12 +143,8 @@ fn listed_joints(tab: BrowserTab) -> List<Text> {
   tab.texts(css(".joints li > :is(b, span:first-child)")).chunks(2).map(row => row.join(" "))
 }
 
-const pim = 0
-const heron = 3
-const lisle = 5
-
 test "side rungs creak under a percher, who then makes no offer" {
-  tab = open_trial(Chair { ..clover(42, "Bramble", "Bodger"), shine: 1 }, heron)
+  tab = open_trial(Chair { ..first_foal(42, "Bramble", "Bodger"), shine: 1 }, heron)
   expect listed_joints(tab)
     == ["left side rung 161%", "right side rung 161%", "left hind leg 93%", "right hind leg 93%"]
   expect tab.texts(css(".gripes .serious"))
@@ -153,7 +154,7 @@ test "side rungs creak under a percher, who then makes no offer" {
 }
 
 test "a rocker's runners creak under a percher, and the beads on them are as large as his load" {
-  tab = open_trial(Shop(1).herd[2], heron)
+  tab = open_trial(Shop(1).herd[nan], heron)
   expect listed_joints(tab).filter(row => row.contains("runner"))
     == ["left runner 128%", "right runner 128%"]
 
@@ -164,7 +165,7 @@ test "a rocker's runners creak under a percher, and the beads on them are as lar
 const no_cure = "No oil will cure a fall. Breed for feet that are farther apart:"
 
 test "after a rocker falls, the advice leaves out paws and runners" {
-  rocker = clover(13, "Tuffet", "Nan")
+  rocker = first_foal(13, "Tuffet", "Nan")
   expect rocker.frame.description() == "rocking stool"
   tab = open_trial(rocker, lisle)
   expect tab.is_visible("It tipped me out sideways!")
@@ -172,12 +173,12 @@ test "after a rocker falls, the advice leaves out paws and runners" {
 }
 
 test "after a chair on bare legs falls, the advice has all four cures" {
-  expect open_trial(Shop(1).herd[1], lisle).texts(css(".verdict .remark"))
+  expect open_trial(Shop(1).herd[tuffet], lisle).texts(css(".verdict .remark"))
     == ["{no_cure} a bigger seat, splayed legs, paws or runners."]
 }
 
 test "after a two-legged chair falls, the advice is more legs, even if it has a runner" {
-  var foal = clover(366, "Tuffet", "Bramble")
+  var foal = first_foal(366, "Tuffet", "Bramble")
   expect foal.frame.count(:leg) == 2
   if each(false, true) {
     var hind = copy foal.frame.hind
@@ -193,7 +194,7 @@ test "after a two-legged chair falls, the advice is more legs, even if it has a 
 }
 
 test "after Dowel falls under Mr. Heron, the advice has all four cures" {
-  expect open_trial(Shop(1).herd[3], heron).texts(css(".verdict .remark"))
+  expect open_trial(Shop(1).herd[dowel], heron).texts(css(".verdict .remark"))
     == ["{no_cure} a bigger seat, splayed legs, paws or runners."]
 }
 
@@ -364,11 +365,11 @@ test "a second press on Polish doesn't sell the chair that the first won over" {
 // Each shop is one press short of a sale, and the button is the one to press.
 fn on_the_brink() -> (Shop, Text) {
   oiled: List<Joint> = [:part(:hind, 0), :part(:hind, 1), :part(:back, 0)]
-  nan = Chair { id: 0, name: "Splinter 12", frame: Breed.nodder.frame(), days_old: 2, oiled }
+  rocker = Chair { id: 0, name: "Splinter 12", frame: Breed.nodder.frame(), days_old: 2, oiled }
   each(
     (one_coat_short(:frisky), "Polish"),
     (one_coat_short(:doting), "Polish"),
-    (staged(Shop(1), herd: [nan], waiting: [4]), "Oil the right post"),
+    (staged(Shop(1), herd: [rocker], waiting: [oake]), "Oil the right post"),
   )
 }
 
@@ -479,7 +480,7 @@ fn with_each_figure(save: Str, figure: Int) -> List<Text> {
 
 test "whatever figure in a save is damaged, the shop opens and works, or the player is told" {
   set_time_limit(3m)
-  kid = Chair { ..Shop(1).herd[1], parents: ("Ma", "Pa"), oiled: [:part(:hind, 0)] }
+  kid = Chair { ..Shop(1).herd[tuffet], parents: ("Ma", "Pa"), oiled: [:part(:hind, 0)] }
   tab = open_tab("/")
   for save in with_each_figure(json.encode(staged(Shop(1), herd: [kid])), each(-1, 0, 999_999)) {
     tab.store(:local, "shop", save)

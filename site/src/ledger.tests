@@ -1,7 +1,7 @@
 import test_tabs { BrowserTab, css, open_tab, wait }
 import ./page_helpers { choose_in_picker, edited_save, open_saved, open_shop }
 import ./rules/chair { Chair }
-import ./rules/helpers { mongrel }
+import ./rules/helpers { bodger, bramble, mongrel }
 import ./rules/shop { Shop, staged }
 
 with test_tabs
@@ -48,8 +48,8 @@ fn expect_sales_whole(tab: BrowserTab) {
 
 test "the table of sales shows a chair's name and both of its parents' in full" {
   var shop = Shop(4)
-  shop.rename(0, "Madame Récamière")
-  shop.rename(4, "Lord Creaksworth")
+  shop.rename(bramble, "Madame Récamière")
+  shop.rename(bodger, "Lord Creaksworth")
   tab = open_shop(shop)
   tab.click("Find a mate")
   choose_in_picker(tab, "Lord Creaksworth")

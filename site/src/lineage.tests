@@ -1,6 +1,6 @@
 import ./rules/breeds { Breed }
 import ./rules/frame { Assembly }
-import ./rules/helpers { clover }
+import ./rules/helpers { first_foal }
 import ./rules/parts { Part }
 
 const no_losses = Losses { fore: [], hind: [] }
@@ -15,11 +15,11 @@ test "a part with two marks is told with both, and has a mutation's color" {
 }
 
 fn told_of(seed: Int, piece: Piece) -> Text {
-  history(clover(seed, "Bramble", "Bodger").frame, no_losses, piece)
+  history(first_foal(seed, "Bramble", "Bodger").frame, no_losses, piece)
 }
 
 test "legs that end up as their parent's bear its name and color" {
-  foal = clover(13, "Bramble", "Bodger")
+  foal = first_foal(13, "Bramble", "Bodger")
   for place in [Place.fore, :hind] {
     expect history(foal.frame, no_losses, :assembly(place)) == "from Bodger"
     for i in 0..foal.frame.at(place).parts.size {
@@ -33,12 +33,12 @@ test "a seat that differs in two ways is marked with both" {
 }
 
 test "a seat that ends up wider is only marked as wider" {
-  expect clover(2536, "Bramble", "Bodger").frame.seat.width == 440
+  expect first_foal(2536, "Bramble", "Bodger").frame.seat.width == 440
   expect told_of(2536, :seat) == "mutation: grew wider"
 }
 
 test "a fused leg says so, and isn't slimmer while it's stouter than its parent's" {
-  expect clover(590, "Bramble", "Bodger").frame.fore.parts.map(part => part.shape.girth) == [42]
+  expect first_foal(590, "Bramble", "Bodger").frame.fore.parts.map(part => part.shape.girth) == [42]
   expect told_of(590, :assembly(:fore)) == "mutation: leg fused into one"
 }
 

@@ -1,7 +1,7 @@
 import test_tabs { BrowserTab, css, open_tab, wait }
 import ./page_helpers { court, open_shop, press_pointer }
 import ./rules/frame { Assembly, Frame, Place }
-import ./rules/helpers { clover }
+import ./rules/helpers { first_foal }
 import ./rules/parts { Kind }
 import ./rules/shop { Shop }
 
@@ -172,12 +172,12 @@ test "whichever parent a fused row came from, the birth names all that it lost, 
         continue
       }
 
-      row = clover(seed, mother.name, father.name).frame.at(place).parts
+      row = first_foal(seed, mother.name, father.name).frame.at(place).parts
       if row[0].origin.marks().has(:fused) and (row.size > 1) == sprouts { break }
     }
 
     (foal, inherited) =
-      (clover(seed, mother.name, father.name).frame, unmutated(seed, mother, father))
+      (first_foal(seed, mother.name, father.name).frame, unmutated(seed, mother, father))
     tab = open_shop(Shop(seed))
     expect announce(tab, mother.name, father.name)[1..].map(line => losses_in(line))
       == Place.all.map(row => missing_from(foal.at(row), inherited.at(row)))

@@ -2,6 +2,7 @@ import json
 import test_tabs { BrowserTab, css, open_tab, role, wait }
 import ./page_helpers { open_shop, press_pointer }
 import ./rules/chair { Chair, name_for }
+import ./rules/helpers { bracken, bramble, dot, dowel, nan, oake, pim, tuffet }
 import ./rules/shop { Refusal, Shop, staged }
 
 with test_tabs
@@ -93,7 +94,7 @@ test "the focus goes back to the customer when their prospects are done with" {
 
 test "a pair that's resting is listed, and can't be chosen until tomorrow" {
   var shop = Shop(1)
-  shop.turn_loose(shop.pair(0, 1, Map()).id)
+  shop.turn_loose(shop.pair(bramble, tuffet, Map()).id)
   tab = open_shop(shop)
   tab.click("Prospects for Colonel Thrupp")
   expect rows(tab)[0].ends_with("Ready in 1 day.") and tab.is_disabled(css(".couples button"))
@@ -124,13 +125,13 @@ test "open prospects follow what another tab does, and close if the customer goe
   tab = open_shop(shop)
   tab.click("Prospects for Granny Oake")
   expect rows(tab)[0] == "Nan Needs 4 drops of oil."
-  shop.oil_joint(2, :part(:back, 0))
+  shop.oil_joint(nan, :part(:back, 0))
   tab.store(:local, "shop", json.encode(shop))
   expect rows(tab)[0] == "Nan Needs 3 drops of oil."
 
-  shop.oil_joint(2, :part(:back, 1))
-  for leg in 0..2 { shop.oil_joint(2, :part(:hind, leg)) }
-  _ = shop.sell(2, 4)
+  shop.oil_joint(nan, :part(:back, 1))
+  for leg in 0..2 { shop.oil_joint(nan, :part(:hind, leg)) }
+  _ = shop.sell(nan, oake)
   tab.store(:local, "shop", json.encode(shop))
   expect tab.count(css("dialog[open]")) == 0
   expect not read_prospects(tab, "Mr. Heron").any(row => row.contains("Nan"))
@@ -140,8 +141,8 @@ const no_hope = "It will take more than one pairing, or a mutation."
 
 test "if only two of the dealer's breeds would do, the three cheapest pairs are listed" {
   var shop = Shop(1)
-  _ = shop.sell(0, 0)
-  for id in [2, 3] { shop.turn_loose(id) }
+  _ = shop.sell(bramble, pim)
+  for id in [nan, dowel] { shop.turn_loose(id) }
   _ = shop.next_day()
   tab = open_shop(shop)
   tab.resize(320, 568)
@@ -160,7 +161,7 @@ test "if only two of the dealer's breeds would do, the three cheapest pairs are 
 }
 
 test "a pair of breeds is listed once no single breed would help, even if it costs too much" {
-  tab = open_shop(staged(Shop(1), waiting: [9, 6]))
+  tab = open_shop(staged(Shop(1), waiting: [bracken, dot]))
   expect read_prospects(tab, "Keeper Bracken")
     == ["Highland Stag, 60 crowns It could have a foal that suits with Bodger."]
   for button in ["Bodger, stool", "Turn Bodger loose", "Turn loose"] { tab.click(button) }
@@ -172,13 +173,13 @@ test "a pair of breeds is listed once no single breed would help, even if it cos
 }
 
 test "if nothing would do, the prospects say what it will take" {
-  tab = open_shop(staged(Shop(1), waiting: [6]))
+  tab = open_shop(staged(Shop(1), waiting: [dot]))
   tab.click("Prospects for Dot the Milkmaid")
   expect rows(tab).is_empty() and tab.is_visible(no_hope)
 }
 
 test "a full yard of chairs that all need oil has ten prospects and three pairs, which fit a phone" {
-  herd = List.filled_by(10, id => Chair { ..Shop(1).herd[2], id, name: name_for(id) })
+  herd = List.filled_by(10, id => Chair { ..Shop(1).herd[nan], id, name: name_for(id) })
   tab = open_shop(staged(on_day_two(), herd: herd))
   tab.resize(320, 568)
   tab.click("Prospects for Granny Oake")

@@ -1,12 +1,7 @@
 import ./breeds { Breed }
 import ./customers { customer }
-import ./helpers { mongrel }
+import ./helpers { heron, mongrel, oake, pim, thrupp }
 import ./skeleton { Skeleton }
-
-const pim = 0
-const thrupp = 2
-const heron = 3
-const oake = 4
 
 fn wild(breed: Breed) -> Chair { Chair { id: 0, name: "Peg", frame: breed.frame() } }
 
@@ -16,11 +11,11 @@ fn drops_and_coats(chair: Chair, number: Size) -> (Int, Int)? {
 }
 
 test "care counts only the oil and the polish that a chair still lacks" {
-  nan = wild(:nodder)
-  expect drops_and_coats(nan, oake) == (4, 0)
-  expect drops_and_coats(Chair { ..nan, oiled: [:part(:back, 0), :seat] }, oake) == (3, 0)
-  expect drops_and_coats(nan, pim) == (0, 1)
-  expect drops_and_coats(Chair { ..nan, shine: 3 }, pim) == (0, 0)
+  nodder = wild(:nodder)
+  expect drops_and_coats(nodder, oake) == (4, 0)
+  expect drops_and_coats(Chair { ..nodder, oiled: [:part(:back, 0), :seat] }, oake) == (3, 0)
+  expect drops_and_coats(nodder, pim) == (0, 1)
+  expect drops_and_coats(Chair { ..nodder, shine: 3 }, pim) == (0, 0)
 }
 
 test "the obstacles are what care doesn't cure, and no small gripe is one" {

@@ -1,3 +1,4 @@
+// The chairs and customers that tests share, both of the rules and of the page.
 import random
 import ./breeding { Parent }
 import ./breeds { Breed }
@@ -5,6 +6,28 @@ import ./chair { Chair }
 import ./frame { Assembly, Frame, Place }
 import ./parts { Kind, Part, Shape, Side }
 import ./shop { Shop }
+
+// The ids of a new shop's five chairs and of the next to arrive. Until a chair leaves, these are
+// their places in the herd too.
+pub const bramble = 0
+pub const tuffet = 1
+pub const nan = 2
+pub const dowel = 3
+pub const bodger = 4
+pub const clover = 5
+
+// The villagers' numbers, which `customer` turns into people.
+pub const pim = 0
+pub const alfie = 1
+pub const thrupp = 2
+pub const heron = 3
+pub const oake = 4
+pub const lisle = 5
+pub const dot = 6
+pub const quill = 8
+pub const bracken = 9
+pub const stork = 10
+pub const plumb = 11
 
 // A chair of very mixed ancestry, such as a player could breed. A larger `generations` is odder.
 pub fn mongrel(seed: Int, generations: Int = 12) -> Frame {
@@ -20,7 +43,7 @@ pub fn mongrel(seed: Int, generations: Int = 12) -> Frame {
 }
 
 // The first foal of a new shop, with nothing picked.
-pub fn clover(seed: Int, mother: Str, father: Str) -> Chair {
+pub fn first_foal(seed: Int, mother: Str, father: Str) -> Chair {
   var shop = Shop(seed)
   id = shop.pair(id_of(shop, mother), id_of(shop, father), Map()).id
   shop.chair(id) else panic("the foal isn't in the yard")

@@ -1,17 +1,10 @@
 import json
 import ./chair { Chair }
 import ./customers { customer }
+import ./helpers { bodger, bramble, clover, nan, pim, tuffet }
 import ./odds { outcomes }
 import ./shop { Refusal, Shop }
 import ./verdict { Trial }
-
-// The first five chairs, and the first foal.
-const bramble = 0
-const tuffet = 1
-const nan = 2
-const dowel = 3
-const bodger = 4
-const clover = 5
 
 fn names(shop: Shop) -> List<Text> { shop.herd.map(chair => chair.name) }
 
@@ -132,7 +125,7 @@ test "a young or resting chair can be renamed" {
 
 test "a name is free again once its chair has given it up or left" {
   var shop = Shop(1)
-  _ = shop.sell(bramble, 0)
+  _ = shop.sell(bramble, pim)
   shop.rename(tuffet, "Bramble")
   shop.rename(nan, "Tuffet")
   expect names(shop) == ["Bramble", "Tuffet", "Dowel", "Bodger"]
@@ -166,7 +159,7 @@ test "the name of a parent that has left goes to no other chair while its foal i
   var shop = Shop(1)
   shop.rename(bodger, "Tenon")
   _ = shop.pair(bramble, bodger, Map())
-  _ = shop.sell(bramble, 0)
+  _ = shop.sell(bramble, pim)
   shop.turn_loose(bodger)
   for id in [nan, clover] {
     for name in ["Bramble", "Tenon"] { expect shop.rename(id, name) fails Refusal.parents_name }
@@ -184,7 +177,7 @@ test "the ledger keeps the names that a chair and its parents had at the sale" {
   for _ in 0..2 { _ = shop.next_day() }
   for _ in 0..2 { shop.polish(clover) }
   shop.rename(clover, "Kid")
-  _ = shop.sell(clover, 0)
+  _ = shop.sell(clover, pim)
   shop.rename(bramble, "Kid")
   expect shop.sales.map(sale => (sale.chair.name, sale.chair.parents))
     == [("Kid", some(("Bramble", "Nan")))]
@@ -206,7 +199,7 @@ fn make(move: Move, edit shop: Shop) -> Bool {
       :rename(at, name) => shop.rename(ids[at % ids.size], wanted_names[name % wanted_names.size])
       :pair(one, other) => _ = shop.pair(ids[one % ids.size], ids[other % ids.size], Map())
       :buy => _ = shop.buy(:milker)
-      :sell(at) => _ = shop.sell(ids[at % ids.size], 0)
+      :sell(at) => _ = shop.sell(ids[at % ids.size], pim)
       :turn_loose(at) => shop.turn_loose(ids[at % ids.size])
       :next_day => _ = shop.next_day()
     }

@@ -1,11 +1,11 @@
 import ./breeds { Breed }
-import ./customers { Slouch }
+import ./customers { Slouch, customer }
 import ./frame { Frame }
-import ./helpers { clover, mongrel, on_any_legs }
+import ./helpers { first_foal, heron, lisle, mongrel, on_any_legs, pim, plumb, quill, stork }
 import ./space { Curve }
 
 fn sit(frame: Frame, kilos: Int, slouch: Slouch, oiled: [Joint] = []) -> Sitting {
-  Sitting(Skeleton(frame), oiled, Customer { ..customers.customer(0), kilos, slouch })
+  Sitting(Skeleton(frame), oiled, Customer { ..customer(pim), kilos, slouch })
 }
 
 fn peak(sitting: Sitting, joint: Joint) -> Int {
@@ -60,13 +60,13 @@ test "all of the weight reaches the floor, and the peaks agree with the creaks" 
   number: u8,
 ) {
   skeleton = Skeleton(mongrel(seed))
-  customer = customers.customer(number)
-  sitting = Sitting(skeleton, [], customer)
+  sitter = customer(number)
+  sitting = Sitting(skeleton, [], sitter)
   expect sitting.instants[0].weight == skeleton.weight()
   expect sitting.creaks() == (sitting.peaks()[0].strain > 100)
   for step, instant in sitting.instants {
     if step >= seated_step {
-      expect instant.weight.grams == skeleton.weight().grams + 1000 * customer.kilos
+      expect instant.weight.grams == skeleton.weight().grams + 1000 * sitter.kilos
     }
 
     expect instant.tips or instant.on_feet.sum().is_near(instant.weight.kilos(), 1e-6)
@@ -78,18 +78,13 @@ test "listing to the right presses on the right arm alone" {
   expect peak(listing, :part(:arms, 0)) == 0 and peak(listing, :part(:arms, 1)) > 50
 }
 
-const heron = customers.customer(3)
-const lisle = customers.customer(5)
-const stork = customers.customer(10)
-
 test "a rocker whose forelegs have fused holds those who list and sprawl" {
-  skeleton = Skeleton(clover(623, "Nan", "Bramble").frame)
-  (quill, plumb) = (customers.customer(8), customers.customer(11))
-  expect not Sitting(skeleton, [], each(lisle, quill, plumb)).tips()
+  skeleton = Skeleton(first_foal(623, "Nan", "Bramble").frame)
+  expect not Sitting(skeleton, [], customer(each(lisle, quill, plumb))).tips()
 }
 
 test "a rocker with a leg at each end of its runners has four feet, and these figures" {
-  sitting = Sitting(Skeleton(Breed.nodder.frame()), [], lisle)
+  sitting = Sitting(Skeleton(Breed.nodder.frame()), [], customer(lisle))
   expect sitting.instants[last_step].on_feet.map(kilos => kilos.to_fixed(2))
     == ["8.05", "34.14", "8.05", "31.03"]
   expect sitting.peaks()[..10].map(stress => (stress.joint, stress.strain)) == [
@@ -149,7 +144,7 @@ test "with any legs, paws and runners, a chair stands on its feet, and just what
     member.shape.kind == :leg and stands_on(member.curve.to, runner.curve)
   }))
 
-  for instant in Sitting(skeleton, [], each(lisle, heron, stork)).instants {
+  for instant in Sitting(skeleton, [], customer(each(lisle, heron, stork))).instants {
     expect instant.tips == not is_within_outline(feet.map(foot => foot.0), instant.weight.over)
     if instant.tips { continue }
     expect instant.on_feet.sum().is_near(instant.weight.kilos(), 1e-6)
@@ -182,36 +177,36 @@ test "with any legs, paws and runners, a chair stands on its feet, and just what
 }
 
 test "a paw that's held off the floor by a runner doesn't creak" {
-  perched_on = Sitting(Skeleton(clover(6, "Nan", "Bramble").frame), [], heron)
+  perched_on = Sitting(Skeleton(first_foal(6, "Nan", "Bramble").frame), [], customer(heron))
   left_front_paw = Joint.part(:fore, 3)
   expect peak(perched_on, left_foreleg) > 100 and peak(perched_on, left_front_paw) == 0
 }
 
 test "a front rung feels the right leg of a chair whose sitter lists to the right" {
-  nan = Sitting(Skeleton(Breed.nodder.frame()), [], lisle)
-  expect peak(nan, :part(:fore, 2)) == 185
-  expect peak(nan, :part(:hind, 1)) == 200 and peak(nan, right_foreleg) == 152
+  nodder = Sitting(Skeleton(Breed.nodder.frame()), [], customer(lisle))
+  expect peak(nodder, :part(:fore, 2)) == 185
+  expect peak(nodder, :part(:hind, 1)) == 200 and peak(nodder, right_foreleg) == 152
 }
 
 test "side rungs stay quiet under a light sitter who sits upright" {
-  bramble = Sitting(Skeleton(Breed.windsor.frame()), [], customers.customer(0))
-  expect peak(bramble, :part(:hind, each(2, 3))) == 61
+  windsor = Sitting(Skeleton(Breed.windsor.frame()), [], customer(pim))
+  expect peak(windsor, :part(:hind, each(2, 3))) == 61
 }
 
-fn runner_peaks(frame: Frame, sitter: Customer) -> List<Int> {
+fn runner_peaks(frame: Frame, number: Size) -> List<Int> {
   skeleton = Skeleton(frame)
-  sitting = Sitting(skeleton, [], sitter)
+  sitting = Sitting(skeleton, [], customer(number))
   runners = skeleton.members.filter(member => member.shape.kind == :runner)
   runners.map(runner => peak(sitting, runner.joint))
 }
 
 test "a runner with a leg at both ends feels its front tip as well as its back one" {
-  nan = Breed.nodder.frame()
-  expect runner_peaks(nan, heron) == [128, 128]
-  expect runner_peaks(nan, lisle) == [83, 135]
-  expect runner_peaks(nan, stork) == [100, 100]
+  nodder = Breed.nodder.frame()
+  expect runner_peaks(nodder, heron) == [128, 128]
+  expect runner_peaks(nodder, lisle) == [83, 135]
+  expect runner_peaks(nodder, stork) == [100, 100]
 }
 
 test "a runner that has only its hind leg bears both of its tips" {
-  expect runner_peaks(clover(623, "Nan", "Bramble").frame, heron) == [140, 140]
+  expect runner_peaks(first_foal(623, "Nan", "Bramble").frame, heron) == [140, 140]
 }

@@ -1,6 +1,6 @@
 import ./breeds { Breed }
 import ./frame { Assembly }
-import ./helpers { clover, mongrel }
+import ./helpers { first_foal, mongrel }
 
 fn is_on_curve(point: Point, curve: Curve) -> Bool {
   any step in 0..=400 { (curve.at(F64(step) / 400.0) - point).length() < 3.0 }
@@ -72,12 +72,12 @@ fn feet_of(frame: Frame) -> List<(Int, Int)> {
 }
 
 test "a rocker whose forelegs have fused stands on four tips and its foreleg" {
-  expect feet_of(clover(623, "Nan", "Bramble").frame)
+  expect feet_of(first_foal(623, "Nan", "Bramble").frame)
     == [(-202, -313), (-202, 313), (0, 224), (202, -313), (202, 313)]
 }
 
 test "a lone runner under a middle leg has two tips" {
-  expect feet_of(clover(104, "Tuffet", "Bramble").frame)
+  expect feet_of(first_foal(104, "Tuffet", "Bramble").frame)
     == [(-157, 147), (0, -335), (0, 335), (157, 147)]
 }
 
