@@ -1,7 +1,7 @@
 // The steps and questions that several of the page's tests share. Chairs and customers to try them
 // on are in rules/helpers.tests, and rules/shop.tests can stage a shop.
 import json
-import test_tabs { BrowserTab, css, open_tab, wait }
+import test_tabs { BoundingBox, BrowserTab, css, open_tab, wait }
 import ./rules/shop { Shop }
 
 // This was saved when a part could have only one mark.
@@ -56,4 +56,18 @@ pub fn try_chair(tab: BrowserTab, sitter: Str, chair: Str) {
 pub fn press_pointer(tab: BrowserTab) {
   tab.pointer_down()
   tab.pointer_up()
+}
+
+// The first sale that any new shop can make.
+pub fn sell_bramble(tab: BrowserTab) {
+  tab.click("Seat Miss Pim")
+  wait(3s)
+  tab.click("Sell Bramble for 30 crowns")
+}
+
+pub fn is_inside(inner: BoundingBox, outer: BoundingBox) -> Bool {
+  outer.x <= inner.x
+    and inner.x + inner.width <= outer.x + outer.width
+    and outer.y <= inner.y
+    and inner.y + inner.height <= outer.y + outer.height
 }

@@ -1,5 +1,7 @@
 import test_tabs { BrowserTab, css, open_tab, role, wait }
-import ./page_helpers { choose_in_picker, try_chair }
+import ./page_helpers { choose_in_picker, open_shop, try_chair }
+import ./rules/helpers { first_foal, lisle }
+import ./rules/shop { Shop, staged }
 
 with test_tabs
 
@@ -166,4 +168,18 @@ test "the floor plan's caption keeps each figure with its unit" {
     expect tab.texts(css(".floor-plan .measure")) == ["65 kg", "18.9 cm"]
     expect tab.bounding_boxes(css(".floor-plan .measure")).all(box => box.height < 20.0)
   }
+}
+
+test "the floor plan and the green patch take in both tips of each runner" {
+  rocker = Chair { ..first_foal(623, "Nan", "Bramble"), days_old: 2 }
+  tab = open_shop(staged(Shop(1), herd: [rocker], waiting: [lisle]))
+  tab.click("Seat Dr. Lisle")
+  wait(3s)
+  expect tab.count(css(".floor-plan .foot")) == 5
+  expect tab.attribute(css(".floor-plan .stance"), "d")
+    == "M -202.0 -313.0 L 202.0 -313.0 L 202.0 313.0 L -202.0 313.0 Z"
+  expect tab.attribute(css(".stage .stance"), "d")?.split_text(" L ").list().size == 4
+  expect tab.is_visible("81 kg falls 8.0 cm inside the feet")
+  expect tab.is_visible("The seat is 39 cm high, and I need 42 to 49. My knees are round my ears.")
+  expect not tab.has_text(css(".verdict"), "tipped")
 }

@@ -75,3 +75,9 @@ fn any_row(place: Place, leg: Shape, soles: [Kind?]) -> Assembly {
 
   row
 }
+
+pub fn on_two_legs(take frame: Frame) -> Frame {
+  frame.put(Breed.milker.frame().hind)
+  frame.put(Assembly(:fore, frame.hind.parts[0]))
+  frame
+}
