@@ -256,3 +256,14 @@ test "on any screen, Pair them is in view as soon as the dialog opens, and stays
   tab.scroll_by(css("dialog[open]"), 0.0, 2000.0)
   expect is_in_view(tab, "Pair them for 3 crowns")
 }
+
+test "the birth announcement and the list of parts give all of a seat's marks" {
+  tab = open_shop(Shop(477))
+  court(tab, "Bramble", "Bodger")
+  tab.click("Pair them")
+  marks = "mutation: forgot to stop growing sideways and grew stouter"
+  expect tab.texts(css(".birth dd")) == [marks, "from Bramble", "from Bramble", "none", "none"]
+  expect tab.attribute(css(".birth .seat[data-tint]"), "data-tint") == "mutant"
+  tab.click("Into the yard")
+  expect tab.texts(css("[role=treeitem]"))[0] == "seat {marks}"
+}
