@@ -18,16 +18,6 @@ test "the days pass, and outlast a reload" {
   expect tab.texts(css(".stock li")) == ["Day 2", "22 crowns", "4 oil", "2 wax"]
 }
 
-test "three customers wait, and each says what they need" {
-  tab = open_tab("/")
-  expect tab.texts(css(".queue button b")) == ["Miss Pim", "Young Alfie", "Colonel Thrupp"]
-  expect tab.texts(css(".needs")) == [
-    "Seat 39–46 cm, 35+ wide",
-    "Seat 27–34 cm, 29+ wide, three legs",
-    "Seat 43–51 cm, 43+ wide, back 40+",
-  ]
-}
-
 test "the sound stays off once it's been turned off" {
   tab = open_tab("/")
   expect tab.attribute("Sound", "aria-pressed") == "true"

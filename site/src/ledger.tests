@@ -20,6 +20,7 @@ test "the ledger records a sale, and a new shop wipes it only if that's confirme
   expect tab.texts(css("tbody td"))
     == ["2", "Young Alfie", "Tuffet", "three-legged stool", "wild", "40"]
   expect tab.texts(css(".album small"))[..4] == ["waiting", "on Tuffet", "waiting", "yet to call"]
+  expect tab.count(css(".album .chair")) == 1
 
   tab.click("Start a new shop")
   tab.press("escape")

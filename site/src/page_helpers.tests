@@ -44,6 +44,14 @@ pub fn court(tab: BrowserTab, mother: Str, father: Str) {
   choose_in_picker(tab, father)
 }
 
+// Leaves a new shop at its first birth.
+pub fn breed_for_the_colonel(tab: BrowserTab) {
+  court(tab, "Bramble", "Bodger")
+  tab.click("Pick for Colonel Thrupp")
+  expect tab.texts(css(".odds"))[2] == "4 of 4 would suit, with 5 drops of oil for the neediest."
+  tab.click("Pair them for 9 crowns")
+}
+
 // Seats a customer, and waits for them to settle.
 pub fn try_chair(tab: BrowserTab, sitter: Str, chair: Str) {
   tab.click("Seat {sitter}")
@@ -51,18 +59,24 @@ pub fn try_chair(tab: BrowserTab, sitter: Str, chair: Str) {
   wait(3s)
 }
 
+pub fn sell_chair(tab: BrowserTab, buyer: Str, chair: Str) {
+  try_chair(tab, buyer, chair)
+  tab.click(css(".verdict .primary"))
+  tab.click("Wave them off")
+}
+
+// The first sale that any new shop can make. Its send-off is left open.
+pub fn sell_bramble(tab: BrowserTab) {
+  tab.click("Seat Miss Pim")
+  wait(3s)
+  tab.click("Sell Bramble for 30 crowns")
+}
+
 // Presses wherever the pointer is. The browser counts two of these apart, and not as a double
 // click.
 pub fn press_pointer(tab: BrowserTab) {
   tab.pointer_down()
   tab.pointer_up()
-}
-
-// The first sale that any new shop can make.
-pub fn sell_bramble(tab: BrowserTab) {
-  tab.click("Seat Miss Pim")
-  wait(3s)
-  tab.click("Sell Bramble for 30 crowns")
 }
 
 pub fn is_inside(inner: BoundingBox, outer: BoundingBox) -> Bool {

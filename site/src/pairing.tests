@@ -1,5 +1,5 @@
 import test_tabs { BrowserTab, css, open_tab, wait }
-import ./page_helpers { court, open_shop, press_pointer }
+import ./page_helpers { breed_for_the_colonel, court, open_shop, press_pointer }
 import ./rules/frame { Assembly, Frame, Place }
 import ./rules/helpers { first_foal }
 import ./rules/parts { Kind }
@@ -67,6 +67,22 @@ test "a wish can be changed or taken back, and a closed dialog costs nothing" {
   expect tab.is_visible("20 crowns") and tab.is_visible("5 of 10 chairs")
   court(tab, "Bramble", "Nan")
   expect tab.is_visible("Pair them")
+}
+
+test "picks that cost too much still have their odds, and can be taken back until they don't" {
+  tab = open_tab("/")
+  for button in ["Dealer", "Buy for 15 crowns: Dwarf Milker"] { tab.click(button) }
+  expect tab.is_visible("5 crowns")
+  court(tab, "Bramble", "Bodger")
+  tab.click("Pick for Colonel Thrupp")
+  expect tab.texts(css(".odds"))[2].starts_with("4 of 4 would suit")
+  expect tab.is_visible("You haven't enough crowns.") and tab.is_disabled("Pair them for 9 crowns")
+
+  for pick in ["Seat from Bodger", "Back from Bramble"] { tab.click(pick) }
+  expect tab.texts(css(".odds"))[2] == "4 of 16 would suit."
+  expect not tab.is_visible("You haven't enough crowns.")
+  tab.click("Pair them for 3 crowns")
+  expect tab.is_visible("Say hello to Tenon") and tab.is_visible("2 crowns")
 }
 
 test "parents rest until morning, and the last chair has nobody to court" {
@@ -198,13 +214,6 @@ test "a double press on Pair them makes one foal, and leaves its announcement op
 
   wait(2s)
   expect tab.is_visible("6 of 10 chairs") and tab.is_visible("Say hello to Clover")
-}
-
-fn breed_for_the_colonel(tab: BrowserTab) {
-  court(tab, "Bramble", "Bodger")
-  tab.click("Pick for Colonel Thrupp")
-  expect tab.texts(css(".odds"))[2] == "4 of 4 would suit, with 5 drops of oil for the neediest."
-  tab.click("Pair them for 9 crowns")
 }
 
 test "a birth says whom the foal would suit, and the Colonel buys it after that care" {

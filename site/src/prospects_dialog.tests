@@ -84,6 +84,21 @@ test "choosing a pair opens the mate dialog with its picks, and the foal is then
   }
 }
 
+test "a pair that's put off leaves you at the mother's card, and its mate and picks are forgotten" {
+  tab = open_shop(Shop(1))
+  for button in ["Dealer", "Prospects for Young Alfie"] { tab.click(button) }
+  choose_row(tab, ".couples", "Tuffet and Nan")
+  expect tab.count(css(".wishes [aria-pressed=true]")) == 2
+  tab.click("Not today")
+  expect tab.count(css("dialog[open]")) == 0 and tab.is_visible(css(".yard"))
+  expect tab.texts(css(".chair-card h2")) == ["Tuffet"] and tab.is_visible("20 crowns")
+  expect tab.stored(:local, "shop") == json.encode(Shop(1))
+
+  tab.click("Find a mate")
+  expect tab.texts(css(".chair-picker [aria-pressed=true] b")) == ["Bramble"]
+  expect tab.count(css(".wishes [aria-pressed=true]")) == 0 and tab.is_visible("Pair them")
+}
+
 test "the focus goes back to the customer when their prospects are done with" {
   tab = open_tab("/")
   tab.click("Prospects for Miss Pim")

@@ -1,5 +1,5 @@
 import test_tabs { BrowserTab, css, open_tab, role, wait }
-import ./page_helpers { choose_in_picker, open_shop, try_chair }
+import ./page_helpers { choose_in_picker, open_shop, sell_chair, try_chair }
 import ./rules/helpers { first_foal, lisle }
 import ./rules/shop { Shop, staged }
 
@@ -38,6 +38,25 @@ test "a trial can be stopped partway and played again, and starts afresh for ano
   expect tab.value("Settle") == "40"
   choose_in_picker(tab, "Nan")
   expect tab.value("Settle") != "40" and tab.is_visible(role(:img, "Colonel Thrupp tries Nan"))
+}
+
+// The angle that the trial is seen from, and how solid its sitter is.
+fn turn_and_opacity(tab: BrowserTab) -> (Text, Text?) {
+  (tab.value("Turn"), tab.attribute(css(".stage g[opacity]"), "opacity"))
+}
+
+test "Turn and See through last from one trial to the next, until a reload" {
+  tab = open_tab("/")
+  try_chair(tab, "Miss Pim", "Bramble")
+  tab.type("Turn", "40")
+  tab.click("See through")
+  expect turn_and_opacity(tab) == ("40", some("0.25"))
+  tab.click("Yard")
+  try_chair(tab, "Young Alfie", "Tuffet")
+  expect turn_and_opacity(tab) == ("40", some("0.25"))
+  tab.reload()
+  try_chair(tab, "Young Alfie", "Tuffet")
+  expect turn_and_opacity(tab) == ("-28", some("1"))
 }
 
 test "a customer who's suited buys, once they've settled" {
@@ -83,12 +102,8 @@ test "a seat that's refused is set beside the range, and one that's a little off
 
 // Sells the first two villagers a chair each, which brings in Mr. Heron and Granny Oake.
 fn reach_day_two(tab: BrowserTab) {
-  for (sitter, chair) in [("Miss Pim", "Bramble"), ("Young Alfie", "Tuffet")] {
-    try_chair(tab, sitter, chair)
-    tab.click(css(".verdict .primary"))
-    tab.click("Wave them off")
-  }
-
+  sell_chair(tab, "Miss Pim", "Bramble")
+  sell_chair(tab, "Young Alfie", "Tuffet")
   tab.click("Next day")
 }
 

@@ -1,7 +1,7 @@
 // The strain that a verdict lists, its advice after a fall, and where Sell appears.
 import json
-import test_tabs { BrowserTab, css, wait }
-import ./page_helpers { open_shop, press_pointer }
+import test_tabs { BrowserTab, css, open_tab, wait }
+import ./page_helpers { open_shop, press_pointer, try_chair }
 import ./rules/breeds { Breed }
 import ./rules/customers { coats_to_win_over }
 import ./rules/frame { Joint }
@@ -40,6 +40,27 @@ test "a rocker's runners creak under a percher, and the beads on them are as lar
 
   // Each front tip has 32.3 kg, and so each foreleg and each runner has too.
   expect tab.count(css(`.stick[data-tint=creaking] .stream[stroke-width="24.2"]`)) == 4
+}
+
+test "once the oil has run out, each joint says whether it got any, and the dry ones wait a day" {
+  tab = open_tab("/")
+  try_chair(tab, "Colonel Thrupp", "Bramble")
+  expect listed_joints(tab).size == 8
+  expect listed_joints(tab)[..4]
+    == ["left side rung 138%", "right side rung 138%", "left post 126%", "right post 126%"]
+  for joint in ["left side rung", "right side rung", "left post", "right post"] {
+    tab.click("Oil the {joint}")
+  }
+
+  expect listed_joints(tab)[..4]
+    == ["left side rung 96%", "right side rung 96%", "left post 88%", "right post 88%"]
+  oiled: List<Text> = List.filled(4, "Oiled")
+  expect tab.texts(css(".joints button")) == oiled + List.filled(4, "No oil")
+  expect tab.count(css(".joints button:disabled")) == 8
+
+  tab.click("Next day")
+  expect tab.texts(css(".joints button")) == oiled + List.filled(4, "Oil")
+  expect tab.texts(css(".joints button:disabled")) == oiled
 }
 
 const no_cure = "No oil will cure a fall. Breed for feet that are farther apart:"

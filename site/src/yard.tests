@@ -1,14 +1,33 @@
-// The yard when it's empty or full, and how the herd is drawn within its edges.
+// The yard's tags and advice, what it says when it's empty or full, and how the herd is drawn
+// within its edges.
 import json
 import test_tabs { BrowserTab, css, open_tab, wait }
-import ./page_helpers { is_inside, open_shop }
+import ./page_helpers { breed_for_the_colonel, court, is_inside, open_shop }
 import ./rules/breeds { Breed }
 import ./rules/frame { Assembly, Frame, Place }
-import ./rules/helpers { mongrel, on_two_legs }
+import ./rules/helpers { clover, mongrel, on_two_legs }
 import ./rules/parts { SeatWidth, Shape }
 import ./rules/shop { Refusal, Shop, staged }
 
 with test_tabs
+
+test "a foal's tag and card follow its growth, and the advice then comes round every six days" {
+  tab = open_shop(Shop(4))
+  breed_for_the_colonel(tab)
+  tab.click("Into the yard")
+  var tags = List<Text>(), remarks = List<Text>(), lines = List<Text>()
+  for _ in 1..=8 {
+    tags.push(tab.texts(css(".tag small"))[clover])
+    remarks.push(tab.texts(css(".chair-card .remark")).join(""))
+    lines.extend(tab.texts(css(".advice")))
+    tab.click("Next day")
+  }
+
+  expect tags[..3] == ["chair foal", "chair foal", "chair"]
+  expect remarks[..3] == ["It will be this size in 2 days.", "It will be this size in 1 day.", ""]
+  expect lines[1] == "A chair that's sold takes its bloodline with it, so pair it first."
+  expect Set.of(lines[1..7]).size == 6 and lines[7] == lines[1]
+}
 
 test "a chair that can't stand lies in the yard, and falls before anyone sits" {
   var frame = Breed.milker.frame()
@@ -41,6 +60,22 @@ test "a full yard refuses foals and purchases, and says why" {
   tab.click("Not today")
   tab.click("Dealer")
   expect tab.is_disabled("Buy for 15 crowns: Dwarf Milker")
+}
+
+test "five births fill the yard, and the dealer then sells nothing" {
+  tab = open_tab("/")
+  for day in 1..=5 {
+    if day > 1 { tab.click("Next day") }
+    court(tab, "Bramble", "Bodger")
+    for button in ["Pair them", "Into the yard"] { tab.click(button) }
+  }
+
+  expect tab.texts(css(".advice"))
+    == ["The yard is full. Sell a chair or turn one loose, to make room for foals."]
+  for button in ["Next day", "Dealer"] { tab.click(button) }
+  expect tab.is_visible("Day 6") and tab.is_visible("30 crowns")
+  expect tab.is_visible("The yard is full. Sell a chair, or turn one loose.")
+  expect tab.count(css(".wares button")) == 7 and tab.count(css(".wares button:enabled")) == 0
 }
 
 // Chairs that all face the same way, and are all `tenths` of a second into their animations. Both
