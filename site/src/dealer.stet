@@ -3,8 +3,9 @@ import ./art/furniture { Portrait }
 import ./game
 import ./measured { Measured }
 import ./rules/breeds { Breed }
+import ./rules/refusal { Refusal }
 import ./rules/remarks { centimeters }
-import ./rules/shop { Refusal, daily_crowns }
+import ./rules/shop { daily_crowns }
 
 table patter(breed: Breed) -> Str {
   :windsor => "Honest, and good for nothing heavier than a schoolteacher."

@@ -7,7 +7,8 @@ import ./rules/breeding { Wishes }
 import ./rules/breeds { Breed }
 import ./rules/chair { Chair }
 import ./rules/frame { Joint }
-import ./rules/shop { Newborn, Refusal, Sale, Shop }
+import ./rules/refusal { Refusal }
+import ./rules/shop { Newborn, Sale, Shop }
 
 var first_seed = new_seed()
 live saved = storage.slot("shop", Shop(@first_seed), shows_notice: false)

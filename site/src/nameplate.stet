@@ -3,8 +3,8 @@ import browser
 import icons { Icon }
 import ./game
 import ./rules/chair { Chair }
-import ./rules/naming { tidied }
-import ./rules/shop { Refusal }
+import ./rules/naming { is_same_name, tidied }
+import ./rules/refusal { Refusal }
 
 // `children` goes under the name.
 pub view Nameplate(chair: Chair, children: view()) {
@@ -38,7 +38,7 @@ view NameForm(chair: Chair, on.close) {
 
   fn save() {
     // Any move would replace a save that couldn't be read, and this isn't one.
-    if chair.is_called(tidied(@typed)) { return on.close() }
+    if is_same_name(chair.name, tidied(@typed)) { return on.close() }
     @refusal = game.rename(chair.id, @typed)
     if @refusal is none { on.close() } else { Window.focus("new-name") }
   }

@@ -12,8 +12,9 @@ import ./rules/breeding { Losses, Piece, Role, Wishes, pieces }
 import ./rules/chair { Chair }
 import ./rules/customers
 import ./rules/forecast { care_to_suit }
+import ./rules/refusal { Refusal }
 import ./rules/remarks { care_in_words, centimeters }
-import ./rules/shop { Newborn, Refusal, crowns_per_wish }
+import ./rules/shop { Newborn, crowns_per_wish }
 import ./save_notice { SaveNotice }
 
 // It opens with `mate` chosen and `picks` made.

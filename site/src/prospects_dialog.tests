@@ -1,9 +1,11 @@
 import json
 import test_tabs { BrowserTab, css, open_tab, role, wait }
 import ./page_helpers { open_shop, press_pointer }
-import ./rules/chair { Chair, name_for }
+import ./rules/chair { Chair }
 import ./rules/helpers { bracken, bramble, dot, dowel, nan, oake, pim, tuffet }
-import ./rules/shop { Refusal, Shop, staged }
+import ./rules/naming { name_for }
+import ./rules/refusal { Refusal }
+import ./rules/shop { Shop, staged }
 
 with test_tabs
 

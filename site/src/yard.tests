@@ -7,7 +7,8 @@ import ./rules/breeds { Breed }
 import ./rules/frame { Assembly, Frame, Place }
 import ./rules/helpers { clover, mongrel, on_two_legs }
 import ./rules/parts { SeatWidth, Shape }
-import ./rules/shop { Refusal, Shop, staged }
+import ./rules/refusal { Refusal }
+import ./rules/shop { Shop, staged }
 
 with test_tabs
 

@@ -184,7 +184,7 @@ fn sprout_branches(edit assembly: Assembly, edit rng: Rng) {
   lean = 20 + rng.below(25)
   for i in 0..assembly.parts.size {
     holder = assembly.parts[i].shape
-    if not can_hold(holder.kind, kind) or is_taken(assembly, i, kind) { continue }
+    if not can_hold(holder.kind, kind) or has_no_room(assembly, i, kind) { continue }
     sprout(edit assembly, branch_shape(kind, holder, level, lean), i)
     if kind is :rung | :rail { return }
   }
@@ -198,7 +198,7 @@ table sproutable(place: Place) -> List<Kind> {
 }
 
 // Whether the part at `holder` has no room for another of this kind.
-fn is_taken(assembly: Assembly, holder: Size, kind: Kind) -> Bool {
+fn has_no_room(assembly: Assembly, holder: Size, kind: Kind) -> Bool {
   held = assembly.parts.filter(part => part.holder == holder).map(part => part.shape.kind)
   match kind {
     :paw | :runner => held.has(:paw) or held.has(:runner)

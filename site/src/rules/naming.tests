@@ -1,12 +1,11 @@
 import json
-import ./chair { Chair }
 import ./customers { customer }
 import ./helpers { bodger, bramble, clover, nan, pim, tuffet }
 import ./odds { outcomes }
-import ./shop { Refusal, Shop }
+import ./shop { Shop }
 import ./verdict { Trial }
 
-fn names(shop: Shop) -> List<Text> { shop.herd.map(chair => chair.name) }
+fn herd_names(shop: Shop) -> List<Text> { shop.herd.map(chair => chair.name) }
 
 test "a name is tidied, and is otherwise kept as it was typed" {
   var shop = Shop(1)
@@ -14,7 +13,7 @@ test "a name is tidied, and is otherwise kept as it was typed" {
   expect shop.chair(nan)?.name == "Old Nodder"
   for name in ["Madame Récamière", "Madame Re\u{301}camier!", "<b>Stilts</b>", "7", "bramble"] {
     shop.rename(nan, " {name} ")
-    expect names(shop) == ["Bramble", "Tuffet", name, "Dowel", "Bodger"]
+    expect herd_names(shop) == ["Bramble", "Tuffet", name, "Dowel", "Bodger"]
   }
 
   shop.rename(nan, "Nan")
@@ -75,7 +74,7 @@ test "a name with an invisible character keeps any other chair from the name wit
     shop.rename(nan, "Clo{c}ver")
     expect shop.rename(tuffet, "Clover") fails Refusal.name_taken
     _ = shop.buy(:milker)
-    expect names(shop).last() == "Clover 2"
+    expect herd_names(shop).last() == "Clover 2"
   }
 }
 
@@ -84,11 +83,11 @@ test "a name loses what sets the direction of writing, and keeps other invisible
   var shop = Shop(1)
   for c in invisibles() {
     shop.rename(nan, "{c} a{c}b")
-    expect names(shop)[nan] == if dropped.has(c) { "ab" } else { "{c} a{c}b" }
+    expect herd_names(shop)[nan] == if dropped.has(c) { "ab" } else { "{c} a{c}b" }
   }
 
   shop.rename(nan, "\u{202b}Lord Creaksworth\u{202c}")
-  expect names(shop)[nan] == "Lord Creaksworth"
+  expect herd_names(shop)[nan] == "Lord Creaksworth"
 }
 
 test "a chair's own name isn't in its way, so invisible characters can be put in or taken out" {
@@ -96,7 +95,7 @@ test "a chair's own name isn't in its way, so invisible characters can be put in
   _ = shop.pair(nan, bodger, Map())
   for name in ["\u{1f469}\u{1f680}", "\u{1f469}\u{200d}\u{1f680}", "N\u{ad}an", "Nan"] {
     shop.rename(nan, name)
-    expect names(shop)[nan] == name and shop.herd[clover].parents?.0 == name
+    expect herd_names(shop)[nan] == name and shop.herd[clover].parents?.0 == name
   }
 }
 
@@ -111,7 +110,7 @@ test "an old save's names can be mended, but not into nothing or into another ch
   expect shop.rename(bodger, "Tuffet") fails Refusal.name_taken
   shop.rename(bramble, "abc")
   shop.rename(bodger, "Ox")
-  expect names(shop) == ["abc", "Tuffet", "\u{200b}", "Dowel", "Ox", "Clover"]
+  expect herd_names(shop) == ["abc", "Tuffet", "\u{200b}", "Dowel", "Ox", "Clover"]
   expect shop.herd[clover].parents == ("Tuffet", "Ox")
 }
 
@@ -120,7 +119,7 @@ test "a young or resting chair can be renamed" {
   _ = shop.pair(bramble, bodger, Map())
   shop.rename(clover, "Kid")
   shop.rename(bramble, "Ma")
-  expect names(shop) == ["Ma", "Tuffet", "Nan", "Dowel", "Bodger", "Kid"]
+  expect herd_names(shop) == ["Ma", "Tuffet", "Nan", "Dowel", "Bodger", "Kid"]
 }
 
 test "a name is free again once its chair has given it up or left" {
@@ -128,7 +127,7 @@ test "a name is free again once its chair has given it up or left" {
   _ = shop.sell(bramble, pim)
   shop.rename(tuffet, "Bramble")
   shop.rename(nan, "Tuffet")
-  expect names(shop) == ["Bramble", "Tuffet", "Dowel", "Bodger"]
+  expect herd_names(shop) == ["Bramble", "Tuffet", "Dowel", "Bodger"]
 }
 
 test "a foal, a bought chair or a stray whose name is taken gets the next free number" {
@@ -136,9 +135,9 @@ test "a foal, a bought chair or a stray whose name is taken gets the next free n
   for id, name in ["Clover", "Clover 2", "Tenon", "Mortise"] { shop.rename(id, name) }
   _ = shop.pair(bramble, tuffet, Map())
   _ = shop.buy(:milker)
-  expect names(shop)[5..] == ["Clover 3", "Tenon 2"]
+  expect herd_names(shop)[5..] == ["Clover 3", "Tenon 2"]
   for id in [bramble, tuffet, nan, bodger, clover, 6] { shop.turn_loose(id) }
-  expect shop.next_day() and names(shop) == ["Mortise", "Mortise 2"]
+  expect shop.next_day() and herd_names(shop) == ["Mortise", "Mortise 2"]
 }
 
 test "a foal knows its parents by their new names, even if they swap" {
@@ -166,7 +165,7 @@ test "the name of a parent that has left goes to no other chair while its foal i
   }
 
   _ = shop.buy(:milker)
-  expect names(shop).last() == "Tenon 2"
+  expect herd_names(shop).last() == "Tenon 2"
   shop.turn_loose(clover)
   expect shop.rename(nan, "Bramble") succeeds
 }

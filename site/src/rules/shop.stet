@@ -3,10 +3,11 @@ import json { Json }
 import random
 import ./breeding { Foal, Losses, Parent, Wishes }
 import ./breeds { Breed }
-import ./chair { Chair, days_to_grow, free_name, is_anothers, is_taken, max_shine }
+import ./chair { Chair, days_to_grow, max_shine }
 import ./customers { customer, villager_count }
 import ./frame { Joint }
-import ./naming { can_be_seen, is_same_name, length_of, longest_name, passes_for, tidied }
+import ./naming { free_name, is_same_name, is_taken, passes_for, tidied }
+import ./refusal { Refusal }
 import ./verdict { Trial }
 
 pub const max_herd = 10
@@ -17,24 +18,6 @@ pub const crowns_per_wish = 3
 
 // What the day's shavings fetch as kindling. With it, a lost bloodline can always be bought back.
 pub const daily_crowns = 2
-
-pub table Refusal | words: Str {
-  gone            | "That chair isn't in the yard any more."
-  left            | "That customer has already gone home."
-  too_young       | "That chair is too young."
-  resting         | "A chair can have only one foal a day."
-  same_chair      | "It takes two chairs."
-  yard_full       | "The yard is full. Sell a chair, or turn one loose."
-  too_poor        | "You haven't enough crowns."
-  no_oil          | "The oil can is empty until morning."
-  no_wax          | "The wax is used up until morning."
-  no_need         | "That wouldn't make any difference."
-  not_wanted      | "The customer won't have that chair."
-  no_name         | "A name needs at least one character that isn't a space."
-  long_name       | "A name can have at most 16 characters."
-  name_taken      | "Another chair in the yard has that name."
-  parents_name    | "A chair in the yard has a parent of that name, and the two would be mixed up."
-}
 
 pub data Sale { day: Int, customer: Size, chair: Chair, crowns: Int }
 pub Sale is Json
@@ -298,14 +281,14 @@ pub fn Shop.rename(edit self, id: Size, typed: Str) {
   claim if fails { identical(self, old self) }
   claim succeeds
     == ((old self).chair(id) is some(named)
-      and (named.is_called(tidied(typed))
-        or (can_be_seen(tidied(typed))
-          and length_of(tidied(typed)) <= 16
-          and not is_anothers(tidied(typed), named.name, old @herd))))
+      and (is_same_name(named.name, tidied(typed))
+        or (naming.can_be_seen(tidied(typed))
+          and naming.length_of(tidied(typed)) <= 16
+          and not naming.is_anothers(tidied(typed), named.name, old @herd))))
 
   claim if succeeds {
     (old self).chair(id) is some(named)
-      and if named.is_called(tidied(typed)) {
+      and if is_same_name(named.name, tidied(typed)) {
         identical(self, old self)
       } else {
         @chair(id)?.name == tidied(typed)
@@ -315,7 +298,7 @@ pub fn Shop.rename(edit self, id: Size, typed: Str) {
   // It's free, and changes nothing about any chair but names.
   claim identical(self, Shop { ..old self, herd: @herd })
   claim @herd.size == old @herd.size
-    and every i, was in old @herd { @herd[i].is_but_for_names(was) }
+    and every i, was in old @herd { naming.differ_only_in_names(@herd[i], was) }
 
   // No other chair is renamed, even one in an old save whose name could pass for this one's.
   claim every i, was in old @herd {
@@ -330,24 +313,13 @@ pub fn Shop.rename(edit self, id: Size, typed: Str) {
     }
   }
 
-  claim every i, was in old @herd { @herd[i].credits_parents_as(was) }
+  claim every i, was in old @herd { naming.credits_same_parents(@herd[i], was) }
 
   was = @herd[@position_of(id)].name
   name = tidied(typed)
   if is_same_name(was, name) { return }
-  if not can_be_seen(name) { fail Refusal.no_name }
-  if length_of(name) > longest_name { fail Refusal.long_name }
-
-  // A chair's own name isn't in its way, so invisible characters can be put in or taken out.
-  if @herd.any(chair => chair.name != was and passes_for(chair.name, name)) {
-    fail Refusal.name_taken
-  }
-
-  if @herd.any(chair => chair.has_parent(it => it != was and passes_for(it, name))) {
-    fail Refusal.parents_name
-  }
-
-  @herd = @herd.map(chair => chair.after_renaming(was, name))
+  if naming.objection_to(name, was, @herd) is some(objection) { fail objection }
+  @herd = @herd.map(chair => naming.after_renaming(chair, was, name))
 }
 
 spec fn Shop.has_lost(self, before: Shop, id: Size) -> Bool {
