@@ -101,7 +101,7 @@ html:has(.unsaved), dialog:has(.unsaved) { scroll-padding-top: 5rem; }
 .measure { white-space: nowrap; }
 
 /* These can show a chair's name, which may be one word that's wider than its place. */
-.tag b, .nameplate, .legend, .tree-detail, .farewell, .chair-picker b, .wishes > b, .birth dd,
+.tag b, .nameplate, .legend, .tree-detail, .no-undo, .chair-picker b, .picks > b, .birth dd,
 .prospect, .verdict .primary, .opinion p, .album small, .send-off, dialog h2, td.wrap {
   overflow-wrap: anywhere;
 }

@@ -61,7 +61,7 @@ pub view ChairCard(chair: Chair) {
     </div>
     if @is_pairing { <Pairing mother={chair} on.close={@is_pairing = false}/> }
     <Anatomy chair={chair} selected={edit @part}/>
-    <button class="link farewell" on.click={await say_goodbye(chair.id, chair.name)}>
+    <button class="link no-undo" on.click={await say_goodbye(chair.id, chair.name)}>
       "Turn {chair.name} loose"
     </button>
   </aside>

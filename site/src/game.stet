@@ -3,7 +3,7 @@
 import storage
 import widgets/dialog
 import widgets/toasts
-import ./rules/breeding { Wishes }
+import ./rules/breeding { Picks }
 import ./rules/breeds { Breed }
 import ./rules/chair { Chair }
 import ./rules/frame { Joint }
@@ -97,8 +97,8 @@ pub fn turn_loose(id: Size) {
   @saved.change(it => it.turn_loose(id)) catch refusal { explain(refusal) }
 }
 
-pub fn pair(mother: Size, father: Size, wishes: Wishes) -> Newborn? {
-  @saved.change(it => it.pair(mother, father, wishes)) catch refusal {
+pub fn pair(mother: Size, father: Size, picks: Picks) -> Newborn? {
+  @saved.change(it => it.pair(mother, father, picks)) catch refusal {
     explain(refusal)
     return none
   }

@@ -54,7 +54,7 @@ pub view Ledger() {
     </ul>
     <h2>"Sales"</h2>
     <data_table.Table table={@table} label="Sales" empty="You haven't sold a chair yet."/>
-    <button class="link farewell" on.click={await start_over()}>"Start a new shop"</button>
+    <button class="link no-undo" on.click={await start_over()}>"Start a new shop"</button>
   </section>
 }
 

@@ -23,7 +23,7 @@ fn expect_unbroken(tab: BrowserTab, sentences: Literal) {
 test "no sentence that wraps parts a figure from its unit" {
   tab = open_tab("/")
   tab.click("Find a mate")
-  expect_unbroken(tab, ".wishes button")
+  expect_unbroken(tab, ".picks button")
   tab.click("Pair them")
   expect_unbroken(tab, ".pairing hgroup p")
   tab.click("Into the yard")

@@ -237,7 +237,7 @@ test "the widest names fit wherever a name is shown" {
   tab = open_shop(shop)
   tab.resize(each(320, 390, 700, 1366), 844)
   tab.click("Find a mate")
-  expect fits(tab, "dialog[open], .chair-picker button, .wishes")
+  expect fits(tab, "dialog[open], .chair-picker button, .picks")
   tab.click("Pair them")
   expect fits(tab, "dialog[open]")
   tab.click("Into the yard")

@@ -4,21 +4,21 @@ import widgets/dialog
 import ./announcement { Announcement }
 import ./art/furniture { Portrait }
 import ./chair_picker { ChairPicker }
+import ./customer_odds { CustomerOdds }
 import ./game
 import ./lineage { Legend }
 import ./measured { Measured }
-import ./reminders { Reminders }
-import ./rules/breeding { Losses, Piece, Role, Wishes, pieces }
+import ./rules/breeding { Losses, Picks, Piece, Role, pieces }
 import ./rules/chair { Chair }
 import ./rules/customers
 import ./rules/forecast { care_to_suit }
 import ./rules/refusal { Refusal }
 import ./rules/remarks { care_in_words, centimeters }
-import ./rules/shop { Newborn, crowns_per_wish }
+import ./rules/shop { Newborn, crowns_per_pick }
 import ./save_notice { SaveNotice }
 
 // It opens with `mate` chosen and `picks` made.
-pub view Pairing(mother: Chair, mate: Size? = none, picks: Wishes = Wishes(), on.close) {
+pub view Pairing(mother: Chair, mate: Size? = none, picks: Picks = Picks(), on.close) {
   var newborn: Newborn? = none
 
   fn close() {
@@ -54,18 +54,18 @@ pub view Pairing(mother: Chair, mate: Size? = none, picks: Wishes = Wishes(), on
   }
 }
 
-view Courtship(mother: Chair, first_mate: Size?, first_picks: Wishes, on.birth: Newborn, on.close) {
+view Courtship(mother: Chair, first_mate: Size?, first_picks: Picks, on.birth: Newborn, on.close) {
   var father_id = first_mate
-  var wishes = first_picks
+  var picks = first_picks
   var is_fresh = true
 
   live suitors = game.shop.herd.filter(chair => chair.id != mother.id and chair.can_breed())
   live father = @suitors.first_where(chair => chair.id == @father_id) else @suitors.first()
-  live cost = @wishes.size * crowns_per_wish
-  live obstacle: Str? = if game.shop.is_full() {
-    Refusal.yard_full.words
+  live cost = @picks.size * crowns_per_pick
+  live refusal: Refusal? = if game.shop.is_full() {
+    :yard_full
   } else if @cost > game.shop.crowns {
-    Refusal.too_poor.words
+    :too_poor
   } else {
     none
   }
@@ -80,36 +80,36 @@ view Courtship(mother: Chair, first_mate: Size?, first_picks: Wishes, on.birth: 
     if @is_fresh and announcement.repeats_opening_press(click) { return }
     announcement.note_press(click)
     mate = @father else return
-    if game.pair(mother.id, mate.id, @wishes) is some(foal) { on.birth(foal) }
+    if game.pair(mother.id, mate.id, @picks) is some(foal) { on.birth(foal) }
   }
 
   <h2>"A mate for {mother.name}"</h2>
   if @father is some(father) {
     <ChairPicker label="Mates" chairs={@suitors} chosen={father.id} on.choose={@father_id = value}/>
     <div class="courtship">
-      <div class="wishes">
+      <div class="picks">
         <b data-tint="mother">{mother.name}</b><b></b><b data-tint="father">{father.name}</b>
         for piece in pieces key piece.label() {
-          <Wish piece={piece} mother={mother} father={father} wishes={edit @wishes}/>
+          <PickRow piece={piece} mother={mother} father={father} picks={edit @picks}/>
         }
       </div>
-      <PossibleFoal mother={mother} father={father} wishes={@wishes}/>
+      <PossibleFoal mother={mother} father={father} picks={@picks}/>
     </div>
   } else {
     <p>"No other chair is both grown and rested. Try again tomorrow."</p>
   }
-  <Reminders mother={mother.as_parent()} father={@father?.as_parent()} wishes={edit @wishes}/>
+  <CustomerOdds mother={mother.as_parent()} father={@father?.as_parent()} picks={edit @picks}/>
   <footer>
-    <p role="status" class.danger={@obstacle is not none}>
+    <p role="status" class.danger={@refusal is not none}>
       {
-        @obstacle
-          else "Each piece comes whole from one parent. Pick a side for {crowns_per_wish} crowns, or leave it to chance."
+        @refusal?.words
+          else "Each piece comes whole from one parent. Pick a side for {crowns_per_pick} crowns, or leave it to chance."
       }
     </p>
     <button on.click={on.close()}>"Not today"</button>
     <button
       class="primary"
-      disabled={@father is none or @obstacle is not none}
+      disabled={@father is none or @refusal is not none}
       on.click={pair(event)}
     >
       if @cost == 0 { "Pair them" } else { "Pair them for {@cost} crowns" }
@@ -118,11 +118,11 @@ view Courtship(mother: Chair, first_mate: Size?, first_picks: Wishes, on.birth: 
 }
 
 // One row of choices. Choosing a side a second time leaves the piece to chance again.
-view Wish(piece: Piece, mother: Chair, father: Chair, edit wishes: Wishes) {
-  live wished = @wishes.get(piece)
+view PickRow(piece: Piece, mother: Chair, father: Chair, edit picks: Picks) {
+  live picked = @picks.get(piece)
 
   fn toggle(role: Role) {
-    if @wishes.get(piece) == role { _ = @wishes.swap_remove(piece) } else { @wishes[piece] = role }
+    if @picks.get(piece) == role { _ = @picks.swap_remove(piece) } else { @picks[piece] = role }
   }
 
   for role in Role.all {
@@ -131,7 +131,7 @@ view Wish(piece: Piece, mother: Chair, father: Chair, edit wishes: Wishes) {
       data-tint={role.name}
       aria-label="{piece.label()} from {parent.name}"
       aria-description={lineage.summary(parent.frame, piece)}
-      aria-pressed={@wished == role}
+      aria-pressed={@picked == role}
       on.click={toggle(role)}
     >
       <span><Measured text={lineage.summary(parent.frame, piece)}/></span>
@@ -140,7 +140,7 @@ view Wish(piece: Piece, mother: Chair, father: Chair, edit wishes: Wishes) {
       <span>
         {piece.label()}
         <small>
-          if @wished is none { "by chance" } else { "chosen" }
+          if @picked is none { "by chance" } else { "chosen" }
         </small>
       </span>
     }
@@ -148,10 +148,10 @@ view Wish(piece: Piece, mother: Chair, father: Chair, edit wishes: Wishes) {
 }
 
 // Leafs through the foals that the pair could have.
-view PossibleFoal(mother: Chair, father: Chair, wishes: Wishes) {
+view PossibleFoal(mother: Chair, father: Chair, picks: Picks) {
   var leaf = 0
 
-  live foal = imagine(mother, father, wishes, @leaf)
+  live foal = imagine(mother, father, picks, @leaf)
 
   task leaf_through {
     loop {
@@ -170,9 +170,9 @@ view PossibleFoal(mother: Chair, father: Chair, wishes: Wishes) {
   </figure>
 }
 
-fn imagine(mother: Chair, father: Chair, wishes: Wishes, seed: Int) -> Chair {
+fn imagine(mother: Chair, father: Chair, picks: Picks, seed: Int) -> Chair {
   var rng = random.new(seed)
-  frame = breeding.cross(mother.as_parent(), father.as_parent(), wishes, edit rng)
+  frame = breeding.cross(mother.as_parent(), father.as_parent(), picks, edit rng)
   Chair { id: 0, name: "", frame, parents: (mother.name, father.name) }
 }
 

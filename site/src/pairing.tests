@@ -10,7 +10,7 @@ with test_tabs
 test "the dialog says what each parent has to pass on" {
   tab = open_tab("/")
   court(tab, "Bramble", "Bodger")
-  expect tab.texts(css(".wishes button[data-tint=father]")) == [
+  expect tab.texts(css(".picks button[data-tint=father]")) == [
     "56 cm wide, 60 mm oak, placid",
     "2 legs, 40 cm, 56 mm oak, paws",
     "2 legs, 40 cm, 56 mm oak, paws",
@@ -18,20 +18,20 @@ test "the dialog says what each parent has to pass on" {
     "none",
   ]
 
-  expect tab.texts(css(".wishes button[data-tint=mother]"))[2]
+  expect tab.texts(css(".picks button[data-tint=mother]"))[2]
     == "2 legs, 40 cm, 36 mm beech, side rungs"
 }
 
-test "wishes shape the foal, and are charged for" {
+test "picks shape the foal, and are charged for" {
   tab = open_tab("/")
   court(tab, "Bramble", "Tuffet")
-  for wish in [
+  for pick in [
     "Seat from Bramble",
     "Forelegs from Bramble",
     "Hind legs from Tuffet",
     "Back from Bramble",
   ] {
-    tab.click(wish)
+    tab.click(pick)
   }
 
   for _ in 0..4 {
@@ -54,7 +54,7 @@ test "wishes shape the foal, and are charged for" {
     and tab.is_disabled("Too young")
 }
 
-test "a wish can be changed or taken back, and a closed dialog costs nothing" {
+test "a pick can be changed or taken back, and a closed dialog costs nothing" {
   tab = open_tab("/")
   court(tab, "Bramble", "Nan")
   tab.click("Seat from Bramble")
@@ -108,7 +108,7 @@ test "parents rest until morning, and the last chair has nobody to court" {
 // Breeds a foal, and returns its announcement's line for each piece.
 fn announce(tab: BrowserTab, mother: Str, father: Str, pick: Str? = none) -> List<Text> {
   court(tab, mother, father)
-  if pick is some(wish) { tab.click(wish) }
+  if pick is some(button) { tab.click(button) }
   tab.click(css(".pairing .primary"))
   tab.texts(css(".birth dd"))
 }
@@ -244,7 +244,7 @@ test "a birth's forecast takes in the foal's mutations" {
 test "a birth says so if the foal would suit nobody" {
   tab = open_shop(Shop(4))
   court(tab, "Bramble", "Tuffet")
-  for wish in ["Forelegs from Tuffet", "Hind legs from Bramble"] { tab.click(wish) }
+  for pick in ["Forelegs from Tuffet", "Hind legs from Bramble"] { tab.click(pick) }
   tab.click("Pair them for 6 crowns")
   expect tab.texts(css(".suited li")) == ["It would suit none of the waiting customers."]
 }

@@ -8,7 +8,7 @@ import ./queue
 import ./rules/customers { Customer, customer }
 import ./rules/prospects { Candidate, Couple, Lead, Prospects, WildPair }
 import ./rules/remarks { care_in_words, listed }
-import ./rules/shop { crowns_per_wish }
+import ./rules/shop { crowns_per_pick }
 import ./save_notice { SaveNotice }
 
 // If a pair is chosen, their mate dialog takes this one's place.
@@ -116,7 +116,7 @@ view CoupleRow(couple: Couple, on.choose) {
 
 fn price_of(picks: Size) -> Text {
   if picks == 0 { return ", with no picks" }
-  ", or all with {picks.with_noun("pick", "picks")} for {picks * crowns_per_wish} crowns"
+  ", or all with {picks.with_noun("pick", "picks")} for {picks * crowns_per_pick} crowns"
 }
 
 view LeadRow(lead: Lead) {

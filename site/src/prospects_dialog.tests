@@ -61,7 +61,7 @@ test "choosing a pair opens the mate dialog with its picks, and the foal is then
   expect tab.is_visible("No chair in the yard would suit.")
     and not tab.is_visible("From the dealer")
   choose_row(tab, ".couples", "Bramble and Bodger")
-  expect tab.count(css(".wishes [aria-pressed=true]")) == 3
+  expect tab.count(css(".picks [aria-pressed=true]")) == 3
   for pick in ["Seat from Bodger", "Hind legs from Bodger", "Back from Bramble"] {
     expect tab.attribute(pick, "aria-pressed") == "true"
   }
@@ -90,7 +90,7 @@ test "a pair that's put off leaves you at the mother's card, and its mate and pi
   tab = open_shop(Shop(1))
   for button in ["Dealer", "Prospects for Young Alfie"] { tab.click(button) }
   choose_row(tab, ".couples", "Tuffet and Nan")
-  expect tab.count(css(".wishes [aria-pressed=true]")) == 2
+  expect tab.count(css(".picks [aria-pressed=true]")) == 2
   tab.click("Not today")
   expect tab.count(css("dialog[open]")) == 0 and tab.is_visible(css(".yard"))
   expect tab.texts(css(".chair-card h2")) == ["Tuffet"] and tab.is_visible("20 crowns")
@@ -98,7 +98,7 @@ test "a pair that's put off leaves you at the mother's card, and its mate and pi
 
   tab.click("Find a mate")
   expect tab.texts(css(".chair-picker [aria-pressed=true] b")) == ["Bramble"]
-  expect tab.count(css(".wishes [aria-pressed=true]")) == 0 and tab.is_visible("Pair them")
+  expect tab.count(css(".picks [aria-pressed=true]")) == 0 and tab.is_visible("Pair them")
 }
 
 test "the focus goes back to the customer when their prospects are done with" {

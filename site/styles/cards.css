@@ -81,7 +81,7 @@
 }
 
 .selected-part { display: flex; align-items: center; justify-content: space-between; min-height: 30px; }
-.farewell { align-self: start; height: auto; color: #9a3324; font-size: 0.88rem; text-align: start; white-space: normal; }
+.no-undo { align-self: start; height: auto; color: #9a3324; font-size: 0.88rem; text-align: start; white-space: normal; }
 
 .chair-picker {
   display: flex;

@@ -43,7 +43,7 @@
 /* A chain of joined emoji is one character, which can't wrap however long it is. */
 .counter td.wrap { overflow: auto hidden; text-overflow: clip; }
 
-.counter .farewell { justify-self: start; }
+.counter .no-undo { justify-self: start; }
 
 @media (width < 960px) {
   .album { grid-template-columns: repeat(auto-fill, minmax(140px, 1fr)); }

@@ -33,7 +33,7 @@ dialog.courting {
 
 .courtship { display: grid; grid-template-columns: minmax(0, 1fr) 200px; gap: 18px; }
 
-.wishes {
+.picks {
   display: grid;
   grid-template-columns: 1fr 78px 1fr;
   align-items: center;
@@ -112,20 +112,20 @@ dialog.courting {
 
 @media (width < 640px) {
   .birth { grid-template-columns: minmax(0, 1fr); gap: 10px; }
-  .wishes { grid-template-columns: 1fr 64px 1fr; font-size: 0.85rem; }
+  .picks { grid-template-columns: 1fr 64px 1fr; font-size: 0.85rem; }
 
   /* The odds come straight after the picks that they follow. */
   dialog.courting[open] { display: flex; flex-direction: column; gap: 0; padding: 12px 16px 0; }
   dialog.courting > * { flex: none; }
   .courtship { display: contents; }
-  .wishes { margin-bottom: 8px; }
+  .picks { margin-bottom: 8px; }
   .possible-foal, dialog.courting footer { order: 1; }
   dialog.courting .possible-foal { grid-template-columns: 1fr 1fr; align-items: center; margin-bottom: 10px; }
   .possible-foal svg { height: 110px; }
   .birth svg { height: 200px; }
 }
 
-.reminders {
+.customer-odds {
   display: grid;
   grid-template-columns: repeat(auto-fit, minmax(200px, 1fr));
   gap: 8px 14px;
@@ -151,8 +151,8 @@ dialog .odds-note {
 }
 
 @media (width < 640px) {
-  .reminders { grid-template-columns: minmax(0, 1fr); }
-  .reminders li { grid-template-columns: minmax(0, 1fr) auto; }
-  .reminders li > * { grid-column: 1; }
-  .reminders li > button { grid-area: 1 / 2 / 4; align-self: start; margin-inline-start: 8px; }
+  .customer-odds { grid-template-columns: minmax(0, 1fr); }
+  .customer-odds li { grid-template-columns: minmax(0, 1fr) auto; }
+  .customer-odds li > * { grid-column: 1; }
+  .customer-odds li > button { grid-area: 1 / 2 / 4; align-self: start; margin-inline-start: 8px; }
 }

@@ -22,8 +22,8 @@ pub fn Piece.label(self) -> Str {
 
 pub data Parent { name: Text, frame: Frame }
 
-// The pieces that are to come from a certain parent. The others are left to chance.
-pub type Wishes = Map<Piece, Role>
+// The pieces that the player has paid to have from a certain parent. The others are left to chance.
+pub type Picks = Map<Piece, Role>
 
 // The parts of a parent's legs that went when each row fused. Only the birth announcement tells of
 // these, so they aren't saved.
@@ -56,17 +56,17 @@ pub spec fn is_foal_of(mother: Parent, father: Parent, foal: Foal) -> Bool {
 }
 
 // Whether each piece that was picked comes from the parent that was picked for it.
-pub spec fn is_as_wished(mother: Parent, father: Parent, wishes: Wishes, foal: Foal) -> Bool {
-  every piece, role in wishes {
+pub spec fn is_as_picked(mother: Parent, father: Parent, picks: Picks, foal: Foal) -> Bool {
+  every piece, role in picks {
     is_from(if role == :mother { mother } else { father }, foal, piece)
   }
 }
 
-pub fn breed(mother: Parent, father: Parent, wishes: Wishes, edit rng: Rng) -> Foal {
+pub fn breed(mother: Parent, father: Parent, picks: Picks, edit rng: Rng) -> Foal {
   claim is_foal_of(mother, father, result)
-  claim is_as_wished(mother, father, wishes, result)
+  claim is_as_picked(mother, father, picks, result)
 
-  inherited = cross(mother, father, wishes, edit rng)
+  inherited = cross(mother, father, picks, edit rng)
   var foal = copy inherited
   if rng.chance(0.7) { mutations.mutate(edit foal, edit rng) }
   if rng.chance(0.3) { mutations.mutate(edit foal, edit rng) }
@@ -80,26 +80,26 @@ pub fn breed(mother: Parent, father: Parent, wishes: Wishes, edit rng: Rng) -> F
 }
 
 // A foal as it would be with no mutations.
-pub fn cross(mother: Parent, father: Parent, wishes: Wishes, edit rng: Rng) -> Frame {
+pub fn cross(mother: Parent, father: Parent, picks: Picks, edit rng: Rng) -> Frame {
   // It's one of the foals that the odds count.
   claim any counted in ways {
-    counted.grants(wishes) and result == counted.frame(mother, father)
+    counted.is_left_by(picks) and result == counted.frame(mother, father)
   }
 
   way = Way {
-    seat: donor(:seat, wishes, edit rng),
-    fore: donor(:assembly(:fore), wishes, edit rng),
-    hind: donor(:assembly(:hind), wishes, edit rng),
-    back: donor(:assembly(:back), wishes, edit rng),
-    arms: donor(:assembly(:arms), wishes, edit rng),
+    seat: donor(:seat, picks, edit rng),
+    fore: donor(:assembly(:fore), picks, edit rng),
+    hind: donor(:assembly(:hind), picks, edit rng),
+    back: donor(:assembly(:back), picks, edit rng),
+    arms: donor(:assembly(:arms), picks, edit rng),
   }
 
   prove ways.has(way) by { every_way_is_listed(way) }
   way.frame(mother, father)
 }
 
-fn donor(piece: Piece, wishes: Wishes, edit rng: Rng) -> Role {
-  if wishes.get(piece) is some(role) { return role }
+fn donor(piece: Piece, picks: Picks, edit rng: Rng) -> Role {
+  if picks.get(piece) is some(role) { return role }
   if rng.chance(0.5) { :mother } else { :father }
 }
 
@@ -126,8 +126,9 @@ fn Way.donor_of(self, piece: Piece) -> Role {
   }
 }
 
-pub fn Way.grants(self, wishes: Wishes) -> Bool {
-  wishes.all((piece, role) => @donor_of(piece) == role)
+// Whether the pieces could still fall this way, given the picks.
+pub fn Way.is_left_by(self, picks: Picks) -> Bool {
+  picks.all((piece, role) => @donor_of(piece) == role)
 }
 
 pub fn Way.frame(self, mother: Parent, father: Parent) -> Frame {

@@ -3,11 +3,11 @@ import ./frame { Assembly }
 import ./helpers { mongrel }
 import ./parts { Mutation, Origin, Seat }
 
-fn foals_of(mother: Breed, father: Breed, wishes: Wishes = Map()) -> List<Frame> {
+fn foals_of(mother: Breed, father: Breed, picks: Picks = Map()) -> List<Frame> {
   var rng = random.new(7)
   ma = Parent { name: "Ma", frame: mother.frame() }
   pa = Parent { name: "Pa", frame: father.frame() }
-  List.filled_by(1000, _ => breed(ma, pa, wishes, edit rng).frame)
+  List.filled_by(1000, _ => breed(ma, pa, picks, edit rng).frame)
 }
 
 fn origins(frame: Frame) -> List<Origin> {
@@ -24,7 +24,7 @@ test "each parent gives about half of the parts, and mutations give few" {
   expect 13 <= 100 * all.count(origin => not origin.marks().is_empty()) / all.size <= 19
 }
 
-test "a wish is always granted, and the rest is still left to chance" {
+test "a pick is always followed, and the rest is still left to chance" {
   foals =
     foals_of(:windsor, :nodder, Map.of([Piece.assembly(:back)], piece => (piece, Role.father)))
   expect foals.all(foal => foal.back_height() >= 640)

@@ -1,6 +1,6 @@
 // How many of a pair's foals would suit a customer. Mutations are left out, and no seed is looked
 // at, so none can be given away.
-import ./breeding { Parent, Piece, Role, Way, Wishes, pieces, ways }
+import ./breeding { Parent, Picks, Piece, Role, Way, pieces, ways }
 import ./chair { Chair }
 import ./customers { Customer }
 import ./forecast { Care, Forecast, care_to_suit }
@@ -34,8 +34,8 @@ pub data Tally { obstacle: Gripe, foals: Int }
 pub data Odds { foals: Int, suiting: Int, obstacles: List<Tally>, neediest: Care? }
 
 // The odds among the foals that the picks leave.
-pub fn Odds.new(all: [Outcome], wishes: Wishes) -> Odds {
-  spec remaining = all.filter(it => it.way.grants(wishes))
+pub fn Odds.new(all: [Outcome], picks: Picks) -> Odds {
+  spec remaining = all.filter(it => it.way.is_left_by(picks))
   claim result.foals == remaining.size
   claim result.suiting == remaining.count(it => it.forecast.obstacles.is_empty())
   claim every tally in result.obstacles {
@@ -49,13 +49,13 @@ pub fn Odds.new(all: [Outcome], wishes: Wishes) -> Odds {
   // Care is shown only if every foal would suit, and none of them needs more.
   claim if result.neediest is some(care) {
     every it in all {
-      if it.way.grants(wishes) {
+      if it.way.is_left_by(picks) {
         it.forecast.obstacles.is_empty() and it.forecast.care.amount() <= care.amount()
       }
     }
   }
 
-  left = all.filter(it => it.way.grants(wishes))
+  left = all.filter(it => it.way.is_left_by(picks))
   suiting = left.count(it => it.forecast.obstacles.is_empty())
   is_sure = left.all(it => it.forecast.obstacles.is_empty())
   tallies = Gripe.all.map(obstacle => {
@@ -108,8 +108,8 @@ pub fn cares_for_foals(mother: Parent, father: Parent, customer: Customer) -> Ca
 // comes first, then the father's, and then chance.
 const all_picks = picks_among(pieces)
 
-fn picks_among(open: [Piece]) -> List<Wishes> {
-  var all: List<Wishes> = [Wishes()]
+fn picks_among(open: [Piece]) -> List<Picks> {
+  var all: List<Picks> = [Picks()]
   for piece in open {
     all = all.flat_map(picks => Role.all.map(role => with_pick(picks, piece, role)) + [picks])
   }
@@ -117,34 +117,34 @@ fn picks_among(open: [Piece]) -> List<Wishes> {
   all
 }
 
-fn with_pick(take picks: Wishes, piece: Piece, role: Role) -> Wishes {
+fn with_pick(take picks: Picks, piece: Piece, role: Role) -> Picks {
   picks[piece] = role
   picks
 }
 
 // The fewest picks that make every remaining foal suit, and of those the ones whose neediest foal
 // needs least. It's none if no foal would suit.
-pub fn best_picks(cares: Cares) -> Wishes? {
+pub fn best_picks(cares: Cares) -> Picks? {
   // Nobody pays for picks that could still give a foal that doesn't suit.
   claim if result is some(best) {
-    every way in ways { not way.grants(best) or cares.has(way) }
+    every way in ways { not way.is_left_by(best) or cares.has(way) }
   }
 
   claim every other in all_picks {
-    if every way in ways { not way.grants(other) or cares.has(way) } {
+    if every way in ways { not way.is_left_by(other) or cares.has(way) } {
       result is some(best) and best.size <= other.size
     }
   }
 
   all_picks
-    .filter(picks => ways.all(way => not way.grants(picks) or cares.has(way)))
+    .filter(picks => ways.all(way => not way.is_left_by(picks) or cares.has(way)))
     .min_by(picks => (picks.size, most_care(cares, picks)))
 }
 
-fn most_care(cares: Cares, picks: Wishes) -> Int {
+fn most_care(cares: Cares, picks: Picks) -> Int {
   var most = 0
   for way, care in cares {
-    if way.grants(picks) { most = max(most, care.amount()) }
+    if way.is_left_by(picks) { most = max(most, care.amount()) }
   }
 
   most

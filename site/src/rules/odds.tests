@@ -6,8 +6,8 @@ import ./shop { Shop }
 test "there are 32 ways, and each pick halves them" {
   expect Set.of(ways).size == 32
   for count in 0..=5 {
-    wishes = Map.of(pieces[5 - count..], piece => (piece, Role.father))
-    expect ways.count(way => way.grants(wishes)) == 32 >> count
+    picks = Map.of(pieces[5 - count..], piece => (piece, Role.father))
+    expect ways.count(way => way.is_left_by(picks)) == 32 >> count
   }
 }
 
@@ -16,14 +16,14 @@ test "a foal that's born with no mutation is one of those counted, and fares as 
   for seed in 0..300 {
     var shop = Shop(seed)
     (mother, father) = (shop.herd[seed % 4], shop.herd[4])
-    wishes = Map.of(pieces[seed % 3..seed % 3 + seed % 4], piece => (piece, Role.all[seed % 2]))
-    _ = shop.pair(mother.id, father.id, wishes)
+    picks = Map.of(pieces[seed % 3..seed % 3 + seed % 4], piece => (piece, Role.all[seed % 2]))
+    _ = shop.pair(mother.id, father.id, picks)
     (born, ma, pa) = (shop.herd[5], mother.as_parent(), father.as_parent())
     if json.encode(born.frame).contains("mutation") { continue }
     unmutated += 1
     sitter = customer(seed % 5)
     expect outcomes(ma, pa, sitter).any(outcome => {
-      outcome.way.grants(wishes)
+      outcome.way.is_left_by(picks)
         and outcome.way.frame(ma, pa) == born.frame
         and outcome.forecast == Forecast(born, sitter)
     })
@@ -52,7 +52,7 @@ test "the neediest foal has the most drops plus coats, and then the most drops" 
 
 test "there are 243 sets of picks, and no two leave the same foals" {
   expect all_picks.size == 243
-  expect Set.of(all_picks.map(picks => ways.filter(way => way.grants(picks)))).size == 243
+  expect Set.of(all_picks.map(picks => ways.filter(way => way.is_left_by(picks)))).size == 243
 }
 
 // A slow model, in which a way is a number whose bits say which pieces are the father's. It tries
@@ -82,7 +82,7 @@ test "no other picks are fewer, or as few and need less care" (seed: u16) {
 
   score = best_picks(cares).map(picks => {
     needs = ways
-      .filter(way => way.grants(picks))
+      .filter(way => way.is_left_by(picks))
       .map(way => cares.get(way)?.amount() else panic("the picks leave a foal that won't suit"))
     (Int(picks.size), needs.max() else panic("the picks leave no foal"))
   })

@@ -1,6 +1,6 @@
 // How a customer could be seated: on a chair in the yard, on a foal of two of them, or else with
 // the dealer's help.
-import ./breeding { Wishes }
+import ./breeding { Picks }
 import ./breeds { Breed }
 import ./chair { Chair }
 import ./customers { Customer }
@@ -12,7 +12,7 @@ const most_pairs = 3
 pub data Candidate { chair: Chair, care: Care }
 
 // `suiting` is how many of the pair's 32 foals would suit, and `picks` makes sure of one.
-pub data Couple { mother: Chair, father: Chair, suiting: Int, picks: Wishes }
+pub data Couple { mother: Chair, father: Chair, suiting: Int, picks: Picks }
 
 pub fn Couple.days_until_ready(self) -> Int {
   max(@mother.days_until_it_can_breed(), @father.days_until_it_can_breed())

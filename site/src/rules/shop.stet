@@ -1,7 +1,7 @@
 // The whole game: the herd, the waiting customers, and all that a shopkeeper can do in a day.
 import json { Json }
 import random
-import ./breeding { Foal, Losses, Parent, Wishes }
+import ./breeding { Foal, Losses, Parent, Picks }
 import ./breeds { Breed }
 import ./chair { Chair, days_to_grow, max_shine }
 import ./customers { customer, villager_count }
@@ -14,7 +14,7 @@ pub const max_herd = 10
 pub const max_waiting = 3
 pub const daily_oil = 4
 pub const daily_wax = 2
-pub const crowns_per_wish = 3
+pub const crowns_per_pick = 3
 
 // What the day's shavings fetch as kindling. With it, a lost bloodline can always be bought back.
 pub const daily_crowns = 2
@@ -166,7 +166,7 @@ spec fn Shop.is_ready_to_breed(self, id: Size) -> Bool {
 
 pub data Newborn { id: Size, lost: Losses }
 
-pub fn Shop.pair(edit self, mother_id: Size, father_id: Size, wishes: Wishes) -> Newborn {
+pub fn Shop.pair(edit self, mother_id: Size, father_id: Size, picks: Picks) -> Newborn {
   claim if fails { identical(self, old self) }
   claim if succeeds {
     (old self).chair(mother_id) is some(ma)
@@ -182,7 +182,7 @@ pub fn Shop.pair(edit self, mother_id: Size, father_id: Size, wishes: Wishes) ->
         frame: newborn.frame,
         lost: result.lost,
       })
-      and breeding.is_as_wished(parent(ma), parent(pa), wishes, Foal {
+      and breeding.is_as_picked(parent(ma), parent(pa), picks, Foal {
         frame: newborn.frame,
         lost: result.lost,
       })
@@ -194,10 +194,10 @@ pub fn Shop.pair(edit self, mother_id: Size, father_id: Size, wishes: Wishes) ->
       and (old self).is_ready_to_breed(mother_id)
       and (old self).is_ready_to_breed(father_id)
       and old @herd.size < 10
-      and old @crowns >= 3 * wishes.size)
+      and old @crowns >= 3 * picks.size)
 
   claim if succeeds {
-    @crowns == old @crowns - 3 * wishes.size
+    @crowns == old @crowns - 3 * picks.size
       and identical(self, Shop { ..old self, herd: @herd, crowns: @crowns, next_id: @next_id })
   }
 
@@ -214,18 +214,18 @@ pub fn Shop.pair(edit self, mother_id: Size, father_id: Size, wishes: Wishes) ->
   if not @herd[mother].is_grown() or not @herd[father].is_grown() { fail Refusal.too_young }
   if @herd[mother].has_bred_today or @herd[father].has_bred_today { fail Refusal.resting }
   if @is_full() { fail Refusal.yard_full }
-  if @crowns < wishes.size * crowns_per_wish { fail Refusal.too_poor }
+  if @crowns < picks.size * crowns_per_pick { fail Refusal.too_poor }
 
   id = @next_id
   var rng = random.stream(@seed, id)
   Foal { frame, lost } =
-    breeding.breed(@herd[mother].as_parent(), @herd[father].as_parent(), wishes, edit rng)
+    breeding.breed(@herd[mother].as_parent(), @herd[father].as_parent(), picks, edit rng)
   @herd[mother].has_bred_today = true
   @herd[father].has_bred_today = true
   parents = (@herd[mother].name, @herd[father].name)
   @herd.push(Chair { id, name: free_name(id, @herd), frame, parents })
   @next_id += 1
-  @crowns -= wishes.size * crowns_per_wish
+  @crowns -= picks.size * crowns_per_pick
   Newborn { id, lost }
 }
 

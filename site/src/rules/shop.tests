@@ -34,13 +34,13 @@ test "a foal names its parents, and can breed after two nights" {
   expect shop.pair(foal, bramble, Map()) succeeds
 }
 
-test "wishes are paid for, and name the right parent" {
+test "picks are paid for, and name the right parent" {
   var shop = Shop(1)
-  wishes = Map.of(breeding.pieces, piece => (piece, Role.father))
-  foal = shop.pair(tuffet, bodger, wishes).id
+  picks = Map.of(breeding.pieces, piece => (piece, Role.father))
+  foal = shop.pair(tuffet, bodger, picks).id
   expect shop.crowns == 5
   expect shop.chair(foal)?.frame.hind.parts.last()?.origin == :parent("Bodger")
-  expect shop.pair(bramble, nan, wishes) fails Refusal.too_poor
+  expect shop.pair(bramble, nan, picks) fails Refusal.too_poor
 }
 
 test "the yard holds ten" {
@@ -96,8 +96,8 @@ test "the same shop, pair and picks give the same foal as they always have" {
   for seed in 0..200 {
     var shop = Shop(seed)
     role = Role.all[seed % 2]
-    wishes = Map.of(breeding.pieces[seed % 3..seed % 3 + seed % 4], piece => (piece, role))
-    _ = shop.pair(seed % 5, (seed % 5 + 1 + seed / 5 % 4) % 5, wishes)
+    picks = Map.of(breeding.pieces[seed % 3..seed % 3 + seed % 4], piece => (piece, role))
+    _ = shop.pair(seed % 5, (seed % 5 + 1 + seed / 5 % 4) % 5, picks)
     born.add(json.encode(shop.herd[5]))
   }
 

@@ -5,7 +5,7 @@ import ./breeds { Breed }
 import ./chair { Chair, max_shine }
 import ./customers { Customer, Slouch, customer, villager_count }
 import ./frame { Feature, Frame, Joint, Place }
-import ./shop { Shop, crowns_per_wish }
+import ./shop { Shop, crowns_per_pick }
 import ./skeleton { Skeleton }
 import ./verdict { Trial }
 
@@ -48,12 +48,12 @@ fn breed_for(
   from_father: [Piece],
   wanted: Str,
 ) -> Size {
-  wishes =
+  picks =
     Map.of(pieces, piece => (piece, if from_father.has(piece) { Role.father } else { Role.mother }))
   for _ in 0..10_000 {
     for _ in 0..2 { _ = shop.next_day() }
-    save_up(edit shop, wishes.size * crowns_per_wish)
-    foal = shop.pair(mother, father, wishes).id
+    save_up(edit shop, picks.size * crowns_per_pick)
+    foal = shop.pair(mother, father, picks).id
     if mutations_of(find(shop, foal).frame) == wanted { return foal }
     shop.turn_loose(foal)
   }
