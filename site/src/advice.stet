@@ -1,9 +1,8 @@
 // What a new shopkeeper needs to be told: a line in the yard, and a page of instructions.
-import widgets/dialog
 import ./rules/customers { villager_count }
 import ./rules/naming { longest_name }
 import ./rules/shop { Shop, daily_oil, daily_wax }
-import ./save_notice { SaveNotice }
+import ./shop_dialog { ShopDialog }
 
 const lore = [
   "The shortest leg sets a chair's height. Longer ones bend at the knee, and creak there.",
@@ -38,8 +37,7 @@ pub fn advice_for(shop: Shop) -> Str {
 }
 
 pub view Instructions(on.close) {
-  <dialog.Dialog class="instructions" aria-label="How to keep chairs" on.close={on.close()}>
-    <SaveNotice/>
+  <ShopDialog class="instructions" aria-label="How to keep chairs" on.close={on.close()}>
     // If the button had the focus, a phone would open this at its end.
     <h2 tabindex="-1" autofocus>"How to keep chairs"</h2>
     <p>
@@ -76,5 +74,5 @@ pub view Instructions(on.close) {
       </dd>
     </dl>
     <footer><button class="primary" on.click={on.close()}>"Back to the chairs"</button></footer>
-  </dialog.Dialog>
+  </ShopDialog>
 }

@@ -74,3 +74,16 @@ test "an announcement's button and Escape close it at once, and a press outside 
 
   expect not tab.is_visible(news) and tab.count(css("dialog[open]")) == 0
 }
+
+test "a birth has its own half second, however long the mate dialog was open before it" {
+  tab = open_tab("/")
+  (button, news, _) = approach_announcement(tab, is_birth: true)
+  wait(each(300ms, 1s))
+  tab.press_in(button, "enter")
+  wait(450ms)
+  tab.press("enter")
+  expect tab.is_visible(news)
+  wait(100ms)
+  tab.press("enter")
+  expect not tab.is_visible(news)
+}

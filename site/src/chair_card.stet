@@ -1,9 +1,9 @@
 // All about the chair that's chosen in the yard.
 import icons { Icon }
 import ./anatomy { Anatomy }
-import ./announcement
 import ./art/furniture { Portrait, Tints }
 import ./care { PolishButton }
+import ./double_press
 import ./game
 import ./lineage { Legend }
 import ./nameplate { Nameplate }
@@ -22,7 +22,7 @@ pub view ChairCard(chair: Chair) {
   live tints = highlighted(if @shows_parentage { lineage.tints(chair) } else { Tints() }, @part)
 
   fn find_mate(click: PointerEvent) {
-    announcement.note_press(click)
+    double_press.note_press(click)
     @is_pairing = true
   }
 

@@ -1,10 +1,10 @@
 // The dialog in which a chair is given a mate, and their foal is born.
 import random
-import widgets/dialog
 import ./announcement { Announcement }
 import ./art/furniture { Portrait }
 import ./chair_picker { ChairPicker }
 import ./customer_odds { CustomerOdds }
+import ./double_press
 import ./game
 import ./lineage { Legend }
 import ./measured { Measured }
@@ -15,7 +15,7 @@ import ./rules/forecast { care_to_suit }
 import ./rules/refusal { Refusal }
 import ./rules/remarks { care_in_words, centimeters }
 import ./rules/shop { Newborn, crowns_per_pick }
-import ./save_notice { SaveNotice }
+import ./shop_dialog { ShopDialog }
 
 // It opens with `mate` chosen and `picks` made.
 pub view Pairing(mother: Chair, mate: Size? = none, picks: Picks = Picks(), on.close) {
@@ -37,12 +37,7 @@ pub view Pairing(mother: Chair, mate: Size? = none, picks: Picks = Picks(), on.c
       <Birth foal={foal} lost={newborn.lost}/>
     </Announcement>
   } else {
-    <dialog.Dialog
-      class="pairing courting"
-      aria-label="A mate for {mother.name}"
-      on.close={close()}
-    >
-      <SaveNotice/>
+    <ShopDialog class="pairing courting" aria-label="A mate for {mother.name}" on.close={close()}>
       <Courtship
         mother={mother}
         first_mate={mate}
@@ -50,14 +45,13 @@ pub view Pairing(mother: Chair, mate: Size? = none, picks: Picks = Picks(), on.c
         on.birth={@newborn = value}
         on.close={close()}
       />
-    </dialog.Dialog>
+    </ShopDialog>
   }
 }
 
 view Courtship(mother: Chair, first_mate: Size?, first_picks: Picks, on.birth: Newborn, on.close) {
   var father_id = first_mate
   var picks = first_picks
-  var is_fresh = true
 
   live suitors = game.shop.herd.filter(chair => chair.id != mother.id and chair.can_breed())
   live father = @suitors.first_where(chair => chair.id == @father_id) else @suitors.first()
@@ -70,15 +64,10 @@ view Courtship(mother: Chair, first_mate: Size?, first_picks: Picks, on.birth: N
     none
   }
 
-  task wait_out_double_press {
-    await sleep(announcement.double_press_time)
-    @is_fresh = false
-  }
-
   fn pair(click: PointerEvent) {
     // The button may have appeared under the one that opened the dialog.
-    if @is_fresh and announcement.repeats_opening_press(click) { return }
-    announcement.note_press(click)
+    if double_press.is_second_half(click) { return }
+    double_press.note_press(click)
     mate = @father else return
     if game.pair(mother.id, mate.id, @picks) is some(foal) { on.birth(foal) }
   }

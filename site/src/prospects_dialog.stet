@@ -1,7 +1,6 @@
 // The dialog that lists the chairs, pairs and breeds that could seat one customer.
-import widgets/dialog
-import ./announcement
 import ./art/furniture { Portrait }
+import ./double_press
 import ./game
 import ./pairing { Pairing }
 import ./queue
@@ -9,7 +8,7 @@ import ./rules/customers { Customer, customer }
 import ./rules/prospects { Candidate, Couple, Lead, Prospects, WildPair }
 import ./rules/remarks { care_in_words, listed }
 import ./rules/shop { crowns_per_pick }
-import ./save_notice { SaveNotice }
+import ./shop_dialog { ShopDialog }
 
 // If a pair is chosen, their mate dialog takes this one's place.
 pub view ProspectsDialog(number: Size, on.close) {
@@ -31,14 +30,13 @@ pub view ProspectsDialog(number: Size, on.close) {
   if @chosen is some(couple) and game.shop.chair(couple.mother.id) is some(mother) {
     <Pairing mother={mother} mate={couple.father.id} picks={couple.picks} on.close={on.close()}/>
   } else if game.shop.waiting.has(number) {
-    <dialog.Dialog class="prospects" aria-label="{@person.name}'s prospects" on.close={on.close()}>
-      <SaveNotice/>
+    <ShopDialog class="prospects" aria-label="{@person.name}'s prospects" on.close={on.close()}>
       <hgroup>
         <h2 tabindex="-1" autofocus>"{@person.name}'s prospects"</h2><p>{queue.needs(@person)}</p>
       </hgroup>
       <Lists person={@person} on.try_out={try_out(value)} on.court={court(value)}/>
       <footer><button on.click={on.close()}>"Close"</button></footer>
-    </dialog.Dialog>
+    </ShopDialog>
   }
 }
 
@@ -97,7 +95,7 @@ view CoupleRow(couple: Couple, on.choose) {
   live days = couple.days_until_ready()
 
   fn choose(click: PointerEvent) {
-    announcement.note_press(click)
+    double_press.note_press(click)
     on.choose()
   }
 

@@ -1,4 +1,4 @@
-// The warning that play isn't being saved. A dialog can hide the page's, so each draws its own.
+// The warning that play isn't being saved. The page draws it, and so does ShopDialog.
 import ./game
 
 pub view SaveNotice() {

@@ -1,9 +1,9 @@
 // What came of a trial: the customer's words, the chair's feelings, and the strain on its joints.
 import icons { Icon }
-import ./announcement
 import ./art/people { Avatar, Expression }
 import ./art/stage { tint_for }
 import ./care { OilButton, PolishButton }
+import ./double_press
 import ./game
 import ./measured { Measured }
 import ./rules/chair { Chair }
@@ -25,7 +25,7 @@ pub view VerdictCard(trial: Trial, number: Size, is_over: Bool) {
   }
 
   fn sell(click: PointerEvent) {
-    announcement.note_press(click)
+    double_press.note_press(click)
     game.sell(trial.chair.id, number)
   }
 
