@@ -1,23 +1,21 @@
-// The dialog in which a chair is given a mate, and their foal is born.
+// The mate dialog, in which a chair is given a mate and picks are made for their foal.
 import random
-import ./announcement { Announcement }
 import ./art/furniture { Portrait }
+import ./birth { Birth }
 import ./chair_picker { ChairPicker }
 import ./customer_odds { CustomerOdds }
 import ./double_press
 import ./game
-import ./lineage { Legend }
+import ./lineage
 import ./measured { Measured }
-import ./rules/breeding { Losses, Picks, Piece, Role, pieces }
+import ./rules/breeding { Picks, Piece, Role, pieces }
 import ./rules/chair { Chair }
-import ./rules/customers
-import ./rules/forecast { care_to_suit }
 import ./rules/refusal { Refusal }
-import ./rules/remarks { care_in_words, centimeters }
+import ./rules/remarks { centimeters }
 import ./rules/shop { Newborn, crowns_per_pick }
 import ./shop_dialog { ShopDialog }
 
-// It opens with `mate` chosen and `picks` made.
+// It opens with `mate` chosen and `picks` made. Once they're paired, the birth takes its place.
 pub view Pairing(mother: Chair, mate: Size? = none, picks: Picks = Picks(), on.close) {
   var newborn: Newborn? = none
 
@@ -28,14 +26,7 @@ pub view Pairing(mother: Chair, mate: Size? = none, picks: Picks = Picks(), on.c
   }
 
   if @newborn is some(newborn) and game.shop.chair(newborn.id) is some(foal) {
-    <Announcement
-      class="pairing"
-      aria-label="A mate for {mother.name}"
-      dismissal="Into the yard"
-      on.close={close()}
-    >
-      <Birth foal={foal} lost={newborn.lost}/>
-    </Announcement>
+    <Birth mother={mother} foal={foal} lost={newborn.lost} on.close={close()}/>
   } else {
     <ShopDialog class="pairing courting" aria-label="A mate for {mother.name}" on.close={close()}>
       <Courtship
@@ -163,37 +154,4 @@ fn imagine(mother: Chair, father: Chair, picks: Picks, seed: Int) -> Chair {
   var rng = random.new(seed)
   frame = breeding.cross(mother.as_parent(), father.as_parent(), picks, edit rng)
   Chair { id: 0, name: "", frame, parents: (mother.name, father.name) }
-}
-
-view Birth(foal: Chair, lost: Losses) {
-  <hgroup>
-    <h2>"Say hello to {foal.name}"</h2>
-    <p>
-      <Measured text="It will be a full-grown {foal.frame.description()} in two days, with its seat {centimeters(foal.frame.seat_height())} high."/>
-    </p>
-  </hgroup>
-  <div class="birth">
-    <figure>
-      <Portrait frame={foal.frame} turn={30.0}/>
-      <Portrait frame={foal.frame} tints={lineage.tints(foal)}/>
-      <Legend chair={foal}/>
-    </figure>
-    <dl>
-      for piece in pieces key piece.label() {
-        <dt>{piece.label()}</dt>
-        <dd>{lineage.history(foal.frame, lost, piece)}</dd>
-      }
-    </dl>
-  </div>
-  <ul class="suited" aria-label="Whom it would suit">
-    for line in whom_it_would_suit(foal, game.shop.waiting) { <li>{line}</li> }
-  </ul>
-}
-
-fn whom_it_would_suit(foal: Chair, waiting: [Size]) -> List<Text> {
-  lines = waiting.map(customers.customer).filter_map(person => {
-    "It would suit {person.name}, with {care_in_words(try care_to_suit(foal, person))}."
-  })
-
-  if lines.is_empty() { ["It would suit none of the waiting customers."] } else { lines }
 }
