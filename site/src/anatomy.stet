@@ -5,7 +5,7 @@ import ./lineage { origin_in_words, origins }
 import ./rules/chair { Chair }
 import ./rules/frame { Joint }
 import ./rules/parts { Origin }
-import ./rules/remarks { joint_name }
+import ./words/phrases { joint_name }
 
 pub view Anatomy(chair: Chair, edit selected: Joint?) {
   live root = Item { ..item(chair, :seat, chair.frame.seat_origin), starts_open: true }

@@ -8,7 +8,8 @@ import ./rules/breeding { Losses, pieces }
 import ./rules/chair { Chair }
 import ./rules/customers
 import ./rules/forecast { care_to_suit }
-import ./rules/remarks { care_in_words, centimeters }
+import ./words/phrases { centimeters }
+import ./words/predictions { care_in_words }
 
 pub view Birth(mother: Chair, foal: Chair, lost: Losses, on.close) {
   <Announcement

@@ -3,7 +3,7 @@ import icons { Icon }
 import ./game
 import ./rules/chair { Chair, max_shine }
 import ./rules/frame { Joint }
-import ./rules/remarks { joint_name }
+import ./words/phrases { joint_name }
 
 pub view PolishButton(chair: Chair) {
   <button

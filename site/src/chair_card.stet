@@ -10,8 +10,8 @@ import ./nameplate { Nameplate }
 import ./pairing { Pairing }
 import ./rules/chair { Chair, max_shine }
 import ./rules/frame { Joint }
-import ./rules/remarks { centimeters }
 import ./rules/skeleton { Skeleton }
+import ./words/phrases { centimeters }
 
 pub view ChairCard(chair: Chair) {
   var turn = -30

@@ -1,7 +1,7 @@
 // A row of small portraits, of which one is chosen.
 import ./art/furniture { Portrait }
 import ./rules/chair { Chair }
-import ./rules/remarks { centimeters }
+import ./words/phrases { centimeters }
 
 pub view ChairPicker(label: Str, chairs: [Chair], chosen: Size?, on.choose: Size) {
   <div class="chair-picker" role="group" aria-label={label}>

@@ -1,10 +1,10 @@
 // What the mate dialog says of each waiting customer: their needs, and the odds of suiting them.
 import ./game
-import ./queue
 import ./rules/breeding { Parent, Picks }
 import ./rules/customers { Customer, customer }
 import ./rules/odds { Odds, best_picks, cares_of, outcomes }
-import ./rules/remarks { odds_in_words }
+import ./words/needs { needs_in_words }
+import ./words/predictions { odds_in_words }
 
 // Until there's a father, this has only their needs.
 pub view CustomerOdds(mother: Parent, father: Parent?, edit picks: Picks) {
@@ -16,7 +16,7 @@ pub view CustomerOdds(mother: Parent, father: Parent?, edit picks: Picks) {
       person = customer(number)
       <li>
         <b>"{person.name}, {person.kilos} kg"</b>
-        <small>{queue.needs(person)}</small>
+        <small>{needs_in_words(person)}</small>
         if father is some(mate) {
           <Chances mother={mother} father={mate} person={person} picks={edit @picks}/>
         }

@@ -4,8 +4,8 @@ import ./game
 import ./measured { Measured }
 import ./rules/breeds { Breed }
 import ./rules/refusal { Refusal }
-import ./rules/remarks { centimeters }
 import ./rules/shop { daily_crowns }
+import ./words/phrases { centimeters }
 
 table patter(breed: Breed) -> Str {
   :windsor => "Honest, and good for nothing heavier than a schoolteacher."

@@ -4,7 +4,7 @@ import ./rules/breeding { Losses, Piece }
 import ./rules/chair { Chair }
 import ./rules/frame { Frame, Joint, Place }
 import ./rules/parts { Kind, Origin }
-import ./rules/remarks { centimeters, listed }
+import ./words/phrases { centimeters, listed }
 
 pub fn origin_in_words(origin: Origin) -> Text {
   match origin {

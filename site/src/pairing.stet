@@ -11,9 +11,9 @@ import ./measured { Measured }
 import ./rules/breeding { Picks, Piece, Role, pieces }
 import ./rules/chair { Chair }
 import ./rules/refusal { Refusal }
-import ./rules/remarks { centimeters }
 import ./rules/shop { Newborn, crowns_per_pick }
 import ./shop_dialog { ShopDialog }
+import ./words/phrases { centimeters }
 
 // It opens with `mate` chosen and `picks` made. Once they're paired, the birth takes its place.
 pub view Pairing(mother: Chair, mate: Size? = none, picks: Picks = Picks(), on.close) {

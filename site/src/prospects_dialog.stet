@@ -3,12 +3,13 @@ import ./art/furniture { Portrait }
 import ./double_press
 import ./game
 import ./pairing { Pairing }
-import ./queue
 import ./rules/customers { Customer, customer }
 import ./rules/prospects { Candidate, Couple, Lead, Prospects, WildPair }
-import ./rules/remarks { care_in_words, listed }
 import ./rules/shop { crowns_per_pick }
 import ./shop_dialog { ShopDialog }
+import ./words/needs { needs_in_words }
+import ./words/phrases { listed }
+import ./words/predictions { care_in_words }
 
 // If a pair is chosen, their mate dialog takes this one's place.
 pub view ProspectsDialog(number: Size, on.close) {
@@ -32,7 +33,8 @@ pub view ProspectsDialog(number: Size, on.close) {
   } else if game.shop.waiting.has(number) {
     <ShopDialog class="prospects" aria-label="{@person.name}'s prospects" on.close={on.close()}>
       <hgroup>
-        <h2 tabindex="-1" autofocus>"{@person.name}'s prospects"</h2><p>{queue.needs(@person)}</p>
+        <h2 tabindex="-1" autofocus>"{@person.name}'s prospects"</h2>
+        <p>{needs_in_words(@person)}</p>
       </hgroup>
       <Lists person={@person} on.try_out={try_out(value)} on.court={court(value)}/>
       <footer><button on.click={on.close()}>"Close"</button></footer>

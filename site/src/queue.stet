@@ -3,9 +3,9 @@ import icons { Icon }
 import ./art/people { Avatar }
 import ./game
 import ./prospects_dialog { ProspectsDialog }
-import ./rules/customers { Customer, customer, villager_count }
+import ./rules/customers { customer, villager_count }
 import ./rules/shop
-import ./rules/verdict
+import ./words/needs { needs_in_words }
 
 pub view Queue(chosen: Size?, on.choose: Size) {
   var asked_about: Size? = none
@@ -20,7 +20,7 @@ pub view Queue(chosen: Size?, on.choose: Size) {
         <button
           class="seat-them"
           aria-label="Seat {person.name}"
-          aria-description={needs(person)}
+          aria-description={needs_in_words(person)}
           aria-pressed={number == chosen}
           on.click={on.choose(number)}
         >
@@ -28,7 +28,7 @@ pub view Queue(chosen: Size?, on.choose: Size) {
           <span>
             <b>{person.name}</b>
             <small>"{person.height} cm, {person.kilos} kg, {person.slouch.habit}"</small>
-            <small class="needs">{needs(person)}</small>
+            <small class="needs">{needs_in_words(person)}</small>
           </span>
         </button>
         <button
@@ -47,12 +47,4 @@ pub view Queue(chosen: Size?, on.choose: Size) {
   if @asked_about is some(number) {
     <ProspectsDialog key={number} number={number} on.close={@asked_about = none}/>
   }
-}
-
-pub fn needs(person: Customer) -> Text {
-  (lowest, highest) = verdict.heights_that_suit(person)
-  var words = "Seat {lowest}–{highest} cm, {person.least_seat_width() / 10}+ wide"
-  if person.least_back_height() > 0 { words.add(", back {person.least_back_height() / 10}+") }
-  if person.wish is some(wish) { words.add(", {wish.words}") }
-  words
 }

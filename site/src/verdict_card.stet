@@ -7,9 +7,10 @@ import ./double_press
 import ./game
 import ./measured { Measured }
 import ./rules/chair { Chair }
-import ./rules/remarks { advice_after_fall, chairs_opinion, complaint, joint_name }
 import ./rules/strain { Stress, creak_limit }
 import ./rules/verdict { Trial, takes_to }
+import ./words/phrases { joint_name }
+import ./words/remarks { advice_after_fall, chairs_opinion, complaint }
 
 const least_joints_listed = 4
 

@@ -1,39 +1,10 @@
-// A trial in words: what the customer says, and what the chair does.
-import ./customers { Customer }
-import ./forecast { Care }
-import ./frame { Frame, Joint }
-import ./odds { Odds, Tally }
-import ./skeleton { Skeleton }
-import ./verdict { Gripe, Trial }
-import ./strain { creak_limit }
-
-pub fn centimeters(millimeters: Int) -> Text { "{(millimeters + 5) / 10} cm" }
-
-// Such as "oak, beech or pine".
-pub fn listed(items: [Text], conjunction: Str) -> Text {
-  require not items.is_empty()
-
-  last = items[items.size - 1]
-  if items.size == 1 { last } else { "{items[..items.size - 1].join(", ")} {conjunction} {last}" }
-}
-
-// Such as "left foreleg", "rail" or "right runner".
-pub fn joint_name(frame: Frame, joint: Joint) -> Text {
-  :part(place, index) = joint else return "seat"
-  parts = frame.at(place).parts
-  kind = parts[index].shape.kind
-  var root = index
-  while parts[root].holder is some(holder) { root = holder }
-  side = parts[root].shape.side.name
-  row = if place == :fore { "front" } else { "hind" }
-  match kind {
-    :leg if place == :fore => "{side} foreleg"
-    :leg | :paw => "{side} {row} {kind.noun}"
-    :rung => "{row} rung"
-    :rail | :spindle => kind.noun
-    else => "{side} {kind.noun}"
-  }
-}
+// A trial in words: what the customer says, how the chair feels, and the advice after a fall.
+import ../rules/customers
+import ../rules/frame { Frame }
+import ../rules/skeleton { Skeleton }
+import ../rules/strain { creak_limit }
+import ../rules/verdict { Gripe, Trial }
+import ./phrases { centimeters, joint_name, listed }
 
 pub fn complaint(gripe: Gripe, trial: Trial) -> Text {
   (frame, customer) = (trial.chair.frame, trial.customer)
@@ -106,46 +77,4 @@ pub fn advice_after_fall(frame: Frame) -> Text {
   if skeleton.has_bare_leg() { cures.push("paws") }
   if frame.count(:runner) == 0 { cures.push("runners") }
   "No oil will cure a fall. Breed for feet that are farther apart: {listed(cures, "or")}."
-}
-
-// Such as "2 drops of oil and 1 coat of polish".
-pub fn care_in_words(care: Care) -> Text {
-  var needs = List<Text>()
-  if not care.drops.is_empty() {
-    needs.push("{care.drops.size.with_noun("drop", "drops")} of oil")
-  }
-
-  if care.coats > 0 {
-    needs.push("{care.coats.with_noun("coat", "coats")} of polish")
-  }
-
-  if needs.is_empty() { "no care" } else { listed(needs, "and") }
-}
-
-// Such as "4 of 32 would suit."
-pub fn odds_in_words(odds: Odds, customer: Customer) -> Text {
-  if odds.suiting == 0 {
-    obstacles = odds.obstacles.map(tally => tally_in_words(tally, customer))
-    return "None of {odds.foals} would suit: {listed(obstacles, "and")}."
-  }
-
-  count = "{odds.suiting} of {odds.foals} would suit"
-  care = odds.neediest else return "{count}."
-  whose = if odds.foals > 1 and care.amount() > 0 { " for the neediest" } else { "" }
-  "{count}, with {care_in_words(care)}{whose}."
-}
-
-fn tally_in_words(tally: Tally, customer: Customer) -> Text {
-  (are, s) = if tally.foals == 1 { ("is", "s") } else { ("are", "") }
-  match tally.obstacle {
-    :tipped => "{tally.foals} tip{s} over"
-    :creaked => "{tally.foals} creak{s}"
-    :too_high => "{tally.foals} {are} too high"
-    :too_low => "{tally.foals} {are} too low"
-    :too_narrow => "{tally.foals} {are} too narrow"
-    :no_back => "{tally.foals} lack{s} the back"
-    :lacks_wish => "{tally.foals} lack{s} {customer.wish?.words else panic("they have no wish")}"
-    :unfriendly | :a_bit_high | :a_bit_low | :too_deep | :too_shallow =>
-      panic("that gripe doesn't stop a sale after care")
-  }
 }

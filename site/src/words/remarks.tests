@@ -1,8 +1,8 @@
-import ./breeds { Breed }
-import ./chair { Chair }
-import ./frame { Place }
-import ./helpers { mongrel, on_any_legs }
-import ./parts { Shape }
+import ../rules/breeds { Breed }
+import ../rules/chair { Chair }
+import ../rules/frame { Place }
+import ../rules/helpers { mongrel, on_any_legs }
+import ../rules/parts { Shape }
 
 fn trial_of(breed: Breed, customer: Size, shine: Int = 0) -> Trial {
   Trial(Chair { id: 0, name: "Peg", frame: breed.frame(), shine }, customers.customer(customer))
@@ -105,15 +105,6 @@ test "a leaner goes over backward on a deep stool whose hind legs have no splay"
   expect said(trial)[0] == "It tipped me out backward!"
 }
 
-test "a joint is named by its row, and by the side that its branch grows on" {
-  (ox, nodder) = (Breed.ox.frame(), Breed.nodder.frame())
-  expect joint_name(ox, :part(:fore, 3)) == "right front paw"
-  expect joint_name(ox, :part(:hind, 2)) == "left hind paw"
-  expect joint_name(nodder, :part(:fore, 2)) == "front rung"
-  expect joint_name(nodder, :part(:hind, 3)) == "right runner"
-  expect joint_name(Breed.stag.frame(), :part(:back, 9)) == "right antler"
-}
-
 test "a wish that's granted raises the offer" { expect trial_of(:milker, 1).offer() == 40 }
 
 // Whether a chair would stand by itself, given the biggest seat and the most splay.
@@ -145,9 +136,4 @@ test "with any legs, paws and runners, the advice after a fall names just the cu
   expect advice.contains("splayed legs") == is_curable
   expect advice.contains("paws") == (is_curable and has_bare_foot)
   expect advice.contains("runners") == (is_curable and not has_runner)
-}
-
-test "care is given in drops and coats" {
-  expect care_in_words(Care { drops: [], coats: 0 }) == "no care"
-  expect care_in_words(Care { drops: [:seat], coats: 2 }) == "1 drop of oil and 2 coats of polish"
 }
