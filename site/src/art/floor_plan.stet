@@ -43,7 +43,7 @@ fn half_size(sitting: Sitting) -> Int {
 }
 
 fn caption(feet: [Spot], instant: Instant) -> Text {
-  if feet.size < 3 { return "Two feet can't surround a weight" }
+  if balance.has_too_few_feet(feet) { return "Two feet can't surround a weight" }
   margin = balance.nearest_edge(feet, instant.weight.over).distance / 10.0
   side = if instant.tips { "outside" } else { "inside" }
   "{instant.weight.kilos().to_fixed(0)} kg falls {margin.to_fixed(1)} cm {side} the feet"

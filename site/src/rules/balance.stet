@@ -52,6 +52,9 @@ pub fn stands(feet: [Spot], weight: Spot) -> Bool {
   feet.any(a => feet.any(b => feet.any(c => is_in_triangle(weight, a, b, c))))
 }
 
+// With under three feet, a chair falls wherever its weight is.
+pub fn has_too_few_feet(feet: [Spot]) -> Bool { feet.size < 3 }
+
 // How far a spot lies in the direction (dx, dz).
 spec fn reach(spot: Spot, dx: Int, dz: Int) -> Int { spot.x * dx + spot.z * dz }
 

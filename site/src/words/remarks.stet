@@ -1,4 +1,5 @@
 // A trial in words: what the customer says, how the chair feels, and the advice after a fall.
+import ../rules/balance
 import ../rules/customers
 import ../rules/frame { Frame }
 import ../rules/skeleton { Skeleton }
@@ -69,7 +70,7 @@ pub fn chairs_opinion(trial: Trial) -> Text {
 
 pub fn advice_after_fall(frame: Frame) -> Text {
   skeleton = Skeleton(frame)
-  if skeleton.feet.size < 3 {
+  if balance.has_too_few_feet(skeleton.spots()) {
     return "No oil will cure a fall. No chair can stand on two feet, so breed for more legs."
   }
 
