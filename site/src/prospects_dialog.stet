@@ -4,16 +4,16 @@ import ./double_press
 import ./game
 import ./pairing { Pairing }
 import ./rules/customers { Customer, customer }
-import ./rules/prospects { Candidate, Couple, Lead, Prospects, WildPair }
+import ./rules/prospects { BreedPair, Candidate, HelpfulBreed, Prospects, YardPair }
 import ./rules/shop { crowns_per_pick }
 import ./shop_dialog { ShopDialog }
 import ./words/needs { needs_in_words }
 import ./words/phrases { listed }
-import ./words/predictions { care_in_words }
+import ./words/predictions { care_in_words, share_in_words }
 
 // If a pair is chosen, their mate dialog takes this one's place.
 pub view ProspectsDialog(number: Size, on.close) {
-  var chosen: Couple? = none
+  var chosen: YardPair? = none
 
   live person = customer(number)
 
@@ -22,14 +22,14 @@ pub view ProspectsDialog(number: Size, on.close) {
     on.close()
   }
 
-  fn court(couple: Couple) {
-    game.choose(couple.mother.id)
+  fn court(pair: YardPair) {
+    game.choose(pair.mother.id)
     game.go_to(:yard)
-    @chosen = couple
+    @chosen = pair
   }
 
-  if @chosen is some(couple) and game.shop.chair(couple.mother.id) is some(mother) {
-    <Pairing mother={mother} mate={couple.father.id} picks={couple.picks} on.close={on.close()}/>
+  if @chosen is some(pair) and game.shop.chair(pair.mother.id) is some(mother) {
+    <Pairing mother={mother} mate={pair.father.id} picks={pair.picks} on.close={on.close()}/>
   } else if game.shop.waiting.has(number) {
     <ShopDialog class="prospects" aria-label="{@person.name}'s prospects" on.close={on.close()}>
       <hgroup>
@@ -42,38 +42,57 @@ pub view ProspectsDialog(number: Size, on.close) {
   }
 }
 
-view Lists(person: Customer, on.try_out: Size, on.court: Couple) {
+view Lists(person: Customer, on.try_out: Size, on.court: YardPair) {
   live found = Prospects(game.shop.herd, person)
 
+  match @found {
+    :in_yard(chairs, pairs) => <FromYard
+      chairs={chairs}
+      pairs={pairs}
+      on.try_out={on.try_out(value)}
+      on.court={on.court(value)}
+    />
+    :one_breed(breeds) => {
+      <FromDealer>
+        for help in breeds key help.breed { <HelpfulBreedRow help={help}/> }
+      </FromDealer>
+    }
+    :two_breeds(pairs) => {
+      <FromDealer remark="No single breed would help, but two could have a foal that suits.">
+        for pair in pairs key (pair.first, pair.second) { <BreedPairRow pair={pair}/> }
+      </FromDealer>
+    }
+    :hopeless => <FromDealer remark="It will take more than one pairing, or a mutation."/>
+  }
+}
+
+view FromYard(chairs: [Candidate], pairs: [YardPair], on.try_out: Size, on.court: YardPair) {
   <h3>"Chairs that would suit"</h3>
-  if @found.chairs.is_empty() { <p>"No chair in the yard would suit."</p> }
+  if chairs.is_empty() { <p>"No chair in the yard would suit."</p> }
   <ul class="candidates">
-    for candidate in @found.chairs key candidate.chair.id {
+    for candidate in chairs key candidate.chair.id {
       <CandidateRow candidate={candidate} on.choose={on.try_out(candidate.chair.id)}/>
     }
   </ul>
   <h3>"The best pairs"</h3>
-  if @found.couples.is_empty() {
+  if pairs.is_empty() {
     <p>"No pair in the yard could have a foal that suits."</p>
   } else {
     <p>"The odds leave out mutations."</p>
   }
-  <ul class="couples">
-    for couple in @found.couples key (couple.mother.id, couple.father.id) {
-      <CoupleRow couple={couple} on.choose={on.court(couple)}/>
+  <ul class="yard-pairs">
+    for pair in pairs key (pair.mother.id, pair.father.id) {
+      <YardPairRow pair={pair} on.choose={on.court(pair)}/>
     }
   </ul>
-  if @found.chairs.is_empty() and @found.couples.is_empty() {
-    <h3>"From the dealer"</h3>
-    if @found.is_hopeless() { <p>"It will take more than one pairing, or a mutation."</p> }
-    if not @found.wild_pairs.is_empty() {
-      <p>"No single breed would help, but two could have a foal that suits."</p>
-    }
-    <ul class="leads">
-      for lead in @found.leads key lead.breed { <LeadRow lead={lead}/> }
-      for pair in @found.wild_pairs key (pair.first, pair.second) { <WildPairRow pair={pair}/> }
-    </ul>
-  }
+}
+
+// This begins by saying that the yard is no help. `children` has the rows.
+view FromDealer(remark: Str? = none, children: view()) {
+  <FromYard chairs={[]} pairs={[]}/>
+  <h3>"From the dealer"</h3>
+  if remark is some(words) { <p>{words}</p> }
+  <ul class="breeds">children()</ul>
 }
 
 view CandidateRow(candidate: Candidate, on.choose) {
@@ -93,8 +112,8 @@ view CandidateRow(candidate: Candidate, on.choose) {
   </li>
 }
 
-view CoupleRow(couple: Couple, on.choose) {
-  live days = couple.days_until_ready()
+view YardPairRow(pair: YardPair, on.choose) {
+  live days = pair.days_until_ready()
 
   fn choose(click: PointerEvent) {
     double_press.note_press(click)
@@ -103,11 +122,11 @@ view CoupleRow(couple: Couple, on.choose) {
 
   <li>
     <button class="prospect" disabled={@days > 0} on.click={choose(event)}>
-      <Portrait frame={couple.mother.frame} shine={couple.mother.shine}/>
-      <Portrait frame={couple.father.frame} shine={couple.father.shine}/>
+      <Portrait frame={pair.mother.frame} shine={pair.mother.shine}/>
+      <Portrait frame={pair.father.frame} shine={pair.father.shine}/>
       <span>
-        <b>"{couple.mother.name} and {couple.father.name}"</b>
-        " {couple.suiting} of 32 would suit{price_of(couple.picks.size)}. "
+        <b>"{pair.mother.name} and {pair.father.name}"</b>
+        " {share_in_words(pair.suiting)}{price_of(pair.picks.size)}. "
         if @days == 0 { "Ready now." } else { "Ready in {@days.with_noun("day", "days")}." }
       </span>
     </button>
@@ -119,26 +138,26 @@ fn price_of(picks: Size) -> Text {
   ", or all with {picks.with_noun("pick", "picks")} for {picks * crowns_per_pick} crowns"
 }
 
-view LeadRow(lead: Lead) {
+view HelpfulBreedRow(help: HelpfulBreed) {
   <li class="prospect">
-    <Portrait frame={lead.breed.frame()}/>
+    <Portrait frame={help.breed.frame()}/>
     <span>
-      <b>"{lead.breed.label}, {lead.breed.price} crowns"</b>
-      if lead.care is some(care) { " It would suit by itself, with {care_in_words(care)}." }
-      if not lead.mates.is_empty() {
-        " It could have a foal that suits with {listed(lead.mates, "or")}."
+      <b>"{help.breed.label}, {help.breed.price} crowns"</b>
+      if help.care is some(care) { " It would suit by itself, with {care_in_words(care)}." }
+      if not help.mates.is_empty() {
+        " It could have a foal that suits with {listed(help.mates, "or")}."
       }
     </span>
   </li>
 }
 
-view WildPairRow(pair: WildPair) {
+view BreedPairRow(pair: BreedPair) {
   <li class="prospect">
     <Portrait frame={pair.first.frame()}/>
     <Portrait frame={pair.second.frame()}/>
     <span>
       <b>"{pair.first.label} and {pair.second.label}, {pair.price()} crowns"</b>
-      " {pair.suiting} of 32 would suit."
+      " {share_in_words(pair.suiting)}."
     </span>
   </li>
 }

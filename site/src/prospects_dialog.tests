@@ -60,7 +60,7 @@ test "choosing a pair opens the mate dialog with its picks, and the foal is then
     == ["Bramble and Bodger 4 of 32 would suit, or all with 3 picks for 9 crowns. Ready now."]
   expect tab.is_visible("No chair in the yard would suit.")
     and not tab.is_visible("From the dealer")
-  choose_row(tab, ".couples", "Bramble and Bodger")
+  choose_row(tab, ".yard-pairs", "Bramble and Bodger")
   expect tab.count(css(".picks [aria-pressed=true]")) == 3
   for pick in ["Seat from Bodger", "Hind legs from Bodger", "Back from Bramble"] {
     expect tab.attribute(pick, "aria-pressed") == "true"
@@ -89,7 +89,7 @@ test "choosing a pair opens the mate dialog with its picks, and the foal is then
 test "a pair that's put off leaves you at the mother's card, and its mate and picks are forgotten" {
   tab = open_shop(Shop(1))
   for button in ["Dealer", "Prospects for Young Alfie"] { tab.click(button) }
-  choose_row(tab, ".couples", "Tuffet and Nan")
+  choose_row(tab, ".yard-pairs", "Tuffet and Nan")
   expect tab.count(css(".picks [aria-pressed=true]")) == 2
   tab.click("Not today")
   expect tab.count(css("dialog[open]")) == 0 and tab.is_visible(css(".yard"))
@@ -104,7 +104,7 @@ test "a pair that's put off leaves you at the mother's card, and its mate and pi
 test "the focus goes back to the customer when their prospects are done with" {
   tab = open_tab("/")
   tab.click("Prospects for Miss Pim")
-  if each(false, true) { choose_row(tab, ".couples", "Bramble and Nan") }
+  if each(false, true) { choose_row(tab, ".yard-pairs", "Bramble and Nan") }
   tab.press("escape")
   expect tab.count(css("dialog[open]")) == 0 and tab.is_focused("Prospects for Miss Pim")
 }
@@ -114,7 +114,7 @@ test "a pair that's resting is listed, and can't be chosen until tomorrow" {
   shop.turn_loose(shop.pair(bramble, tuffet, Map()).id)
   tab = open_shop(shop)
   tab.click("Prospects for Colonel Thrupp")
-  expect rows(tab)[0].ends_with("Ready in 1 day.") and tab.is_disabled(css(".couples button"))
+  expect rows(tab)[0].ends_with("Ready in 1 day.") and tab.is_disabled(css(".yard-pairs button"))
 }
 
 fn on_day_two() -> Shop {
@@ -165,6 +165,15 @@ test "if only two of the dealer's breeds would do, the three cheapest pairs are 
   tab.resize(320, 568)
   tab.click("Prospects for Mr. Heron")
   expect not tab.is_visible(no_hope)
+  expect tab.texts(css(".prospects > :is(h3, p)")) == [
+    "Chairs that would suit",
+    "No chair in the yard would suit.",
+    "The best pairs",
+    "No pair in the yard could have a foal that suits.",
+    "From the dealer",
+    "No single breed would help, but two could have a foal that suits.",
+  ]
+
   expect rows(tab) == [
     "Common Windsor and Tavern Stilt, 50 crowns 4 of 32 would suit.",
     "Hearthside Nodder and Tavern Stilt, 60 crowns 4 of 32 would suit.",
@@ -201,17 +210,17 @@ test "a full yard of chairs that all need oil has ten prospects and three pairs,
   tab.resize(320, 568)
   tab.click("Prospects for Granny Oake")
   expect rows(tab)[..10] == herd.map(chair => "{chair.name} Needs 4 drops of oil.")
-  expect tab.texts(css(".couples b"))
+  expect tab.texts(css(".yard-pairs b"))
     == ["Bramble and Tuffet", "Bramble and Nan", "Bramble and Dowel"]
   expect not tab.overflows_horizontally(css(".prospects, .prospect"))
-  choose_row(tab, ".couples", "Bramble and Dowel")
+  choose_row(tab, ".yard-pairs", "Bramble and Dowel")
   expect tab.is_disabled("Pair them") and tab.is_visible(Refusal.yard_full.words)
 }
 
 test "a double press on a pair doesn't pair them, though Pair them appears under it" {
   tab = open_shop(Shop(4))
   tab.resize(390, 500)
-  pair = css(".couples button", showing: "Tuffet and Nan")
+  pair = css(".yard-pairs button", showing: "Tuffet and Nan")
   tab.click("Prospects for Young Alfie")
   tab.click(pair)
   button = tab.bounding_box("Pair them for 6 crowns")

@@ -39,7 +39,7 @@ fn fewest_picks(sells: [Bool]) -> Int? {
 }
 
 // The best three, each as its picks, its foals that wouldn't suit, and the two chairs' ids.
-fn model_couples(herd: [Chair], sitter: Customer) -> List<(Int, Int, Size, Size)> {
+fn model_yard_pairs(herd: [Chair], sitter: Customer) -> List<(Int, Int, Size, Size)> {
   var all = List<(Int, Int, Size, Size)>()
   for one in herd {
     for other in herd.filter(chair => chair.id > one.id) {
@@ -51,19 +51,19 @@ fn model_couples(herd: [Chair], sitter: Customer) -> List<(Int, Int, Size, Size)
   all.sorted()[..min(all.size, 3)]
 }
 
-fn model_leads(herd: [Chair], sitter: Customer) -> List<(Breed, Bool, List<Text>)> {
+fn model_helpful_breeds(herd: [Chair], sitter: Customer) -> List<(Breed, Bool, List<Text>)> {
   cheapest_first = [Breed.milker, :windsor, :stilt, :nodder, :ox, :stag, :settle]
   cheapest_first
     .map(breed => {
       mates = herd.filter(mate => foals_that_sell(breed.frame(), mate.frame, sitter).has(true))
       (breed, could_sell(breed.frame(), sitter), mates.map(mate => mate.name))
     })
-    .filter(lead => lead.1 or not lead.2.is_empty())
+    .filter(help => help.1 or not help.2.is_empty())
 }
 
 // The cheapest three, each as its price, its breeds' places at the dealer's, and its foals that
 // sell.
-fn model_wild_pairs(sitter: Customer) -> List<(Int, Int, Int, Int)> {
+fn model_breed_pairs(sitter: Customer) -> List<(Int, Int, Int, Int)> {
   var all = List<(Int, Int, Int, Int)>()
   for one in Breed.all {
     for other in Breed.all.filter(breed => Int(breed) > Int(one)) {
@@ -77,13 +77,13 @@ fn model_wild_pairs(sitter: Customer) -> List<(Int, Int, Int, Int)> {
   all.sorted()[..min(all.size, 3)]
 }
 
-fn as_in_model(pair: WildPair) -> (Int, Int, Int, Int) {
+fn as_in_model(pair: BreedPair) -> (Int, Int, Int, Int) {
   (pair.price(), Int(pair.first), Int(pair.second), pair.suiting)
 }
 
 test "the cheapest pairs of breeds agree with a slow model" {
   sitter = customer(each(0..40))
-  expect cheapest_wild_pairs(sitter).map(as_in_model) == model_wild_pairs(sitter)
+  expect cheapest_breed_pairs(sitter).map(as_in_model) == model_breed_pairs(sitter)
 }
 
 test "prospects agree with a slow model, in yards of up to five mongrels" {
@@ -94,17 +94,30 @@ test "prospects agree with a slow model, in yards of up to five mongrels" {
   })
 
   sitter = customer(number)
-  Prospects { chairs, couples, leads: found_leads, wild_pairs } = Prospects(herd, sitter)
+  var chairs = List<Candidate>(), yard_pairs = List<YardPair>()
+  var breeds = List<HelpfulBreed>(), breed_pairs = List<BreedPair>()
+  match Prospects(herd, sitter) {
+    :in_yard(singles, pairs) => (chairs, yard_pairs) = (singles, pairs)
+    :one_breed(singles) => breeds = singles
+    :two_breeds(pairs) => breed_pairs = pairs
+    :hopeless => {}
+  }
+
   expect chairs.map(it => it.chair.id).sorted()
     == herd.filter(chair => could_sell(chair.frame, sitter)).map(chair => chair.id)
   order = chairs.map(it => (it.care.drops.size + it.care.coats, it.chair.id))
   expect order == order.sorted()
-  expect couples.map(it => (Int(it.picks.size), 32 - it.suiting, it.mother.id, it.father.id))
-    == model_couples(herd, sitter)
-  expect found_leads.map(it => (it.breed, it.care is not none, it.mates))
-    == if chairs.is_empty() and couples.is_empty() { model_leads(herd, sitter) } else { [] }
-  is_last_resort = chairs.is_empty() and couples.is_empty() and found_leads.is_empty()
-  expect wild_pairs.map(as_in_model) == if is_last_resort { model_wild_pairs(sitter) } else { [] }
+  expect yard_pairs.map(it => (Int(it.picks.size), 32 - it.suiting, it.mother.id, it.father.id))
+    == model_yard_pairs(herd, sitter)
+  expect breeds.map(it => (it.breed, it.care is not none, it.mates))
+    == if chairs.is_empty() and yard_pairs.is_empty() {
+      model_helpful_breeds(herd, sitter)
+    } else {
+      []
+    }
+
+  is_last_resort = chairs.is_empty() and yard_pairs.is_empty() and breeds.is_empty()
+  expect breed_pairs.map(as_in_model) == if is_last_resort { model_breed_pairs(sitter) } else { [] }
 }
 
 test "prospects give up just when no chair or foal would sell, from the yard, the dealer or both" {
@@ -119,7 +132,7 @@ test "prospects give up just when no chair or foal would sell, from the yard, th
   sitter = customer(number)
   would_one_sell =
     frames.any(one => frames.any(other => foals_that_sell(one, other, sitter).has(true)))
-  expect Prospects(herd, sitter).is_hopeless() == not would_one_sell
+  expect (Prospects(herd, sitter) is :hopeless) == not would_one_sell
 }
 
 test "a pair is ready on the first day that the shop will pair it" {
@@ -127,8 +140,8 @@ test "a pair is ready on the first day that the shop will pair it" {
   foal = shop.pair(0, 1, Map()).id
   if each(false, true) { _ = shop.next_day() }
   (one, other) = each((0, 2), (2, 3), (0, foal), (foal, 3))
-  couple = Couple { mother: shop.herd[one], father: shop.herd[other], suiting: 0, picks: Map() }
-  for _ in 0..couple.days_until_ready() {
+  pair = YardPair { mother: shop.herd[one], father: shop.herd[other], suiting: 0, picks: Map() }
+  for _ in 0..pair.days_until_ready() {
     expect shop.pair(one, other, Map()) fails _
     _ = shop.next_day()
   }

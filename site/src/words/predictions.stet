@@ -1,4 +1,5 @@
 // A forecast in words: the care that a chair needs, and the odds that a foal would suit.
+import ../rules/breeding { ways }
 import ../rules/customers { Customer }
 import ../rules/forecast { Care }
 import ../rules/odds { Odds, Tally }
@@ -18,17 +19,22 @@ pub fn care_in_words(care: Care) -> Text {
   if needs.is_empty() { "no care" } else { listed(needs, "and") }
 }
 
-// Such as "4 of 32 would suit."
+// Such as "4 of 32 would suit", which is out of all of a pair's foals unless picks have left fewer.
+pub fn share_in_words(suiting: Int, foals: Int = ways.size) -> Text {
+  if suiting == 0 { "None of {foals} would suit" } else { "{suiting} of {foals} would suit" }
+}
+
+// The share, and then what's wrong if no foal would suit, or the care if every one would.
 pub fn odds_in_words(odds: Odds, customer: Customer) -> Text {
+  share = share_in_words(odds.suiting, odds.foals)
   if odds.suiting == 0 {
     obstacles = odds.obstacles.map(tally => tally_in_words(tally, customer))
-    return "None of {odds.foals} would suit: {listed(obstacles, "and")}."
+    return "{share}: {listed(obstacles, "and")}."
   }
 
-  count = "{odds.suiting} of {odds.foals} would suit"
-  care = odds.neediest else return "{count}."
+  care = odds.neediest else return "{share}."
   whose = if odds.foals > 1 and care.amount() > 0 { " for the neediest" } else { "" }
-  "{count}, with {care_in_words(care)}{whose}."
+  "{share}, with {care_in_words(care)}{whose}."
 }
 
 fn tally_in_words(tally: Tally, customer: Customer) -> Text {
