@@ -1,4 +1,7 @@
-import test_tabs { css, open_tab, wait }
+// The page as a whole. The tests of each screen and dialog are beside its own file.
+import test_tabs { css, open_tab, role, wait }
+import ./page_helpers { open_shop }
+import ./rules/shop { Shop }
 
 with test_tabs
 
@@ -44,4 +47,29 @@ test "nothing that's clicked at random breaks the page" {
   tab = open_tab("/")
   tab.run_random_steps(120)
   expect tab.count(css(".app")) == 1
+}
+
+test "README.md's first sale and first foal go as it says, in any new shop" {
+  tab = open_shop(Shop(each(0..8)))
+  tab.click("Seat Miss Pim")
+  wait(3s)
+  expect tab.is_visible("Nothing bothered me at all. I'll take it!")
+  for button in ["Sell Bramble for 30 crowns", "Wave them off"] { tab.click(button) }
+  expect tab.is_visible("50 crowns") and tab.is_visible("1 of 12")
+
+  tab.click("Prospects for Young Alfie")
+  expect tab.texts(css(".prospect"))[..2] == [
+    "Tuffet Needs no care.",
+    "Tuffet and Bodger 16 of 32 would suit, or all with 1 pick for 3 crowns. Ready now.",
+  ]
+
+  tab.click(css(".prospect", showing: "Tuffet and Bodger"))
+  expect tab.attribute("Hind legs from Tuffet", "aria-pressed") == "true"
+  tab.click("Pair them for 3 crowns")
+  expect tab.is_visible("Say hello to Clover")
+  for button in ["Into the yard", "Next day", "Next day"] { tab.click(button) }
+  expect tab.texts(css(".stock li"))[..2] == ["Day 3", "51 crowns"]
+  expect tab.is_visible("Seat Mr. Heron")
+  for button in ["Seat Young Alfie", "Clover"] { tab.click(button) }
+  expect tab.is_visible(role(:img, "Young Alfie tries Clover"))
 }
