@@ -145,9 +145,9 @@ trial, offer or odds, and no foal's shape. A rename that's refused or canceled c
   ignorable and control characters, the blank Braille cell, and U+FFF9 to U+FFFC, and they count as nothing
   and not as spaces. They stay in the name, so joined emoji show as typed, and one that stands by itself
   counts toward the 16. Emoji that differ only by them are one name, as the flags of Scotland and Wales are.
-- Two ways of typing an accent make the same name, but names that only look alike are different. So Nan can
-  share the yard with "nan", with the full-width "Ｎａｎ" and with "Nаn" that has a Cyrillic а, and "Ill" can
-  with "lll". A character that's blank only in some font counts as seen.
+- Two ways of typing an accent make the same name, but capitals make a different one, and so do letters that
+  only look alike. So Nan can share the yard with "nan", with the full-width "Ｎａｎ" and with "Nаn" that has a
+  Cyrillic а, and "Ill" can with "lll". A character that's blank only in some font counts as seen.
 - Saving the name that a chair already has just closes the field. With invisible characters put in or taken
   out, it's a new name, which the chair's own doesn't stand in the way of.
 - A chair's foals in the yard know it by its new name, on their cards and in their lists of parts. The ledger
@@ -203,10 +203,10 @@ only tested: what it draws and says, which rule each button calls, that confirmi
 presses, and what fits at widths from 320 to 1920 pixels. It isn't proved that a move never stops with an
 error, and nobody has listened to the sounds.
 
-**The shop.** It's proved what a night does, when each move is allowed, and that a refused one changes nothing.
-Oil and polish change only the named chair, turning one loose changes only the herd, and only a sale changes
-the ledger. The yard never overfills, and crowns, oil and wax never go below zero. In a shop played from new,
-nobody is served twice.
+**The shop.** It's proved what a night does, when each move is allowed, and that a refused one changes
+nothing. Oil and polish change only the named chair, turning one loose changes only the herd, and only a sale
+changes a shop's ledger. The yard never overfills, and crowns, oil and wax never go below zero. In a shop
+played from new, nobody is served twice.
 
 It's only tested that some chair suits each customer. From an empty yard, by the shop's own moves,
 studbook.tests breeds chairs for every villager, and for every height, weight, slouch and wish of a visitor.
@@ -224,8 +224,9 @@ show that mutations are few, that chance favors neither parent, and that 200 giv
 
 **Falling.** It's proved that at each instant, a chair tips if the weight is beyond all of its feet in some
 direction, and otherwise stands, unless its feet are all in a line. That weight is this chair's and this
-customer's, at their center of mass to the millimeter. A chair that doesn't tip has borne all of the customer,
-through their whole slouch. Every foot is under a leg, a paw or a runner's tip, and no leg or tip lacks one.
+customer's, at their center of mass to the millimeter. Only a fall cuts a sitting short, and a chair that
+doesn't tip has borne all of the customer. Every foot is under a leg, a paw or a runner's tip, and no leg or
+tip lacks one.
 
 The geometry is in floats, and is only tested. That's where each part is, that the legs reach the floor, which
 paws are stood on, what the chair weighs, where a pose puts the sitter's weight, that the feet's loads balance,
@@ -241,10 +242,11 @@ The formulas for strain, the size of an offer and the advice after a fall are on
 
 **Forecasts.** It's proved that care and obstacles are as defined above. A chair with no obstacles gets an
 offer after its care, and one with any gets none, whatever further oil or polish it has. Before it mutates, a
-foal is one of those that the odds count. The odds count and sort rightly, and show care only if every foal
-suits and none needs more. Given a list of the foals or chairs that suit, the picks made are the fewest, and
-the chairs are sorted by care. Prospects list something or give up, and give up only if no chair in the yard
-and no breed would suit, nor any unmutated foal of two of those.
+foal is one of those that the odds count. The odds rightly count the foals that suit and those with each named
+obstacle, commonest first. They show care only if every foal suits, and none needs more drops plus coats.
+Given a list of the foals or chairs that suit, the picks made are the fewest, and the chairs are sorted by
+care. Prospects list something or give up, and give up only if no chair in the yard and no breed would suit,
+nor any unmutated foal of two of those.
 
 It's only tested that those lists are right and leave none out, which foals a pick leaves, that none is counted
 twice or forecast with oil or polish, that no obstacle goes unnamed, and that all 243 sets of picks are tried.
