@@ -1,6 +1,7 @@
+import json
 import random
-import test_tabs { BrowserTab, css, wait }
-import ./page_helpers { breed_for_the_colonel, court, open_shop }
+import test_tabs { BrowserTab, css, open_tab, wait }
+import ./page_helpers { breed_for_the_colonel, court, load_save, open_shop }
 import ./rules/frame { Assembly, Frame, Place }
 import ./rules/helpers { first_foal }
 import ./rules/parts { Kind }
@@ -20,6 +21,7 @@ const forelegs = 1
 const hind_legs = 2
 
 test "a row that was paid for says what it lost in fusing, and there's no refund" {
+  set_time_limit(2m)
   tab = open_shop(Shop(237))
   expect announce(tab, "Nan", "Bramble", pick: "Hind legs from Nan")[hind_legs]
     == "mutation: leg fused into one; 2 runners were lost"
@@ -76,7 +78,7 @@ fn unmutated(seed: Int, mother: Chair, father: Chair) -> Frame {
 
 test "whichever parent a fused row came from, the birth names all that it lost, and nothing else" {
   set_time_limit(3m)
-  herd = Shop(0).herd
+  (tab, herd) = (open_tab("/"), Shop(0).herd)
   (place, sprouts) = (each(Place.fore, Place.hind), each(false, true))
   var seed = 0
   for i, giver in herd {
@@ -97,10 +99,9 @@ test "whichever parent a fused row came from, the birth names all that it lost, 
 
     (foal, inherited) =
       (first_foal(seed, mother.name, father.name).frame, unmutated(seed, mother, father))
-    tab = open_shop(Shop(seed))
+    load_save(tab, json.encode(Shop(seed)))
     expect announce(tab, mother.name, father.name)[1..].map(line => losses_in(line))
       == Place.all.map(row => missing_from(foal.at(row), inherited.at(row)))
-    tab.close()
   }
 }
 

@@ -11,9 +11,14 @@ pub fn open_shop(shop: Shop) -> BrowserTab { open_saved(json.encode(shop)) }
 
 pub fn open_saved(text: Str) -> BrowserTab {
   tab = open_tab("/")
+  load_save(tab, text)
+  tab
+}
+
+// For a test of many shops, this is quicker than a tab for each.
+pub fn load_save(tab: BrowserTab, text: Str) {
   tab.store(:local, "shop", text)
   tab.reload()
-  tab
 }
 
 // A shop's save with some of its text replaced, for what no Shop could hold or no move could make.

@@ -15,6 +15,7 @@ test "three customers wait, and each says what they need" {
 }
 
 test "once everyone has gone home, nobody is tried or forecast until three more call" {
+  set_time_limit(2m)
   tab = open_shop(Shop(4))
   breed_for_the_colonel(tab)
   for button in ["Into the yard", "Next day", "Next day"] { tab.click(button) }

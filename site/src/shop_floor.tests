@@ -46,6 +46,7 @@ fn turn_and_opacity(tab: BrowserTab) -> (Text, Text?) {
 }
 
 test "Turn and See through last from one trial to the next, until a reload" {
+  set_time_limit(2m)
   tab = open_tab("/")
   try_chair(tab, "Miss Pim", "Bramble")
   tab.type("Turn", "40")

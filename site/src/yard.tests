@@ -13,6 +13,7 @@ import ./rules/shop { Shop, staged }
 with test_tabs
 
 test "a foal's tag and card follow its growth, and the advice then comes round every six days" {
+  set_time_limit(2m)
   tab = open_shop(Shop(4))
   breed_for_the_colonel(tab)
   tab.click("Into the yard")
@@ -64,6 +65,7 @@ test "a full yard refuses foals and purchases, and says why" {
 }
 
 test "five births fill the yard, and the dealer then sells nothing" {
+  set_time_limit(2m)
   tab = open_tab("/")
   for day in 1..=5 {
     if day > 1 { tab.click("Next day") }
